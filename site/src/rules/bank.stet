@@ -1,0 +1,51 @@
+// The question bank: every question that has been pasted in, and the exam's share for each topic.
+import json { Json }
+import unicode
+import ./question { Question }
+
+// A percentage of the exam.
+pub type Percent = Decimal(2)
+pub type Share = Percent where 0 <= it <= 100, "A share is from 0 to 100."
+
+pub type Bank {
+  pub readonly shares: Map<Text, Share> = Map(),
+  pub readonly questions: Map<Text, Question> = Map(),
+}
+  // Each question is kept under its own id, so none is here twice.
+  claim every id, question in @questions { question.id == id }
+
+pub Bank is Json
+
+pub fn Bank.new() -> Bank { Bank {} }
+
+// A question that's already here is replaced, which is how its answer or its topic is corrected.
+pub fn Bank.add(edit self, question: Question) {
+  topic = @spelling_of(question.topic)
+  if not @shares.has(topic) { @shares[topic] = 0 }
+  @questions[question.id] = Question { ..question, topic }
+}
+
+pub fn Bank.remove(edit self, ids: Set<Text>) { @questions.retain((id, _) => not ids.has(id)) }
+
+pub fn Bank.set_share(edit self, topic: Str, share: Share) { @shares[@spelling_of(topic)] = share }
+
+// Forgets the topics that have neither a share nor a question.
+pub fn Bank.drop_unused_topics(edit self) {
+  used = Set.of(@questions.map((_, question) => question.topic))
+  @shares.retain((topic, share) => share > 0 or used.has(topic))
+}
+
+pub fn Bank.count_in(self, topic: Str) -> Int {
+  @questions.count((_, question) => question.topic == topic)
+}
+
+pub fn Bank.total_share(self) -> Percent {
+  Percent.units(@shares.values().sum(share => share.units))
+}
+
+// "security" and "Security" are one topic, which keeps the spelling that it came with.
+pub fn Bank.spelling_of(self, topic: Str) -> Text {
+  if @shares.has(topic) { return topic }
+  wanted = unicode.name_key(topic)
+  @shares.keys().first_where(name => unicode.name_key(name) == wanted) else topic
+}
