@@ -1,0 +1,74 @@
+// Turns the exam's shares into a whole number of questions for each topic.
+
+// `weight` is the topic's share, in any unit. `strength` is how well she knows it, and only decides
+// who gets a place that the shares leave open.
+pub data Demand { weight: Size, available: Size, strength: Int }
+
+// What each topic is due, whatever the bank holds. Each gets its exact share rounded down, and the
+// places that are left go to the weakest topics, or among equals to the largest fractions.
+pub fn quotas(topics: [Demand], length: Size) -> List<Int> {
+  require topics.sum(topic => topic.weight) > 0
+  spec whole = topics.sum(topic => topic.weight)
+  claim result.size == topics.size and result.sum() == length
+  claim every quota in result { quota >= 0 }
+
+  // Each quota is less than one question away from the exact share.
+  claim every i, topic in topics { -whole < result[i] * whole - length * topic.weight < whole }
+
+  total = topics.sum(topic => topic.weight)
+  var floors = List<Int>(), ceilings = List<Int>(), ranks = List<(Int, Int)>()
+  for at, topic in topics {
+    invariant floors.sum() * total <= length * topics[..at].sum(it => it.weight)
+    invariant ceilings.sum() * total >= length * topics[..at].sum(it => it.weight)
+
+    invariant every i in 0..at { floors[i] * total > length * topics[i].weight - total }
+    invariant every i in 0..at { ceilings[i] * total < length * topics[i].weight + total }
+
+    exact = length * topic.weight
+    floors.push(exact / total)
+    ceilings.push(exact.ceil_div(total))
+    ranks.push((topic.strength, -(exact % total)))
+  }
+
+  top_up(floors, ceilings, length, ranks)
+}
+
+// A topic that can't fill its quota gives all that it has, and the others take turns to stand in.
+pub fn cover_shortages(topics: [Demand], due: [Int]) -> List<Int> {
+  require due.size == topics.size and due.sum() <= topics.sum(topic => topic.available)
+  claim result.size == topics.size and result.sum() == due.sum()
+  claim every i, topic in topics { min(due[i], topic.available) <= result[i] <= topic.available }
+  claim if (every i, topic in topics { due[i] <= topic.available }) { result == due }
+
+  var filled = List<Int>()
+  for at, topic in topics {
+    invariant filled.sum() <= due[..at].sum()
+
+    filled.push(min(due[at], topic.available))
+  }
+
+  limits = topics.map(topic => Int(topic.available))
+  top_up(filled, limits, due.sum(), topics.map(topic => (topic.strength, -topic.weight)))
+}
+
+// Raises the counts until they add up to `length`. Those below their limits take turns, by rank.
+fn top_up(start: [Int], limits: [Int], length: Int, ranks: [(Int, Int)]) -> List<Int> {
+  proved require start.size == limits.size and start.sum() <= length <= limits.sum()
+  proved require every i in 0..start.size { start[i] <= limits[i] }
+  claim result.size == start.size and result.sum() == length
+  claim every i in 0..start.size { start[i] <= result[i] <= limits[i] }
+  claim if start.sum() == length { result == start }
+
+  var counts = start.list()
+  while counts.sum() < length {
+    turns = List.filled_by(counts.size, i => (counts[i] - start[i], ranks[i]))
+    var next: Int? = none
+    for i, turn in reverse turns {
+      if counts[i] < limits[i] and turn <= turns[next else i] { next = i }
+    }
+
+    counts[next else panic("the limits leave room")] += 1
+  }
+
+  counts
+}
