@@ -1,0 +1,12 @@
+// A paper that's ready to sit. It has its own copy of each question, so a change to the bank can't
+// alter a paper that's under way or a report that's been written.
+import json { Json }
+import ./question { Question }
+import ./timer { Millis }
+
+pub data Paper { questions: List<Question>, limit: Millis } where questions.size >= 1 and limit > 0
+
+pub Paper is Json
+
+// The time that so many questions take, if every question gets the same.
+pub fn Paper.time_for(self, questions: Int) -> Millis { @limit * questions / @questions.size }

@@ -1,0 +1,99 @@
+// One attempt at a paper. All that's kept is a log of what she did and when, from which the
+// answers, the marks and the replay are worked out.
+import json { Json }
+import ./paper { Paper }
+import ./timer { Millis }
+
+pub type Act = open | choose(Int) | clear | flag | unflag
+
+// `at` counts from the start of the paper, and `position` is the question's place in it.
+pub data Event { at: Millis, position: Int, act: Act }
+
+pub type Sitting {
+  pub readonly number: Int,
+  pub readonly paper: Paper,
+  pub readonly started: Moment,
+  pub readonly log: List<Event>,
+  pub readonly ended: Millis? = none,
+}
+  claim @log.size >= 1
+  // Nothing is ever done after the time is up.
+  claim every event in @log { 0 <= event.at < @paper.limit and fits(@paper, event) }
+  claim every i in 1..@log.size { @log[i - 1].at <= @log[i].at }
+  claim if @ended is some(end) { @log[@log.size - 1].at <= end <= @paper.limit }
+
+pub Sitting is Json
+
+pub fn Sitting.new(number: Int, paper: Paper, started: Moment) -> Sitting {
+  Sitting { number, paper, started, log: [Event { at: 0, position: 0, act: :open }] }
+}
+
+fn fits(paper: Paper, event: Event) -> Bool {
+  question = paper.questions.get(event.position) else return false
+  if event.act is :choose(option) { 0 <= option < question.options.size } else { true }
+}
+
+// Does nothing once the paper is over, or if there's no such question or option.
+pub fn Sitting.record(edit self, position: Int, act: Act, used: Millis) {
+  claim identical(self, Sitting { ..old self, log: @log })
+  claim if old @ended is not none or used >= @paper.limit { identical(self, old self) }
+
+  event = Event { at: max(used, @latest().at), position, act }
+  if @ended is none and used < @paper.limit and fits(@paper, event) { @log.push(event) }
+}
+
+// A paper whose time ran out while the page was closed ends at its limit.
+pub fn Sitting.finish(edit self, used: Millis) {
+  claim identical(self, Sitting { ..old self, ended: @ended }) and @ended is not none
+  claim if old @ended is not none { @ended == old @ended }
+
+  if @ended is none { @ended = min(max(used, @latest().at), @paper.limit) }
+}
+
+pub fn Sitting.latest(self) -> Event { @log[@log.size - 1] }
+
+pub fn Sitting.length(self) -> Millis { @ended else @latest().at }
+
+pub fn Sitting.ran_out(self) -> Bool { @ended == @paper.limit }
+
+// Where one question stands.
+pub data Standing { is_opened: Bool = false, choice: Int? = none, is_flagged: Bool = false }
+
+// The answer sheet as it was at a moment, with an entry for each question.
+pub fn Sitting.sheet_at(self, moment: Millis) -> List<Standing> {
+  var sheet = List.filled(@paper.questions.size, Standing {})
+  for event in @log {
+    if event.at > moment { break }
+    edit standing = sheet[event.position]
+    standing.is_opened = true
+    match event.act {
+      :open => {}
+      :choose(option) => standing.choice = option
+      :clear => standing.choice = none
+      :flag => standing.is_flagged = true
+      :unflag => standing.is_flagged = false
+    }
+  }
+
+  sheet
+}
+
+pub fn Sitting.sheet(self) -> List<Standing> { @sheet_at(@paper.limit) }
+
+// An unbroken stay on one question.
+pub data Visit { position: Int, from: Millis, to: Millis }
+
+pub fn Sitting.visits(self) -> List<Visit> {
+  // Every moment of the sitting is put down to just one question.
+  claim result.sum(visit => visit.to - visit.from) == @length() - @log[0].at
+
+  var visits = List<Visit>(), arrival = @log[0]
+  for event in @log {
+    if event.position == arrival.position { continue }
+    visits.push(Visit { position: arrival.position, from: arrival.at, to: event.at })
+    arrival = event
+  }
+
+  visits.push(Visit { position: arrival.position, from: arrival.at, to: @length() })
+  visits
+}

@@ -1,0 +1,28 @@
+import ./fixtures { paper_of, sat }
+
+test "the sheet follows answers, changes and flags" {
+  steps: List<(Int, Int, Act)> = [
+    (5, 0, :choose(1)), (6, 0, :flag), (10, 1, :choose(2)), (20, 1, :clear), (30, 0, :unflag),
+  ]
+  sitting = sat(paper_of(3), steps, 40)
+  expect sitting.sheet_at(10_000).map(it => it.choice) == [1, 2, none]
+  expect sitting.sheet_at(10_000)[0].is_flagged
+  expect sitting.sheet()
+    == [Standing { is_opened: true, choice: 1 }, Standing { is_opened: true }, Standing {}]
+}
+
+test "a return to a question is another visit" {
+  sitting = sat(paper_of(3), [(5, 0, :flag), (10, 2, :open), (30, 0, :open)], 45)
+  expect sitting.visits().map(it => (it.position, it.from, it.to))
+    == [(0, 0, 10_000), (2, 10_000, 30_000), (0, 30_000, 45_000)]
+}
+
+test "an answer at the limit is too late, and the paper ends there" {
+  sitting = sat(paper_of(2), [(119, 0, :choose(0)), (120, 1, :choose(0))], 500)
+  expect sitting.sheet().map(it => it.choice) == [0, none]
+  expect sitting.ran_out() and sitting.length() == 120_000
+}
+
+test "a question or an option that isn't on the paper is ignored" {
+  expect sat(paper_of(2), [(1, 2, :open), (2, 0, :choose(3))], 9).log.size == 1
+}
