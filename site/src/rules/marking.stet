@@ -1,0 +1,126 @@
+// Marks a sitting, and says why each lost mark was lost.
+import ./question { Question }
+import ./sitting { Event, Sitting }
+import ./timer { Millis }
+
+// An answer that's replaced sooner than this was a slip of the finger, and not a decision.
+const slip = 2000
+
+pub table Verdict | label: Str {
+  right           | "Right"
+  unknown         | "Didn't know"
+  rushed          | "Rushed"
+  second_guessed  | "Second-guessed"
+  unreached       | "Never reached"
+}
+
+// An `option` of none means that she cleared her answer.
+pub data Decision { at: Millis, option: Int? }
+
+// What she did with one question. It was cut off if the time ran out during her first visit.
+pub data Outcome {
+  key position: Int,
+  question: Question,
+  is_reached: Bool,
+  is_cut_off: Bool,
+  spent: Millis,
+  decisions: List<Decision>,
+}
+
+pub fn mark(sitting: Sitting) -> List<Outcome> {
+  claim result.size == sitting.paper.questions.size
+  claim every i, outcome in result { outcome.question == sitting.paper.questions[i] }
+  claim every i, outcome in result {
+    outcome.is_reached == any event in sitting.log { event.position == i }
+  }
+
+  visits = sitting.visits()
+  var outcomes = List<Outcome>()
+  for position, question in sitting.paper.questions {
+    stays = visits.filter(visit => visit.position == position)
+    outcomes.push(Outcome {
+      position,
+      question,
+      is_reached: sitting.log.any(event => event.position == position),
+      is_cut_off: sitting.ran_out() and sitting.latest().position == position and stays.size == 1,
+      spent: stays.sum(visit => visit.to - visit.from),
+      decisions: decisions_in(sitting.log.filter(event => event.position == position)),
+    })
+  }
+
+  outcomes
+}
+
+fn decisions_in(events: [Event]) -> List<Decision> {
+  var decisions = List<Decision>()
+  for event in events {
+    option: Int? = match event.act {
+      :choose(chosen) => chosen
+      :clear => none
+      :open | :flag | :unflag => continue
+    }
+
+    if option == final_choice(decisions) { continue }
+    if decisions.last() is some(last) and event.at - last.at < slip { _ = decisions.pop() }
+    if option != final_choice(decisions) { decisions.push(Decision { at: event.at, option }) }
+  }
+
+  decisions
+}
+
+fn final_choice(decisions: [Decision]) -> Int? { (try decisions.last()).option }
+
+// The least that a question deserves: time to read it at about 200 words a minute, and five seconds
+// to think.
+pub fn fair_time(question: Question) -> Millis {
+  characters = question.prompt.char_count() + question.options.sum(option => option.char_count())
+  5000 + characters * 50
+}
+
+pub fn Outcome.choice(self) -> Int? { final_choice(@decisions) }
+
+pub fn Outcome.is_hurried(self) -> Bool { @spent < fair_time(@question) }
+
+pub fn Outcome.verdict(self) -> Verdict {
+  claim (result == :unreached) == not @is_reached
+  claim (result == :right) == (@is_reached and @choice() == @question.answer)
+
+  // She's never told that she didn't know an answer that she had chosen, or had no time to read.
+  claim if result == :unknown {
+    @spent >= fair_time(@question) and every made in @decisions { made.option != @question.answer }
+  }
+
+  claim if result == :second_guessed {
+    any made in @decisions { made.option == @question.answer }
+  }
+
+  if not @is_reached { return :unreached }
+  if @choice() == @question.answer { return :right }
+  if @decisions.any(made => made.option == @question.answer) { return :second_guessed }
+  if @is_hurried() or (@is_cut_off and @choice() is none) { :rushed } else { :unknown }
+}
+
+pub fn tally(outcomes: [Outcome], verdict: Verdict) -> Int {
+  outcomes.count(outcome => outcome.verdict() == verdict)
+}
+
+// `marks` is 1 if the change gained a mark, -1 if it lost one, and otherwise 0.
+pub data Change { position: Int, at: Millis, from: Int?, to: Int?, marks: Int }
+
+pub fn Outcome.changes(self) -> List<Change> {
+  // The changes account for all the difference between her first answer and her last.
+  claim if @decisions.first() is some(first) {
+    result.sum(change => change.marks) == @worth(@choice()) - @worth(first.option)
+  }
+
+  var changes = List<Change>()
+  for i in 1..@decisions.size {
+    (from, to) = (@decisions[i - 1].option, @decisions[i].option)
+    marks = @worth(to) - @worth(from)
+    changes.push(Change { position: @position, at: @decisions[i].at, from, to, marks })
+  }
+
+  changes
+}
+
+fn Outcome.worth(self, option: Int?) -> Int { Int(option == @question.answer) }

@@ -1,0 +1,63 @@
+import ./fixtures { paper_of, question_on, sat }
+import ./sitting { Act }
+
+fn verdicts(steps: [(Int, Int, Act)], end_second: Int) -> List<Verdict> {
+  mark(sat(paper_of(2), steps, end_second)).map(it => it.verdict())
+}
+
+// "Law 1", "yes", "no" and "maybe" have 15 characters.
+expect fair_time(question_on("Law", "Law 1")) == 5750
+
+test "a wrong answer is ignorance if she took her time, and rushing if she didn't" {
+  expect verdicts([(5, 0, :choose(1)), (6, 1, :choose(1))], 11) == [:unknown, :rushed]
+}
+
+test "a blank is judged by its time too, over all its visits" {
+  expect verdicts([(3, 1, :open), (4, 0, :open)], 7) == [:unknown, :rushed]
+}
+
+test "a quick right answer is still right, and an unopened question was never reached" {
+  expect verdicts([(1, 0, :choose(0))], 2) == [:right, :unreached]
+}
+
+test "giving up a right answer is second-guessing, whether it's changed or cleared" {
+  expect verdicts([(10, 0, :choose(0)), (12, 0, each(Act.choose(1), Act.clear))], 30)[0]
+    == :second_guessed
+}
+
+test "a slip of the finger isn't second-guessing" {
+  expect verdicts([(10, 0, :choose(0)), (11, 0, :choose(1))], 30)[0] == :unknown
+}
+
+test "choosing an answer again doesn't make it a slip" {
+  expect verdicts([(10, 0, :choose(0)), (11, 0, :choose(0)), (12, 0, :choose(1))], 30)[0]
+    == :second_guessed
+}
+
+test "a blank that the bell cut off isn't ignorance, unless she had already passed it over" {
+  expect verdicts([(90, 1, :open)], 120) == [:unknown, :rushed]
+  expect verdicts([(60, 1, :open), (90, 0, :open)], 120) == [:unknown, :unknown]
+}
+
+test "each change says what it gained or lost, and a slip that's put right isn't one" {
+  steps: List<(Int, Int, Act)> = [
+    (10, 0, :choose(1)), (20, 0, :choose(2)), (30, 0, :choose(0)), (40, 0, :choose(1)),
+    (41, 0, :choose(0)), (50, 0, :clear),
+  ]
+  changes = mark(sat(paper_of(1), steps, 55))[0].changes()
+  expect changes.map(it => (it.at, it.marks)) == [(20_000, 0), (30_000, 1), (50_000, -1)]
+}
+
+type Small = Int where 0 <= it <= 2
+
+test "what's marked is what the sheet shows" (moves: List<(Small, Small, Small?)>) {
+  var steps = List<(Int, Int, Act)>(), second = 0
+  for (pause, position, option) in moves {
+    second += pause
+    steps.push((second, position, if option is some(chosen) { :choose(chosen) } else { :clear }))
+  }
+
+  sitting = sat(paper_of(3), steps, second + 1)
+  expect mark(sitting).map(it => it.choice()) == sitting.sheet().map(it => it.choice)
+  expect mark(sitting).sum(it => it.spent) == sitting.length()
+}
