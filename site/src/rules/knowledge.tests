@@ -1,0 +1,34 @@
+import ./fixtures { paper_of, sat }
+import ./marking { mark }
+import ./sitting { Act }
+
+fn outcomes(steps: [(Int, Int, Act)], end_second: Int) -> List<Outcome> {
+  mark(sat(paper_of(4), steps, end_second))
+}
+
+fn score_of(history: [Outcome]) -> Int? { Knowledge(history).score(paper_of(4).questions) }
+
+test "one right, one wrong and two never reached is 50%" {
+  expect score_of(outcomes([(1, 0, :choose(0)), (20, 1, :choose(1))], 40)) == 50
+}
+
+test "flicking past questions gives no score" {
+  expect score_of(outcomes([(1, 1, :open), (2, 2, :open)], 3)) is none
+}
+
+test "a right answer that she gave up earns half" {
+  expect score_of(outcomes([(1, 0, :choose(0)), (9, 0, :choose(1))], 40)) == 50
+}
+
+test "a hurried answer counts a quarter as much, right or wrong" {
+  expect score_of(outcomes([(1, 0, :choose(0)), (20, 1, :choose(1))], 21)) == 80
+  expect score_of(outcomes([(1, 0, :choose(1)), (20, 1, :choose(0))], 21)) == 20
+}
+
+test "a later attempt replaces an earlier one, but not reaching the question doesn't" {
+  first = outcomes([(1, 0, :choose(1)), (20, 1, :choose(1))], 40)
+  history = first + outcomes([(1, 0, :choose(0))], 40)
+  expect score_of(first) == 0 and score_of(history) == 50
+  expect paper_of(3).questions.map(it => Knowledge(history).need(it))
+    == [:known, :unknown, :untried]
+}
