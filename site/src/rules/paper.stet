@@ -4,7 +4,14 @@ import json { Json }
 import ./question { Question }
 import ./timer { Millis }
 
-pub data Paper { questions: List<Question>, limit: Millis } where questions.size >= 1 and limit > 0
+// What happened at this point of her last paper, with how late she was.
+pub type Cause = halfway | slowed | fell_behind(Millis) | furthest_behind(Millis)
+
+// She should have opened `question` different questions by `due`.
+pub data Checkpoint { key question: Int, due: Millis, cause: Cause }
+
+pub data Paper { questions: List<Question>, limit: Millis, checkpoints: List<Checkpoint> = [] }
+  where questions.size >= 1 and limit > 0
 
 pub Paper is Json
 

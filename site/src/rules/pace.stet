@@ -1,0 +1,96 @@
+// Where she fell behind an even pace, and the checkpoints that this earns the next paper. Progress
+// is the number of different questions that she has opened, so jumping to the end doesn't add to
+// it.
+import ./marking { Outcome, tally }
+import ./paper { Cause, Checkpoint }
+import ./sitting { Sitting }
+import ./timer { Millis }
+
+// When she opened her first question, her second, and so on.
+pub fn arrivals(sitting: Sitting) -> List<Millis> {
+  var opened = Set<Int>(), times = List<Millis>()
+  for event in sitting.log {
+    if opened.add(event.position) { times.push(event.at) }
+  }
+
+  times
+}
+
+// How late each arrival was. If there were questions that she never opened, the last entry is how
+// late she already was for the first of those when the paper ended.
+fn lags(sitting: Sitting) -> List<Millis> {
+  var times = arrivals(sitting)
+  if times.size < sitting.paper.questions.size { times.push(sitting.length()) }
+  List.filled_by(times.size, passed => times[passed] - sitting.paper.time_for(passed))
+}
+
+// A point in a paper, at which `passed` questions were behind her.
+pub data Split { passed: Int, lag: Millis }
+
+// Her worst loss of time on a paper of `length` questions: where she was last on pace, where she
+// was first a whole question behind, and where she was furthest behind.
+pub data Slide { length: Int, start: Split, behind: Split, worst: Split }
+
+// Returns none if she was never a whole question behind.
+pub fn worst_slide(sitting: Sitting) -> Slide? {
+  late = lags(sitting)
+  splits = List.filled_by(late.size, passed => Split { passed, lag: late[passed] })
+  worst = try splits.max_by(split => split.lag)
+  start = try splits[..worst.passed].last_where(split => split.lag <= 0)
+  one_question = sitting.paper.time_for(1)
+  behind = try splits[start.passed..].first_where(split => split.lag >= one_question)
+  Slide { length: sitting.paper.questions.size, start, behind, worst }
+}
+
+// The checkpoints for a new paper. They come as far through it as the slide's three points came
+// through the last one. Without a slide, there's just one at halfway.
+pub fn checkpoints(slide: Slide?, length: Size, limit: Size) -> List<Checkpoint> {
+  require limit > 0
+
+  // An even pace meets each one exactly, with time still on the clock.
+  claim every point in result {
+    2 <= point.question <= length
+      and point.due == limit * (point.question - 1) / length
+      and point.due < limit
+  }
+
+  claim every i in 1..result.size { result[i - 1].question < result[i].question }
+
+  var points = List<Checkpoint>()
+  for (passed, cause) in places(slide, length) {
+    if not 0 < passed < length { continue }
+
+    // Where two fall together, the later has the more useful warning.
+    if points.last() is some(last) and last.question > passed {
+      points[points.size - 1].cause = cause
+    } else {
+      points.push(Checkpoint { question: passed + 1, due: limit * passed / length, cause })
+    }
+  }
+
+  points
+}
+
+fn places(slide: Slide?, length: Int) -> List<(Int, Cause)> {
+  last = slide else return [(length / 2, :halfway)]
+  [
+    (last.start.passed * length / last.length, :slowed),
+    (max(1, last.behind.passed * length / last.length), :fell_behind(last.behind.lag)),
+    (max(1, last.worst.passed * length / last.length), :furthest_behind(last.worst.lag)),
+  ]
+}
+
+// How late she was for a checkpoint, which is negative if she was early, and none until she's
+// there.
+pub fn lateness(sitting: Sitting, checkpoint: Checkpoint) -> Millis? {
+  (try arrivals(sitting).get(checkpoint.question - 1)) - checkpoint.due
+}
+
+// The percentage of the paper's marks that the clock didn't cost her.
+pub fn pacing_score(outcomes: [Outcome]) -> Int {
+  require outcomes.size > 0
+  claim if any outcome in outcomes { not outcome.is_reached } { result < 100 }
+
+  lost = tally(outcomes, :rushed) + tally(outcomes, :unreached)
+  100 * (outcomes.size - lost) / outcomes.size
+}
