@@ -35,9 +35,24 @@ pub fn Bank.drop_unused_topics(edit self) {
   @shares.retain((topic, share) => share > 0 or used.has(topic))
 }
 
-pub fn Bank.count_in(self, topic: Str) -> Int {
-  @questions.count((_, question) => question.topic == topic)
+pub fn Bank.examined_topics(self) -> List<Text> {
+  claim result.all_distinct(topic => topic)
+  claim every topic in result { @shares.has(topic) and @shares[topic] > 0 }
+  claim every topic, share in @shares { share == 0 or result.has(topic) }
+
+  @shares.keys().filter(topic => @shares[topic] > 0)
 }
+
+pub fn Bank.questions_in(self, topic: Str) -> List<Question> {
+  claim result.all_distinct(question => question.id)
+  claim every question in result {
+    question.topic == topic and @questions.get(question.id) == question
+  }
+
+  @questions.values().filter(question => question.topic == topic)
+}
+
+pub fn Bank.count_in(self, topic: Str) -> Int { @questions_in(topic).size }
 
 pub fn Bank.total_share(self) -> Percent {
   Percent.units(@shares.values().sum(share => share.units))

@@ -1,0 +1,62 @@
+// Decides how many questions the next paper takes from each topic.
+import ./apportion { Demand, cover_shortages, quotas }
+import ./bank { Bank, Share }
+import ./knowledge { Knowledge }
+
+// `due` is what the topic's share calls for, and `count` is what the paper gets.
+pub data Allotment { key topic: Text, share: Share, available: Int, due: Int, count: Int }
+
+pub fn Allotment.is_short(self) -> Bool { @available < @due }
+
+// `too_few` has the number of questions in the topics that have a share.
+pub type Refusal = no_shares | too_few(Int)
+
+pub fn allot(bank: Bank, knowledge: Knowledge, length: Size) -> List<Allotment> {
+  spec examined = bank.examined_topics()
+  spec whole = examined.sum(topic => bank.shares[topic].units)
+  claim succeeds == (examined.size > 0 and examined.sum(topic => bank.count_in(topic)) >= length)
+  claim if succeeds { result.map(row => row.topic) == examined }
+  claim if succeeds { result.sum(row => row.count) == length }
+  claim if succeeds {
+    every row in result {
+      row.available == bank.count_in(row.topic)
+        and 0 <= min(row.due, row.available) <= row.count <= row.available
+    }
+  }
+
+  // What's due is less than one question away from the official share.
+  claim if succeeds {
+    every row in result {
+      -whole < row.due * whole - length * bank.shares[row.topic].units < whole
+    }
+  }
+
+  // The paper never departs from what's due unless some topic is reported short.
+  claim if succeeds and not result.any(row => row.is_short()) {
+    every row in result { row.count == row.due }
+  }
+
+  topics = bank.examined_topics()
+  if topics.is_empty() { fail Refusal.no_shares }
+
+  // A topic that has no score yet counts as the weakest, so that it gets one.
+  demands = topics.map(topic => Demand {
+    weight: bank.shares[topic].units,
+    available: bank.count_in(topic),
+    strength: knowledge.score(bank.questions_in(topic)) else -1,
+  })
+
+  usable = demands.sum(demand => demand.available)
+  if usable < length { fail Refusal.too_few(usable) }
+
+  prove demands.sum(demand => demand.weight) == whole
+  due = quotas(demands, length)
+  counts = cover_shortages(demands, due)
+  List.filled_by(topics.size, i => Allotment {
+    topic: topics[i],
+    share: bank.shares[topics[i]],
+    available: demands[i].available,
+    due: due[i],
+    count: counts[i],
+  })
+}

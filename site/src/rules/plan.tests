@@ -1,0 +1,20 @@
+import ./fixtures { bank_of }
+
+fn counts(bank: Bank, length: Size) -> List<(Text, Int, Bool)> {
+  allot(bank, Knowledge([]), length).map(row => (row.topic, row.count, row.is_short()))
+}
+
+test "shares that don't add up to 100 are taken in proportion" {
+  expect counts(bank_of([("Law", 30, 9), ("Tax", 10, 9)]), 8)
+    == [("Law", 6, false), ("Tax", 2, false)]
+}
+
+test "a shortage is reported, and covered only by topics that are on the exam" {
+  bank = bank_of([("Law", 60, 4), ("Tax", 40, 9), ("Art", 0, 9)])
+  expect counts(bank, 10) == [("Law", 4, true), ("Tax", 6, false)]
+  expect counts(bank, 14) fails Refusal.too_few(13)
+}
+
+test "there's no paper without shares" {
+  expect counts(bank_of([("Law", 0, 9)]), 5) fails Refusal.no_shares
+}
