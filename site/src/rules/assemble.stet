@@ -1,0 +1,70 @@
+// Puts the next paper together.
+import random { Rng }
+import ./bank { Bank }
+import ./knowledge { Knowledge }
+import ./plan { allot }
+import ./question { Question }
+
+// Fails as `allot` does. The seed settles ties, and the order of the questions.
+pub fn draw_questions(bank: Bank, knowledge: Knowledge, length: Size, seed: Int) -> List<Question> {
+  claim if succeeds { result.size == length }
+  claim if succeeds { result.all_distinct(question => question.id) }
+  claim if succeeds {
+    every question in result { bank.questions.get(question.id) == question }
+  }
+
+  // The paper has just the counts that the plan showed her.
+  claim if allot(bank, knowledge, length) returns planned {
+    succeeds and every row in planned {
+      result.count(question => question.topic == row.topic) == row.count
+    }
+  }
+
+  rows = allot(bank, knowledge, length)
+  prove rows.all_distinct(row => row.topic)
+  var rng = random.new(seed), drawn = List<Question>()
+  for at, row in rows {
+    invariant drawn.all_distinct(question => question.id)
+    invariant every question in drawn { bank.questions.get(question.id) == question }
+    invariant every question in drawn {
+      every i in at..rows.size { question.topic != rows[i].topic }
+    }
+
+    invariant every i in 0..at {
+      drawn.count(question => question.topic == rows[i].topic) == rows[i].count
+    }
+
+    chosen = most_needed(bank.questions_in(row.topic), knowledge, row.count, edit rng)
+    prove every question in chosen {
+      question.topic == row.topic and bank.questions.get(question.id) == question
+    }
+
+    drawn.extend(chosen)
+  }
+
+  rng.shuffle(edit drawn)
+  drawn
+}
+
+// Her weak spots come first, then what she hasn't tried, then what she got right longest ago.
+fn most_needed(
+  questions: [Question],
+  knowledge: Knowledge,
+  count: Int,
+  edit rng: Rng,
+) -> List<Question> {
+  proved require 0 <= count <= questions.size and questions.all_distinct(question => question.id)
+  claim result.size == count and result.all_distinct(question => question.id)
+  claim every chosen in result { questions.has(chosen) }
+
+  // No question is left out in favor of one that she needs less.
+  claim every other in questions {
+    result.has(other)
+      or every chosen in result { Int(knowledge.need(chosen)) <= Int(knowledge.need(other)) }
+  }
+
+  var ranked = questions.list()
+  rng.shuffle(edit ranked)
+  ranked.sort_by(question => (Int(knowledge.need(question)), knowledge.recency(question)))
+  ranked[..count].list()
+}
