@@ -1,0 +1,54 @@
+// Reads the topic shares from an exam's outline.
+import unicode
+import ../rules/bank { Percent, Share }
+
+const digits = ascii_set("0123456789.")
+const separators = ascii_set(" \t:=,;|(-*")
+
+pub data TopicShare { topic: Text, share: Share }
+
+// Reads "Law: 30%", "2. Law (25-35%)" or "30% Law". A range stands for its middle.
+pub fn read_share(line: Str) -> TopicShare? {
+  plain =
+    unicode.trim(line).replace("–", "-").replace("—", "-").replace("•", "-").replace("%-", "-")
+  (before, after) = plain.cut_last('%')
+  (rest, share) = try trailing_range(before.trim())
+  name = if rest.is_blank() { after else "" } else { rest }
+  topic = without_numbering(name.trim_chars(separators))
+  if topic.is_empty() { none } else { TopicShare { topic, share } }
+}
+
+fn trailing_range(text: Str) -> (Str, Share)? {
+  (rest, high) = try trailing_number(text)
+  if rest.strip_suffix("-") is some(lower) and trailing_number(lower) is some((name, low)) {
+    return (name, try Share.of(Percent.units((low.units + high.units) / 2)))
+  }
+
+  (rest, high)
+}
+
+fn trailing_number(text: Str) -> (Str, Share)? {
+  rest = text.trim_end_chars(digits)
+
+  // The 6 of "IPv6" and the 5 of "12,5" aren't numbers of their own.
+  if not rest.is_empty() and rest.trim_end_chars(separators) == rest { return none }
+  if rest.strip_suffix(",")?.bytes.last() is some('0'..='9') { return none }
+  (rest, try Share.of(try Percent.read(text[rest.size..])))
+}
+
+// Drops the "2.", "2)" or "2.0" that an outline puts before a topic.
+fn without_numbering(name: Str) -> Str {
+  (first, some(rest)) = name.cut(' ') else return name
+  is_number = first.trim_suffix(")").trim_chars(digits).is_empty() and first.to_int() is none
+  if is_number { rest.trim() } else { name }
+}
+
+pub data Outline { shares: List<TopicShare>, unread: List<Text> }
+
+pub fn read_outline(text: Str) -> Outline {
+  lines = text.lines().filter(line => not line.is_blank())
+  Outline {
+    shares: lines.filter_map(line => read_share(line)),
+    unread: lines.filter(line => read_share(line) is none).map(line => "{line.trim()}"),
+  }
+}

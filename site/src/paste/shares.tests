@@ -1,0 +1,23 @@
+test "a share is read as outlines write it" {
+  line = each(
+    "Tax law: 30%",
+    "Tax law\t30",
+    "2. Tax law (25–35%)",
+    "2.0 Tax law 30 %",
+    "30% Tax law",
+    "• Tax law — 30%",
+    "Tax law (30% of scored content)",
+    "Tax law,30",
+    "Tax law 25%-35%",
+  )
+  expect read_share(line) == TopicShare { topic: "Tax law", share: 30 }
+}
+
+expect read_share("IPv6 12.5%") == TopicShare { topic: "IPv6", share: 12.5 }
+expect read_share("3 phase power: 5") == TopicShare { topic: "3 phase power", share: 5 }
+
+test "a line that lacks a topic or a share from 0 to 100 is handed back" {
+  outline = read_outline("Law 30%\n\nTax\n40%\nArt 101%\nIPv6\nMusic 12,5%")
+  expect outline.shares.size == 1
+    and outline.unread == ["Tax", "40%", "Art 101%", "IPv6", "Music 12,5%"]
+}
