@@ -1,0 +1,61 @@
+// A question as it was pasted, and what can be wrong with one.
+import ../rules/question { Question, id_for, max_options, option_for }
+import ./lines { classify }
+
+const default_topic = "General"
+
+pub table Fault   | advice: Str {
+  no_prompt       | "These options have no question above them."
+  too_few_options | "This needs at least two options, such as A) and B). If it's the start of a longer question, give it a number."
+  bad_options     | "The options should run A, B, C and so on, up to H, and none can be empty."
+  no_answer       | "No answer is marked. Put a * before the right option, or add a line such as Answer: B."
+  unknown_answer  | "The answer should be just one of this question's options."
+  several_answers | "More than one answer is marked, and a question can have only one."
+}
+
+pub data Problem { key line: Size, excerpt: Text, fault: Fault }
+
+// `answers` has each answer that was given for it, as a letter or as an option's text.
+pub data Draft {
+  line: Size,
+  topic: Text,
+  prompt: Text = "",
+  is_numbered: Bool = false,
+  options: List<Text> = [],
+  is_out_of_order: Bool = false,
+  answers: List<Text> = [],
+  explanation: Text = "",
+}
+
+pub fn Draft.question(self) -> Question {
+  prompt = @prompt.trim()
+  if @is_out_of_order or @options.size > max_options or @options.has("") { fail Fault.bad_options }
+  if @options.size < 2 { fail Fault.too_few_options }
+  if prompt.is_empty() { fail Fault.no_prompt }
+
+  marked = @answers.map(given => @option_named(given) else fail Fault.unknown_answer)
+  answer = marked.first() else fail Fault.no_answer
+  if marked.any(other => other != answer) { fail Fault.several_answers }
+
+  Question {
+    id: id_for(prompt, @options),
+    topic: if @topic.is_empty() { default_topic } else { @topic },
+    prompt,
+    options: @options,
+    answer,
+    explanation: @explanation.trim(),
+  }
+}
+
+// Reads "B", "Paris" or "B) Paris".
+fn Draft.option_named(self, given: Str) -> Int? {
+  if option_for(given.trim_chars(ascii_set("()."))) is some(position) and position < @options.size {
+    return position
+  }
+
+  if classify(given) is :option(position, text, _) and @options.get(position) == text {
+    return position
+  }
+
+  @options.find(given) else @options.find_where(option => option.equals_no_case_ascii(given))
+}

@@ -1,0 +1,51 @@
+// Tells what one line of pasted questions looks like, without regard to the lines around it.
+import ../rules/question { option_for }
+
+pub type Line =
+  | blank
+  | heading(Text)
+  | topic(Text)
+  | option(position: Int, text: Text, is_starred: Bool)
+  | answer(Text)
+  | explanation(Text)
+  | numbered(Text)
+  | prose
+
+pub fn classify(line: Str) -> Line {
+  if line.is_empty() { return :blank }
+  if line.starts_with("#")
+      and line.trim_start_chars(ascii_set("#")).strip_prefix(" ") is some(name) {
+    return :heading(name.trim())
+  }
+
+  labeled(line) else lettered(line) else numbered(line) else :prose
+}
+
+fn labeled(line: Str) -> Line? {
+  (label, some(rest)) = line.cut(':') else return none
+  match label.trim().lower_ascii() {
+    "topic" | "category" => :topic(rest.trim())
+    "answer" | "correct" | "correct answer" => :answer(rest.trim())
+    "why" | "explanation" | "rationale" => :explanation(rest.trim())
+    else => none
+  }
+}
+
+// Reads "B) text", "b. text" or "(B) text", with a star in front if it's the right one.
+fn lettered(line: Str) -> Line? {
+  (letter, text) = try split_marker(line.trim_prefix("*").trim_start().trim_prefix("("))
+  :option(try option_for(letter), text, line.starts_with("*"))
+}
+
+// Reads "7. text", "Q7: text" or "Question 7) text".
+fn numbered(line: Str) -> Line? {
+  (marker, text) = try split_marker(line)
+  _ = try marker.lower_ascii().trim_prefix("question ").trim_prefix("q").parse_digits(10)
+  :numbered(text)
+}
+
+// A marker has a space after it, which tells "3. Why" from "3.5 volts".
+fn split_marker(line: Str) -> (Str, Str)? {
+  (marker, some(rest)) = line.cut_in(ascii_set(").:")) else return none
+  if rest.is_empty() or rest.trim_start() != rest { (marker, rest.trim()) } else { none }
+}

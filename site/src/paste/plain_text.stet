@@ -1,0 +1,112 @@
+// Reads questions as people write them in a document.
+import unicode
+import ../rules/question { letter }
+import ./draft { Draft }
+import ./lines { Line, classify }
+import ./reading { Reading }
+import ./shares { read_share }
+
+// The part of a question that a line of prose would continue.
+type Part = prompt | option | explanation | nothing
+
+type Reader {
+  found: Reading = Reading {},
+  topic: Text = "",
+  draft: Draft? = none,
+  part: Part = :nothing,
+  follows_blank: Bool = true,
+  line: Size = 0,
+}
+
+pub fn read_plain_text(text: Str) -> Reading {
+  lines = text.lines()
+  var reader = Reader {}
+  for index, line in lines {
+    kind = classify(unicode.trim(line))
+    reader.line = index + 1
+    reader.read(line, kind, ends_paragraph: lines.get(index + 1)?.is_blank() else true)
+    reader.follows_blank = kind is :blank
+  }
+
+  reader.close_draft()
+  reader.found
+}
+
+fn Reader.read(edit self, line: Str, kind: Line, ends_paragraph: Bool = true) {
+  // A question may hold a numbered list, or code with comments.
+  is_in_prompt = @part is :prompt and not @follows_blank
+  match kind {
+    :blank => {}
+    :heading(_) | :numbered(_) if is_in_prompt => @read_prose(line)
+    :heading(name) => @begin_topic(name)
+    :topic(name) => @read_topic(name, ends_paragraph)
+    :numbered(prompt) => @begin_draft(prompt, is_numbered: true)
+    :option(position, text, is_starred) => @read_option(position, text, is_starred)
+    :answer(given) => @add(:nothing, (edit draft) => draft.answers.push(given))
+    :explanation(text) => @add(:explanation, (edit draft) => draft.explanation = copy text)
+    :prose => @read_prose(line)
+  }
+}
+
+// "Topic:" either labels the question that it's joined to, or heads those that follow.
+fn Reader.read_topic(edit self, name: Str, ends_paragraph: Bool) {
+  is_label = not @follows_blank
+    and @draft is some(open)
+    and (ends_paragraph or open.topic.is_empty() or open.answers.is_empty())
+  if not is_label { return @begin_topic(name) }
+  topic = @topic_named(name)
+  @add(:nothing, (edit draft) => draft.topic = copy topic)
+}
+
+fn Reader.begin_topic(edit self, name: Str) {
+  @close_draft()
+  @topic = @topic_named(name)
+}
+
+// A topic's name may have its share after it, which is noted.
+fn Reader.topic_named(edit self, name: Str) -> Text {
+  if not name.has('%') { return name }
+  entry = read_share(name) else return name
+  @found.shares.push(entry)
+  entry.topic
+}
+
+fn Reader.read_option(edit self, position: Int, text: Str, is_starred: Bool) {
+  @add(:option, (edit draft) => {
+    if position != draft.options.size { draft.is_out_of_order = true }
+    if is_starred { draft.answers.push(letter(position)) }
+    draft.options.push(text)
+  })
+}
+
+fn Reader.read_prose(edit self, line: Str) {
+  if edit @draft is some(draft) {
+    match (@part, @follows_blank) {
+      (:prompt, false) => return draft.prompt.add("\n{line.trim_end()}")
+      (:prompt, true) if draft.is_numbered => return draft.prompt.add("\n\n{line.trim_end()}")
+      (:option, false) => return draft.options[draft.options.size - 1].add(" {line.trim()}")
+      (:explanation, false) => return draft.explanation.add(" {line.trim()}")
+      else => {}
+    }
+  }
+
+  @begin_draft(line.trim())
+}
+
+fn Reader.begin_draft(edit self, prompt: Str, is_numbered: Bool = false) {
+  @close_draft()
+  @draft = Draft { line: @line, topic: @topic, prompt, is_numbered }
+  @part = :prompt
+}
+
+// A part that has no question above it begins a draft too, so that it's reported.
+fn Reader.add(edit self, part: Part, change: fn(edit Draft)) {
+  if @draft is none { @begin_draft("") }
+  if edit @draft is some(draft) { change(edit draft) }
+  @part = part
+}
+
+fn Reader.close_draft(edit self) {
+  if @draft.take() is some(draft) { @found.take_in(draft) }
+  @part = :nothing
+}

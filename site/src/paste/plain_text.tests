@@ -1,0 +1,57 @@
+import ./draft { Fault }
+
+fn summary(text: Str) -> List<Text> {
+  found = read_plain_text(text)
+  expect found.problems == []
+  found.questions.map(it => "{it.topic}|{it.prompt}|{it.options.join(",")}|{letter(it.answer)}")
+}
+
+fn faults(text: Str) -> List<(Int, Fault)> {
+  read_plain_text(text).problems.map(it => (Int(it.line), it.fault))
+}
+
+test "an answer can be starred, or given by its letter or its text" {
+  ending =
+    each("*B) no", "b. no\nAnswer: b", "(B) no\n\nANSWER: No", "B: no\r\nCorrect answer: B) no")
+  expect summary("Q1. Is it?\nA) yes\n{ending}") == ["General|Is it?|yes,no|B"]
+}
+
+test "a heading gives its topic and its share to the questions below it" {
+  text = "# Law (60%)\nOne?\n*A) x\nB) y\n\nTwo?\n*A) x\nB) y\nTopic: Part 2\nThree?\n*A) x\nB) y"
+  expect summary(text) == ["Law|One?|x,y|A", "Law|Two?|x,y|A", "Part 2|Three?|x,y|A"]
+  expect read_plain_text(text).shares.map(it => "{it.topic} {it.share}") == ["Law 60.00"]
+}
+
+test "a topic after a question belongs to that question" {
+  gap = each("\n", "\n\n")
+  expect summary(
+    "One?\nA) x\nB) y\nAnswer: A\nTopic: Law{gap}Two?\nA) x\nB) y\nAnswer: B\nTopic: Tax"
+  ) == ["Law|One?|x,y|A", "Tax|Two?|x,y|B"]
+}
+
+test "a numbered question can have paragraphs, lists and code" {
+  prompt = "Read this.\n\nif x:\n  # note\n1. First\n3.5 volts?"
+  expect summary("4. {prompt}\n\n*A) a long\noption\nB) y")
+    == ["General|{prompt}|a long option,y|A"]
+}
+
+test "an explanation runs to the next blank line" {
+  found = read_plain_text("One?\n*A) x\nB) y\nWhy: It is\nso.\n\nTwo?\n*A) x\nB) y")
+  expect found.questions.map(it => it.explanation) == ["It is so.", ""]
+}
+
+test "a bad question is reported by its line, and the rest are kept" {
+  text = "One?\nA) x\nB) y\n\nTwo?\n*A) x\nB) y\n\nA stray line\n\nThree?\n*A) x\n*B) y"
+  expect faults(text) == [(1, :no_answer), (9, :too_few_options), (11, :several_answers)]
+  expect read_plain_text(text).questions.size == 1
+}
+
+test "an answer that isn't exactly one option is never guessed at" {
+  answer = each("C", "A, B", "A and B", "AB", "A) y", "A. x, B. y", "")
+  expect faults("One?\nA) x\nB) y\nAnswer: {answer}") == [(1, :unknown_answer)]
+}
+
+expect faults("One?\n*A) x\nC) y") == [(1, :bad_options)]
+expect faults("*A) x\nB) y") == [(1, :no_prompt)]
+
+test "any text can be read without a panic" (text: Text) { _ = read_plain_text(text) }
