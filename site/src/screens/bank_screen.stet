@@ -1,0 +1,64 @@
+// The screen for adding questions, setting the shares and looking through the bank.
+import fields
+import extra/data_table { DataTable, column }
+import widgets/dialog
+import ../store
+import ./paste_form { PasteForm }
+
+pub view BankScreen() {
+  <title>"Question bank · Mock Exam"</title>
+  <header>
+    <hgroup>
+      <h1>"Question bank"</h1>
+      <p>
+        "{store.bank.questions.size.with_noun("question", "questions")} in {store.bank.shares.size.with_noun("topic", "topics")}, kept in this browser."
+      </p>
+    </hgroup>
+  </header>
+  <section class="panel"><h2>"Add questions"</h2><PasteForm/></section>
+  if not store.bank.questions.is_empty() {
+    <section class="panel"><h2>"In the bank"</h2><QuestionTable/></section>
+  }
+}
+
+// The answers are left out, so that looking through the bank doesn't spoil the next paper.
+pub data QuestionRow { id: Text, prompt: Text, topic: Text }
+pub QuestionRow is fields.Fields
+
+view QuestionTable() {
+  live rows = store.bank.questions.map((id, question) => QuestionRow {
+    id,
+    prompt: question.prompt,
+    topic: question.topic,
+  })
+
+  live columns = [
+    column("prompt", "Question", cell_class: "wrap"),
+    column("topic", "Topic", filter: true),
+  ]
+  live table = data_table.table(@rows, row => row.id, @columns, selectable: true)
+
+  action remove_selected() {
+    skip if running
+
+    ids = copy @table.selected
+    title = "Remove {ids.size.with_noun("question", "questions")}?"
+    if await dialog.confirm(
+      title,
+      detail: "Your reports stay as they are.",
+      accept: "Remove",
+      is_destructive: true,
+    ) {
+      @table.clear_selection()
+      store.remove_questions(ids)
+    }
+  }
+
+  <DataTable table={@table} label="Questions" class="questions">
+    view buttons() {
+      <button disabled={@table.selected.is_empty()} on.click={remove_selected()}>
+        "Remove selected"
+      </button>
+    }
+  </DataTable>
+}

@@ -1,0 +1,41 @@
+import test_tabs { css, open_tab }
+import ./steps { open_with_bank, questions_text }
+
+with test_tabs
+
+test "pasted questions join the bank, and are there after a reload" {
+  tab = open_with_bank(questions_text("Law", 60, 2) + questions_text("Tax", 40, 1))
+  expect tab.value("Questions to add") == "" and tab.is_disabled("Add to the bank")
+  tab.reload()
+  expect tab.texts(css(".questions td.wrap")) == ["Law 1?", "Law 2?", "Tax 1?"]
+  expect tab.is_visible("3 questions in 2 topics, kept in this browser.")
+}
+
+test "a paste with a mistake can be mended and added again, without repeats" {
+  text = questions_text("Law", 100, 1) + "Oops?\nA) x\nB) y"
+  tab = open_with_bank(text)
+  expect tab.has_text(css(".problems"), "Line 8: Oops? No answer is marked.")
+  tab.type("Questions to add", "{text}\nAnswer: B")
+  expect tab.texts(css(".found")) == ["Found 2 questions: Law 2"]
+  tab.click("Add to the bank")
+  expect tab.is_visible("Added 1 question. Updated 1 that the bank already had.")
+  expect tab.texts(css(".questions td.wrap")) == ["Law 1?", "Oops?"]
+}
+
+test "a dropped file is read into the box" {
+  tab = open_tab("/#bank")
+  tab.add_file("law.txt", "text/plain", questions_text("Law", 100, 3).bytes)
+  tab.drop_files(css(".drop-zone"), ["law.txt"])
+  expect tab.texts(css(".found")) == ["Found 3 questions: Law 3"]
+}
+
+test "questions are removed only once she has confirmed it" {
+  tab = open_with_bank(questions_text("Law", 100, 2))
+  tab.click("Select Law 1?")
+  tab.click("Remove selected")
+  tab.click("Cancel")
+  expect tab.count(css(".questions td.wrap")) == 2
+  tab.click("Remove selected")
+  tab.click("Remove")
+  expect tab.texts(css(".questions td.wrap")) == ["Law 2?"]
+}

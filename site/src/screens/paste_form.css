@@ -1,0 +1,17 @@
+.paste {
+  --code-min-height: 17rem;
+  --code-max-height: 26rem;
+  display: grid;
+  grid-template-columns: minmax(0, 1fr) 18rem;
+  gap: 1.5rem;
+  align-items: start;
+}
+
+aside { display: grid; gap: 0.5rem; font-size: 0.85rem; }
+aside h3 { font-size: 1rem; }
+aside pre { margin: 0; font-size: 0.75rem; line-height: 1.45; }
+.found { color: var(--success); font-weight: 600; }
+
+@media (width < 48rem) {
+  .paste { grid-template-columns: minmax(0, 1fr); }
+}

@@ -1,0 +1,111 @@
+// The box that questions are pasted into, which says what it has understood as she types.
+import icons { Icon }
+import uploads
+import extra/code_view
+import widgets/toasts
+import ../paste/plain_text { read_plain_text }
+import ../paste/reading { Reading }
+import ../store
+
+const max_problems_shown = 8
+const example = """
+  # Networking (35%)
+
+  Which port does HTTPS use?
+  A) 80
+  *B) 443
+  Why: Port 80 is for plain HTTP.
+
+  # Security (65%)
+
+  Which of these is a hash?
+  A) SHA-256
+  B) AES
+  Answer: A
+  """
+
+// It's kept here so that it's still there after a look at another screen.
+var pasted = ""
+
+action open_file(file: File) {
+  queue if running
+
+  text =
+    await Files.read_text(file) else return toasts.show("That file isn't plain text.", kind: :error)
+  @pasted = if @pasted.is_blank() { text } else { "{@pasted}\n\n{text}" }
+}
+
+pub view PasteForm() {
+  live found = read_plain_text(@pasted)
+  live lines = @pasted.lines().map(line => line.size)
+  live marks = @found.problems.map(problem => code_view.Mark {
+    line: problem.line,
+    start: 0,
+    end: @lines[problem.line - 1],
+  })
+
+  fn add() {
+    before = store.bank.questions.size
+    store.add_to_bank(@found)
+    added = store.bank.questions.size - before
+    repeats = @found.questions.size - added
+    updated = if repeats > 0 { " Updated {repeats} that the bank already had." } else { "" }
+    toasts.show("Added {added.with_noun("question", "questions")}.{updated}", kind: :success)
+
+    // Text that has problems stays, so that she can mend it and add it again.
+    if @found.problems.is_empty() { @pasted = "" }
+  }
+
+  <div class="paste">
+    <uploads.DropZone class="stack" on.files={for file in value { open_file(file) }}>
+      <code_view.CodeField
+        aria-label="Questions to add"
+        placeholder="Paste your questions here"
+        value={edit @pasted}
+        marks={@marks}
+      />
+      <Preview found={@found}/>
+      <div class="row">
+        <button class="primary" disabled={@found.questions.is_empty()} on.click={add()}>
+          "Add to the bank"
+        </button>
+        <uploads.FileButton
+          class="ghost"
+          accept=".txt,.md"
+          on.files={for file in value { open_file(file) }}
+        >
+          <Icon name={icons.file_up}/>"Open a file"
+        </uploads.FileButton>
+      </div>
+    </uploads.DropZone>
+    <aside>
+      <h3>"Write them like this"</h3>
+      <pre>{example}</pre>
+      <p class="muted">
+        "A heading gives the topic and its share of the exam. Numbers and explanations are optional."
+      </p>
+    </aside>
+  </div>
+}
+
+view Preview(found: Reading) {
+  if not found.questions.is_empty() {
+    topics = found.questions
+      .group_by(question => question.topic)
+      .map((topic, group) => "{topic} {group.size}")
+    <p class="found" role="status">
+      "Found {found.questions.size.with_noun("question", "questions")}: {topics.join(", ")}"
+    </p>
+  }
+  if not found.problems.is_empty() {
+    <div class="notice">
+      <strong>"{found.problems.size} will be left out"</strong>
+      <ul class="problems">
+        for problem in found.problems.first_items(max_problems_shown) {
+          <li>"Line {problem.line}: " <q>{problem.excerpt}</q> " {problem.fault.advice}"</li>
+        }
+      </ul>
+      if found.problems.size > max_problems_shown { <p>"The others are marked in the text."</p> }
+    </div>
+  }
+}
