@@ -10,12 +10,14 @@
 }
 
 body { background: var(--desk); }
-main.flow { max-width: 72rem; }
+main.flow { display: grid; grid-template-columns: minmax(0, 1fr); align-content: start; gap: 1.25rem; max-width: 72rem; }
+main.flow > *, .panel > * { margin-block: 0; }
 h1 { font-size: 2.2rem; line-height: 1.15; }
-h2 { font-size: 1.45rem; }
+h2 { font-family: var(--font-heading); font-size: 1.45rem; }
 
 /* A sheet of paper on the desk. */
 .panel {
+  --background: var(--card);
   display: grid;
   grid-template-columns: minmax(0, 1fr);
   align-content: start;

@@ -4,6 +4,7 @@ import extra/data_table { DataTable, column }
 import widgets/dialog
 import ../store
 import ./paste_form { PasteForm }
+import ./shares_form { SharesForm }
 
 pub view BankScreen() {
   <title>"Question bank · Mock Exam"</title>
@@ -16,6 +17,7 @@ pub view BankScreen() {
     </hgroup>
   </header>
   <section class="panel"><h2>"Add questions"</h2><PasteForm/></section>
+  if not store.bank.shares.is_empty() { <SharesForm/> }
   if not store.bank.questions.is_empty() {
     <section class="panel"><h2>"In the bank"</h2><QuestionTable/></section>
   }

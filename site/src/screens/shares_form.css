@@ -1,0 +1,6 @@
+.shares {
+  display: grid;
+  grid-template-columns: repeat(auto-fill, minmax(9rem, 1fr));
+  gap: 1rem;
+  align-items: end;
+}

@@ -1,0 +1,25 @@
+import test_tabs { css }
+import ./steps { open_with_bank, questions_text }
+
+with test_tabs
+
+test "a typed share changes the total, unless it's out of range" {
+  tab = open_with_bank(questions_text("Law", 60, 2) + questions_text("Tax", 40, 1))
+  expect tab.is_visible("These add up to 100%.")
+  for typed in ["12.5", "140"] {
+    tab.type("Share of Tax", typed)
+    tab.press("enter")
+    expect tab.is_visible("These add up to 72.5%, so papers will take them in proportion.")
+  }
+}
+
+test "a pasted outline replaces every share" {
+  tab = open_with_bank(questions_text("Law", 60, 2) + questions_text("Tax", 40, 1))
+  tab.click("Paste the exam's outline")
+  tab.type("One topic on each line", "1. law (70%)\nArt: 30%\nGood luck")
+  expect tab.texts(css(".outline li"))
+    == ["law: 70%, with 2 in the bank", "Art: 30%, with 0 in the bank", "Not understood: Good luck"]
+  tab.click("Replace the shares")
+  expect ["Law", "Tax", "Art"].map(topic => tab.value("Share of {topic}"))
+    == ["70.00", "0.00", "30.00"]
+}
