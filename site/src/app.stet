@@ -1,12 +1,47 @@
+import icons { Icon }
+import router
 import site
 import widgets/dialog
 import widgets/toasts
+import ./address { screen_at }
 import ./screens/bank_screen { BankScreen }
+import ./screens/next_paper { NextPaper }
 
 const config = site.Config { base: "./" }
 
+live screen = screen_at(router.fragment())
+
 view Page() {
-  <main class="flow"><BankScreen/></main>
+  <Desk/>
   <dialog.ConfirmDialog/>
   <toasts.ToastList/>
+}
+
+view Desk() {
+  // Each screen opens at its top, as it would if it were a page of its own.
+  task open_at_top {
+    restart on @screen
+
+    Window.scroll_to("desk")
+  }
+
+  <div class="shell" id="desk">
+    <header>
+      <a class="brand" href="#next"><Icon name={icons.timer}/>"Mock Exam"</a>
+      <nav>
+        <a href="#next" aria-current={if @screen is :next_paper { "page" }}>
+          <Icon name={icons.pencil_line}/>"Next paper"
+        </a>
+        <a href="#bank" aria-current={if @screen is :bank { "page" }}>
+          <Icon name={icons.library}/>"Question bank"
+        </a>
+      </nav>
+    </header>
+    <main class="flow">
+      match @screen {
+        :next_paper => <NextPaper/>
+        :bank => <BankScreen/>
+      }
+    </main>
+  </div>
 }

@@ -1,5 +1,8 @@
 // Steps for the page tests to share.
+import json
 import test_tabs { BrowserTab, css, open_tab }
+import ../paste/plain_text { read_plain_text }
+import ../rules/bank { Bank }
 
 // Each question is named as "Law 1?" is, and has the options "right", "wrong" and "worse".
 pub fn questions_text(topic: Str, share: Int, count: Int) -> Text {
@@ -16,4 +19,20 @@ pub fn open_with_bank(text: Str) -> BrowserTab {
   tab.type("Questions to add", text)
   tab.click("Add to the bank")
   tab
+}
+
+// Opens the first screen in a browser that has already saved these questions.
+pub fn return_with_bank(text: Str) -> BrowserTab {
+  var saved = Bank()
+  read_plain_text(text).add_to(edit saved)
+  tab = open_tab("/")
+  tab.store(:unsent, "bank", json.encode(saved))
+  tab.reload()
+  tab
+}
+
+// The text of each row of a table, with its cells divided by bars.
+pub fn table_rows(tab: BrowserTab, table: Str) -> List<Text> {
+  width = tab.count(css("{table} thead th"))
+  tab.texts(css("{table} tbody td")).chunks(width).list().map(cells => cells.join("|"))
 }

@@ -1,0 +1,38 @@
+import test_tabs { css, role }
+import ./steps { questions_text, return_with_bank, table_rows }
+
+with test_tabs
+
+const exam =
+  questions_text("Law", 60, 4) + questions_text("Tax", 40, 8) + questions_text("Art", 0, 9)
+
+test "the plan shows each topic's count, the pace and a checkpoint" {
+  tab = return_with_bank(exam)
+  tab.type(role(:field, "Questions"), "5")
+  tab.type("Minutes", "6")
+  expect table_rows(tab, ".topic-counts") == ["Law|60%|3|0|No score", "Tax|40%|2|0|No score"]
+  expect tab.is_visible("That's 1:12 for each question.")
+  expect tab.is_visible("Reach question 3 within 2:24")
+  expect tab.is_visible("Left out for having no share: Art.")
+  expect tab.count(css(".shortage")) == 0
+}
+
+test "a topic's shortage is reported, with what stands in for it" {
+  tab = return_with_bank(exam)
+  tab.type(role(:field, "Questions"), "10")
+  expect tab.texts(css(".shortage li")) == ["Law needs 6, and the bank has 4."]
+  expect tab.is_visible("To keep its length, it takes 2 more from Tax.")
+  expect table_rows(tab, ".topic-counts") == ["Law|60%|4|0|No score", "Tax|40%|6|0|No score"]
+}
+
+test "a bank that's too small is reported, and the paper can be shortened to fit" {
+  tab = return_with_bank(exam)
+  expect tab.is_visible("The bank is too small for this paper.")
+  tab.click("Shorten the paper to 12")
+  expect table_rows(tab, ".topic-counts") == ["Law|60%|4|0|No score", "Tax|40%|8|0|No score"]
+}
+
+test "a bank with no shares asks for them" {
+  tab = return_with_bank(questions_text("Law", 0, 30))
+  expect tab.is_visible("No topic has a share of the exam yet.")
+}

@@ -1,0 +1,72 @@
+// The next paper's topic counts, and any shortage in the bank.
+import fields
+import locale
+import extra/data_table { column }
+import ../rules/bank { Percent }
+import ../rules/plan { Allotment }
+import ../store
+import ../wording { percent }
+import ./score_meter { ScoreMeter }
+
+pub data PlanRow { topic: Text, share: Percent, score: Int?, count: Int, weak_spots: Int }
+pub PlanRow is fields.Fields
+
+fn row_for(allotment: Allotment) -> PlanRow {
+  questions = store.bank.questions_in(allotment.topic)
+  weak_spots = questions.count(question => store.knowledge.need(question).is_weak_spot())
+  PlanRow {
+    topic: allotment.topic,
+    share: allotment.share,
+    score: store.knowledge.score(questions),
+    count: allotment.count,
+    weak_spots: min(weak_spots, allotment.count),
+  }
+}
+
+pub view PlanTable(allotments: [Allotment]) {
+  live columns = [
+    column("topic", "Topic", cell_class: "wrap"),
+    column("share", "Exam share"),
+    column("count", "Questions"),
+    column("weak_spots", "Missed before"),
+    column("score", "Knowledge"),
+  ]
+  live table =
+    data_table.table(allotments.map(it => row_for(it)), row => row.topic, @columns, is_paged: false)
+  live left_out = store.bank.shares.filter((_, share) => share == 0).keys()
+
+  <section class="panel">
+    <h2>"What's on it"</h2>
+    <Shortages allotments={allotments}/>
+    <data_table.Table table={@table} label="Topics on the paper" class="topic-counts">
+      view cell(row, field) {
+        match field {
+          "share" => "{percent(row.share)}"
+          "score" => <ScoreMeter score={row.score}/>
+          else => "{@table.cell_text(row, field)}"
+        }
+      }
+    </data_table.Table>
+    if not @left_out.is_empty() {
+      <p class="muted">"Left out for having no share: {locale.list(@left_out)}."</p>
+    }
+  </section>
+}
+
+view Shortages(allotments: [Allotment]) {
+  if not allotments.any(row => row.is_short()) { return }
+
+  extras = allotments
+    .filter(row => row.count > row.due)
+    .map(row => "{row.count - row.due} more from {row.topic}")
+
+  <div class="notice shortage" role="alert">
+    <strong>"The bank is short, so this paper can't keep the exam's shares."</strong>
+    <ul>
+      for row in allotments if row.is_short() {
+        <li>"{row.topic} needs {row.due}, and the bank has {row.available}."</li>
+      }
+    </ul>
+    <p>"To keep its length, it takes {locale.list(extras)}."</p>
+  </div>
+}
