@@ -39,3 +39,45 @@ h2 { font-family: var(--font-heading); font-size: 1.45rem; }
 }
 
 .notice ul { margin: 0; padding-inline-start: 1.2rem; }
+
+.eyebrow { color: var(--muted-foreground); font-size: 0.85rem; font-weight: 600; }
+.prompt { white-space: pre-wrap; overflow-wrap: anywhere; }
+
+.legend { display: flex; flex-wrap: wrap; gap: 0.3rem 0.9rem; padding: 0; color: var(--muted-foreground); font-size: 0.8rem; }
+.legend li { display: flex; align-items: center; gap: 0.35rem; margin: 0; }
+
+/* The options look like those of an answer sheet, on the paper and in its report. */
+.options { display: grid; gap: 0.5rem; margin: 0; padding: 0; }
+
+.option {
+  --tone: var(--primary-text);
+  display: flex;
+  align-items: center;
+  justify-content: start;
+  gap: 0.75rem;
+  margin: 0;
+  padding: 0.35rem 0.6rem;
+  border: 1px solid var(--border);
+  border-radius: var(--radius);
+  text-align: start;
+  white-space: normal;
+  overflow-wrap: anywhere;
+}
+
+.option.chosen { border-color: var(--tone); background: color-mix(in srgb, var(--tone) 9%, transparent); }
+.option.chosen .bubble { border-color: var(--tone); background: var(--tone); color: var(--card); }
+
+.bubble {
+  --size: 1.8em;
+  position: relative;
+  display: inline-grid;
+  place-content: center;
+  flex: none;
+  width: var(--size);
+  height: var(--size);
+  min-height: 0;
+  border: 1.5px solid var(--input);
+  border-radius: 50%;
+  font-size: 0.9em;
+  font-weight: 600;
+}

@@ -4,6 +4,8 @@ import site
 import widgets/dialog
 import widgets/toasts
 import ./address { screen_at }
+import ./papers
+import ./room/exam_room { ExamRoom }
 import ./screens/bank_screen { BankScreen }
 import ./screens/next_paper { NextPaper }
 
@@ -12,7 +14,12 @@ const config = site.Config { base: "./" }
 live screen = screen_at(router.fragment())
 
 view Page() {
-  <Desk/>
+  // While a paper is under way it's all that shows, so that no report can give its answers away.
+  if papers.current is some(sitting) {
+    <ExamRoom key={sitting.number} sitting={sitting}/>
+  } else if not papers.is_loading {
+    <Desk/>
+  }
   <dialog.ConfirmDialog/>
   <toasts.ToastList/>
 }

@@ -1,13 +1,9 @@
-// What the page keeps in the browser. Every tab sees the same.
+// The bank and the paper's format, which the page keeps in the browser. Every tab sees the same.
 import json { Json }
 import storage
 import ./paste/reading { Reading }
 import ./paste/shares { TopicShare }
 import ./rules/bank { Bank, Share }
-import ./rules/knowledge { Knowledge }
-import ./rules/marking { mark }
-import ./rules/pace { worst_slide }
-import ./rules/sitting { Sitting }
 
 pub type Length = Int where 1 <= it <= 999, "A paper has from 1 to 999 questions."
 pub type Minutes = Int where 1 <= it <= 999, "A paper lasts from 1 to 999 minutes."
@@ -15,20 +11,13 @@ pub type Minutes = Int where 1 <= it <= 999, "A paper lasts from 1 to 999 minute
 pub data Format { length: Length = 20, minutes: Minutes = 20 }
 pub Format is Json
 
+pub fn Format.limit(self) -> Size { @minutes * 60_000 }
+
 live saved_bank = storage.slot("bank", Bank(), area: :unsent)
 live saved_format = storage.slot("format", Format {})
-live sittings = storage.records<Sitting>("sittings")
 
 pub live bank = @saved_bank.value
 pub live format = @saved_format.value
-
-// Oldest first.
-pub live finished =
-  @sittings.all.values().filter(it => it.ended is not none).sorted_by(it => it.number)
-
-pub live knowledge = Knowledge(@finished.flat_map(mark))
-pub live last_slide = if @finished.last() is some(last) { worst_slide(last) } else { none }
-pub live next_number = (@sittings.all.map((_, it) => it.number).max() else 0) + 1
 
 pub fn add_to_bank(found: Reading) { @saved_bank.change((edit it) => found.add_to(edit it)) }
 
@@ -54,3 +43,5 @@ pub fn replace_shares(shares: [TopicShare]) {
     it.drop_unused_topics()
   })
 }
+
+pub fn remember_format(chosen: Format) { @saved_format.set(chosen) }

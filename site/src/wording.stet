@@ -12,6 +12,9 @@ pub fn clock(time: Millis) -> Text {
   "{seconds / 3600}:{(seconds / 60 % 60).zero_pad(2)}:{(seconds % 60).zero_pad(2)}"
 }
 
+// A countdown rounds up, so that it shows 0:00 only when the time has gone.
+pub fn countdown(time: Millis) -> Text { clock(max(0, time).ceil_div(1000) * 1000) }
+
 pub fn reason_for(cause: Cause) -> Text {
   match cause {
     :halfway => "Halfway, at an even pace."

@@ -59,6 +59,10 @@ pub fn Sitting.ran_out(self) -> Bool { @ended == @paper.limit }
 // Where one question stands.
 pub data Standing { is_opened: Bool = false, choice: Int? = none, is_flagged: Bool = false }
 
+pub fn Standing.flag_toggle(self) -> Act {
+  if @is_flagged { :unflag } else { :flag }
+}
+
 // The answer sheet as it was at a moment, with an entry for each question.
 pub fn Sitting.sheet_at(self, moment: Millis) -> List<Standing> {
   var sheet = List.filled(@paper.questions.size, Standing {})

@@ -1,33 +1,39 @@
 // The screen that shows how the next paper will be made up, before she starts it.
+import ../papers
 import ../rules/pace { checkpoints }
 import ../rules/paper { Checkpoint }
 import ../rules/plan { Allotment, Refusal, allot }
-import ../store { Length, Minutes }
+import ../store { Format, Length, Minutes }
 import ../wording { clock, reason_for }
 import ./plan_table { PlanTable }
 
 type Preview = incomplete | refused(Refusal) | ready(List<Allotment>, List<Checkpoint>)
 
-fn preview_of(length: Length, minutes: Minutes) -> Preview {
-  rows = allot(store.bank, store.knowledge, length) catch refusal { return :refused(refusal) }
-  :ready(rows, checkpoints(store.last_slide, length, minutes * 60_000))
+fn preview_of(format: Format) -> Preview {
+  rows = allot(store.bank, papers.knowledge, format.length) catch refusal {
+    return :refused(refusal)
+  }
+
+  :ready(rows, checkpoints(papers.last_slide, format.length, format.limit()))
 }
 
 pub view NextPaper() {
   var length: Length? = store.format.length
   var minutes: Minutes? = store.format.minutes
-  live preview: Preview = if @length is some(length) and @minutes is some(minutes) {
-    preview_of(length, minutes)
+  live format = if @length is some(length) and @minutes is some(minutes) {
+    some(Format { length, minutes })
   } else {
-    :incomplete
+    none
   }
+
+  live preview = @format.map(it => preview_of(it)) else :incomplete
 
   <title>"Next paper · Mock Exam"</title>
   <header>
     <hgroup>
-      <h1>"Paper {store.next_number}"</h1>
+      <h1>"Paper {papers.next_number}"</h1>
       <p>
-        if store.finished.is_empty() {
+        if papers.finished.is_empty() {
           "Your first paper follows the exam's shares. The next ones will favor your weak spots too."
         } else {
           "It keeps the exam's shares, and fills each topic with your weak spots first."
@@ -42,9 +48,17 @@ pub view NextPaper() {
         <label>"Questions" <input inputmode="numeric" value={edit @length}/></label>
         <label>"Minutes" <input inputmode="numeric" value={edit @minutes}/></label>
       </div>
-      if @length is some(length) and @minutes is some(minutes) {
-        <p>"That's {clock(minutes * 60_000 / length)} for each question."</p>
+      if @format is some(format) {
+        <p>"That's {clock(format.limit() / format.length)} for each question."</p>
       }
+      <button
+        class="primary start"
+        disabled={@preview is not :ready(_, _)}
+        on.click={if @format is some(format) { papers.start(format) }}
+      >
+        "Start the clock"
+      </button>
+      <p class="muted">"There's no pause. The clock runs on if you reload or close the page."</p>
     </section>
     <div class="stack">
       match @preview {

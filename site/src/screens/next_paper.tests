@@ -28,6 +28,7 @@ test "a topic's shortage is reported, with what stands in for it" {
 test "a bank that's too small is reported, and the paper can be shortened to fit" {
   tab = return_with_bank(exam)
   expect tab.is_visible("The bank is too small for this paper.")
+  expect tab.is_disabled("Start the clock")
   tab.click("Shorten the paper to 12")
   expect table_rows(tab, ".topic-counts") == ["Law|60%|4|0|No score", "Tax|40%|8|0|No score"]
 }

@@ -2,6 +2,7 @@
 import fields
 import locale
 import extra/data_table { column }
+import ../papers
 import ../rules/bank { Percent }
 import ../rules/plan { Allotment }
 import ../store
@@ -13,11 +14,11 @@ pub PlanRow is fields.Fields
 
 fn row_for(allotment: Allotment) -> PlanRow {
   questions = store.bank.questions_in(allotment.topic)
-  weak_spots = questions.count(question => store.knowledge.need(question).is_weak_spot())
+  weak_spots = questions.count(question => papers.knowledge.need(question).is_weak_spot())
   PlanRow {
     topic: allotment.topic,
     share: allotment.share,
-    score: store.knowledge.score(questions),
+    score: papers.knowledge.score(questions),
     count: allotment.count,
     weak_spots: min(weak_spots, allotment.count),
   }

@@ -1,6 +1,6 @@
 // Steps for the page tests to share.
 import json
-import test_tabs { BrowserTab, css, open_tab }
+import test_tabs { BrowserTab, css, open_tab, role }
 import ../paste/plain_text { read_plain_text }
 import ../rules/bank { Bank }
 
@@ -35,4 +35,15 @@ pub fn return_with_bank(text: Str) -> BrowserTab {
 pub fn table_rows(tab: BrowserTab, table: Str) -> List<Text> {
   width = tab.count(css("{table} thead th"))
   tab.texts(css("{table} tbody td")).chunks(width).list().map(cells => cells.join("|"))
+}
+
+pub fn start_paper(tab: BrowserTab, length: Int, minutes: Int) {
+  tab.type(role(:field, "Questions"), "{length}")
+  tab.type("Minutes", "{minutes}")
+  tab.click("Start the clock")
+}
+
+pub fn hand_in(tab: BrowserTab) {
+  tab.click("Hand in")
+  tab.click("Hand it in")
 }

@@ -1,0 +1,73 @@
+// The papers that she has sat, and the one that she's sitting. Every tab sees the same.
+import router
+import storage
+import ./rules/assemble { draw_questions }
+import ./rules/knowledge { Knowledge }
+import ./rules/marking { mark }
+import ./rules/pace { checkpoints, worst_slide }
+import ./rules/paper { Paper }
+import ./rules/sitting { Act, Sitting }
+import ./rules/timer { Millis, Timer, advance }
+import ./store { Format }
+
+live sittings = storage.records<Sitting>("sittings")
+
+// The timer is saved every second. It's kept apart from the sitting so that one tab's tick can't
+// overwrite another tab's answer.
+live saved_timer = storage.slot<Timer?>("timer", none)
+
+pub live is_loading = @sittings.is_loading
+pub live current: Sitting? = @sittings.all.filter((_, it) => it.ended is none).values().first()
+pub live used = @saved_timer.value?.used else 0
+
+// Oldest first.
+pub live finished =
+  @sittings.all.values().filter(it => it.ended is not none).sorted_by(it => it.number)
+
+pub live knowledge = Knowledge(@finished.flat_map(mark))
+pub live last_slide = if @finished.last() is some(last) { worst_slide(last) } else { none }
+pub live next_number = (@sittings.all.map((_, it) => it.number).max() else 0) + 1
+
+pub fn start(format: Format) {
+  if @current is not none { return }
+  questions = draw_questions(store.bank, @knowledge, format.length, Random.below(1 << 30))
+  limit = format.limit()
+  made = Paper { questions, limit, checkpoints: checkpoints(@last_slide, format.length, limit) }
+  begun = Sitting(@next_number, made, Clock.now())
+  @sittings.set("{begun.number}", begun)
+  _ = read_clock(begun.started)
+  store.remember_format(format)
+  router.push("#paper-{begun.number}")
+}
+
+pub fn record(position: Int, act: Act) {
+  open = @current else return
+  time = read_clock(open.started)
+  @sittings.change("{open.number}", (edit it) => it.record(position, act, time))
+}
+
+pub fn hand_in() {
+  open = @current else return
+  time = read_clock(open.started)
+  @sittings.change("{open.number}", (edit it) => it.finish(time))
+  router.replace("#paper-{open.number}")
+}
+
+task keep_time {
+  run while @current is not none
+
+  while @current is some(open) {
+    time = read_clock(open.started)
+    if time >= open.paper.limit { hand_in() }
+    await sleep(Duration.from_ms(1000 - time % 1000))
+  }
+}
+
+fn read_clock(started: Moment) -> Millis {
+  now = Clock.now()
+  @saved_timer.change((edit saved) => {
+    advanced = advance(saved, started, now)
+    saved = advanced
+    advanced.used
+  })
+}

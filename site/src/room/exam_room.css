@@ -1,0 +1,50 @@
+.room { min-height: 100dvh; outline: none; }
+
+.room > header {
+  position: sticky;
+  top: 0;
+  z-index: 1;
+  display: grid;
+  grid-template-columns: 1fr auto 1fr;
+  align-items: center;
+  padding: 0.6rem max(1rem, 50% - 33rem);
+  border-bottom: 1px solid var(--border);
+  background: var(--card);
+}
+
+.room > header h1 { font-size: 1.3rem; }
+.room > header button { justify-self: end; }
+[role="timer"] { margin: 0; font-size: 2rem; font-weight: 700; font-variant-numeric: tabular-nums; }
+
+main {
+  display: grid;
+  grid-template-columns: minmax(0, 1fr) 20rem;
+  gap: 1.25rem;
+  align-items: start;
+  max-width: 68rem;
+  margin: auto;
+  padding: 1.5rem 1rem;
+}
+
+.sheet { display: grid; grid-template-columns: repeat(auto-fill, minmax(2.3rem, 1fr)); gap: 0.6rem; }
+.sheet .bubble { --size: 2.3rem; }
+.legend .bubble { --size: 0.9rem; }
+.answered { border-color: var(--primary); background: var(--primary); color: var(--primary-foreground); }
+.skipped { border-style: dashed; background: var(--accent); }
+[aria-current] { box-shadow: 0 0 0 2px var(--card), 0 0 0 4px var(--foreground); }
+
+.flagged::after {
+  content: "";
+  position: absolute;
+  top: -0.3rem;
+  right: -0.3rem;
+  width: 0.65rem;
+  height: 0.65rem;
+  border-radius: 50%;
+  outline: 2px solid var(--card);
+  background: var(--warning-mark);
+}
+
+@media (width < 52rem) {
+  main { grid-template-columns: minmax(0, 1fr); }
+}

@@ -1,0 +1,114 @@
+// The screen on which she sits a paper.
+import widgets/dialog
+import widgets/shortcuts { Command }
+import ../papers
+import ../rules/question { letter, max_options }
+import ../rules/sitting { Act, Sitting, Standing }
+import ../wording { countdown }
+import ./question_card { QuestionCard }
+
+const last_minute = 60_000
+
+fn commands(position: Int, standing: Standing) -> List<Command<(Int, Act)>> {
+  choices = List.filled_by(max_options, option => Command {
+    id: (position, Act.choose(option)),
+    label: "Choose {letter(option)}",
+    keys: letter(option).lower_ascii(),
+  })
+
+  choices + [
+    Command { id: (position - 1, Act.open), label: "Previous", keys: "left" },
+    Command { id: (position + 1, Act.open), label: "Next", keys: "right" },
+    Command { id: (position, standing.flag_toggle()), label: "Flag", keys: "m" },
+  ]
+}
+
+action ask_to_hand_in(sheet: List<Standing>) {
+  skip if running
+
+  blank = sheet.count(standing => standing.choice is none)
+  flagged = sheet.count(standing => standing.is_flagged)
+  detail = "You have {blank} unanswered and {flagged} flagged."
+  if await dialog.confirm(
+    "Hand in this paper?",
+    detail: detail,
+    accept: "Hand it in",
+    decline: "Keep going",
+  ) {
+    papers.hand_in()
+  }
+}
+
+// The time may run out, or another tab hand the paper in, while she's being asked.
+task withdraw_question {
+  run while papers.current is none
+
+  ask_to_hand_in.stop()
+}
+
+pub view ExamRoom(sitting: Sitting) {
+  var listener = shortcuts.Listener()
+  live position = sitting.latest().position
+  live sheet = sitting.sheet()
+  live left = sitting.paper.limit - papers.used
+
+  <div
+    class="room"
+    on.keydown={
+      if @listener.press(event, commands(@position, @sheet[@position])) is some((target, act)) {
+        papers.record(target, act)
+      }
+    }
+  >
+    <title>"Paper {sitting.number} · Mock Exam"</title>
+    <header>
+      <h1>"Paper {sitting.number}"</h1>
+      <p role="timer" aria-label="Time left" class.danger={@left <= last_minute}>
+        {countdown(@left)}
+      </p>
+      <button on.click={ask_to_hand_in(@sheet)}>"Hand in"</button>
+    </header>
+    <main>
+      <QuestionCard paper={sitting.paper} position={@position} standing={@sheet[@position]}/>
+      <aside class="stack">
+        <AnswerSheet sheet={@sheet} current={@position}/>
+      </aside>
+    </main>
+  </div>
+}
+
+view AnswerSheet(sheet: [Standing], current: Int) {
+  <nav class="panel" aria-label="Answer sheet">
+    <strong>
+      "{sheet.count(standing => standing.choice is not none)} of {sheet.size} answered"
+    </strong>
+    <div class="sheet">
+      for position, standing in sheet key position {
+        <button
+          class="plain bubble {state_of(standing)}"
+          class.flagged={standing.is_flagged}
+          aria-label="Question {position + 1}, {state_of(standing)}{if standing.is_flagged { ", flagged" } else { "" }}"
+          aria-current={if position == current { "step" }}
+          on.click={papers.record(position, :open)}
+        >
+          "{position + 1}"
+        </button>
+      }
+    </div>
+    <ul class="legend">
+      <li><span class="bubble answered"></span>"Answered"</li>
+      <li><span class="bubble skipped"></span>"Skipped"</li>
+      <li><span class="bubble flagged"></span>"Flagged"</li>
+    </ul>
+  </nav>
+}
+
+fn state_of(standing: Standing) -> Literal {
+  if standing.choice is not none {
+    "answered"
+  } else if standing.is_opened {
+    "skipped"
+  } else {
+    "unseen"
+  }
+}

@@ -1,0 +1,85 @@
+import test_tabs { BrowserTab, css, open_tab, wait }
+import ../screens/steps { hand_in, questions_text, return_with_bank, start_paper }
+
+with test_tabs
+
+fn begin() -> BrowserTab {
+  tab = return_with_bank(questions_text("Law", 100, 4))
+  start_paper(tab, 4, 2)
+  tab
+}
+
+fn time_left(tab: BrowserTab) -> Text { tab.texts(css("[role=timer]")).join("") }
+
+test "she can answer, flag, skip and come back, and a reload loses none of it" {
+  tab = begin()
+  tab.click("B wrong")
+  tab.click("Flag")
+  tab.click("Next")
+  tab.click("Skip")
+  tab.reload()
+  expect tab.is_visible("Question 3 of 4") and tab.is_visible("1 of 4 answered")
+  expect tab.is_visible("Question 2, skipped") and tab.is_visible("Question 4, unseen")
+  tab.click("Question 1, answered, flagged")
+  expect tab.texts(css(".chosen .bubble")) == ["B"]
+  tab.click("Clear")
+  tab.click("Flag")
+  expect tab.is_visible("Question 1, skipped")
+}
+
+test "the keys answer, flag and move, and stop at the paper's edges" {
+  tab = begin()
+  for key in ["left", "c", "d", "m"] { tab.press(key) }
+  expect tab.texts(css(".chosen .bubble")) == ["C"]
+  for _ in 0..5 { tab.press("right") }
+  expect tab.is_visible("Question 4 of 4") and tab.is_visible("Question 1, answered, flagged")
+}
+
+test "neither a reload, a closed tab nor a lost timer buys time" {
+  tab = begin()
+  expect time_left(tab) == "2:00"
+  wait(30s)
+  tab.reload()
+  expect time_left(tab) == "1:30"
+  tab.close()
+  wait(45s)
+  again = open_tab("/")
+  expect time_left(again) == "0:45"
+  again.store(:local, "timer", none)
+  again.reload()
+  expect time_left(again) == "0:45"
+}
+
+test "a paper whose time ran out while the page was closed is over" {
+  begin().close()
+  wait(3m)
+  expect time_left(open_tab("/")) == ""
+}
+
+test "a second tab shows the same paper, whatever its address" {
+  tab = begin()
+  wait(10s)
+  other = open_tab("/#bank")
+  expect time_left(other) == "1:50"
+  other.click("A right")
+  tab.click("Next")
+  tab.click("C worse")
+  wait(2s)
+  expect other.is_visible("2 of 4 answered") and time_left(tab) == "1:48"
+  hand_in(other)
+  expect time_left(tab) == ""
+}
+
+test "the clock runs while she's asked about handing in, and the bell ends the question" {
+  tab = begin()
+  tab.click("A right")
+  tab.click("Flag")
+  tab.click("Hand in")
+  expect tab.is_visible("You have 3 unanswered and 1 flagged.")
+  tab.click("Keep going")
+  tab.click("Hand in")
+  wait(119s)
+  expect time_left(tab) == "0:01"
+  wait(1s)
+  expect time_left(tab) == "" and not tab.is_visible("Keep going")
+}

@@ -1,0 +1,66 @@
+// The question that she's on, with its options and the ways to move on.
+import icons { Icon }
+import widgets/shortcuts { KeyCaps }
+import ../papers { record }
+import ../rules/paper { Paper }
+import ../rules/question { letter }
+import ../rules/sitting { Standing }
+
+pub view QuestionCard(paper: Paper, position: Int, standing: Standing) {
+  live shown = paper.questions[position]
+
+  <section class="panel">
+    <header>
+      <p class="eyebrow">"Question {position + 1} of {paper.questions.size}"</p>
+      <button
+        class="flag"
+        aria-pressed={standing.is_flagged}
+        on.click={record(position, standing.flag_toggle())}
+      >
+        <Icon name={icons.flag}/>"Flag"
+      </button>
+    </header>
+    <h2 class="prompt" aria-live="polite">{@shown.prompt}</h2>
+    <div class="options" key={position} role="group" aria-label="Options">
+      for option, text in @shown.options key option {
+        <button
+          class="plain option"
+          class.chosen={standing.choice == option}
+          aria-pressed={standing.choice == option}
+          on.click={record(position, :choose(option))}
+        >
+          <span class="bubble">{letter(option)}</span>
+          " "
+          <span>{text}</span>
+        </button>
+      }
+    </div>
+    <div class="row">
+      <button disabled={position == 0} on.click={record(position - 1, :open)}>
+        <Icon name={icons.arrow_left}/>"Back"
+      </button>
+      <button class="ghost" disabled={standing.choice is none} on.click={record(position, :clear)}>
+        "Clear"
+      </button>
+      <button
+        class="end"
+        class.primary={standing.choice is not none}
+        disabled={position == paper.questions.size - 1}
+        on.click={record(position + 1, :open)}
+      >
+        if standing.choice is none { "Skip" } else { "Next" }
+        <Icon name={icons.arrow_right}/>
+      </button>
+    </div>
+    <ul class="legend wide-only">
+      <li>
+        <KeyCaps keys="a"/>
+        "to"
+        <KeyCaps keys={letter(@shown.options.size - 1).lower_ascii()}/>
+        "Answer"
+      </li>
+      <li><KeyCaps keys="left"/><KeyCaps keys="right"/>"Move"</li>
+      <li><KeyCaps keys="m"/>"Flag"</li>
+    </ul>
+  </section>
+}
