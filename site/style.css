@@ -81,3 +81,8 @@ h2 { font-family: var(--font-heading); font-size: 1.45rem; }
   font-size: 0.9em;
   font-weight: 600;
 }
+
+.checkpoints { display: grid; gap: 0.75rem; padding: 0; list-style: none; }
+.checkpoints li { display: grid; margin: 0; padding-inline-start: 0.8rem; border-inline-start: 3px solid var(--primary-text); }
+.checkpoints .met { border-color: var(--success-mark); color: var(--success); }
+.checkpoints .missed { border-color: var(--destructive); color: var(--destructive); }

@@ -5,6 +5,7 @@ import ../papers
 import ../rules/question { letter, max_options }
 import ../rules/sitting { Act, Sitting, Standing }
 import ../wording { countdown }
+import ./checkpoint_list { CheckpointList }
 import ./question_card { QuestionCard }
 
 const last_minute = 60_000
@@ -71,6 +72,12 @@ pub view ExamRoom(sitting: Sitting) {
     <main>
       <QuestionCard paper={sitting.paper} position={@position} standing={@sheet[@position]}/>
       <aside class="stack">
+        if not sitting.paper.checkpoints.is_empty() {
+          <section class="panel">
+            <strong>"Pace checkpoints"</strong>
+            <CheckpointList sitting={sitting} used={papers.used}/>
+          </section>
+        }
         <AnswerSheet sheet={@sheet} current={@position}/>
       </aside>
     </main>

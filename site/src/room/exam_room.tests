@@ -83,3 +83,21 @@ test "the clock runs while she's asked about handing in, and the bell ends the q
   wait(1s)
   expect time_left(tab) == "" and not tab.is_visible("Keep going")
 }
+
+test "a checkpoint counts down, falls overdue, and then keeps how late she was" {
+  tab = begin()
+  wait(20s)
+  expect tab.texts(css(".waiting > span")) == ["Question 3: due in 0:40"]
+  wait(45s)
+  expect tab.texts(css(".missed > span")) == ["Question 3: 0:05 overdue"]
+  for _ in 0..2 { tab.click("Skip") }
+  wait(10s)
+  expect tab.texts(css(".missed > span")) == ["Question 3: 0:05 late"]
+}
+
+test "a checkpoint that's met says how much she had to spare" {
+  tab = begin()
+  wait(20s)
+  for _ in 0..2 { tab.click("Skip") }
+  expect tab.texts(css(".met > span")) == ["Question 3: 0:40 to spare"]
+}

@@ -3,9 +3,6 @@
 .format input { width: 100%; font-size: 1.3rem; }
 .start { min-height: 3rem; font-size: 1.1rem; }
 
-.checkpoints { display: grid; gap: 0.75rem; padding: 0; list-style: none; }
-.checkpoints li { display: grid; margin: 0; padding-inline-start: 0.8rem; border-inline-start: 3px solid var(--primary-text); }
-
 @media (width < 60rem) {
   .plan { grid-template-columns: minmax(0, 1fr); }
 }
