@@ -86,3 +86,12 @@ h2 { font-family: var(--font-heading); font-size: 1.45rem; }
 .checkpoints li { display: grid; margin: 0; padding-inline-start: 0.8rem; border-inline-start: 3px solid var(--primary-text); }
 .checkpoints .met { border-color: var(--success-mark); color: var(--success); }
 .checkpoints .missed { border-color: var(--destructive); color: var(--destructive); }
+
+/* Each verdict has one color, wherever it's drawn. */
+.is-right { --verdict: light-dark(#24805a, #62c596); }
+.is-unknown { --verdict: light-dark(#3a5cc4, #8aa6f7); }
+.is-rushed { --verdict: light-dark(#c2610a, #f3a74e); }
+.is-second_guessed { --verdict: light-dark(#b5327f, #f087c3); }
+.is-unreached { --verdict: light-dark(#78736b, #9c978e); }
+
+.swatch { width: 0.8rem; height: 0.8rem; border-radius: 3px; background: var(--verdict); }

@@ -5,7 +5,9 @@ import widgets/dialog
 import widgets/toasts
 import ./address { screen_at }
 import ./papers
+import ./report/report { Report, SavedReport }
 import ./room/exam_room { ExamRoom }
+import ./sample/sample
 import ./screens/bank_screen { BankScreen }
 import ./screens/next_paper { NextPaper }
 
@@ -48,6 +50,8 @@ view Desk() {
       match @screen {
         :next_paper => <NextPaper/>
         :bank => <BankScreen/>
+        :report(number) => <SavedReport key={number} number={number}/>
+        :example => <Report title="An example paper" sitting={sample.example_sitting()}/>
       }
     </main>
   </div>

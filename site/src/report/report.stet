@@ -1,0 +1,37 @@
+// The report on a paper that's over.
+import icons { Icon }
+import ../papers
+import ../rules/marking { mark }
+import ../rules/sitting { Sitting }
+import ../wording { clock }
+import ./summary { Summary }
+
+pub view SavedReport(number: Int) {
+  if papers.finished.first_where(it => it.number == number) is some(found) {
+    <Report title="Paper {number}" sitting={found}/>
+  } else {
+    <p class="empty">"This browser has no paper {number}."</p>
+  }
+}
+
+pub view Report(title: Str, sitting: Sitting) {
+  live outcomes = mark(sitting)
+
+  <title>"{title} · Mock Exam"</title>
+  <header>
+    <hgroup>
+      <h1>"{title}, marked"</h1>
+      <p>
+        if sitting.ran_out() {
+          "The time ran out at {clock(sitting.paper.limit)}."
+        } else {
+          "Handed in after {clock(sitting.length())} of {clock(sitting.paper.limit)}."
+        }
+      </p>
+    </hgroup>
+    <a class="button primary" href="#next">
+      "Plan your next paper"<Icon name={icons.arrow_right}/>
+    </a>
+  </header>
+  <Summary outcomes={@outcomes}/>
+}

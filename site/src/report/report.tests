@@ -1,0 +1,37 @@
+import test_tabs { css, open_tab, wait }
+import ../screens/steps { hand_in, questions_text, return_with_bank, start_paper }
+
+with test_tabs
+
+test "the example's marks are divided by cause" {
+  tab = open_tab("/#example")
+  expect tab.is_visible("You lost 6 marks: 1 to not knowing, and 5 to technique.")
+  expect tab.texts(css(".causes strong"))
+    == ["1 Didn't know", "2 Rushed", "1 Second-guessed", "2 Never reached"]
+  expect tab.texts(css(".marks span")) == ["6", "1", "2", "1", "2"]
+
+  // Knowledge is six and a half, out of eight considered answers and two quarters for hurried ones.
+  expect tab.texts(css(".figures dd")) == ["6 of 12", "76%", "66%"]
+}
+
+test "questions that she never reached cost pacing, and not knowledge" {
+  tab = return_with_bank(questions_text("Law", 100, 4))
+  start_paper(tab, 4, 1)
+  tab.click("A right")
+  wait(1m)
+  expect tab.is_visible("The time ran out at 1:00.")
+  expect tab.texts(css(".figures dd")) == ["1 of 4", "100%", "25%"]
+}
+
+test "a paper that's handed in at once still has a report" {
+  tab = return_with_bank(questions_text("Law", 100, 1))
+  start_paper(tab, 1, 1)
+  hand_in(tab)
+  tab.reload()
+  expect tab.is_visible("Handed in after 0:00 of 1:00.")
+  expect tab.texts(css(".figures dd")) == ["0 of 1", "None", "0%"]
+}
+
+test "an address for a paper that isn't here says so" {
+  expect open_tab("/#paper-7").is_visible("This browser has no paper 7.")
+}
