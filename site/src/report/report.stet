@@ -4,6 +4,7 @@ import ../papers
 import ../rules/marking { mark }
 import ../rules/sitting { Sitting }
 import ../wording { clock }
+import ./replay { Replay }
 import ./summary { Summary }
 
 pub view SavedReport(number: Int) {
@@ -15,6 +16,7 @@ pub view SavedReport(number: Int) {
 }
 
 pub view Report(title: Str, sitting: Sitting) {
+  var moment = sitting.length()
   live outcomes = mark(sitting)
 
   <title>"{title} · Mock Exam"</title>
@@ -34,4 +36,5 @@ pub view Report(title: Str, sitting: Sitting) {
     </a>
   </header>
   <Summary outcomes={@outcomes}/>
+  <Replay sitting={sitting} outcomes={@outcomes} moment={edit @moment}/>
 }
