@@ -29,6 +29,8 @@ h2 { font-family: var(--font-heading); font-size: 1.45rem; }
   background: var(--card);
 }
 
+.pair { display: grid; grid-template-columns: repeat(auto-fit, minmax(min(22rem, 100%), 1fr)); gap: 1.25rem; }
+
 .notice {
   display: grid;
   justify-items: start;

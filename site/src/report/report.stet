@@ -6,6 +6,8 @@ import ../rules/sitting { Sitting }
 import ../wording { clock }
 import ./replay { Replay }
 import ./summary { Summary }
+import ./changes
+import ./pace_notes
 
 pub view SavedReport(number: Int) {
   if papers.finished.first_where(it => it.number == number) is some(found) {
@@ -37,4 +39,14 @@ pub view Report(title: Str, sitting: Sitting) {
   </header>
   <Summary outcomes={@outcomes}/>
   <Replay sitting={sitting} outcomes={@outcomes} moment={edit @moment}/>
+  <div class="pair">
+    <changes.Changes
+      outcomes={@outcomes}
+      on.show={
+        @moment = value
+        Window.scroll_to("replay")
+      }
+    />
+    <pace_notes.PaceNotes sitting={sitting} outcomes={@outcomes}/>
+  </div>
 }

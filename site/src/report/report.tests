@@ -35,3 +35,22 @@ test "a paper that's handed in at once still has a report" {
 test "an address for a paper that isn't here says so" {
   expect open_tab("/#paper-7").is_visible("This browser has no paper 7.")
 }
+
+test "each changed answer says what it did, and leads to its moment in the replay" {
+  tab = open_tab("/#example")
+  expect tab.is_visible("Your 2 changes gained 1 mark and lost 1.")
+  expect tab.texts(css(".changes .badge, .changes strong, .changes small")) == [
+    "+1", "Question 5", "Her private key → His public key",
+    "−1", "Question 2", "Availability → Integrity",
+  ]
+  tab.click("See 4:05")
+  expect tab.is_visible("At 4:05 · Question 5")
+}
+
+test "the pace notes say where she fell behind, and what took longest" {
+  expect open_tab("/#example").texts(css(".pace p, .pace li")) == [
+    "An even pace was 0:40 a question. You were furthest behind it after 6 questions, by 2:05.",
+    "You spent longest on question 4 (2:21), question 2 (1:18), and question 5 (1:05).",
+    "Question 7: 2:05 late",
+  ]
+}
