@@ -5,7 +5,9 @@ import ../rules/marking { mark }
 import ../rules/sitting { Sitting }
 import ../wording { clock }
 import ./replay { Replay }
+import ./review { Review }
 import ./summary { Summary }
+import ./topic_table { TopicTable }
 import ./changes
 import ./pace_notes
 
@@ -49,4 +51,6 @@ pub view Report(title: Str, sitting: Sitting) {
     />
     <pace_notes.PaceNotes sitting={sitting} outcomes={@outcomes}/>
   </div>
+  <TopicTable outcomes={@outcomes}/>
+  <Review outcomes={@outcomes}/>
 }

@@ -1,5 +1,5 @@
 import test_tabs { css, open_tab, wait }
-import ../screens/steps { hand_in, questions_text, return_with_bank, start_paper }
+import ../screens/steps { hand_in, questions_text, return_with_bank, start_paper, table_rows }
 
 with test_tabs
 
@@ -53,4 +53,21 @@ test "the pace notes say where she fell behind, and what took longest" {
     "You spent longest on question 4 (2:21), question 2 (1:18), and question 5 (1:05).",
     "Question 7: 2:05 late",
   ]
+}
+
+test "each topic has its marks and its knowledge score" {
+  expect table_rows(open_tab("/#example"), ".by-topic") == [
+    "Databases|1|0|1|0|0|80%", "Hardware|1|0|1|0|0|80%", "Networking|2|1|0|0|1|67%",
+    "Security|2|0|0|1|1|83%",
+  ]
+}
+
+test "the review can show just one kind of question, with the reason for each verdict" {
+  tab = open_tab("/#example")
+  expect tab.count(css(".entry")) == 12
+  tab.click("Rushed (2)")
+  expect tab.texts(css(".entry summary .bubble")) == ["9", "10"]
+  expect tab.texts(css(".entry .chosen .bubble")) == ["D", "A"]
+  expect tab.texts(css(".entry .correct .bubble")) == ["C", "B"]
+  expect tab.texts(css(".account"))[0] == "Hardware. You gave it 0:07, and it needed about 0:09."
 }

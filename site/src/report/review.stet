@@ -1,0 +1,64 @@
+// Every question of a paper with its answer, and the reason for its verdict.
+import widgets/tabs
+import ../rules/marking { Outcome, Verdict, fair_time, tally }
+import ../wording { clock, countdown }
+import ./marked_options { MarkedOptions }
+
+pub view Review(outcomes: [Outcome]) {
+  var only: Verdict? = none
+  live filters: List<Verdict?> =
+    [none] + Verdict.all.filter(it => tally(outcomes, it) > 0).map(it => some(it))
+
+  <section class="panel">
+    <h2>"Go over the questions"</h2>
+    <tabs.Tabs
+      id="review"
+      aria-label="Which questions"
+      items={@filters}
+      selected={@only}
+      on.select={@only = value}
+    >
+      view label(filter) {
+        if filter is some(verdict) {
+          "{verdict.label} ({tally(outcomes, verdict)})"
+        } else {
+          "All ({outcomes.size})"
+        }
+      }
+    </tabs.Tabs>
+    <tabs.Panel id="review">
+      for outcome in outcomes if @only is none or @only == outcome.verdict() {
+        <Entry key={@only is none} outcome={outcome} starts_open={@only is not none}/>
+      }
+    </tabs.Panel>
+  </section>
+}
+
+view Entry(outcome: Outcome, starts_open: Bool) {
+  <details class="entry is-{outcome.verdict().name}" open={starts_open}>
+    <summary>
+      <span class="bubble">"{outcome.position + 1}"</span>
+      <span class="prompt">{outcome.question.prompt}</span>
+      <span class="verdict">{outcome.verdict().label}</span>
+    </summary>
+    <div class="body">
+      <MarkedOptions question={outcome.question} choice={outcome.choice()}/>
+      <div class="stack">
+        if not outcome.question.explanation.is_empty() { <p>{outcome.question.explanation}</p> }
+        <p class="muted account">"{outcome.question.topic}. {account_of(outcome)}"</p>
+      </div>
+    </div>
+  </details>
+}
+
+fn account_of(outcome: Outcome) -> Text {
+  gave = "You gave it {clock(outcome.spent)}"
+  match outcome.verdict() {
+    :right | :unknown => "{gave}."
+    :rushed if outcome.is_hurried() =>
+      "{gave}, and it needed about {countdown(fair_time(outcome.question))}."
+    :rushed => "{gave}, and then the time ran out."
+    :second_guessed => "{gave}, and had the right answer for a while."
+    :unreached => "You never opened it."
+  }
+}
