@@ -10,6 +10,7 @@ import ./room/exam_room { ExamRoom }
 import ./sample/sample
 import ./screens/bank_screen { BankScreen }
 import ./screens/next_paper { NextPaper }
+import ./screens/progress { Progress }
 
 const config = site.Config { base: "./" }
 
@@ -41,6 +42,9 @@ view Desk() {
         <a href="#next" aria-current={if @screen is :next_paper { "page" }}>
           <Icon name={icons.pencil_line}/>"Next paper"
         </a>
+        <a href="#progress" aria-current={if @screen is :progress | :report(_) { "page" }}>
+          <Icon name={icons.chart_no_axes_gantt}/>"Progress"
+        </a>
         <a href="#bank" aria-current={if @screen is :bank { "page" }}>
           <Icon name={icons.library}/>"Question bank"
         </a>
@@ -49,6 +53,7 @@ view Desk() {
     <main class="flow">
       match @screen {
         :next_paper => <NextPaper/>
+        :progress => <Progress/>
         :bank => <BankScreen/>
         :report(number) => <SavedReport key={number} number={number}/>
         :example => <Report title="An example paper" sitting={sample.example_sitting()}/>

@@ -53,6 +53,8 @@ pub fn hand_in() {
   router.replace("#paper-{open.number}")
 }
 
+pub fn delete(number: Int) { @sittings.remove("{number}") }
+
 task keep_time {
   run while @current is not none
 

@@ -8,8 +8,8 @@ import ./replay { Replay }
 import ./review { Review }
 import ./summary { Summary }
 import ./topic_table { TopicTable }
-import ./changes
-import ./pace_notes
+import ./changes { Changes }
+import ./pace_notes { PaceNotes }
 
 pub view SavedReport(number: Int) {
   if papers.finished.first_where(it => it.number == number) is some(found) {
@@ -42,14 +42,14 @@ pub view Report(title: Str, sitting: Sitting) {
   <Summary outcomes={@outcomes}/>
   <Replay sitting={sitting} outcomes={@outcomes} moment={edit @moment}/>
   <div class="pair">
-    <changes.Changes
+    <Changes
       outcomes={@outcomes}
       on.show={
         @moment = value
         Window.scroll_to("replay")
       }
     />
-    <pace_notes.PaceNotes sitting={sitting} outcomes={@outcomes}/>
+    <PaceNotes sitting={sitting} outcomes={@outcomes}/>
   </div>
   <TopicTable outcomes={@outcomes}/>
   <Review outcomes={@outcomes}/>

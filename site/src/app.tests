@@ -1,0 +1,60 @@
+// Follows a candidate from one paper to the next.
+import test_tabs { BrowserTab, css, role, wait }
+import ./screens/steps { hand_in, questions_text, return_with_bank, start_paper, table_rows }
+
+with test_tabs
+
+const exam = questions_text("Law", 50, 9) + questions_text("Tax", 50, 9)
+
+// She spends these seconds on the questions, and gets only Law right. Returns those on Tax.
+fn work_through(tab: BrowserTab, seconds: [Int]) -> List<Text> {
+  var on_tax = List<Text>()
+  for time in seconds {
+    prompt = tab.texts(css(".prompt"))[0]
+    if prompt.starts_with("Tax") { on_tax.push(prompt) }
+    tab.press(if prompt.starts_with("Tax") { "b" } else { "a" })
+    wait(1s * time)
+    tab.press("right")
+  }
+
+  hand_in(tab)
+  on_tax
+}
+
+test "the next paper keeps the shares, brings back her misses and marks where she fell behind" {
+  set_time_limit(120s)
+  tab = return_with_bank(exam)
+  start_paper(tab, 4, 2)
+  missed = work_through(tab, [10, 85, 10, 10])
+  tab.click("Plan your next paper")
+  expect table_rows(tab, ".topic-counts") == ["Law|50%|2|0|100%", "Tax|50%|2|2|0%"]
+  expect tab.texts(css(".checkpoints li > *")) == [
+    "Reach question 2 within 0:30",
+    "Last time you began to lose time here.",
+    "Reach question 3 within 1:00",
+    "Last time you were furthest behind here, by 0:35.",
+  ]
+
+  // With five questions, the odd one goes to her weaker topic.
+  start_paper(tab, 5, 5)
+  expect tab.texts(css(".waiting > span")) == ["Question 2: due in 1:00", "Question 3: due in 2:00"]
+  again = work_through(tab, [1; 5])
+  expect again.size == 3 and missed.all(prompt => again.has(prompt))
+}
+
+test "progress lists her papers and scores, and a deleted paper stops counting" {
+  set_time_limit(120s)
+  tab = return_with_bank(exam)
+  start_paper(tab, 4, 2)
+  _ = work_through(tab, [10; 4])
+  tab.click("Plan your next paper")
+  start_paper(tab, 6, 2)
+  hand_in(tab)
+  tab.click("Progress")
+  expect tab.texts(css(".result > *")) == ["0 of 6", "Pacing 0%", "2 of 4", "Pacing 100%"]
+  expect tab.texts(css(".topics .figure, .topics small"))
+    == ["100%", "2 of 9 tried", "0%", "2 of 9 tried"]
+  tab.click("Delete paper 1")
+  tab.click(role(:button, "Delete"))
+  expect tab.texts(css(".papers a")) == ["Paper 2"] and tab.count(css(".topics .figure")) == 0
+}
