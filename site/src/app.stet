@@ -11,8 +11,15 @@ import ./sample/sample
 import ./screens/bank_screen { BankScreen }
 import ./screens/next_paper { NextPaper }
 import ./screens/progress { Progress }
+import ./screens/welcome { Welcome }
+import ./store
 
 const config = site.Config { base: "./" }
+
+// Nothing of hers is deleted until she has said so.
+claim before papers.delete(_) { dialog.confirm returned true }
+claim before store.remove_questions(_) { dialog.confirm returned true }
+claim before store.empty_bank() { dialog.confirm returned true }
 
 live screen = screen_at(router.fragment())
 
@@ -52,6 +59,7 @@ view Desk() {
     </header>
     <main class="flow">
       match @screen {
+        :next_paper if store.bank.questions.is_empty() => <Welcome/>
         :next_paper => <NextPaper/>
         :progress => <Progress/>
         :bank => <BankScreen/>

@@ -1,5 +1,5 @@
 // Follows a candidate from one paper to the next.
-import test_tabs { BrowserTab, css, role, wait }
+import test_tabs { BrowserTab, css, open_tab, role, wait }
 import ./screens/steps { hand_in, questions_text, return_with_bank, start_paper, table_rows }
 
 with test_tabs
@@ -57,4 +57,21 @@ test "progress lists her papers and scores, and a deleted paper stops counting" 
   tab.click("Delete paper 1")
   tab.click(role(:button, "Delete"))
   expect tab.texts(css(".papers a")) == ["Paper 2"] and tab.count(css(".topics .figure")) == 0
+}
+
+test "a newcomer can sit the sample, and then erase it to bring her own questions" {
+  set_time_limit(120s)
+  tab = open_tab("/")
+  tab.click("Try a 4-minute sample")
+  expect tab.texts(css(".topic-counts td:nth-child(3)")) == ["4", "4", "2", "2"]
+  tab.click("Start the clock")
+  expect tab.is_visible("4:00") and tab.is_visible("Question 1 of 12")
+  hand_in(tab)
+  tab.click("Question bank")
+  tab.click("Start over")
+  tab.click("Erase everything")
+  tab.click("Progress")
+  expect tab.is_visible("Your papers will be listed here once you've sat one.")
+  tab.click("Next paper")
+  expect tab.is_visible("Paste your questions")
 }

@@ -28,6 +28,8 @@ pub fn remove_questions(ids: Set<Text>) {
   })
 }
 
+pub fn empty_bank() { @saved_bank.set(Bank()) }
+
 pub fn set_share(topic: Str, share: Share) {
   @saved_bank.change((edit it) => {
     it.set_share(topic, share)

@@ -2,9 +2,25 @@
 import fields
 import extra/data_table { DataTable, column }
 import widgets/dialog
+import ../papers
 import ../store
 import ./paste_form { PasteForm }
 import ./shares_form { SharesForm }
+
+action ask_to_start_over() {
+  skip if running
+
+  detail = "This erases every question, share and paper in this browser."
+  if await dialog.confirm(
+    "Start over?",
+    detail: detail,
+    accept: "Erase everything",
+    is_destructive: true,
+  ) {
+    for number in papers.finished.map(sitting => sitting.number) { papers.delete(number) }
+    store.empty_bank()
+  }
+}
 
 pub view BankScreen() {
   <title>"Question bank · Mock Exam"</title>
@@ -15,6 +31,9 @@ pub view BankScreen() {
         "{store.bank.questions.size.with_noun("question", "questions")} in {store.bank.shares.size.with_noun("topic", "topics")}, kept in this browser."
       </p>
     </hgroup>
+    if not store.bank.shares.is_empty() {
+      <button on.click={ask_to_start_over()}>"Start over"</button>
+    }
   </header>
   <section class="panel"><h2>"Add questions"</h2><PasteForm/></section>
   if not store.bank.shares.is_empty() { <SharesForm/> }
