@@ -17,7 +17,8 @@ pub table Verdict | label: Str {
 // An `option` of none means that she cleared her answer.
 pub data Decision { at: Millis, option: Int? }
 
-// What she did with one question. It was cut off if the time ran out during her first visit.
+// What she did with one question. It was cut off if the time ran out during her first visit,
+// before she had given it an even share of the time.
 pub data Outcome {
   key position: Int,
   question: Question,
@@ -38,12 +39,14 @@ pub fn mark(sitting: Sitting) -> List<Outcome> {
   var outcomes = List<Outcome>()
   for position, question in sitting.paper.questions {
     stays = visits.filter(visit => visit.position == position)
+    spent = stays.sum(visit => visit.to - visit.from)
+    was_on_screen_at_bell = sitting.ran_out() and sitting.latest().position == position
     outcomes.push(Outcome {
       position,
       question,
       is_reached: sitting.log.any(event => event.position == position),
-      is_cut_off: sitting.ran_out() and sitting.latest().position == position and stays.size == 1,
-      spent: stays.sum(visit => visit.to - visit.from),
+      is_cut_off: was_on_screen_at_bell and stays.size == 1 and spent < sitting.paper.time_for(1),
+      spent,
       decisions: decisions_in(sitting.log.filter(event => event.position == position)),
     })
   }

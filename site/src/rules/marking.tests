@@ -34,9 +34,10 @@ test "choosing an answer again doesn't make it a slip" {
     == :second_guessed
 }
 
-test "a blank that the bell cut off isn't ignorance, unless she had already passed it over" {
+test "a blank that the bell cut off isn't ignorance, unless she had passed it over or dwelt on it" {
   expect verdicts([(90, 1, :open)], 120) == [:unknown, :rushed]
-  expect verdicts([(60, 1, :open), (90, 0, :open)], 120) == [:unknown, :unknown]
+  expect verdicts([(10, 1, :open), (110, 0, :open)], 120) == [:unknown, :unknown]
+  expect verdicts([(60, 1, :open)], 120) == [:unknown, :unknown]
 }
 
 test "each change says what it gained or lost, and a slip that's put right isn't one" {
