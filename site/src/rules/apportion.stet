@@ -4,8 +4,12 @@
 // who gets a place that the shares leave open.
 pub data Demand { weight: Size, available: Size, strength: Int }
 
-// What each topic is due, whatever the bank holds. Each gets its exact share rounded down, and the
-// places that are left go to the weakest topics, or among equals to the largest fractions.
+// Of two topics, the one with the lower rank is served first.
+data Rank { lacks_questions: Bool = false, strength: Int, tie_break: Int }
+Rank is Ordered
+
+// What each topic is due. Each gets its exact share rounded down. The places that are left go to
+// the weakest topics that have a question for them, or among equals to the largest fractions.
 pub fn quotas(topics: [Demand], length: Size) -> List<Int> {
   require topics.sum(topic => topic.weight) > 0
   spec whole = topics.sum(topic => topic.weight)
@@ -16,7 +20,7 @@ pub fn quotas(topics: [Demand], length: Size) -> List<Int> {
   claim every i, topic in topics { -whole < result[i] * whole - length * topic.weight < whole }
 
   total = topics.sum(topic => topic.weight)
-  var floors = List<Int>(), ceilings = List<Int>(), ranks = List<(Int, Int)>()
+  var floors = List<Int>(), ceilings = List<Int>(), ranks = List<Rank>()
   for at, topic in topics {
     invariant floors.sum() * total <= length * topics[..at].sum(it => it.weight)
     invariant ceilings.sum() * total >= length * topics[..at].sum(it => it.weight)
@@ -27,7 +31,11 @@ pub fn quotas(topics: [Demand], length: Size) -> List<Int> {
     exact = length * topic.weight
     floors.push(exact / total)
     ceilings.push(exact.ceil_div(total))
-    ranks.push((topic.strength, -(exact % total)))
+    ranks.push(Rank {
+      lacks_questions: topic.available <= exact / total,
+      strength: topic.strength,
+      tie_break: -(exact % total),
+    })
   }
 
   top_up(floors, ceilings, length, ranks)
@@ -48,11 +56,12 @@ pub fn cover_shortages(topics: [Demand], due: [Int]) -> List<Int> {
   }
 
   limits = topics.map(topic => Int(topic.available))
-  top_up(filled, limits, due.sum(), topics.map(topic => (topic.strength, -topic.weight)))
+  ranks = topics.map(topic => Rank { strength: topic.strength, tie_break: -topic.weight })
+  top_up(filled, limits, due.sum(), ranks)
 }
 
 // Raises the counts until they add up to `length`. Those below their limits take turns, by rank.
-fn top_up(start: [Int], limits: [Int], length: Int, ranks: [(Int, Int)]) -> List<Int> {
+fn top_up(start: [Int], limits: [Int], length: Int, ranks: [Rank]) -> List<Int> {
   proved require start.size == limits.size and start.sum() <= length <= limits.sum()
   proved require every i in 0..start.size { start[i] <= limits[i] }
   claim result.size == start.size and result.sum() == length

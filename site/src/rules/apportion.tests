@@ -14,6 +14,10 @@ test "the open place goes to the weakest topic, unless its share is already whol
   expect quotas([topic(45, strength: 80), topic(35, strength: 60), topic(20)], 10) == [4, 4, 2]
 }
 
+test "rounding never makes a shortage that it could have avoided" {
+  expect quotas([topic(45, available: 4), topic(55, strength: 90)], 10) == [4, 6]
+}
+
 test "the other topics take turns to cover a shortage, weakest first" {
   topics = [topic(50, available: 2), topic(30, strength: 90), topic(20, strength: 10)]
   expect cover_shortages(topics, [5, 3, 2]) == [2, 4, 4]
