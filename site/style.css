@@ -17,7 +17,6 @@ h2 { font-family: var(--font-heading); font-size: 1.45rem; }
 
 /* A sheet of paper on the desk. */
 .panel {
-  --background: var(--card);
   display: grid;
   grid-template-columns: minmax(0, 1fr);
   align-content: start;
@@ -28,6 +27,11 @@ h2 { font-family: var(--font-heading); font-size: 1.45rem; }
   border-radius: 12px;
   background: var(--card);
 }
+
+.panel > header { display: flex; flex-wrap: wrap; align-items: center; justify-content: space-between; gap: 0.5rem 1rem; }
+.panel tr { --row-background: var(--card); }
+.panel th { background: var(--card); }
+.list small { white-space: normal; }
 
 .pair { display: grid; grid-template-columns: repeat(auto-fit, minmax(min(22rem, 100%), 1fr)); gap: 1.25rem; }
 

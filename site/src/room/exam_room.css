@@ -12,9 +12,14 @@
   background: var(--card);
 }
 
-.room > header h1 { font-size: 1.3rem; }
+.room > header h1 { margin: 0; font-size: 1.3rem; }
 .room > header button { justify-self: end; }
 [role="timer"] { margin: 0; font-size: 2rem; font-weight: 700; font-variant-numeric: tabular-nums; }
+
+/* The time that has gone, with a notch at each checkpoint. */
+.time-bar { position: absolute; inset: auto 0 -2px; height: 4px; }
+.time-bar span { position: absolute; height: 100%; background: var(--primary-text); }
+.time-bar .notch { top: -3px; width: 3px; height: 10px; background: var(--foreground); }
 
 main {
   display: grid;

@@ -2,6 +2,7 @@
 import widgets/dialog
 import widgets/shortcuts { Command }
 import ../papers
+import ../rules/paper { Paper }
 import ../rules/question { letter, max_options }
 import ../rules/sitting { Act, Sitting, Standing }
 import ../wording { countdown }
@@ -53,7 +54,15 @@ pub view ExamRoom(sitting: Sitting) {
   live sheet = sitting.sheet()
   live left = sitting.paper.limit - papers.used
 
+  // On a phone, the answer sheet and the buttons may be a screen below the question.
+  task show_question {
+    restart on @position
+
+    Window.scroll_to("room")
+  }
+
   <div
+    id="room"
     class="room"
     on.keydown={
       if @listener.press(event, commands(@position, @sheet[@position])) is some((target, act)) {
@@ -68,9 +77,15 @@ pub view ExamRoom(sitting: Sitting) {
         {countdown(@left)}
       </p>
       <button on.click={ask_to_hand_in(@sheet)}>"Hand in"</button>
+      <TimeBar paper={sitting.paper}/>
     </header>
     <main>
-      <QuestionCard paper={sitting.paper} position={@position} standing={@sheet[@position]}/>
+      <QuestionCard
+        paper={sitting.paper}
+        position={@position}
+        standing={@sheet[@position]}
+        on.finish={ask_to_hand_in(@sheet)}
+      />
       <aside class="stack">
         if not sitting.paper.checkpoints.is_empty() {
           <section class="panel">
@@ -81,6 +96,15 @@ pub view ExamRoom(sitting: Sitting) {
         <AnswerSheet sheet={@sheet} current={@position}/>
       </aside>
     </main>
+  </div>
+}
+
+view TimeBar(paper: Paper) {
+  <div class="time-bar">
+    <span style.width="{100.0 * F64(papers.used) / F64(paper.limit)}%"></span>
+    for point in paper.checkpoints {
+      <span class="notch" style.left="{100.0 * F64(point.due) / F64(paper.limit)}%"></span>
+    }
   </div>
 }
 

@@ -33,6 +33,8 @@ test "the keys answer, flag and move, and stop at the paper's edges" {
   expect tab.texts(css(".chosen .bubble")) == ["C"]
   for _ in 0..5 { tab.press("right") }
   expect tab.is_visible("Question 4 of 4") and tab.is_visible("Question 1, answered, flagged")
+  tab.click("Finish")
+  expect tab.is_visible("Hand in this paper?")
 }
 
 test "neither a reload, a closed tab nor a lost timer buys time" {

@@ -6,7 +6,8 @@ import ../rules/paper { Paper }
 import ../rules/question { letter }
 import ../rules/sitting { Standing }
 
-pub view QuestionCard(paper: Paper, position: Int, standing: Standing) {
+pub view QuestionCard(paper: Paper, position: Int, standing: Standing, on.finish) {
+  live is_last = position == paper.questions.size - 1
   live shown = paper.questions[position]
 
   <section class="panel">
@@ -45,10 +46,9 @@ pub view QuestionCard(paper: Paper, position: Int, standing: Standing) {
       <button
         class="end"
         class.primary={standing.choice is not none}
-        disabled={position == paper.questions.size - 1}
-        on.click={record(position + 1, :open)}
+        on.click={if @is_last { on.finish() } else { record(position + 1, :open) }}
       >
-        if standing.choice is none { "Skip" } else { "Next" }
+        if @is_last { "Finish" } else if standing.choice is none { "Skip" } else { "Next" }
         <Icon name={icons.arrow_right}/>
       </button>
     </div>

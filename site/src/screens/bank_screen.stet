@@ -1,5 +1,6 @@
 // The screen for adding questions, setting the shares and looking through the bank.
 import fields
+import icons { Icon }
 import extra/data_table { DataTable, column }
 import widgets/dialog
 import ../papers
@@ -32,7 +33,10 @@ pub view BankScreen() {
       </p>
     </hgroup>
     if not store.bank.shares.is_empty() {
-      <button on.click={ask_to_start_over()}>"Start over"</button>
+      <div class="row">
+        <button class="ghost" on.click={ask_to_start_over()}>"Start over"</button>
+        <a class="button" href="#next">"Plan a paper"<Icon name={icons.arrow_right}/></a>
+      </div>
     }
   </header>
   <section class="panel"><h2>"Add questions"</h2><PasteForm/></section>

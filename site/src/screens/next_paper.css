@@ -1,7 +1,7 @@
 .plan { --gap: 1.25rem; display: grid; grid-template-columns: 19rem minmax(0, 1fr); gap: 1.25rem; align-items: start; }
 .format { display: grid; grid-template-columns: 1fr 1fr; gap: 0.75rem; }
 .format input { width: 100%; font-size: 1.3rem; }
-.start { min-height: 3rem; font-size: 1.1rem; }
+.start { margin: 0; min-height: 3rem; font-size: 1.1rem; }
 
 @media (width < 60rem) {
   .plan { grid-template-columns: minmax(0, 1fr); }

@@ -4,3 +4,5 @@
   gap: 1rem;
   align-items: end;
 }
+
+.unit { padding-inline-end: 0.5rem; }

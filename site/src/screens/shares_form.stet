@@ -24,7 +24,7 @@ pub view SharesForm() {
               value={share}
               on.change={store.set_share(topic, value)}
             />
-            "%"
+            <span class="unit">"%"</span>
           </span>
           <small>{store.bank.count_in(topic).with_noun("question", "questions")}</small>
         </label>
