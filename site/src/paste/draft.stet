@@ -11,6 +11,7 @@ pub table Fault   | advice: Str {
   no_answer       | "No answer is marked. Put a * before the right option, or add a line such as Answer: B."
   unknown_answer  | "The answer should be just one of this question's options."
   several_answers | "More than one answer is marked, and a question can have only one."
+  broken_table    | "The table can't be read from here on. Look for a quote that isn't closed."
 }
 
 pub data Problem { key line: Size, excerpt: Text, fault: Fault }

@@ -39,3 +39,8 @@ test "questions are removed only once she has confirmed it" {
   tab.click("Remove")
   expect tab.texts(css(".questions td.wrap")) == ["Law 2?"]
 }
+
+test "rows from a spreadsheet are understood too" {
+  tab = open_with_bank("Topic\tQuestion\tA\tB\tAnswer\nLaw\tIs it?\tyes\tno\tB")
+  expect tab.texts(css(".questions td.wrap")) == ["Is it?"]
+}

@@ -5,6 +5,7 @@ import extra/code_view
 import widgets/toasts
 import ../paste/plain_text { read_plain_text }
 import ../paste/reading { Reading }
+import ../paste/spreadsheet { read_spreadsheet }
 import ../store
 
 const max_problems_shown = 8
@@ -35,14 +36,14 @@ action open_file(file: File) {
   @pasted = if @pasted.is_blank() { text } else { "{@pasted}\n\n{text}" }
 }
 
+fn marks_in(text: Str, found: Reading) -> List<code_view.Mark> {
+  lines = text.lines()
+  found.problems.filter_map(problem => lines.get(problem.line - 1)
+    .map(line => code_view.Mark { line: problem.line, start: 0, end: line.size }))
+}
+
 pub view PasteForm() {
-  live found = read_plain_text(@pasted)
-  live lines = @pasted.lines().map(line => line.size)
-  live marks = @found.problems.map(problem => code_view.Mark {
-    line: problem.line,
-    start: 0,
-    end: @lines[problem.line - 1],
-  })
+  live found = read_spreadsheet(@pasted) else read_plain_text(@pasted)
 
   fn add() {
     before = store.bank.questions.size
@@ -62,7 +63,7 @@ pub view PasteForm() {
         aria-label="Questions to add"
         placeholder="Paste your questions here"
         value={edit @pasted}
-        marks={@marks}
+        marks={marks_in(@pasted, @found)}
       />
       <Preview found={@found}/>
       <div class="row">
@@ -71,7 +72,7 @@ pub view PasteForm() {
         </button>
         <uploads.FileButton
           class="ghost"
-          accept=".txt,.md"
+          accept=".txt,.md,.csv,.tsv"
           on.files={for file in value { open_file(file) }}
         >
           <Icon name={icons.file_up}/>"Open a file"
@@ -83,6 +84,9 @@ pub view PasteForm() {
       <pre>{example}</pre>
       <p class="muted">
         "A heading gives the topic and its share of the exam. Numbers and explanations are optional."
+      </p>
+      <p class="muted">
+        "Or paste a spreadsheet whose columns are Topic, Question, A, B, C, D, Answer and Explanation."
       </p>
     </aside>
   </div>

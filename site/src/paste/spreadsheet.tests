@@ -1,0 +1,19 @@
+test "rows are read by their columns' names, and a bad one is reported by its line" {
+  text = "Answer|Question|Topic|A|Option B|C\nb|\"One,\nor not?\"|Law|x|y|\n|||||\nD|Two?|Law|x|y|z"
+  found = read_spreadsheet(text.replace("|", each("\t", ",", ";"))) else panic("it's a table")
+  expect found.questions.map(it => "{it.topic} {it.prompt} {it.options.join("/")} {it.answer}")
+    == ["Law One,\nor not? x/y 1"]
+  expect found.problems.map(it => (Int(it.line), it.fault)) == [(5, :unknown_answer)]
+}
+
+test "a quote that's never closed is reported" {
+  found =
+    read_spreadsheet("question,a,b,answer\n\"One?,x,y,A\nTwo?,x,y,A\n") else panic("it's a table")
+  expect found.problems.size == 1
+}
+
+expect read_spreadsheet("Which question, answer or not?\n*A) x\nB) y") is none
+
+test "any rows can be read without a panic" (rows: Text) {
+  expect read_spreadsheet("question,a,b,answer\n{rows}") is not none
+}
