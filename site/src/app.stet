@@ -58,6 +58,11 @@ view Desk() {
       </nav>
     </header>
     <main class="flow">
+      if store.is_unreadable or papers.has_unreadable {
+        <p class="notice" role="alert">
+          "Some of what this browser saved couldn't be read, and isn't shown."
+        </p>
+      }
       match @screen {
         :next_paper if store.bank.questions.is_empty() => <Welcome/>
         :next_paper => <NextPaper/>

@@ -75,3 +75,35 @@ test "a newcomer can sit the sample, and then erase it to bring her own question
   tab.click("Next paper")
   expect tab.is_visible("Paste your questions")
 }
+
+test "a saved bank that's damaged is reported" {
+  tab = open_tab("/")
+  tab.store(:unsent, "bank", "not json")
+  tab.reload()
+  expect tab.is_visible("Some of what this browser saved couldn't be read, and isn't shown.")
+}
+
+test "every screen fits a phone" {
+  set_time_limit(120s)
+  tab = open_tab("/")
+  tab.resize(360, 740)
+  for control in [
+    "Try a 4-minute sample",
+    "Start the clock",
+    "Hand in",
+    "Hand it in",
+    "Progress",
+    "Question bank",
+    "Next paper",
+  ] {
+    expect not tab.overflows_horizontally(css("html"))
+    tab.click(control)
+  }
+}
+
+test "clicking about at random breaks nothing" {
+  set_time_limit(120s)
+  tab = return_with_bank(exam)
+  start_paper(tab, 3, 1)
+  tab.run_random_steps(60)
+}

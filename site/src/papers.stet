@@ -17,6 +17,7 @@ live sittings = storage.records<Sitting>("sittings")
 live saved_timer = storage.slot<Timer?>("timer", none)
 
 pub live is_loading = @sittings.is_loading
+pub live has_unreadable = @sittings.is_unavailable or not @sittings.unreadable.is_empty()
 pub live current: Sitting? = @sittings.all.filter((_, it) => it.ended is none).values().first()
 pub live used = @saved_timer.value?.used else 0
 
@@ -56,11 +57,11 @@ pub fn hand_in() {
 pub fn delete(number: Int) { @sittings.remove("{number}") }
 
 task keep_time {
-  run while @current is not none
+  restart on @current?.number
 
   while @current is some(open) {
     time = read_clock(open.started)
-    if time >= open.paper.limit { hand_in() }
+    if time >= open.paper.limit { return hand_in() }
     await sleep(Duration.from_ms(1000 - time % 1000))
   }
 }

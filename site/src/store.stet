@@ -17,6 +17,7 @@ live saved_bank = storage.slot("bank", Bank(), area: :unsent)
 live saved_format = storage.slot("format", Format {})
 
 pub live bank = @saved_bank.value
+pub live is_unreadable = @saved_bank.is_unreadable
 pub live format = @saved_format.value
 
 pub fn add_to_bank(found: Reading) { @saved_bank.change((edit it) => found.add_to(edit it)) }

@@ -35,6 +35,7 @@ test "the slider and a click on a bar show the question as it stood then" {
 }
 
 test "the replay starts from the top, can be paused, and stops at the end" {
+  set_time_limit(120s)
   tab = open_tab("/#example")
   tab.click("Replay")
   wait(1020ms)

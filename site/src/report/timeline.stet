@@ -35,6 +35,7 @@ pub view Timeline(sitting: Sitting, outcomes: [Outcome], moment: Millis, on.seek
   <div class="timeline" style.height="{(@length * 26).clamp(78, 460)}px">
     <div
       class="plot"
+      role="presentation"
       on.click={on.seek(
         (event.x / event.width * F64(span(sitting))).to_int_clamped(0, sitting.length())
       )}

@@ -1,4 +1,6 @@
+import json
 import test_tabs { BrowserTab, css, open_tab, wait }
+import ../rules/timer { Timer, advance }
 import ../screens/steps { hand_in, questions_text, return_with_bank, start_paper }
 
 with test_tabs
@@ -102,4 +104,15 @@ test "a checkpoint that's met says how much she had to spare" {
   wait(20s)
   for _ in 0..2 { tab.click("Skip") }
   expect tab.texts(css(".met > span")) == ["Question 3: 0:40 to spare"]
+}
+
+test "setting the device's clock back before a reload buys no time" {
+  tab = begin()
+
+  // The timer last saw a clock that was a minute ahead of this one.
+  saved = json.decode<Timer>(tab.stored(:local, "timer") else panic("the timer is saved"))
+  tab.store(:local, "timer", json.encode(advance(saved, saved.started, saved.started + 1m)))
+  tab.reload()
+  wait(10s)
+  expect time_left(tab) == "0:50"
 }
