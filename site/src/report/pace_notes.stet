@@ -8,6 +8,7 @@ import ../wording { clock }
 
 pub view PaceNotes(sitting: Sitting, outcomes: [Outcome]) {
   live even_share = sitting.paper.time_for(1)
+  live wasted = outcomes.filter(it => it.verdict() != :right).sum(it => it.spent)
   live slowest = outcomes.filter(it => it.spent > @even_share).sorted_by(it => -it.spent)
 
   <section class="panel pace">
@@ -23,6 +24,9 @@ pub view PaceNotes(sitting: Sitting, outcomes: [Outcome]) {
     if not @slowest.is_empty() {
       names = @slowest.first_items(3).map(it => "question {it.position + 1} ({clock(it.spent)})")
       <p>"You spent longest on {locale.list(names)}."</p>
+    }
+    if @wasted >= 1000 {
+      <p>"In all, {clock(@wasted)} went to questions that earned no mark."</p>
     }
     if not sitting.paper.checkpoints.is_empty() {
       <h3 class="eyebrow">"This paper's checkpoints"</h3>

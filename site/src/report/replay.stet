@@ -7,9 +7,11 @@ import ../wording { clock }
 import ./marked_options { MarkedOptions }
 import ./timeline { Timeline, TimelineKey }
 
-// Playback moves every 40 ms, and gives the average visit a second and a half.
+// Playback moves every 40 ms, and gives the average visit a second and a half. It never takes
+// much over a minute.
 const frame = 40ms
 const frames_per_visit = 38
+const max_frames = 1500
 
 pub view Replay(sitting: Sitting, outcomes: [Outcome], edit moment: Millis) {
   var is_playing = false
@@ -17,7 +19,7 @@ pub view Replay(sitting: Sitting, outcomes: [Outcome], edit moment: Millis) {
   task play {
     run while @is_playing
 
-    step = max(1, sitting.length() / (sitting.visits().size * frames_per_visit))
+    step = max(1, sitting.length() / min(sitting.visits().size * frames_per_visit, max_frames))
     if @moment >= sitting.length() { @moment = 0 }
     while @moment < sitting.length() {
       await sleep(frame)

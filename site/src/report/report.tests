@@ -51,6 +51,7 @@ test "the pace notes say where she fell behind, and what took longest" {
   expect open_tab("/#example").texts(css(".pace p, .pace li")) == [
     "An even pace was 0:40 a question. You were furthest behind it after 6 questions, by 2:05.",
     "You spent longest on question 4 (2:21), question 2 (1:18), and question 5 (1:05).",
+    "In all, 3:53 went to questions that earned no mark.",
     "Question 7: 2:05 late",
   ]
 }

@@ -33,6 +33,8 @@ main {
 
 .sheet { display: grid; grid-template-columns: repeat(auto-fill, minmax(2.3rem, 1fr)); gap: 0.6rem; }
 .sheet .bubble { --size: 2.3rem; }
+.sheet.long { grid-template-columns: repeat(auto-fill, minmax(1.7rem, 1fr)); gap: 0.35rem; font-size: 0.8rem; }
+.sheet.long .bubble { --size: 1.7rem; }
 .legend .bubble { --size: 0.9rem; }
 .answered { border-color: var(--primary); background: var(--primary); color: var(--primary-foreground); }
 .skipped { border-style: dashed; background: var(--accent); }

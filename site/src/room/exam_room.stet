@@ -113,7 +113,7 @@ view AnswerSheet(sheet: [Standing], current: Int) {
     <strong>
       "{sheet.count(standing => standing.choice is not none)} of {sheet.size} answered"
     </strong>
-    <div class="sheet">
+    <div class="sheet" class.long={sheet.size > 30}>
       for position, standing in sheet key position {
         <button
           class="plain bubble {state_of(standing)}"

@@ -52,7 +52,7 @@ pub view QuestionCard(paper: Paper, position: Int, standing: Standing, on.finish
         <Icon name={icons.arrow_right}/>
       </button>
     </div>
-    <ul class="legend wide-only">
+    <ul class="legend">
       <li>
         <KeyCaps keys="a"/>
         "to"
