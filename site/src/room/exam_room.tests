@@ -116,3 +116,9 @@ test "setting the device's clock back before a reload buys no time" {
   wait(10s)
   expect time_left(tab) == "0:50"
 }
+
+test "a double click on Start neither starts two papers nor answers the first question" {
+  tab = return_with_bank(questions_text("Law", 100, 20))
+  tab.double_click("Start the clock")
+  expect tab.is_visible("Paper 1") and tab.is_visible("0 of 20 answered")
+}
