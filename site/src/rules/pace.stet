@@ -56,6 +56,15 @@ pub fn checkpoints(slide: Slide?, length: Size, limit: Size) -> List<Checkpoint>
 
   claim every i in 1..result.size { result[i - 1].question < result[i].question }
 
+  // If she fell behind, one of them is as far through this paper as her worst point was.
+  claim if slide is some(last)
+      and 0 <= last.start.passed <= last.behind.passed <= last.worst.passed < last.length
+      and length >= 2 {
+    any point in result {
+      point.question - 1 == max(1, last.worst.passed * length / last.length)
+    }
+  }
+
   var points = List<Checkpoint>()
   for (passed, cause) in places(slide, length) {
     if not 0 < passed < length { continue }

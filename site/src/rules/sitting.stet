@@ -37,6 +37,10 @@ fn fits(paper: Paper, event: Event) -> Bool {
 pub fn Sitting.record(edit self, position: Int, act: Act, used: Millis) {
   claim identical(self, Sitting { ..old self, log: @log })
   claim if old @ended is not none or used >= @paper.limit { identical(self, old self) }
+  spec done = Event { at: used, position, act }
+  claim if old @ended is none and old @latest().at <= used < @paper.limit and fits(@paper, done) {
+    @log == old @log + [done]
+  }
 
   event = Event { at: max(used, @latest().at), position, act }
   if @ended is none and used < @paper.limit and fits(@paper, event) { @log.push(event) }
