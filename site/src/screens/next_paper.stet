@@ -110,5 +110,8 @@ view Checkpoints(points: [Checkpoint]) {
         </li>
       }
     </ol>
+    <small class="muted">
+      "What counts is how many questions you've opened, in whatever order."
+    </small>
   </section>
 }
