@@ -40,6 +40,12 @@ test "the next paper keeps the shares, brings back her misses and marks where sh
   expect tab.texts(css(".waiting > span")) == ["Question 2: due in 1:00", "Question 3: due in 2:00"]
   again = work_through(tab, [1; 5])
   expect again.size == 3 and missed.all(prompt => again.has(prompt))
+
+  // She kept pace that time. She has now missed three on Tax, but only two will fit.
+  tab.click("Plan your next paper")
+  tab.type(role(:field, "Questions"), "4")
+  expect table_rows(tab, ".topic-counts")[1] == "Tax|50%|2|2|0%"
+  expect tab.texts(css(".checkpoints .muted")) == ["Halfway, at an even pace."]
 }
 
 test "progress lists her papers and scores, and a deleted paper stops counting" {

@@ -9,6 +9,8 @@ test "the example's marks are divided by cause" {
   expect tab.texts(css(".causes strong"))
     == ["1 Didn't know", "2 Rushed", "1 Second-guessed", "2 Never reached"]
   expect tab.texts(css(".marks span")) == ["6", "1", "2", "1", "2"]
+  widths = tab.bounding_boxes(css(".marks span")).map(box => box.width)
+  expect widths.map(width => (width / widths[1]).round()) == [6.0, 1.0, 2.0, 1.0, 2.0]
 
   // Knowledge is six and a half, out of eight considered answers and two quarters for hurried ones.
   expect tab.texts(css(".figures dd")) == ["6 of 12", "76%", "66%"]
@@ -30,6 +32,9 @@ test "a paper that's handed in at once still has a report" {
   tab.reload()
   expect tab.is_visible("Handed in after 0:00 of 1:00.")
   expect tab.texts(css(".figures dd")) == ["0 of 1", "None", "0%"]
+
+  // The even pace still aims at the time limit.
+  expect tab.attribute(css(".even-pace"), "x2") == "60"
 }
 
 test "an address for a paper that isn't here says so" {
