@@ -11,7 +11,7 @@
 
 body { background: var(--desk); }
 main.flow { display: grid; grid-template-columns: minmax(0, 1fr); align-content: start; gap: 1.25rem; }
-main.flow > *, .panel > * { margin-block: 0; }
+main.flow > *, .panel > :not(dialog) { margin-block: 0; }
 h1 { font-size: 2.2rem; line-height: 1.15; }
 h2 { font-family: var(--font-heading); font-size: 1.45rem; }
 

@@ -8,8 +8,9 @@
 }
 
 aside { display: grid; gap: 0.5rem; font-size: 0.85rem; }
+aside > * { margin: 0; }
 aside h3 { font-size: 1rem; }
-aside pre { margin: 0; font-size: 0.75rem; line-height: 1.45; }
+aside pre { font-size: 0.75rem; line-height: 1.45; }
 .found { color: var(--success); font-weight: 600; }
 
 @media (width < 48rem) {
