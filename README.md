@@ -39,7 +39,7 @@ These were decided here. The thresholds are judgments, and weren't measured on r
 |-|-|
 | Never reached | You never opened the question. |
 | Second-guessed | You had the right answer, and changed or cleared it. An answer replaced in under two seconds is a slip, and is ignored. |
-| Rushed | You gave it less than five seconds plus one for every 20 characters. So is a blank that the clock cut off on your first visit, before it had had an even share of the time. |
+| Rushed | You gave it less than five seconds plus one for every 20 characters. Or it was blank when the clock cut off your first visit, short of an even share of the time. |
 | Didn't know | Any other wrong or blank answer. |
 
 **Knowledge** goes by your latest attempt at each question. A right answer that you gave up earns
