@@ -33,3 +33,21 @@ pub fn sat(paper: Paper, steps: [(Int, Int, Act)], end_second: Int) -> Sitting {
   made.finish(end_second * 1000)
   made
 }
+
+// On ten questions, she flags each odd one after ten seconds and moves on, and gets each even one
+// right after `seconds`. The steps end with her still on question 10.
+pub fn skipping_steps(seconds: Int) -> List<(Int, Int, Act)> {
+  var steps = List<(Int, Int, Act)>()
+  for pair in 0..5 {
+    (start, odd, even) = (pair * (10 + seconds), 2 * pair, 2 * pair + 1)
+    steps.extend([(start, odd, :open), (start + 10, odd, :flag)])
+    steps.extend([(start + 10, even, :open), (start + 10 + seconds, even, :choose(0))])
+  }
+
+  steps
+}
+
+// She gives each even question 1:48, and is back on question 1 from 9:50 until the bell.
+pub fn skipped_until_bell() -> Sitting {
+  sat(paper_of(10), skipping_steps(108) + [(590, 0, Act.open)], 600)
+}

@@ -1,4 +1,5 @@
-import ./fixtures { paper_of, sat }
+import ./fixtures { paper_of, sat, skipped_until_bell, skipping_steps }
+import ./knowledge { Knowledge }
 import ./marking { mark }
 import ./sitting { Act }
 
@@ -46,4 +47,46 @@ test "jumping to a checkpoint's question doesn't meet it" {
 
 test "rushed and unreached questions count against pacing, and ignorance doesn't" {
   expect pacing_score(mark(opened_at([50, 51, 100, 150, 200, 250], 300))) == 60
+}
+
+const five_by_five_minutes = checkpoints(none, 10, 600_000)[0]
+
+test "skipping every other question doesn't hide falling behind" {
+  sitting = skipped_until_bell()
+  expect worst_slide(sitting)?.worst == Split { passed: 5, lag: 290_000 }
+  expect lateness(sitting, five_by_five_minutes) == 290_000
+  expect earned(sitting, 10)
+    == [(3, 120_000, :fell_behind(116_000)), (6, 300_000, :furthest_behind(290_000))]
+}
+
+test "skipping isn't falling behind if the other questions are done in time" {
+  expect worst_slide(sat(paper_of(10), skipping_steps(50), 300)) is none
+}
+
+test "glancing through the paper first meets no checkpoint" {
+  var sitting = Sitting(1, paper_of(10), Moment.epoch())
+  for glance in 1..=10 { sitting.record(glance % 10, :open, glance * 2000) }
+  expect lateness(sitting, five_by_five_minutes) is none
+
+  for number in 1..=5 {
+    sitting.record(number - 1, :choose(0), 20_000 + number * 115_000)
+    sitting.record(number, :open, 20_000 + number * 115_000)
+  }
+
+  sitting.finish(600_000)
+  expect earned(sitting, 10)
+    == [(2, 60_000, :fell_behind(75_000)), (6, 300_000, :furthest_behind(295_000))]
+}
+
+test "a blank that had just an even share is done, and isn't rushed" {
+  var steps = List<(Int, Int, Act)>()
+  for position in 0..10 {
+    steps.push((position * 60, position, :open))
+    if position is not 2 | 3 { steps.push((position * 60 + 59, position, :choose(0))) }
+  }
+
+  sitting = sat(paper_of(10), steps, 600)
+  expect lateness(sitting, five_by_five_minutes) == 0 and worst_slide(sitting) is none
+  expect tally(mark(sitting), :unknown) == 2 and pacing_score(mark(sitting)) == 100
+  expect Knowledge(mark(sitting)).score(sitting.paper.questions) == 80
 }
