@@ -90,3 +90,58 @@ test "a blank that had just an even share is done, and isn't rushed" {
   expect tally(mark(sitting), :unknown) == 2 and pacing_score(mark(sitting)) == 100
   expect Knowledge(mark(sitting)).score(sitting.paper.questions) == 80
 }
+
+// On six questions in six minutes, she waits so many thirds of an even share, and then acts.
+type Thirds = Int where 0 <= it <= 5
+type Position = Int where 0 <= it < 6
+type Deed = look | answer | erase
+data Move { pause: Thirds, position: Position, deed: Deed }
+
+fn played(moves: [Move], last_pause: Thirds?) -> Sitting {
+  var sitting = Sitting(1, paper_of(6), Moment.epoch()), now = 0
+  for move in moves {
+    now += move.pause * 20_000
+    sitting.record(move.position, [Act.open, :choose(1), :clear][Int(move.deed)], now)
+  }
+
+  if last_pause is some(pause) { sitting.finish(now + pause * 20_000) }
+  sitting
+}
+
+// A slow model of when each question came to be done, which looks back over the whole log each time
+// that she leaves one.
+fn model_done_times(sitting: Sitting) -> List<Millis> {
+  log = sitting.log
+  var done = Map<Int, Millis>()
+  for i, event in log {
+    if log.get(i + 1)?.position == event.position or done.has(event.position) { continue }
+    left = log.get(i + 1)?.at else sitting.ended else continue
+    on_screen =
+      List.filled_by(left / 1000, second => log.last_where(it => it.at <= second * 1000)?.position)
+    acts = log[..i + 1].filter(it => it.position == event.position).map(it => it.act)
+    has_answer = acts.last_where(act => act is not :open) is some(:choose(_))
+    if has_answer or on_screen.count(it => it == event.position) >= 60 {
+      done[event.position] = left
+    }
+  }
+
+  done.values()
+}
+
+test "checkpoints and falling behind go by the questions done" (
+  moves: List<Move>,
+  last_pause: Thirds?,
+) {
+  sitting = played(moves, last_pause)
+  times = model_done_times(sitting)
+  for count in 1..6 {
+    checkpoint = Checkpoint { question: count + 1, due: count * 60_000, cause: :halfway }
+    expect lateness(sitting, checkpoint) == times.get(count - 1).map(time => time - checkpoint.due)
+  }
+
+  end = sitting.ended else return
+  moments = (times + [end]).first_items(6)
+  worst = List.filled_by(moments.size, i => moments[i] - (i + 1) * 60_000).max()
+    else panic("there's the end")
+  expect worst_slide(sitting)?.worst.lag == if worst >= 60_000 { some(worst) } else { none }
+}
