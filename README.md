@@ -53,8 +53,14 @@ rounding go to your weakest topics. Shares that don't add up to 100% are taken i
 **A topic that's short** is reported, and the other topics cover for it. If the whole bank is too
 small, the paper won't start until you shorten it or add questions.
 
-**Checkpoints** mark where your last paper began to lose time, fell a whole question behind an even
-pace, and was furthest behind. If it never fell behind, there's one at halfway.
+**A question is done** from the first moment that you leave it with an answer on it, or having given
+it an even share of the time over all your visits. It stays done. You leave the last question that
+you had open when the paper ends. Falling behind goes by the number done, and if a paper ends with
+some still to do, its end is taken as the moment of the next one, though that meets no checkpoint.
+
+**Checkpoints** are counts of questions done. They mark where your last paper began to lose time, fell
+a whole question behind an even pace, and was furthest behind. If it never fell behind, there's one at
+halfway.
 
 **Time with the page closed** is put down to the question that was open.
 
@@ -69,6 +75,7 @@ pace, and was furthest behind. If it never fell behind, there's one at halfway.
 | Reloading never buys time. | Whatever timer was saved or lost, the time used is at least the wall-clock time since the start. A saved timer never runs backward. An answer at or after the limit changes nothing. | That the page saves and reads the timer, through reloads, closed tabs, two tabs and a clock that's set back. |
 | Unreached questions count against pacing, and leave knowledge alone. | A question is "never reached" just when the log has nothing for it. Every knowledge score is the same with such questions as without them. A paper that has one scores under 100% for pacing. | The two scores' formulas. |
 | Checkpoints follow where you fell behind. | They're in order, an even pace meets them, and one is as far through the paper as the worst point that was found. | Finding that point. |
+| Skipping never helps you meet a checkpoint. | Given your visits, each question counts once, from the first that leaves it answered or having had an even share. A visit that leaves it blank and short of that adds nothing. | Working out from the log which visits are over and which left an answer, and comparing the count with a checkpoint. |
 | The report is fair. | The visits add up to the time that you sat. A question's changes add up to the difference between its first answer and its last. "Didn't know" is never said of a question where you had decided on the right answer, or had less than its reading time. | Telling a decision from a slip, the reading time, and each question's total time. |
 | Nothing is deleted unasked. | Deleting a paper, removing questions and emptying the bank each follow a yes in a dialog. | That the right things are deleted. |
 

@@ -53,11 +53,12 @@ test "each changed answer says what it did, and leads to its moment in the repla
 }
 
 test "the pace notes say where she fell behind, and what took longest" {
+  // She had six done at 5:20 and seven at 6:40, which were due at 4:00 and 4:40.
   expect open_tab("/#example").texts(css(".pace p, .pace li")) == [
-    "An even pace was 0:40 a question. You were furthest behind it after 6 questions, by 2:05.",
+    "An even pace was 0:40 a question. You were furthest behind it after 7 questions, by 2:00.",
     "You spent longest on question 4 (2:21), question 2 (1:18), and question 5 (1:05).",
     "In all, 3:53 went to questions that earned no mark.",
-    "Question 7: 2:05 late",
+    "Question 7: 1:20 late",
   ]
 }
 

@@ -94,15 +94,18 @@ test "a checkpoint counts down, falls overdue, and then keeps how late she was" 
   expect tab.texts(css(".waiting > span")) == ["Question 3: due in 0:40"]
   wait(45s)
   expect tab.texts(css(".missed > span")) == ["Question 3: 0:05 overdue"]
-  for _ in 0..2 { tab.click("Skip") }
+  for key in ["a", "right", "b", "right"] { tab.press(key) }
   wait(10s)
   expect tab.texts(css(".missed > span")) == ["Question 3: 0:05 late"]
 }
 
-test "a checkpoint that's met says how much she had to spare" {
+test "a checkpoint is met by leaving answers, not by skipping, and says what she had to spare" {
   tab = begin()
   wait(20s)
   for _ in 0..2 { tab.click("Skip") }
+  for key in ["a", "right", "b"] { tab.press(key) }
+  expect tab.texts(css(".waiting > span")) == ["Question 3: due in 0:40"]
+  tab.press("left")
   expect tab.texts(css(".met > span")) == ["Question 3: 0:40 to spare"]
 }
 

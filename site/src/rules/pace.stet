@@ -1,30 +1,79 @@
 // Where she fell behind an even pace, and the checkpoints that this earns the next paper. Progress
-// is the number of different questions that she has opened, so jumping to the end doesn't add to
-// it.
+// is the number of questions done, so neither skipping nor jumping ahead adds to it.
 import ./marking { Outcome, tally }
 import ./paper { Cause, Checkpoint }
-import ./sitting { Sitting }
+import ./sitting { Sitting, Visit }
 import ./timer { Millis }
 
-// When she opened her first question, her second, and so on.
-pub fn arrivals(sitting: Sitting) -> List<Millis> {
-  var opened = Set<Int>(), times = List<Millis>()
-  for event in sitting.log {
-    if opened.add(event.position) { times.push(event.at) }
+// When she had one question done, two, and so on.
+fn progress(sitting: Sitting) -> List<Millis> {
+  done_times(sitting.past_visits(), sitting.paper.time_for(1))
+}
+
+spec fn time_on(visits: [Visit], position: Int) -> Int {
+  visits.sum(visit => if visit.position == position { visit.to - visit.from } else { 0 })
+}
+
+// A question is done once she leaves it answered or having had an even share, and it stays done.
+spec fn is_done(visits: [Visit], position: Int, even_share: Millis) -> Bool {
+  last = visits.last() else return false
+  is_done(visits[..visits.size - 1], position, even_share)
+    or (last.position == position and (last.has_answer or time_on(visits, position) >= even_share))
+}
+
+spec fn moments_done(visits: [Visit], even_share: Millis) -> [Millis] {
+  last = visits.last() else return []
+  before = visits[..visits.size - 1]
+  is_new =
+    is_done(visits, last.position, even_share) and not is_done(before, last.position, even_share)
+  if is_new {
+    moments_done(before, even_share) + [last.to]
+  } else {
+    moments_done(before, even_share)
+  }
+}
+
+fn done_times(visits: [Visit], even_share: Millis) -> List<Millis> {
+  claim result == moments_done(visits, even_share)
+
+  var spent = Map<Int, Millis>(), done = Set<Int>(), times = List<Millis>()
+  for at, visit in visits {
+    invariant every position: Int {
+      (spent.get(position) else 0) == time_on(visits[..at], position)
+    }
+
+    invariant every position: Int {
+      done.has(position) == is_done(visits[..at], position, even_share)
+    }
+
+    invariant times == moments_done(visits[..at], even_share)
+
+    spent.get_or_insert(visit.position, 0) += visit.to - visit.from
+    is_enough = visit.has_answer or spent[visit.position] >= even_share
+    if is_enough and done.add(visit.position) { times.push(visit.to) }
   }
 
   times
 }
 
-// How late each arrival was. If there were questions that she never opened, the last entry is how
-// late she already was for the first of those when the paper ended.
+// Leaving a question blank, short of an even share, brings her no nearer to any checkpoint.
+pub proof fn a_skip_is_no_progress(visits: [Visit], even_share: Millis) {
+  require visits.size <= Size.max_items()
+  require visits.last() is some(skip)
+    and not skip.has_answer
+    and time_on(visits, skip.position) < even_share
+  claim done_times(visits, even_share) == done_times(visits[..visits.size - 1], even_share)
+}
+
+// How late she was with no questions done, with one, and so on. If the paper ended with some still
+// to do, its end stands for the next of those.
 fn lags(sitting: Sitting) -> List<Millis> {
-  var times = arrivals(sitting)
-  if times.size < sitting.paper.questions.size { times.push(sitting.length()) }
+  var times = [0] + progress(sitting)
+  if times.size <= sitting.paper.questions.size { times.push(sitting.length()) }
   List.filled_by(times.size, passed => times[passed] - sitting.paper.time_for(passed))
 }
 
-// A point in a paper, at which `passed` questions were behind her.
+// A point in a paper, at which `passed` questions were done.
 pub data Split { passed: Int, lag: Millis }
 
 // Her worst loss of time on a paper of `length` questions: where she was last on pace, where she
@@ -89,10 +138,10 @@ fn places(slide: Slide?, length: Int) -> List<(Int, Cause)> {
   ]
 }
 
-// How late she was for a checkpoint, which is negative if she was early, and none until she's
-// there.
+// How late she was for a checkpoint, which is negative if she was early, and none until she has
+// done that many questions.
 pub fn lateness(sitting: Sitting, checkpoint: Checkpoint) -> Millis? {
-  (try arrivals(sitting).get(checkpoint.question - 1)) - checkpoint.due
+  (try progress(sitting).get(checkpoint.count() - 1)) - checkpoint.due
 }
 
 // The percentage of the paper's marks that the clock didn't cost her.

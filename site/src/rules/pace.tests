@@ -8,19 +8,29 @@ fn opened_at(seconds: [Int], end_second: Int) -> Sitting {
   sat(paper_of(10), List.filled_by(seconds.size, i => (seconds[i], i + 1, Act.open)), end_second)
 }
 
+// The same, but she answers each question as she leaves it.
+fn answered_at(seconds: [Int], end_second: Int) -> Sitting {
+  var steps = List<(Int, Int, Act)>()
+  for i, second in seconds {
+    steps.extend([(second, i, :choose(0)), (second, i + 1, :open)])
+  }
+
+  sat(paper_of(10), steps, end_second)
+}
+
 fn earned(sitting: Sitting, length: Size) -> List<(Int, Millis, Cause)> {
   checkpoints(worst_slide(sitting), length, length * 60_000)
     .map(it => (it.question, it.due, it.cause))
 }
 
 test "a paper that kept pace earns just the halfway checkpoint" {
-  sitting = opened_at([50, 179, 180, 200, 250, 300, 350, 400, 450], 600)
+  sitting = answered_at([50, 179, 180, 200, 250, 300, 350, 400, 450], 600)
   expect earned(sitting, 10) == [(6, 300_000, :halfway)]
   expect earned(sitting, 1).is_empty()
 }
 
 test "the checkpoints mark where she slowed, fell behind and was furthest behind" {
-  sitting = opened_at([50, 110, 220, 310, 450, 460, 470, 480, 490], 500)
+  sitting = answered_at([50, 110, 220, 310, 450, 460, 470, 480, 490], 500)
   expect earned(sitting, 10) == [
     (3, 120_000, :slowed), (5, 240_000, :fell_behind(70_000)),
     (6, 300_000, :furthest_behind(150_000)),
@@ -30,19 +40,19 @@ test "the checkpoints mark where she slowed, fell behind and was furthest behind
 }
 
 test "a slow start that she made up gives way to a worse slide" {
-  sitting = opened_at([130, 140, 150, 160, 400, 410, 420, 430, 440], 500)
+  sitting = answered_at([130, 140, 150, 160, 400, 410, 420, 430, 440], 500)
   expect earned(sitting, 10) == [(5, 240_000, :slowed), (6, 300_000, :furthest_behind(100_000))]
 }
 
 test "getting stuck until the time runs out is falling behind" {
-  expect earned(opened_at([50, 100], 600), 10)
+  expect earned(answered_at([50, 100], 600), 10)
     == [(3, 120_000, :slowed), (4, 180_000, :furthest_behind(420_000))]
 }
 
 test "jumping to a checkpoint's question doesn't meet it" {
   checkpoint = Checkpoint { question: 3, due: 120_000, cause: :halfway }
   expect lateness(sat(paper_of(10), [(5, 2, :open), (6, 0, :open)], 9), checkpoint) is none
-  expect lateness(opened_at([50, 100], 600), checkpoint) == -20_000
+  expect lateness(answered_at([50, 100], 600), checkpoint) == -20_000
 }
 
 test "rushed and unreached questions count against pacing, and ignorance doesn't" {

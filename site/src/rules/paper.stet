@@ -7,8 +7,11 @@ import ./timer { Millis }
 // What happened at this point of her last paper, with how late she was.
 pub type Cause = halfway | slowed | fell_behind(Millis) | furthest_behind(Millis)
 
-// She should have opened `question` different questions by `due`.
+// At an even pace, taking them in order, she would begin this `question` at `due`.
 pub data Checkpoint { key question: Int, due: Millis, cause: Cause }
+
+// How many questions she should have done by then, in whatever order.
+pub fn Checkpoint.count(self) -> Int { @question - 1 }
 
 pub data Paper { questions: List<Question>, limit: Millis, checkpoints: List<Checkpoint> = [] }
   where questions.size >= 1 and limit > 0

@@ -88,20 +88,39 @@ pub fn Sitting.sheet_at(self, moment: Millis) -> List<Standing> {
 
 pub fn Sitting.sheet(self) -> List<Standing> { @sheet_at(@paper.limit) }
 
-// An unbroken stay on one question.
-pub data Visit { position: Int, from: Millis, to: Millis }
+// An unbroken stay on one question, and whether that had an answer on it at the end.
+pub data Visit { position: Int, from: Millis, to: Millis, has_answer: Bool }
 
 pub fn Sitting.visits(self) -> List<Visit> {
   // Every moment of the sitting is put down to just one question.
   claim result.sum(visit => visit.to - visit.from) == @length() - @log[0].at
 
-  var visits = List<Visit>(), arrival = @log[0]
+  var visits = List<Visit>(), arrival = @log[0], answered = Set<Int>()
   for event in @log {
-    if event.position == arrival.position { continue }
-    visits.push(Visit { position: arrival.position, from: arrival.at, to: event.at })
-    arrival = event
+    if event.position != arrival.position {
+      visits.push(visit_from(arrival, event.at, answered))
+      arrival = event
+    }
+
+    match event.act {
+      :choose(_) => _ = answered.add(event.position)
+      :clear => _ = answered.swap_remove(event.position)
+      :open | :flag | :unflag => {}
+    }
   }
 
-  visits.push(Visit { position: arrival.position, from: arrival.at, to: @length() })
+  visits.push(visit_from(arrival, @length(), answered))
+  visits
+}
+
+fn visit_from(arrival: Event, to: Millis, answered: Set<Int>) -> Visit {
+  position = arrival.position
+  Visit { position, from: arrival.at, to, has_answer: answered.has(position) }
+}
+
+// The visits that are over. She leaves the last question when the paper ends.
+pub fn Sitting.past_visits(self) -> List<Visit> {
+  var visits = @visits()
+  if @ended is none { _ = visits.pop() }
   visits
 }

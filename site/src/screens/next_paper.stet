@@ -111,7 +111,7 @@ view Checkpoints(points: [Checkpoint]) {
       }
     </ol>
     <small class="muted">
-      "What counts is how many questions you've opened, in whatever order."
+      "A question is done once you leave it with an answer, or having given it an even share of the time."
     </small>
   </section>
 }
