@@ -29,15 +29,16 @@ test "the next paper keeps the shares, brings back her misses and marks where sh
   tab.click("Plan your next paper")
   expect table_rows(tab, ".topic-counts") == ["Law|50%|2|0|100%", "Tax|50%|2|2|0%"]
   expect tab.texts(css(".checkpoints li > *")) == [
-    "Reach question 2 within 0:30",
+    "1 question done by 0:30",
     "Last time you began to lose time here.",
-    "Reach question 3 within 1:00",
+    "2 questions done by 1:00",
     "Last time you were furthest behind here, by 0:35.",
   ]
 
   // With five questions, the odd one goes to her weaker topic.
   start_paper(tab, 5, 5)
-  expect tab.texts(css(".waiting > span")) == ["Question 2: due in 1:00", "Question 3: due in 2:00"]
+  expect tab.texts(css(".waiting > strong, .waiting > span"))
+    == ["1 question done by 1:00", "due in 1:00", "2 questions done by 2:00", "due in 2:00"]
   again = work_through(tab, [1; 5])
   expect again.size == 3 and missed.all(prompt => again.has(prompt))
 

@@ -1,6 +1,6 @@
 // How numbers and times are written on the page.
 import ./rules/bank { Percent }
-import ./rules/paper { Cause }
+import ./rules/paper { Cause, Checkpoint }
 import ./rules/timer { Millis }
 
 pub fn percent(share: Percent) -> Text { "{"{share}".without_trailing_zeros()}%" }
@@ -14,6 +14,10 @@ pub fn clock(time: Millis) -> Text {
 
 // A countdown rounds up, so that it shows 0:00 only when the time has gone.
 pub fn countdown(time: Millis) -> Text { clock(max(0, time).ceil_div(1000) * 1000) }
+
+pub fn goal_of(point: Checkpoint) -> Text {
+  "{point.count().with_noun("question", "questions")} done by {clock(point.due)}"
+}
 
 pub fn reason_for(cause: Cause) -> Text {
   match cause {

@@ -58,7 +58,7 @@ test "the pace notes say where she fell behind, and what took longest" {
     "An even pace was 0:40 a question. You were furthest behind it after 7 questions, by 2:00.",
     "You spent longest on question 4 (2:21), question 2 (1:18), and question 5 (1:05).",
     "In all, 3:53 went to questions that earned no mark.",
-    "Question 7: 1:20 late",
+    "6 questions done by 4:00 1:20 late",
   ]
 }
 

@@ -2,7 +2,7 @@
 import ../rules/pace { lateness }
 import ../rules/sitting { Sitting }
 import ../rules/timer { Millis }
-import ../wording { clock, countdown, reason_for }
+import ../wording { clock, countdown, goal_of, reason_for }
 
 pub view CheckpointList(sitting: Sitting, used: Millis) {
   <ol class="checkpoints">
@@ -10,7 +10,8 @@ pub view CheckpointList(sitting: Sitting, used: Millis) {
       late = lateness(sitting, point)
       (tone, status) = status_of(late, point.due - used, sitting.ended is not none)
       <li class={tone}>
-        <span><strong>"Question {point.question}: "</strong>{status}</span>
+        <strong>{goal_of(point)}</strong> " "
+        <span>{status}</span>
         if late is none and sitting.ended is none {
           <small class="muted">{reason_for(point.cause)}</small>
         }

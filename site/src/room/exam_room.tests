@@ -91,12 +91,13 @@ test "the clock runs while she's asked about handing in, and the bell ends the q
 test "a checkpoint counts down, falls overdue, and then keeps how late she was" {
   tab = begin()
   wait(20s)
-  expect tab.texts(css(".waiting > span")) == ["Question 3: due in 0:40"]
+  expect tab.texts(css(".waiting > strong")) == ["2 questions done by 1:00"]
+  expect tab.texts(css(".waiting > span")) == ["due in 0:40"]
   wait(45s)
-  expect tab.texts(css(".missed > span")) == ["Question 3: 0:05 overdue"]
+  expect tab.texts(css(".missed > span")) == ["0:05 overdue"]
   for key in ["a", "right", "b", "right"] { tab.press(key) }
   wait(10s)
-  expect tab.texts(css(".missed > span")) == ["Question 3: 0:05 late"]
+  expect tab.texts(css(".missed > span")) == ["0:05 late"]
 }
 
 test "a checkpoint is met by leaving answers, not by skipping, and says what she had to spare" {
@@ -104,9 +105,9 @@ test "a checkpoint is met by leaving answers, not by skipping, and says what she
   wait(20s)
   for _ in 0..2 { tab.click("Skip") }
   for key in ["a", "right", "b"] { tab.press(key) }
-  expect tab.texts(css(".waiting > span")) == ["Question 3: due in 0:40"]
+  expect tab.texts(css(".waiting > span")) == ["due in 0:40"]
   tab.press("left")
-  expect tab.texts(css(".met > span")) == ["Question 3: 0:40 to spare"]
+  expect tab.texts(css(".met > span")) == ["0:40 to spare"]
 }
 
 test "setting the device's clock back before a reload buys no time" {

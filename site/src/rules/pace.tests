@@ -20,33 +20,33 @@ fn answered_at(seconds: [Int], end_second: Int) -> Sitting {
 
 fn earned(sitting: Sitting, length: Size) -> List<(Int, Millis, Cause)> {
   checkpoints(worst_slide(sitting), length, length * 60_000)
-    .map(it => (it.question, it.due, it.cause))
+    .map(it => (it.count(), it.due, it.cause))
 }
 
 test "a paper that kept pace earns just the halfway checkpoint" {
   sitting = answered_at([50, 179, 180, 200, 250, 300, 350, 400, 450], 600)
-  expect earned(sitting, 10) == [(6, 300_000, :halfway)]
+  expect earned(sitting, 10) == [(5, 300_000, :halfway)]
   expect earned(sitting, 1).is_empty()
 }
 
 test "the checkpoints mark where she slowed, fell behind and was furthest behind" {
   sitting = answered_at([50, 110, 220, 310, 450, 460, 470, 480, 490], 500)
   expect earned(sitting, 10) == [
-    (3, 120_000, :slowed), (5, 240_000, :fell_behind(70_000)),
-    (6, 300_000, :furthest_behind(150_000)),
+    (2, 120_000, :slowed), (4, 240_000, :fell_behind(70_000)),
+    (5, 300_000, :furthest_behind(150_000)),
   ]
-  expect earned(sitting, 20).map(it => it.0) == [5, 9, 11]
-  expect earned(sitting, 2) == [(2, 60_000, :furthest_behind(150_000))]
+  expect earned(sitting, 20).map(it => it.0) == [4, 8, 10]
+  expect earned(sitting, 2) == [(1, 60_000, :furthest_behind(150_000))]
 }
 
 test "a slow start that she made up gives way to a worse slide" {
   sitting = answered_at([130, 140, 150, 160, 400, 410, 420, 430, 440], 500)
-  expect earned(sitting, 10) == [(5, 240_000, :slowed), (6, 300_000, :furthest_behind(100_000))]
+  expect earned(sitting, 10) == [(4, 240_000, :slowed), (5, 300_000, :furthest_behind(100_000))]
 }
 
 test "getting stuck until the time runs out is falling behind" {
   expect earned(answered_at([50, 100], 600), 10)
-    == [(3, 120_000, :slowed), (4, 180_000, :furthest_behind(420_000))]
+    == [(2, 120_000, :slowed), (3, 180_000, :furthest_behind(420_000))]
 }
 
 test "jumping to a checkpoint's question doesn't meet it" {
@@ -66,7 +66,7 @@ test "skipping every other question doesn't hide falling behind" {
   expect worst_slide(sitting)?.worst == Split { passed: 5, lag: 290_000 }
   expect lateness(sitting, five_by_five_minutes) == 290_000
   expect earned(sitting, 10)
-    == [(3, 120_000, :fell_behind(116_000)), (6, 300_000, :furthest_behind(290_000))]
+    == [(2, 120_000, :fell_behind(116_000)), (5, 300_000, :furthest_behind(290_000))]
 }
 
 test "skipping isn't falling behind if the other questions are done in time" {
@@ -85,7 +85,7 @@ test "glancing through the paper first meets no checkpoint" {
 
   sitting.finish(600_000)
   expect earned(sitting, 10)
-    == [(2, 60_000, :fell_behind(75_000)), (6, 300_000, :furthest_behind(295_000))]
+    == [(1, 60_000, :fell_behind(75_000)), (5, 300_000, :furthest_behind(295_000))]
 }
 
 test "a blank that had just an even share is done, and isn't rushed" {

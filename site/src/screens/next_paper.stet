@@ -4,7 +4,7 @@ import ../rules/pace { checkpoints }
 import ../rules/paper { Checkpoint }
 import ../rules/plan { Allotment, Refusal, allot }
 import ../store { Format, Length, Minutes }
-import ../wording { clock, reason_for }
+import ../wording { clock, goal_of, reason_for }
 import ./plan_table { PlanTable }
 
 type Preview = incomplete | refused(Refusal) | ready(List<Allotment>, List<Checkpoint>)
@@ -105,7 +105,7 @@ view Checkpoints(points: [Checkpoint]) {
     <ol class="checkpoints">
       for point in points {
         <li>
-          <strong>"Reach question {point.question} within {clock(point.due)}"</strong> " "
+          <strong>{goal_of(point)}</strong> " "
           <span class="muted">{reason_for(point.cause)}</span>
         </li>
       }

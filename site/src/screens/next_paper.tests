@@ -12,7 +12,7 @@ test "the plan shows each topic's count, the pace and a checkpoint" {
   tab.type("Minutes", "6")
   expect table_rows(tab, ".topic-counts") == ["Law|60%|3|0|No score", "Tax|40%|2|0|No score"]
   expect tab.is_visible("That's 1:12 for each question.")
-  expect tab.is_visible("Reach question 3 within 2:24")
+  expect tab.is_visible("2 questions done by 2:24")
   expect tab.is_visible("Left out for having no share: Art.")
   expect tab.count(css(".shortage")) == 0
 }
