@@ -1,4 +1,6 @@
-import test_tabs { css, open_tab, wait }
+import json
+import test_tabs { css, open_tab, role, wait }
+import ../rules/fixtures { skipped_until_bell }
 import ../screens/steps { hand_in, questions_text, return_with_bank, start_paper, table_rows }
 
 with test_tabs
@@ -23,6 +25,34 @@ test "questions that she never reached cost pacing, and not knowledge" {
   wait(1m)
   expect tab.is_visible("The time ran out at 1:00.")
   expect tab.texts(css(".figures dd")) == ["1 of 4", "100%", "25%"]
+}
+
+test "a saved paper on which she skipped is put down to pacing, and shapes the next" {
+  set_time_limit(120s)
+
+  // The checkpoint is written out as every version has saved it.
+  saved = json.encode(skipped_until_bell())
+    .replace(`"checkpoints":[]`, `"checkpoints":[{"question":6,"due":300000,"cause":"halfway"}]`)
+  tab = return_with_bank(questions_text("Law", 100, 10))
+  tab.store_file("sittings/1", saved.bytes)
+  tab.visit("/#paper-1")
+  expect tab.is_visible("You lost 5 marks to technique, and none to not knowing.")
+  expect tab.texts(css(".figures dd")) == ["5 of 10", "100%", "50%"]
+  expect tab.has_text(css(".pace"), "You were furthest behind it after 5 questions, by 4:50.")
+  expect tab.texts(css(".checkpoints li > *")) == ["5 questions done by 5:00", "4:50 late"]
+  tab.click("Rushed (5)")
+  expect tab.texts(css(".account"))[0]
+    == "Law. You gave it 0:20, and it was still blank when the time ran short."
+
+  tab.click("Plan your next paper")
+  tab.type(role(:field, "Questions"), "10")
+  tab.type("Minutes", "10")
+  expect tab.texts(css(".checkpoints li > *")) == [
+    "2 questions done by 2:00",
+    "Last time you were 1:56 behind by here.",
+    "5 questions done by 5:00",
+    "Last time you were furthest behind here, by 4:50.",
+  ]
 }
 
 test "a paper that's handed in at once still has a report" {

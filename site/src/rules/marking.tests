@@ -1,4 +1,6 @@
-import ./fixtures { paper_of, question_on, sat }
+import ./fixtures { paper_of, question_on, sat, skipped_until_bell, skipping_steps }
+import ./knowledge { Knowledge }
+import ./pace { pacing_score }
 import ./sitting { Act }
 
 fn verdicts(steps: [(Int, Int, Act)], end_second: Int) -> List<Verdict> {
@@ -38,6 +40,22 @@ test "a blank that the bell cut off isn't ignorance, unless she had passed it ov
   expect verdicts([(90, 1, :open)], 120) == [:unknown, :rushed]
   expect verdicts([(10, 1, :open), (110, 0, :open)], 120) == [:unknown, :unknown]
   expect verdicts([(60, 1, :open)], 120) == [:unknown, :unknown]
+}
+
+// How many were right, not known and rushed, and then her scores for knowledge and pacing.
+fn figures(sitting: Sitting) -> (List<Int>, Int?, Int) {
+  outcomes = mark(sitting)
+  counts = [Verdict.right, :unknown, :rushed].map(verdict => tally(outcomes, verdict))
+  (counts, Knowledge(outcomes).score(sitting.paper.questions), pacing_score(outcomes))
+}
+
+test "questions that she skipped, and had no time to go back to, are rushed" {
+  expect figures(skipped_until_bell()) == ([5, 0, 5], 100, 50)
+}
+
+test "handing in makes them rushed only with less than an even share left" {
+  expect figures(sat(paper_of(10), skipping_steps(50), each(300, 540))) == ([5, 5, 0], 50, 100)
+  expect figures(sat(paper_of(10), skipping_steps(50), 541)) == ([5, 0, 5], 100, 50)
 }
 
 test "each change says what it gained or lost, and a slip that's put right isn't one" {
