@@ -35,6 +35,25 @@ pub fn mark(sitting: Sitting) -> List<Outcome> {
     outcome.is_reached == any event in sitting.log { event.position == i }
   }
 
+  // A blank that the clock kept her from giving an even share is never something she didn't know.
+  spec share = sitting.paper.limit / sitting.paper.questions.size
+  spec time_left = sitting.paper.limit - sitting.length()
+  claim every outcome in result {
+    if outcome.verdict() == :unknown and outcome.choice() is none {
+      outcome.spent >= share or time_left >= share
+    }
+  }
+
+  // Unless another verdict comes first, just those blanks and what she hurried over are rushed.
+  claim every outcome in result {
+    if outcome.is_reached
+        and every made in outcome.decisions { made.option != outcome.question.answer } {
+      (outcome.verdict() == :rushed)
+        == (outcome.is_hurried()
+          or (outcome.choice() is none and outcome.spent < share and time_left < share))
+    }
+  }
+
   visits = sitting.visits()
   var outcomes = List<Outcome>()
   for position, question in sitting.paper.questions {
