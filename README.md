@@ -39,7 +39,7 @@ These were decided here. The thresholds are judgments, and weren't measured on r
 |-|-|
 | Never reached | You never opened the question. |
 | Second-guessed | You had the right answer, and changed or cleared it. An answer replaced in under two seconds is a slip, and is ignored. |
-| Rushed | You gave it less than five seconds plus one for every 20 characters. Or it was blank when the clock cut off your first visit, short of an even share of the time. |
+| Rushed | You gave it less than five seconds plus one for every 20 characters. Or it's blank, it had less than an even share of the time in all, and the paper ended with less than an even share left, at the bell or handed in. |
 | Didn't know | Any other wrong or blank answer. |
 
 **Knowledge** goes by your latest attempt at each question. A right answer that you gave up earns
@@ -76,6 +76,7 @@ halfway.
 | Unreached questions count against pacing, and leave knowledge alone. | A question is "never reached" just when the log has nothing for it. Every knowledge score is the same with such questions as without them. A paper that has one scores under 100% for pacing. | The two scores' formulas. |
 | Checkpoints follow where you fell behind. | They're in order, an even pace meets them, and one is as far through the paper as the worst point that was found. | Finding that point. |
 | Skipping never helps you meet a checkpoint. | Given your visits, each question counts once, from the first that leaves it answered or having had an even share. A visit that leaves it blank and short of that adds nothing. | Working out from the log which visits are over and which left an answer, and comparing the count with a checkpoint. |
+| A blank that the clock cut short isn't ignorance. | If a paper ends with less than an even share left, an opened blank that had less than an even share is never "Didn't know", and is "Rushed" unless you had decided on the right answer. A rushed blank changes no knowledge score, and puts pacing under 100%. | Each question's total time, and whether it's blank. |
 | The report is fair. | The visits add up to the time that you sat. A question's changes add up to the difference between its first answer and its last. "Didn't know" is never said of a question where you had decided on the right answer, or had less than its reading time. | Telling a decision from a slip, the reading time, and each question's total time. |
 | Nothing is deleted unasked. | Deleting a paper, removing questions and emptying the bank each follow a yes in a dialog. | That the right things are deleted. |
 

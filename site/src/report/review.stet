@@ -57,7 +57,7 @@ fn account_of(outcome: Outcome) -> Text {
     :right | :unknown => "{gave}."
     :rushed if outcome.is_hurried() =>
       "{gave}, and it needed about {countdown(fair_time(outcome.question))}."
-    :rushed => "{gave}, and then the time ran out."
+    :rushed => "{gave}, and it was still blank when the time ran short."
     :second_guessed => "{gave}, and had the right answer for a while."
     :unreached => "You never opened it."
   }

@@ -6,7 +6,7 @@ import ../rules/pace { pacing_score }
 table meaning(verdict: Verdict) -> Str {
   :right          => ""
   :unknown        => "Wrong or blank, though you took the time to read it."
-  :rushed         => "Wrong or blank, with too little time to read it and think."
+  :rushed         => "Wrong or blank, with too little time to read it and think. Or still blank when the time ran short, after less than an even share."
   :second_guessed => "You had the right answer, and gave it up."
   :unreached      => "Never opened. It counts against pacing, and not knowledge."
 }

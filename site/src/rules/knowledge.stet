@@ -78,6 +78,29 @@ proof fn evidence_was_reached(outcomes: [Outcome]) {
   if outcomes.size > 0 { evidence_was_reached(outcomes[..outcomes.size - 1]) }
 }
 
+spec fn is_rushed_blank(outcome: Outcome) -> Bool {
+  outcome.verdict() == :rushed and outcome.choice() is none
+}
+
+// The same goes for the questions that she left blank for lack of time.
+pub proof fn rushed_blanks_change_no_score(
+  outcomes: [Outcome],
+  others: [Outcome],
+  questions: [Question],
+) {
+  require others == outcomes.filter(outcome => not is_rushed_blank(outcome))
+  claim Knowledge(outcomes).score(questions) == Knowledge(others).score(questions)
+
+  evidence_is_no_rushed_blank(outcomes)
+}
+
+proof fn evidence_is_no_rushed_blank(outcomes: [Outcome]) {
+  spec others = outcomes.filter(outcome => not is_rushed_blank(outcome))
+  claim identical(others.filter(is_evidence), outcomes.filter(is_evidence))
+
+  if outcomes.size > 0 { evidence_is_no_rushed_blank(outcomes[..outcomes.size - 1]) }
+}
+
 // How much she needs to meet a question, from most to least.
 pub type Need = unknown | second_guessed | rushed | untried | known
 

@@ -17,8 +17,8 @@ pub table Verdict | label: Str {
 // An `option` of none means that she cleared her answer.
 pub data Decision { at: Millis, option: Int? }
 
-// What she did with one question. It was cut off if the time ran out during her first visit,
-// before she had given it an even share of the time.
+// What she did with one question. It was cut off if it had less than an even share of the time,
+// and the paper ended with less than that left.
 pub data Outcome {
   key position: Int,
   question: Question,
@@ -55,16 +55,17 @@ pub fn mark(sitting: Sitting) -> List<Outcome> {
   }
 
   visits = sitting.visits()
+  even_share = sitting.paper.time_for(1)
+  ran_short = sitting.paper.limit - sitting.length() < even_share
   var outcomes = List<Outcome>()
   for position, question in sitting.paper.questions {
     stays = visits.filter(visit => visit.position == position)
     spent = stays.sum(visit => visit.to - visit.from)
-    was_on_screen_at_bell = sitting.ran_out() and sitting.latest().position == position
     outcomes.push(Outcome {
       position,
       question,
       is_reached: sitting.log.any(event => event.position == position),
-      is_cut_off: was_on_screen_at_bell and stays.size == 1 and spent < sitting.paper.time_for(1),
+      is_cut_off: ran_short and spent < even_share,
       spent,
       decisions: decisions_in(sitting.log.filter(event => event.position == position)),
     })

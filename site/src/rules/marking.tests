@@ -36,10 +36,18 @@ test "choosing an answer again doesn't make it a slip" {
     == :second_guessed
 }
 
-test "a blank that the bell cut off isn't ignorance, unless she had passed it over or dwelt on it" {
+test "a blank that the bell cut off isn't ignorance, unless it had an even share" {
   expect verdicts([(90, 1, :open)], 120) == [:unknown, :rushed]
-  expect verdicts([(10, 1, :open), (110, 0, :open)], 120) == [:unknown, :unknown]
+  expect verdicts([(10, 1, :open), (110, 0, :open)], 120) == [:rushed, :unknown]
   expect verdicts([(60, 1, :open)], 120) == [:unknown, :unknown]
+}
+
+test "the bell doesn't make a wrong, a second-guessed or an unopened question rushed" {
+  steps: List<(Int, Int, Act)> = [
+    (10, 0, :choose(1)), (10, 1, :choose(0)), (20, 1, :clear), (20, 2, :open),
+  ]
+  expect mark(sat(paper_of(4), steps, 240)).map(it => it.verdict())
+    == [:unknown, :second_guessed, :unknown, :unreached]
 }
 
 // How many were right, not known and rushed, and then her scores for knowledge and pacing.

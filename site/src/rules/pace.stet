@@ -148,6 +148,7 @@ pub fn lateness(sitting: Sitting, checkpoint: Checkpoint) -> Millis? {
 pub fn pacing_score(outcomes: [Outcome]) -> Int {
   require outcomes.size > 0
   claim if any outcome in outcomes { not outcome.is_reached } { result < 100 }
+  claim if any outcome in outcomes { outcome.verdict() == :rushed } { result < 100 }
 
   lost = tally(outcomes, :rushed) + tally(outcomes, :unreached)
   100 * (outcomes.size - lost) / outcomes.size
