@@ -17,3 +17,18 @@ expect read_spreadsheet("Which question, answer or not?\n*A) x\nB) y") is none
 test "any rows can be read without a panic" (rows: Text) {
   expect read_spreadsheet("question,a,b,answer\n{rows}") is not none
 }
+
+fn prompts_in(text: Str) -> List<Text> {
+  found = read_spreadsheet(text) else panic("it's a table")
+  expect found.problems == []
+  found.questions.map(it => it.prompt)
+}
+
+fn tabbed(prompts: [Text]) -> Text {
+  "Topic\tQuestion\tA\tB\tAnswer\n" + prompts.map(prompt => "IT\t{prompt}\tx\ty\tA").join("\n")
+}
+
+test "quotation marks between tabs are text, unless they wrap the cell" {
+  written: List<Text> = [`What does "RAID" mean?`, `A 3.5" disk is for?`, `"Hot swap" means what?`]
+  expect prompts_in(tabbed(written + [`"Say ""yes"" or no?"`])) == written + [`Say "yes" or no?`]
+}
