@@ -32,3 +32,33 @@ test "quotation marks between tabs are text, unless they wrap the cell" {
   written: List<Text> = [`What does "RAID" mean?`, `A 3.5" disk is for?`, `"Hot swap" means what?`]
   expect prompts_in(tabbed(written + [`"Say ""yes"" or no?"`])) == written + [`Say "yes" or no?`]
 }
+
+table Piece  | written: Str {
+  quote      | `"`
+  word       | "é"
+  space      | " "
+  comma      | ","
+  tab        | "\t"
+  line_break | "\n"
+}
+
+fn spelled(pieces: [Piece]) -> Text { pieces.map(piece => piece.written).join("") }
+
+fn in_quotes(text: Str) -> Text { "\"{text.replace(`"`, `""`)}\"" }
+
+test "any cell between tabs reads back, and so do the rows around it" (
+  bare: List<Piece>,
+  wrapped: List<Piece>,
+) {
+  plain = spelled(bare.filter(piece => piece is not :tab | :line_break))
+  inner = spelled(wrapped) + "?"
+  is_wrapped = plain == in_quotes(plain.trim_prefix(`"`).trim_suffix(`"`).replace(`""`, `"`))
+  if plain.is_blank() or is_wrapped { return }
+
+  expect prompts_in(tabbed([in_quotes(inner), plain, "Next?", in_quotes("Last?")]))
+    == [inner.trim(), plain.trim(), "Next?", "Last?"]
+
+  // It may also be a heading, or the first or the last cell of a row.
+  text = "{plain}\tQuestion\tA\tAnswer\tB\n{plain}\tOne?\tx\tA\ty\nIT\tTwo?\tx\tA\t{plain}"
+  expect prompts_in(text.replace("\n", each("\n", "\r\n", "\r"))) == ["One?", "Two?"]
+}
