@@ -62,6 +62,10 @@ some still to do, its end is taken as the moment of the next one, though that me
 a whole question behind an even pace, and was furthest behind. If it never fell behind, there's one at
 halfway.
 
+**Quotation marks** in tab-separated rows are text, unless they wrap the whole cell. A wrapped cell
+can hold tabs and line breaks. So a cell that opens with a lone quote is still joined to a later one,
+if the very next quote ends that one. Rows with commas or semicolons have to be strict CSV.
+
 **Time with the page closed** is put down to the question that was open.
 
 ## The rules, and how they're checked

@@ -4,9 +4,53 @@ import ../rules/question { letter, max_options }
 import ./draft { Draft, Problem }
 import ./reading { Reading }
 
+const cell_ends = ascii_set("\t\r\n")
+const byte_order_mark = "\u{feff}"
+
 // Returns none unless the first row names the columns "question" and "answer".
 pub fn read_spreadsheet(text: Str) -> Reading? {
-  separator = csv.guess_separator(text.trim_start().cut('\n').0)
+  headings = text.trim_start().cut('\n').0
+  if headings.has('\t') and read_rows(with_stray_quotes_escaped(text), '\t') is some(found) {
+    return found
+  }
+
+  read_rows(text, csv.guess_separator(headings))
+}
+
+// Between tabs, a quote is text unless it wraps its whole cell. This rewrites the other cells as
+// strict CSV has them, on the same lines. csv.repair can't, as it refuses a quote that isn't
+// closed.
+fn with_stray_quotes_escaped(text: Str) -> Text {
+  var rest = text.trim_prefix(byte_order_mark), strict = ""
+  while not rest.is_empty() {
+    wrapped = wrapped_cell(rest)
+    cell = wrapped else rest.cut_in(cell_ends).0
+    if wrapped is none and cell.has('"') {
+      strict.add("\"{cell.replace(`"`, `""`)}\"")
+    } else {
+      strict.add(cell)
+    }
+
+    next = rest.bytes.skip(cell.size, cell_ends)
+    strict.add(rest[cell.size..next])
+    rest = rest[next..]
+  }
+
+  strict
+}
+
+// The cell that this text begins with, if it has a quote at each end and the others are doubled.
+fn wrapped_cell(text: Str) -> Str? {
+  var rest = try text.strip_prefix(`"`)
+  loop {
+    rest = try rest.cut('"').1
+    rest = rest.strip_prefix(`"`) else break
+  }
+
+  if rest.is_empty() or cell_ends.has(rest[0]) { text[..text.size - rest.size] } else { none }
+}
+
+fn read_rows(text: Str, separator: csv.Separator) -> Reading? {
   repaired = csv.repair(text, separator)
   var rows = csv.reader(repaired, separator)
   _ = rows.next() catch _ { return none }

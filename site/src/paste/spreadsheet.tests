@@ -33,6 +33,19 @@ test "quotation marks between tabs are text, unless they wrap the cell" {
   expect prompts_in(tabbed(written + [`"Say ""yes"" or no?"`])) == written + [`Say "yes" or no?`]
 }
 
+test "a quote that's left open, or closed too soon, is text too" {
+  prompt = each(`"Open?`, `"`, `"Say ""yes""" or no?`, `"A" or "B"`)
+  expect prompts_in(tabbed([prompt, `Is "this" next?`])) == [prompt, `Is "this" next?`]
+}
+
+test "a stray quote between commas or semicolons is reported" {
+  text = "question|a|b|answer\nA 3.5\" disk?|x|y|A".replace("|", each(",", ";"))
+  expect read_spreadsheet(text)?.problems
+    == [Problem { line: 2, excerpt: "", fault: :broken_table }]
+}
+
+expect prompts_in("\u{feff}\"Question\"\tA\tB\tAnswer\r\nOne?\tx\ty\t\"A\"\r\n") == ["One?"]
+
 table Piece  | written: Str {
   quote      | `"`
   word       | "é"
@@ -58,7 +71,11 @@ test "any cell between tabs reads back, and so do the rows around it" (
   expect prompts_in(tabbed([in_quotes(inner), plain, "Next?", in_quotes("Last?")]))
     == [inner.trim(), plain.trim(), "Next?", "Last?"]
 
-  // It may also be a heading, or the first or the last cell of a row.
-  text = "{plain}\tQuestion\tA\tAnswer\tB\n{plain}\tOne?\tx\tA\ty\nIT\tTwo?\tx\tA\t{plain}"
+  // It may also be a heading, or begin or end a row. It's in one place at a time, since two lone
+  // quotes would wrap all that's between them.
+  text = "<1>\tQuestion\tA\tAnswer\tB\n<2>\tOne?\tx\tA\t<3>\nIT\tTwo?\tx\tA\t<4>".replace(
+    "<{each(1..5)}>",
+    plain,
+  )
   expect prompts_in(text.replace("\n", each("\n", "\r\n", "\r"))) == ["One?", "Two?"]
 }
