@@ -1,3 +1,4 @@
+import ../rules/bank { Bank }
 import ./draft { Fault }
 
 fn summary(text: Str) -> List<Text> {
@@ -33,6 +34,20 @@ test "a numbered question can have paragraphs, lists and code" {
   prompt = "Read this.\n\nif x:\n  # note\n1. First\n3.5 volts?"
   expect summary("4. {prompt}\n\n*A) a long\noption\nB) y")
     == ["General|{prompt}|a long option,y|A"]
+}
+
+test "a question that's pasted under two numbers goes into the bank once" {
+  question = "Which port does HTTPS use?\nA. 80\nB. 443\nAnswer: B"
+  var bank = Bank()
+  read_plain_text("Question 1\n{question}\n\nQUESTION #7\n{question}").add_to(edit bank)
+  expect bank.questions.values().map(it => it.prompt) == ["Which port does HTTPS use?"]
+}
+
+test "wording that only looks like a number is kept" {
+  prompt =
+    each("Q4 sales fell. Why?", "Question 7 was hard?", "Which follows?\nQ3", "7", "#7", "Question")
+  expect summary("{prompt}\n*A) x\nB) y") == ["General|{prompt}|x,y|A"]
+  expect summary("When?\nA) In\nQ3\nB) In\nQ4\nAnswer: B") == ["General|When?|In Q3,In Q4|B"]
 }
 
 test "an explanation runs to the next blank line" {
