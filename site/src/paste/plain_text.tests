@@ -1,4 +1,5 @@
 import ../rules/bank { Bank }
+import ../rules/question { id_for }
 import ./draft { Fault }
 
 fn summary(text: Str) -> List<Text> {
@@ -41,6 +42,41 @@ test "a question that's pasted under two numbers goes into the bank once" {
   var bank = Bank()
   read_plain_text("Question 1\n{question}\n\nQUESTION #7\n{question}").add_to(edit bank)
   expect bank.questions.values().map(it => it.prompt) == ["Which port does HTTPS use?"]
+}
+
+table Label     | written: Str {
+  word          | "Question "
+  capitals      | "QUESTION "
+  hash          | "question #"
+  initial       | "Q"
+  small_initial | "q"
+}
+
+table Join      | written: Str {
+  own_line      | "\n"
+  own_paragraph | " \r\n\r\n"
+  stop          | ".\n"
+  same_line     | ": "
+}
+
+table Ending  | written: Str {
+  option      | "\n"
+  answer      | "\nAnswer: A\n"
+  explanation | "\nWhy: So.\n"
+  blank_line  | "\n\n"
+}
+
+test "however questions are numbered, their wording and ids are the same" (
+  numberings: List<(Label, u16, Join, Ending)>,
+) {
+  var text = ""
+  for (label, number, join, ending) in numberings {
+    text.add("{label.written}{number}{join.written}Is it?\n*A) x\nB) y{ending.written}")
+  }
+
+  expect summary(text) == List.filled(numberings.size, "General|Is it?|x,y|A")
+  expect read_plain_text(text).questions
+    .all(it => it.id == id_for("Is it?", ["x", "y"]) and it.explanation is "" | "So.")
 }
 
 test "wording that only looks like a number is kept" {
