@@ -62,6 +62,12 @@ some still to do, its end is taken as the moment of the next one, though that me
 a whole question behind an even pace, and was furthest behind. If it never fell behind, there's one at
 halfway.
 
+**A question's number,** such as `7.`, `Q7:` or `Question #7)`, is no part of its wording. Nor is a line
+that's only `Question 7`, `Question #7` or `Q7`, which begins a question wherever `Question 7.` would,
+unless it runs on from an option or an explanation and has no wording below it. A spreadsheet's cells
+are taken as written. A question that's already in the bank with a number in its wording stays so, and
+should be removed before it's pasted again.
+
 **Quotation marks** in tab-separated rows are text, unless they wrap the whole cell. A wrapped cell
 can hold tabs and line breaks. So a cell that opens with a lone quote is still joined to a later one,
 if the very next quote ends that one. Rows with commas or semicolons have to be strict CSV.

@@ -9,6 +9,7 @@ pub type Line =
   | answer(Text)
   | explanation(Text)
   | numbered(Text)
+  | lone_number
   | prose
 
 pub fn classify(line: Str) -> Line {
@@ -37,11 +38,17 @@ fn lettered(line: Str) -> Line? {
   :option(try option_for(letter), text, line.starts_with("*"))
 }
 
-// Reads "7. text", "Q7: text" or "Question 7) text".
+// Reads "7. text", "Q7: text" or "Question #7) text", or a line that's just "Q7" or "Question 7".
 fn numbered(line: Str) -> Line? {
+  if line.get(0) is some('Q' | 'q') and is_number(line) { return :lone_number }
   (marker, text) = try split_marker(line)
-  _ = try marker.lower_ascii().trim_prefix("question ").trim_prefix("q").parse_digits(10)
-  :numbered(text)
+  if is_number(marker) { :numbered(text) } else { none }
+}
+
+fn is_number(marker: Str) -> Bool {
+  lower = marker.lower_ascii()
+  digits = lower.trim_prefix("question #").trim_prefix("question ").trim_prefix("q")
+  digits.parse_digits(10) is not none
 }
 
 // A marker has a space after it, which tells "3. Why" from "3.5 volts".

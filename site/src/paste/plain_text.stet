@@ -24,7 +24,7 @@ pub fn read_plain_text(text: Str) -> Reading {
   for index, line in lines {
     kind = classify(unicode.trim(line))
     reader.line = index + 1
-    reader.read(line, kind, ends_paragraph: lines.get(index + 1)?.is_blank() else true)
+    reader.read(line, kind, lines[index + 1..])
     reader.follows_blank = kind is :blank
   }
 
@@ -32,15 +32,16 @@ pub fn read_plain_text(text: Str) -> Reading {
   reader.found
 }
 
-fn Reader.read(edit self, line: Str, kind: Line, ends_paragraph: Bool = true) {
+fn Reader.read(edit self, line: Str, kind: Line, below: [Str]) {
   // A question may hold a numbered list, or code with comments.
   is_in_prompt = @part is :prompt and not @follows_blank
   match kind {
     :blank => {}
-    :heading(_) | :numbered(_) if is_in_prompt => @read_prose(line)
+    :heading(_) | :numbered(_) | :lone_number if is_in_prompt => @read_prose(line)
     :heading(name) => @begin_topic(name)
-    :topic(name) => @read_topic(name, ends_paragraph)
+    :topic(name) => @read_topic(name, below)
     :numbered(prompt) => @begin_draft(prompt, is_numbered: true)
+    :lone_number => @read_lone_number(line, below)
     :option(position, text, is_starred) => @read_option(position, text, is_starred)
     :answer(given) => @add(:nothing, (edit draft) => draft.answers.push(given))
     :explanation(text) => @add(:explanation, (edit draft) => draft.explanation = copy text)
@@ -48,8 +49,17 @@ fn Reader.read(edit self, line: Str, kind: Line, ends_paragraph: Bool = true) {
   }
 }
 
+// A line such as "Q4" can also be the end of an option or an explanation, if no wording follows it.
+fn Reader.read_lone_number(edit self, line: Str, below: [Str]) {
+  could_run_on = @part is :option | :explanation and not @follows_blank
+  next = below.first_where(it => not unicode.trim(it).is_empty()) else ""
+  if could_run_on and classify(unicode.trim(next)) is not :prose { return @read_prose(line) }
+  @begin_draft("", is_numbered: true)
+}
+
 // "Topic:" either labels the question that it's joined to, or heads those that follow.
-fn Reader.read_topic(edit self, name: Str, ends_paragraph: Bool) {
+fn Reader.read_topic(edit self, name: Str, below: [Str]) {
+  ends_paragraph = below.first()?.is_blank() else true
   is_label = not @follows_blank
     and @draft is some(open)
     and (ends_paragraph or open.topic.is_empty() or open.answers.is_empty())

@@ -83,7 +83,12 @@ test "wording that only looks like a number is kept" {
   prompt =
     each("Q4 sales fell. Why?", "Question 7 was hard?", "Which follows?\nQ3", "7", "#7", "Question")
   expect summary("{prompt}\n*A) x\nB) y") == ["General|{prompt}|x,y|A"]
-  expect summary("When?\nA) In\nQ3\nB) In\nQ4\nAnswer: B") == ["General|When?|In Q3,In Q4|B"]
+}
+
+test "an option or an explanation can run on to a line that looks like a number" {
+  text = "When?\nA) In\nQ3\nB) In\nQ4\nAnswer: B\nWhy: It fell in\nQ4"
+  expect summary(text) == ["General|When?|In Q3,In Q4|B"]
+  expect read_plain_text(text).questions[0].explanation == "It fell in Q4"
 }
 
 test "an explanation runs to the next blank line" {
@@ -103,6 +108,7 @@ test "an answer that isn't exactly one option is never guessed at" {
 }
 
 expect faults("One?\n*A) x\nC) y") == [(1, :bad_options)]
+expect faults("Q1\nOne?\n\nQ2\nTwo?\n*A) x\nB) y") == [(1, :too_few_options)]
 expect faults("*A) x\nB) y") == [(1, :no_prompt)]
 
 test "any text can be read without a panic" (text: Text) { _ = read_plain_text(text) }
