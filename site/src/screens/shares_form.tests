@@ -1,5 +1,5 @@
-import test_tabs { css }
-import ./steps { open_with_bank, questions_text }
+import test_tabs { css, role }
+import ./steps { open_with_bank, questions_text, return_with_bank }
 
 with test_tabs
 
@@ -22,4 +22,27 @@ test "a pasted outline replaces every share" {
   tab.click("Replace the shares")
   expect ["Law", "Tax", "Art"].map(topic => tab.value("Share of {topic}"))
     == ["70.00", "0.00", "30.00"]
+}
+
+test "an outline's total takes no share of the paper" {
+  set_time_limit(120s)
+  topics = ["Concepts", "Threats", "Architecture", "Operations", "Management"]
+  tab = return_with_bank(topics.map(topic => questions_text(topic, 0, 30)).join(""))
+  tab.click("Question bank")
+  tab.click("Paste the exam's outline")
+  outline = """
+    1.0 Concepts 12%
+    2.0 Threats 22%
+    3.0 Architecture 18%
+    4.0 Operations 28%
+    5.0 Management 20%
+    Total 100%
+    """
+  tab.type("One topic on each line", outline)
+  expect tab.count(css(".outline li")) == 5
+  tab.click("Replace the shares")
+  tab.click("Next paper")
+  tab.type(role(:field, "Questions"), "100")
+  expect tab.texts(css(".topic-counts td:nth-child(3)")) == ["12", "22", "18", "28", "20"]
+  expect tab.count(css(".shortage")) == 0
 }
