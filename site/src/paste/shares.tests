@@ -21,3 +21,27 @@ test "a line that lacks a topic or a share from 0 to 100 is handed back" {
   expect outline.shares.size == 1
     and outline.unread == ["Tax", "40%", "Art 101%", "IPv6", "Music 12,5%"]
 }
+
+test "an outline reads the same with a total as without one" (
+  shares: List<Share>,
+  total: u8,
+  place: u8,
+) {
+  form = each(
+    "NAME N%",
+    "NAME: N",
+    "NAME\tN.5 %",
+    "N% NAME",
+    "• NAME — N%",
+    "6. NAME (N%)",
+    "| **NAME** | N% |",
+    "NAME N,0\u{a0}%",
+    "NAME:",
+    "NAME",
+  )
+  line = form.replace("NAME", each("Total", "TOTAL", "total")).replace("N", "{total}")
+  topics = shares.map(share => TopicShare { topic: "Total rewards", share })
+  var lines = topics.map(it => "{it.topic} {it.share}%") + ["Total nonsense"]
+  lines.insert(Int(place) % (lines.size + 1), line)
+  expect read_outline(lines.join("\n")) == Outline { shares: topics, unread: ["Total nonsense"] }
+}
