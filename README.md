@@ -72,6 +72,8 @@ should be removed before it's pasted again.
 can hold tabs and line breaks. So a cell that opens with a lone quote is still joined to a later one,
 if the very next quote ends that one. Rows with commas or semicolons have to be strict CSV.
 
+**An outline's total** is passed over, whatever its figure, if the line's name is just "Total".
+
 **Time with the page closed** is put down to the question that was open.
 
 ## The rules, and how they're checked

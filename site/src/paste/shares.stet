@@ -46,9 +46,17 @@ fn without_numbering(name: Str) -> Str {
 pub data Outline { shares: List<TopicShare>, unread: List<Text> }
 
 pub fn read_outline(text: Str) -> Outline {
-  lines = text.lines().filter(line => not line.is_blank())
+  lines = text.lines().filter(line => not line.is_blank() and not is_total(line))
   Outline {
     shares: lines.filter_map(line => read_share(line)),
     unread: lines.filter(line => read_share(line) is none).map(line => "{line.trim()}"),
   }
+}
+
+// A total may have no figure, or one that isn't a share, such as 100.1%. Then its name is its
+// letters.
+fn is_total(line: Str) -> Bool {
+  name = read_share(line)?.topic
+    else line.char_list().filter(unicode.is_letter).map(it => "{it}").join("")
+  unicode.trim(name).equals_no_case_ascii("total")
 }
