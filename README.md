@@ -31,7 +31,9 @@ options, and one right answer. To correct its answer or its topic, paste it agai
 
 ## What the brief left open
 
-These were decided here. The thresholds are judgments, and weren't measured on real candidates.
+The thresholds are judgments, and weren't measured on real candidates. An even share of the time is
+the paper's limit divided by its number of questions. Reports are worked out afresh from what you
+did, so these rules apply to every saved paper.
 
 **Why a mark was lost.** The first that applies is the reason.
 
@@ -58,9 +60,11 @@ it an even share of the time over all your visits. It stays done. You leave the 
 you had open when the paper ends. Falling behind goes by the number done, and if a paper ends with
 some still to do, its end is taken as the moment of the next one, though that meets no checkpoint.
 
-**Checkpoints** are counts of questions done. They mark where your last paper began to lose time, fell
-a whole question behind an even pace, and was furthest behind. If it never fell behind, there's one at
-halfway.
+**Checkpoints** are counts of questions done. They mark where your last paper began to lose time,
+fell a whole question behind an even pace, and was furthest behind. If it never fell behind, there's
+one at halfway.
+
+**Time with the page closed** is put down to the question that was open.
 
 **A question's number,** such as `7.`, `Q7:` or `Question #7)`, is no part of its wording. Nor is a line
 that's only `Question 7`, `Question #7` or `Q7`, which begins a question wherever `Question 7.` would,
@@ -74,14 +78,12 @@ if the very next quote ends that one. Rows with commas or semicolons have to be 
 
 **An outline's total** is passed over, whatever its figure, if the line's name is just "Total".
 
-**Time with the page closed** is put down to the question that was open.
-
 ## The rules, and how they're checked
 
 | Rule | Proved | Only tested |
 |-|-|-|
 | Topic counts add up to the paper's length. | They do, and the questions drawn have just the planned counts. A paper is refused only if there are no shares or too few questions. | That the page shows that plan and starts that paper. |
-| No question is repeated. | No two questions on a paper have the same id, and all come from the bank. | That the same wording gets the same id, whatever its capitals, spacing or order of options. |
+| No question is repeated. | No two questions on a paper have the same id, and all come from the bank. | That the same wording gets the same id, whatever its number, capitals, spacing or order of options. |
 | The shares are kept, or a shortage is reported. | Unless a topic is marked short, every count is less than one question from its exact share. A short topic gives all that it has. | The notice itself, and which topics get the spare places. |
 | Weak spots are favored. | The function that picks a topic's questions never leaves one out for one that you need less. | Working out that need from your papers, and passing it to that function. |
 | Reloading never buys time. | Whatever timer was saved or lost, the time used is at least the wall-clock time since the start. A saved timer never runs backward. An answer at or after the limit changes nothing. | That the page saves and reads the timer, through reloads, closed tabs, two tabs and a clock that's set back. |

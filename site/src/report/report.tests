@@ -38,6 +38,7 @@ test "a saved paper on which she skipped is put down to pacing, and shapes the n
   tab.visit("/#paper-1")
   expect tab.is_visible("You lost 5 marks to technique, and none to not knowing.")
   expect tab.texts(css(".figures dd")) == ["5 of 10", "100%", "50%"]
+  expect tab.has_text(css(".causes .is-rushed"), "still blank when the time ran short")
   expect tab.has_text(css(".pace"), "You were furthest behind it after 5 questions, by 4:50.")
   expect tab.texts(css(".checkpoints li > *")) == ["5 questions done by 5:00", "4:50 late"]
   tab.click("Rushed (5)")

@@ -110,6 +110,19 @@ test "a checkpoint is met by leaving answers, not by skipping, and says what she
   expect tab.texts(css(".met > span")) == ["0:40 to spare"]
 }
 
+test "a checkpoint is still due after a glance at every question" {
+  tab = return_with_bank(questions_text("Law", 100, 10))
+  start_paper(tab, 10, 10)
+  for _ in 0..10 {
+    wait(2s)
+    tab.press("right")
+  }
+
+  tab.click("Question 1, skipped")
+  expect tab.texts(css(".waiting > strong, .waiting > span"))
+    == ["5 questions done by 5:00", "due in 4:40"]
+}
+
 test "setting the device's clock back before a reload buys no time" {
   tab = begin()
 
