@@ -25,10 +25,19 @@ pub type Sitting {
 pub Sitting is Json
 
 pub fn Sitting.new(number: Int, paper: Paper, started: Moment) -> Sitting {
+  claim result.number == number and result.paper == paper and result.started == started
+  claim result.log == [Event { at: 0, position: 0, act: :open }] and result.ended is none
+
   Sitting { number, paper, started, log: [Event { at: 0, position: 0, act: :open }] }
 }
 
 fn fits(paper: Paper, event: Event) -> Bool {
+  claim result
+    == (0 <= event.position < paper.questions.size
+      and if event.act is :choose(option) {
+        0 <= option < paper.questions[event.position].options.size
+      })
+
   question = paper.questions.get(event.position) else return false
   if event.act is :choose(option) { 0 <= option < question.options.size } else { true }
 }
@@ -37,9 +46,13 @@ fn fits(paper: Paper, event: Event) -> Bool {
 pub fn Sitting.record(edit self, position: Int, act: Act, used: Millis) {
   claim identical(self, Sitting { ..old self, log: @log })
   claim if old @ended is not none or used >= @paper.limit { identical(self, old self) }
-  spec done = Event { at: used, position, act }
-  claim if old @ended is none and old @latest().at <= used < @paper.limit and fits(@paper, done) {
+
+  // Anything else that fits is added to the log, even if the clock has gone back.
+  spec done = Event { at: max(used, old @latest().at), position, act }
+  claim if old @ended is none and used < @paper.limit and fits(@paper, done) {
     @log == old @log + [done]
+  } else {
+    @log == old @log
   }
 
   event = Event { at: max(used, @latest().at), position, act }
@@ -51,12 +64,26 @@ pub fn Sitting.finish(edit self, used: Millis) {
   claim identical(self, Sitting { ..old self, ended: @ended }) and @ended is not none
   claim if old @ended is not none { @ended == old @ended }
 
+  // It ends when she hands it in, but never after the bell, or before the last thing that she did.
+  claim if old @ended is none {
+    if used >= @paper.limit { @ended == @paper.limit } else { @ended == max(used, @latest().at) }
+  }
+
   if @ended is none { @ended = min(max(used, @latest().at), @paper.limit) }
 }
 
-pub fn Sitting.latest(self) -> Event { @log[@log.size - 1] }
+pub fn Sitting.latest(self) -> Event {
+  claim @log.last() == result
 
-pub fn Sitting.length(self) -> Millis { @ended else @latest().at }
+  @log[@log.size - 1]
+}
+
+pub fn Sitting.length(self) -> Millis {
+  claim if @ended is some(end) { result == end } else { result == @latest().at }
+  claim every event in @log { event.at <= result <= @paper.limit }
+
+  @ended else @latest().at
+}
 
 pub fn Sitting.ran_out(self) -> Bool { @ended == @paper.limit }
 

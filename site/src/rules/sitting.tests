@@ -26,3 +26,9 @@ test "an answer at the limit is too late, and the paper ends there" {
 test "a question or an option that isn't on the paper is ignored" {
   expect sat(paper_of(2), [(1, 2, :open), (2, 0, :choose(3))], 9).log.size == 1
 }
+
+test "a clock that goes back loses no answer, and ends no paper before its last one" {
+  sitting = sat(paper_of(2), [(30, 0, :choose(1)), (10, 1, :choose(2))], 5)
+  expect sitting.sheet().map(it => it.choice) == [1, 2]
+  expect sitting.ended == 30_000 and not sitting.ran_out()
+}
