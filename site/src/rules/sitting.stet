@@ -87,6 +87,22 @@ pub fn Sitting.length(self) -> Millis {
 
 pub fn Sitting.ran_out(self) -> Bool { @ended == @paper.limit }
 
+// The answer that she last chose for a question, unless she has cleared it since.
+pub spec fn last_answer(log: [Event], position: Int) -> Int? {
+  last = log.last() else return none
+  if last.position == position and last.act is :choose(option) { return option }
+  if last.position == position and last.act is :clear { return none }
+  last_answer(log[..log.size - 1], position)
+}
+
+// How long a question has been on her screen by `until`. It's there from each event of its own to
+// the next event.
+pub spec fn time_open(log: [Event], position: Int, until: Millis) -> Int {
+  last = log.last() else return 0
+  time_open(log[..log.size - 1], position, last.at)
+    + if last.position == position { until - last.at } else { 0 }
+}
+
 // Where one question stands.
 pub data Standing { is_opened: Bool = false, choice: Int? = none, is_flagged: Bool = false }
 
@@ -96,8 +112,15 @@ pub fn Standing.flag_toggle(self) -> Act {
 
 // The answer sheet as it was at a moment, with an entry for each question.
 pub fn Sitting.sheet_at(self, moment: Millis) -> List<Standing> {
+  claim result.size == @paper.questions.size
+  claim if moment >= @paper.limit {
+    every position, standing in result { standing.choice == last_answer(@log, position) }
+  }
+
   var sheet = List.filled(@paper.questions.size, Standing {})
-  for event in @log {
+  for at, event in @log {
+    invariant every position, entry in sheet { entry.choice == last_answer(@log[..at], position) }
+
     if event.at > moment { break }
     edit standing = sheet[event.position]
     standing.is_opened = true
@@ -113,17 +136,68 @@ pub fn Sitting.sheet_at(self, moment: Millis) -> List<Standing> {
   sheet
 }
 
-pub fn Sitting.sheet(self) -> List<Standing> { @sheet_at(@paper.limit) }
+pub fn Sitting.sheet(self) -> List<Standing> {
+  claim result.size == @paper.questions.size
+  claim every position, standing in result { standing.choice == last_answer(@log, position) }
+
+  @sheet_at(@paper.limit)
+}
 
 // An unbroken stay on one question, and whether that had an answer on it at the end.
 pub data Visit { position: Int, from: Millis, to: Millis, has_answer: Bool }
 
+// Whether the last event is on another question than the one before it.
+pub spec fn ends_with_move(log: [Event]) -> Bool {
+  log.size >= 2 and log[log.size - 1].position != log[log.size - 2].position
+}
+
+// When she came to the question that the log ends on.
+pub spec fn arrived_at(log: [Event]) -> Millis {
+  last = log.last() else return 0
+  if log.size == 1 or ends_with_move(log) { last.at } else { arrived_at(log[..log.size - 1]) }
+}
+
+// The visit that the log ends in, if it lasts until `until`.
+pub spec fn last_visit(log: [Event], until: Millis) -> Visit {
+  require log.size >= 1
+
+  position = log[log.size - 1].position
+  has_answer = last_answer(log, position) is not none
+  Visit { position, from: arrived_at(log), to: until, has_answer }
+}
+
+// The visits that she ended by moving to another question.
+pub spec fn visits_left(log: [Event]) -> [Visit] {
+  last = log.last() else return []
+  before = log[..log.size - 1]
+  if ends_with_move(log) {
+    visits_left(before) + [last_visit(before, last.at)]
+  } else {
+    visits_left(before)
+  }
+}
+
 pub fn Sitting.visits(self) -> List<Visit> {
+  claim result == visits_left(@log) + [last_visit(@log, @length())]
+
   // Every moment of the sitting is put down to just one question.
   claim result.sum(visit => visit.to - visit.from) == @length() - @log[0].at
 
   var visits = List<Visit>(), arrival = @log[0], answered = Set<Int>()
-  for event in @log {
+  for at, event in @log {
+    invariant visits == visits_left(@log[..at])
+    invariant if at == 0 {
+      arrival == @log[0]
+    } else {
+      arrival.at == arrived_at(@log[..at]) and arrival.position == @log[at - 1].position
+    }
+
+    invariant every position: Int {
+      answered.has(position) == (last_answer(@log[..at], position) is not none)
+    }
+
+    invariant visits.sum(visit => visit.to - visit.from) == arrival.at - @log[0].at
+
     if event.position != arrival.position {
       visits.push(visit_from(arrival, event.at, answered))
       arrival = event
@@ -146,7 +220,14 @@ fn visit_from(arrival: Event, to: Millis, answered: Set<Int>) -> Visit {
 }
 
 // The visits that are over. She leaves the last question when the paper ends.
+pub spec fn visits_over(sitting: Sitting) -> [Visit] {
+  end = sitting.ended else return visits_left(sitting.log)
+  visits_left(sitting.log) + [last_visit(sitting.log, end)]
+}
+
 pub fn Sitting.past_visits(self) -> List<Visit> {
+  claim result == visits_over(self)
+
   var visits = @visits()
   if @ended is none { _ = visits.pop() }
   visits
