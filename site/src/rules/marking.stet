@@ -1,6 +1,6 @@
 // Marks a sitting, and says why each lost mark was lost.
 import ./question { Question }
-import ./sitting { Event, Sitting }
+import ./sitting { Event, Sitting, time_on, time_open, visits_add_up }
 import ./timer { Millis }
 
 // An answer that's replaced sooner than this was a slip of the finger, and not a decision.
@@ -30,7 +30,11 @@ pub data Outcome {
 
 pub fn mark(sitting: Sitting) -> List<Outcome> {
   claim result.size == sitting.paper.questions.size
-  claim every i, outcome in result { outcome.question == sitting.paper.questions[i] }
+  claim every i, outcome in result {
+    outcome.position == i and outcome.question == sitting.paper.questions[i]
+  }
+
+  claim every i, outcome in result { outcome.spent == time_open(sitting.log, i, sitting.length()) }
   claim every i, outcome in result {
     outcome.is_reached == any event in sitting.log { event.position == i }
   }
@@ -61,6 +65,9 @@ pub fn mark(sitting: Sitting) -> List<Outcome> {
   for position, question in sitting.paper.questions {
     stays = visits.filter(visit => visit.position == position)
     spent = stays.sum(visit => visit.to - visit.from)
+    prove spent == time_on(visits, position)
+    proof visits_add_up(sitting.log, position, sitting.length())
+    prove spent == time_open(sitting.log, position, sitting.length())
     outcomes.push(Outcome {
       position,
       question,

@@ -2,16 +2,12 @@
 // is the number of questions done, so neither skipping nor jumping ahead adds to it.
 import ./marking { Outcome, tally }
 import ./paper { Cause, Checkpoint }
-import ./sitting { Sitting, Visit }
+import ./sitting { Sitting, Visit, time_on }
 import ./timer { Millis }
 
 // When she had one question done, two, and so on.
 fn progress(sitting: Sitting) -> List<Millis> {
   done_times(sitting.past_visits(), sitting.paper.time_for(1))
-}
-
-spec fn time_on(visits: [Visit], position: Int) -> Int {
-  visits.sum(visit => if visit.position == position { visit.to - visit.from } else { 0 })
 }
 
 // A question is done once she leaves it answered or having had an even share, and it stays done.
