@@ -1,10 +1,8 @@
 // Marks a sitting, and says why each lost mark was lost.
+import ./decisions { Decision, decided, decisions_on, final_choice, gave_up }
 import ./question { Question }
-import ./sitting { Event, Sitting, time_on, time_open, visits_add_up }
+import ./sitting { Sitting, last_answer, time_on, time_open, visits_add_up }
 import ./timer { Millis }
-
-// An answer that's replaced sooner than this was a slip of the finger, and not a decision.
-const slip = 2000
 
 pub table Verdict | label: Str {
   right           | "Right"
@@ -13,9 +11,6 @@ pub table Verdict | label: Str {
   second_guessed  | "Second-guessed"
   unreached       | "Never reached"
 }
-
-// An `option` of none means that she cleared her answer.
-pub data Decision { at: Millis, option: Int? }
 
 // What she did with one question. It was cut off if it had less than an even share of the time,
 // and the paper ended with less than that left.
@@ -37,6 +32,17 @@ pub fn mark(sitting: Sitting) -> List<Outcome> {
   claim every i, outcome in result { outcome.spent == time_open(sitting.log, i, sitting.length()) }
   claim every i, outcome in result {
     outcome.is_reached == any event in sitting.log { event.position == i }
+  }
+
+  // The answer that's marked is the last one that she chose, however many slips came before it.
+  claim every i, outcome in result { outcome.choice() == last_answer(sitting.log, i) }
+  claim every i, outcome in result { outcome.decisions == decided(sitting.log, i) }
+
+  // A slip onto the right answer is never called second-guessing, and giving it up always is.
+  claim every i, outcome in result {
+    if outcome.is_reached and outcome.choice() != outcome.question.answer {
+      (outcome.verdict() == :second_guessed) == gave_up(sitting.log, i, outcome.question.answer)
+    }
   }
 
   // A blank that the clock kept her from giving an even share is never something she didn't know.
@@ -74,31 +80,12 @@ pub fn mark(sitting: Sitting) -> List<Outcome> {
       is_reached: sitting.log.any(event => event.position == position),
       is_cut_off: ran_short and spent < even_share,
       spent,
-      decisions: decisions_in(sitting.log.filter(event => event.position == position)),
+      decisions: decisions_on(sitting, position),
     })
   }
 
   outcomes
 }
-
-fn decisions_in(events: [Event]) -> List<Decision> {
-  var decisions = List<Decision>()
-  for event in events {
-    option: Int? = match event.act {
-      :choose(chosen) => chosen
-      :clear => none
-      :open | :flag | :unflag => continue
-    }
-
-    if option == final_choice(decisions) { continue }
-    if decisions.last() is some(last) and event.at - last.at < slip { _ = decisions.pop() }
-    if option != final_choice(decisions) { decisions.push(Decision { at: event.at, option }) }
-  }
-
-  decisions
-}
-
-fn final_choice(decisions: [Decision]) -> Int? { (try decisions.last()).option }
 
 // The least that a question deserves: time to read it at about 200 words a minute, and five seconds
 // to think.
