@@ -59,7 +59,7 @@ pub fn mark(sitting: Sitting) -> List<Outcome> {
     if outcome.is_reached
         and every made in outcome.decisions { made.option != outcome.question.answer } {
       (outcome.verdict() == :rushed)
-        == (outcome.is_hurried()
+        == (outcome.spent < fair_time(outcome.question)
           or (outcome.choice() is none and outcome.spent < share and time_left < share))
     }
   }
@@ -90,6 +90,9 @@ pub fn mark(sitting: Sitting) -> List<Outcome> {
 // The least that a question deserves: time to read it at about 200 words a minute, and five seconds
 // to think.
 pub fn fair_time(question: Question) -> Millis {
+  spec to_read = question.prompt.char_count() + question.options.sum(option => option.char_count())
+  claim (result - 5000) * 20 == to_read * 1000
+
   characters = question.prompt.char_count() + question.options.sum(option => option.char_count())
   5000 + characters * 50
 }
@@ -125,6 +128,17 @@ pub fn tally(outcomes: [Outcome], verdict: Verdict) -> Int {
 pub data Change { position: Int, at: Millis, from: Int?, to: Int?, marks: Int }
 
 pub fn Outcome.changes(self) -> List<Change> {
+  // Each decision after the first is a change from the one before it.
+  claim result.size == max(@decisions.size - 1, 0)
+  claim every i, change in result {
+    change.position == @position and change.from == @decisions[i].option
+      and change.to == @decisions[i + 1].option and change.at == @decisions[i + 1].at
+  }
+
+  claim every change in result {
+    change.marks == Int(change.to == @question.answer) - Int(change.from == @question.answer)
+  }
+
   // The changes account for all the difference between her first answer and her last.
   claim if @decisions.first() is some(first) {
     result.sum(change => change.marks) == @worth(@choice()) - @worth(first.option)

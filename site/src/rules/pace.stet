@@ -146,6 +146,11 @@ pub fn pacing_score(outcomes: [Outcome]) -> Int {
   claim if any outcome in outcomes { not outcome.is_reached } { result < 100 }
   claim if any outcome in outcomes { outcome.verdict() == :rushed } { result < 100 }
 
+  // Each such question costs its part, no other costs anything, and the rest is rounded down.
+  spec kept = outcomes.count(outcome => outcome.is_reached and outcome.verdict() != :rushed)
+  claim result * outcomes.size <= 100 * kept < (result + 1) * outcomes.size
+
   lost = tally(outcomes, :rushed) + tally(outcomes, :unreached)
+  prove outcomes.size - lost == kept
   100 * (outcomes.size - lost) / outcomes.size
 }
