@@ -1,5 +1,5 @@
 // What her papers show that she knows. Each question counts once, by her latest attempt at it.
-import ./marking { Outcome, Verdict }
+import ./marking { Outcome, Verdict, fair_time }
 import ./question { Question }
 
 // `order` is higher for a later attempt.
@@ -7,14 +7,47 @@ data Attempt { verdict: Verdict, is_hurried: Bool, order: Int }
 
 pub type Knowledge { latest: Map<Text, Attempt> }
 
+// She attempted a question if she opened it, unless she left it blank for lack of time.
+spec fn is_attempt(outcome: Outcome) -> Bool { outcome.is_reached and not is_rushed_blank(outcome) }
+
+// Where the last attempt at a question is among them.
+spec fn last_place(attempts: [Outcome], id: Text) -> Int? {
+  claim (result is none) == every attempt in attempts { attempt.question.id != id }
+  claim if result is some(at) {
+    0 <= at < attempts.size
+      and attempts[at].question.id == id
+      and every later in at + 1..attempts.size { attempts[later].question.id != id }
+  }
+
+  last = attempts.last() else return none
+  if last.question.id == id { return attempts.size - 1 }
+  last_place(attempts[..attempts.size - 1], id)
+}
+
+spec fn is_last_attempt(kept: Attempt?, attempts: [Outcome], id: Text) -> Bool {
+  at = last_place(attempts, id) else return kept is none
+  kept is some(attempt)
+    and attempt.order == at
+    and attempt.verdict == attempts[at].verdict()
+    and attempt.is_hurried == (attempts[at].spent < fair_time(attempts[at].question))
+}
+
 // Takes the outcomes of all her papers, oldest first.
 pub fn Knowledge.new(outcomes: [Outcome]) -> Knowledge {
+  spec attempts = outcomes.filter(is_attempt)
+  claim every id: Text { is_last_attempt(result.latest.get(id), attempts, id) }
+
+  proof filter_same(outcomes, is_attempt, is_evidence)
   Knowledge { latest: latest_attempts(outcomes.filter(is_evidence)) }
 }
 
 fn latest_attempts(outcomes: [Outcome]) -> Map<Text, Attempt> {
+  claim every id: Text { is_last_attempt(result.get(id), outcomes, id) }
+
   var latest = Map<Text, Attempt>()
   for order, outcome in outcomes {
+    invariant every id: Text { is_last_attempt(latest.get(id), outcomes[..order], id) }
+
     latest[outcome.question.id] = Attempt {
       verdict: outcome.verdict(),
       is_hurried: outcome.is_hurried(),
@@ -40,8 +73,16 @@ fn is_evidence(outcome: Outcome) -> Bool {
 pub fn Knowledge.score(self, questions: [Question]) -> Int? {
   claim if result is some(percent) { 0 <= percent <= 100 }
 
+  // It's the weighted mean, to the nearest whole percent.
+  spec whole = questions.sum(question => quarters(@latest.get(question.id)))
+  spec total = questions.sum(question => points(@latest.get(question.id)))
+  claim (result is none) == every question in questions { not @latest.has(question.id) }
+  claim if result is some(percent) { -whole < 2 * (percent * whole - total) <= whole }
+
   var earned = 0, weights = 0
-  for question in questions {
+  for at, question in questions {
+    invariant weights == questions[..at].sum(it => quarters(@latest.get(it.id)))
+    invariant earned == questions[..at].sum(it => points(@latest.get(it.id)))
     invariant 0 <= earned <= 100 * weights
 
     attempt = @latest.get(question.id) else continue
@@ -51,6 +92,19 @@ pub fn Knowledge.score(self, questions: [Question]) -> Int? {
   }
 
   if weights == 0 { none } else { (earned + weights / 2) / weights }
+}
+
+spec fn quarters(kept: Attempt?) -> Int {
+  attempt = kept else return 0
+  if attempt.is_hurried { 1 } else { 4 }
+}
+
+spec fn points(kept: Attempt?) -> Int {
+  match kept?.verdict {
+    some(:right) => 100 * quarters(kept)
+    some(:second_guessed) => 50 * quarters(kept)
+    else => 0
+  }
 }
 
 table credit(verdict: Verdict) -> Int {
@@ -120,4 +174,20 @@ pub fn Knowledge.need(self, question: Question) -> Need {
 // Lower for a question that she met longer ago.
 pub fn Knowledge.recency(self, question: Question) -> Int {
   @latest.get(question.id)?.order else -1
+}
+
+// A question's need goes by her latest attempt at it, whatever came before, and whether or not it
+// has since been set and not attempted.
+pub proof fn the_latest_attempt_counts(outcomes: [Outcome], question: Question) {
+  spec attempts = outcomes.filter(is_attempt)
+  spec need = Knowledge(outcomes).need(question)
+  claim if last_place(attempts, question.id) is some(at) {
+    (attempts[at].verdict(), need) is (:right, :known)
+        | (:unknown, :unknown)
+        | (:rushed, :rushed)
+        | (:second_guessed, :second_guessed)
+      and Knowledge(outcomes).recency(question) == at
+  } else {
+    need == :untried
+  }
 }
