@@ -28,6 +28,10 @@ pub fn Reading.take_in(edit self, draft: Draft) {
 }
 
 pub fn Reading.add_to(self, edit bank: Bank) {
+  // A paste takes no question out of the bank, and all of its own go in.
+  claim every id, _ in old bank.questions { bank.questions.has(id) }
+  claim every question in @questions { bank.questions.has(question.id) }
+
   for entry in @shares { bank.set_share(entry.topic, entry.share) }
   for question in @questions { bank.add(question) }
   bank.drop_unused_topics()

@@ -20,17 +20,44 @@ pub fn Bank.new() -> Bank { Bank {} }
 
 // A question that's already here is replaced, which is how its answer or its topic is corrected.
 pub fn Bank.add(edit self, question: Question) {
+  claim @questions.get(question.id)
+    == Question { ..question, topic: (old self).spelling_of(question.topic) }
+  claim every id: Text {
+    id == question.id or @questions.get(id) == (old @questions).get(id)
+  }
+
+  claim every name, share in old @shares { @shares.get(name) == share }
+
   topic = @spelling_of(question.topic)
   if not @shares.has(topic) { @shares[topic] = 0 }
   @questions[question.id] = Question { ..question, topic }
 }
 
-pub fn Bank.remove(edit self, ids: Set<Text>) { @questions.retain((id, _) => not ids.has(id)) }
+pub fn Bank.remove(edit self, ids: Set<Text>) {
+  claim every id: Text {
+    @questions.get(id) == if ids.has(id) { none } else { (old @questions).get(id) }
+  }
 
-pub fn Bank.set_share(edit self, topic: Str, share: Share) { @shares[@spelling_of(topic)] = share }
+  claim identical(@shares, old @shares)
+
+  @questions.retain((id, _) => not ids.has(id))
+}
+
+pub fn Bank.set_share(edit self, topic: Str, share: Share) {
+  spec name = (old self).spelling_of(topic)
+  claim @shares.get(name) == share and identical(@questions, old @questions)
+  claim every other: Text {
+    other == name or @shares.get(other) == (old @shares).get(other)
+  }
+
+  @shares[@spelling_of(topic)] = share
+}
 
 // Forgets the topics that have neither a share nor a question.
 pub fn Bank.drop_unused_topics(edit self) {
+  claim identical(@questions, old @questions)
+  claim every topic, share in old @shares { share == 0 or @shares.get(topic) == share }
+
   used = Set.of(@questions.map((_, question) => question.topic))
   @shares.retain((topic, share) => share > 0 or used.has(topic))
 }
@@ -49,10 +76,16 @@ pub fn Bank.questions_in(self, topic: Str) -> List<Question> {
     question.topic == topic and @questions.get(question.id) == question
   }
 
+  claim every _, question in @questions { question.topic != topic or result.has(question) }
+
   @questions.values().filter(question => question.topic == topic)
 }
 
-pub fn Bank.count_in(self, topic: Str) -> Int { @questions_in(topic).size }
+pub fn Bank.count_in(self, topic: Str) -> Int {
+  claim result == @questions.values().count(question => question.topic == topic)
+
+  @questions_in(topic).size
+}
 
 pub fn Bank.total_share(self) -> Percent {
   Percent.units(@shares.values().sum(share => share.units))

@@ -36,6 +36,15 @@ pub fn allot(bank: Bank, knowledge: Knowledge, length: Size) -> List<Allotment> 
     every row in result { row.count == row.due }
   }
 
+  // A topic is reported short just when it gets less than it's due, and then it gives all it has.
+  claim if succeeds {
+    every row in result {
+      row.share == bank.shares[row.topic]
+        and row.is_short() == (row.count < row.due)
+        and if row.is_short() { row.count == bank.count_in(row.topic) }
+    }
+  }
+
   topics = bank.examined_topics()
   if topics.is_empty() { fail Refusal.no_shares }
 
