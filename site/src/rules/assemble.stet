@@ -1,9 +1,35 @@
 // Puts the next paper together.
 import random { Rng }
 import ./bank { Bank }
-import ./knowledge { Knowledge }
+import ./knowledge { Knowledge, Need }
 import ./plan { allot }
 import ./question { Question }
+
+// The order in which a topic is filled, written out so that reordering `Need` can't change it.
+spec fn turn_of(need: Need) -> Int {
+  match need {
+    :unknown => 1
+    :second_guessed => 2
+    :rushed => 3
+    :untried => 4
+    :known => 5
+  }
+}
+
+// Of two questions that she needs equally, the one that she met longer ago goes first.
+spec fn may_go_before(knowledge: Knowledge, first: Question, second: Question) -> Bool {
+  (one, other) = (turn_of(knowledge.need(first)), turn_of(knowledge.need(second)))
+  one < other or (one == other and knowledge.recency(first) <= knowledge.recency(second))
+}
+
+// Whether every question that was left out of a topic may go after all that were drawn from it.
+spec fn favors_weak_spots(drawn: [Question], bank: Bank, knowledge: Knowledge) -> Bool {
+  every chosen in drawn {
+    every _, other in bank.questions {
+      other.topic != chosen.topic or drawn.has(other) or may_go_before(knowledge, chosen, other)
+    }
+  }
+}
 
 // Fails as `allot` does. The seed settles ties, and the order of the questions.
 pub fn draw_questions(bank: Bank, knowledge: Knowledge, length: Size, seed: Int) -> List<Question> {
@@ -11,6 +37,19 @@ pub fn draw_questions(bank: Bank, knowledge: Knowledge, length: Size, seed: Int)
   claim if succeeds { result.all_distinct(question => question.id) }
   claim if succeeds {
     every question in result { bank.questions.get(question.id) == question }
+  }
+
+  claim if succeeds { favors_weak_spots(result, bank, knowledge) }
+
+  // A question that she missed never loses its place to one that she knows or hasn't tried.
+  claim if succeeds {
+    every _, missed in bank.questions {
+      if knowledge.need(missed) is not :known | :untried and not result.has(missed) {
+        every chosen in result {
+          chosen.topic != missed.topic or knowledge.need(chosen) is not :known | :untried
+        }
+      }
+    }
   }
 
   // The paper has just the counts that the plan showed her.
@@ -33,6 +72,8 @@ pub fn draw_questions(bank: Bank, knowledge: Knowledge, length: Size, seed: Int)
     invariant every i in 0..at {
       drawn.count(question => question.topic == rows[i].topic) == rows[i].count
     }
+
+    invariant favors_weak_spots(drawn, bank, knowledge)
 
     chosen = most_needed(bank.questions_in(row.topic), knowledge, row.count, edit rng)
     prove every question in chosen {
@@ -59,8 +100,7 @@ fn most_needed(
 
   // No question is left out in favor of one that she needs less.
   claim every other in questions {
-    result.has(other)
-      or every chosen in result { Int(knowledge.need(chosen)) <= Int(knowledge.need(other)) }
+    result.has(other) or every chosen in result { may_go_before(knowledge, chosen, other) }
   }
 
   var ranked = questions.list()
