@@ -62,8 +62,11 @@ pub fn decisions_on(sitting: Sitting, position: Int) -> List<Decision> {
 
   // She decided on just the answer that she ended with, and those that stood for two seconds.
   claim every option: Int {
-    result.any(made => made.option == option) == (last_answer(sitting.log, position) == option or gave_up(sitting.log, position, option))
-  } by { replaced_just_if_given_up(sitting.log, position, option) }
+    result.any(made => made.option == option)
+      == (last_answer(sitting.log, position) == option or gave_up(sitting.log, position, option))
+  } by {
+    replaced_just_if_given_up(sitting.log, position, option)
+  }
 
   var decisions = List<Decision>()
   for at, event in sitting.log {

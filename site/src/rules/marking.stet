@@ -131,8 +131,10 @@ pub fn Outcome.changes(self) -> List<Change> {
   // Each decision after the first is a change from the one before it.
   claim result.size == max(@decisions.size - 1, 0)
   claim every i, change in result {
-    change.position == @position and change.from == @decisions[i].option
-      and change.to == @decisions[i + 1].option and change.at == @decisions[i + 1].at
+    change.position == @position
+      and change.from == @decisions[i].option
+      and change.to == @decisions[i + 1].option
+      and change.at == @decisions[i + 1].at
   }
 
   claim every change in result {

@@ -11,6 +11,11 @@ pub fn Allotment.is_short(self) -> Bool { @available < @due }
 // `too_few` has the number of questions in the topics that have a share.
 pub type Refusal = no_shares | too_few(Int)
 
+// A topic that has no score yet is weaker than any that has one.
+spec fn strength_in(topic: Text, bank: Bank, knowledge: Knowledge) -> Int {
+  knowledge.score(bank.questions_in(topic)) else -1
+}
+
 pub fn allot(bank: Bank, knowledge: Knowledge, length: Size) -> List<Allotment> {
   spec examined = bank.examined_topics()
   spec whole = examined.sum(topic => bank.shares[topic].units)
@@ -42,6 +47,21 @@ pub fn allot(bank: Bank, knowledge: Knowledge, length: Size) -> List<Allotment> 
       row.share == bank.shares[row.topic]
         and row.is_short() == (row.count < row.due)
         and if row.is_short() { row.count == bank.count_in(row.topic) }
+    }
+  }
+
+  // While a topic that's rounded down has a question to spare, none that's rounded up is stronger
+  // than it, or short.
+  claim if succeeds {
+    every up in result {
+      every down in result {
+        if up.due * whole > length * up.share.units
+            and down.due * whole < length * down.share.units
+            and down.due < down.available {
+          strength_in(up.topic, bank, knowledge) <= strength_in(down.topic, bank, knowledge)
+            and not up.is_short()
+        }
+      }
     }
   }
 

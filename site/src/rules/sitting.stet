@@ -240,7 +240,10 @@ pub spec fn time_on(visits: [Visit], position: Int) -> Int {
 // A question's visits add up to the time that the log has it on her screen.
 pub proof fn visits_add_up(log: [Event], position: Int, until: Millis) {
   require log.size >= 1
-  claim time_on(visits_left(log) + [last_visit(log, until)], position) == time_open(log, position, until)
+  claim time_on(visits_left(log) + [last_visit(log, until)], position)
+    == time_open(log, position, until)
 
-  if log.size >= 2 { visits_add_up(log[..log.size - 1], position, log[log.size - 1].at) }
+  if log.size >= 2 {
+    visits_add_up(log[..log.size - 1], position, log[log.size - 1].at)
+  }
 }
