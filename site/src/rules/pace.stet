@@ -1,65 +1,12 @@
 // Where she fell behind an even pace, and the checkpoints that this earns the next paper. Progress
 // is the number of questions done, so neither skipping nor jumping ahead adds to it.
+import ./done {
+  a_skip_gets_nothing_done, done_at, is_skip, only_work_is_progress, progress, questions_worked_on,
+}
 import ./marking { Outcome, tally }
 import ./paper { Cause, Checkpoint }
-import ./sitting { Sitting, Visit, time_on }
+import ./sitting { Sitting }
 import ./timer { Millis }
-
-// When she had one question done, two, and so on.
-fn progress(sitting: Sitting) -> List<Millis> {
-  done_times(sitting.past_visits(), sitting.paper.time_for(1))
-}
-
-// A question is done once she leaves it answered or having had an even share, and it stays done.
-spec fn is_done(visits: [Visit], position: Int, even_share: Millis) -> Bool {
-  last = visits.last() else return false
-  is_done(visits[..visits.size - 1], position, even_share)
-    or (last.position == position and (last.has_answer or time_on(visits, position) >= even_share))
-}
-
-spec fn moments_done(visits: [Visit], even_share: Millis) -> [Millis] {
-  last = visits.last() else return []
-  before = visits[..visits.size - 1]
-  is_new =
-    is_done(visits, last.position, even_share) and not is_done(before, last.position, even_share)
-  if is_new {
-    moments_done(before, even_share) + [last.to]
-  } else {
-    moments_done(before, even_share)
-  }
-}
-
-fn done_times(visits: [Visit], even_share: Millis) -> List<Millis> {
-  claim result == moments_done(visits, even_share)
-
-  var spent = Map<Int, Millis>(), done = Set<Int>(), times = List<Millis>()
-  for at, visit in visits {
-    invariant every position: Int {
-      (spent.get(position) else 0) == time_on(visits[..at], position)
-    }
-
-    invariant every position: Int {
-      done.has(position) == is_done(visits[..at], position, even_share)
-    }
-
-    invariant times == moments_done(visits[..at], even_share)
-
-    spent.get_or_insert(visit.position, 0) += visit.to - visit.from
-    is_enough = visit.has_answer or spent[visit.position] >= even_share
-    if is_enough and done.add(visit.position) { times.push(visit.to) }
-  }
-
-  times
-}
-
-// Leaving a question blank, short of an even share, brings her no nearer to any checkpoint.
-pub proof fn a_skip_is_no_progress(visits: [Visit], even_share: Millis) {
-  require visits.size <= Size.max_items()
-  require visits.last() is some(skip)
-    and not skip.has_answer
-    and time_on(visits, skip.position) < even_share
-  claim done_times(visits, even_share) == done_times(visits[..visits.size - 1], even_share)
-}
 
 // How late she was with no questions done, with one, and so on. If the paper ended with some still
 // to do, its end stands for the next of those.
@@ -137,7 +84,22 @@ fn places(slide: Slide?, length: Int) -> List<(Int, Cause)> {
 // How late she was for a checkpoint, which is negative if she was early, and none until she has
 // done that many questions.
 pub fn lateness(sitting: Sitting, checkpoint: Checkpoint) -> Millis? {
+  spec needed = checkpoint.question - 1
+  claim (result is not none) == (1 <= needed <= done_at(sitting).size)
+  claim if result is some(late) { checkpoint.due + late == done_at(sitting)[needed - 1] }
+
+  // However she moves about, she has had to work on that many different questions.
+  claim if result is not none { questions_worked_on(sitting) >= needed }
+
+  proof only_work_is_progress(sitting)
   (try progress(sitting).get(checkpoint.count() - 1)) - checkpoint.due
+}
+
+pub proof fn a_skip_meets_no_checkpoint(before: Sitting, after: Sitting, checkpoint: Checkpoint) {
+  require is_skip(before, after)
+  claim lateness(after, checkpoint) == lateness(before, checkpoint)
+
+  a_skip_gets_nothing_done(before, after)
 }
 
 // The percentage of the paper's marks that the clock didn't cost her.
