@@ -1,7 +1,8 @@
 // Where she fell behind an even pace, and the checkpoints that this earns the next paper. Progress
 // is the number of questions done, so neither skipping nor jumping ahead adds to it.
 import ./done {
-  a_skip_gets_nothing_done, done_at, is_skip, only_work_is_progress, progress, questions_worked_on,
+  a_skip_gets_nothing_done, done_at, even_share_of, is_skip, only_work_is_progress, progress,
+  questions_worked_on,
 }
 import ./marking { Outcome, tally }
 import ./paper { Cause, Checkpoint }
@@ -10,7 +11,22 @@ import ./timer { Millis }
 
 // How late she was with no questions done, with one, and so on. If the paper ended with some still
 // to do, its end stands for the next of those.
+spec fn lag_at(sitting: Sitting, passed: Int) -> Int {
+  if passed == 0 { return 0 }
+  moment = done_at(sitting).get(passed - 1) else sitting.length()
+  moment - sitting.paper.limit * passed / sitting.paper.questions.size
+}
+
+// The greatest number of questions for which there's a lag.
+spec fn last_split(sitting: Sitting) -> Int {
+  min(done_at(sitting).size + 1, sitting.paper.questions.size)
+}
+
 fn lags(sitting: Sitting) -> List<Millis> {
+  claim result.size == last_split(sitting) + 1
+  claim every passed, lag in result { lag == lag_at(sitting, passed) }
+
+  proof only_work_is_progress(sitting)
   var times = [0] + progress(sitting)
   if times.size <= sitting.paper.questions.size { times.push(sitting.length()) }
   List.filled_by(times.size, passed => times[passed] - sitting.paper.time_for(passed))
@@ -21,10 +37,47 @@ pub data Split { passed: Int, lag: Millis }
 
 // Her worst loss of time on a paper of `length` questions: where she was last on pace, where she
 // was first a whole question behind, and where she was furthest behind.
-pub data Slide { length: Int, start: Split, behind: Split, worst: Split }
+pub type Slide {
+  pub readonly length: Int,
+  pub readonly start: Split,
+  pub readonly behind: Split,
+  pub readonly worst: Split,
+}
+  claim 0 <= @start.passed <= @behind.passed <= @worst.passed < @length
 
 // Returns none if she was never a whole question behind.
 pub fn worst_slide(sitting: Sitting) -> Slide? {
+  spec share = even_share_of(sitting)
+  claim (result is none)
+    == every passed in 0..=last_split(sitting) { lag_at(sitting, passed) < max(share, 1) }
+  claim if result is some(slide) {
+    slide.length == sitting.paper.questions.size
+      and slide.worst.passed <= last_split(sitting)
+      and every point in [slide.start, slide.behind, slide.worst] {
+        point.lag == lag_at(sitting, point.passed)
+      }
+  }
+
+  // She was never further behind than at the worst point.
+  claim if result is some(slide) {
+    every passed in 0..=last_split(sitting) { lag_at(sitting, passed) <= slide.worst.lag }
+  }
+
+  // She was on pace at the start, and behind it all the way from there to the worst point.
+  claim if result is some(slide) {
+    slide.start.lag <= 0 and every passed in slide.start.passed + 1..=slide.worst.passed {
+      lag_at(sitting, passed) > 0
+    }
+  }
+
+  claim if result is some(slide) {
+    slide.behind.lag >= share and every passed in slide.start.passed..slide.behind.passed {
+      lag_at(sitting, passed) < share
+    }
+  }
+
+  proof only_work_is_progress(sitting)
+  prove lag_at(sitting, sitting.paper.questions.size) <= 0
   late = lags(sitting)
   splits = List.filled_by(late.size, passed => Split { passed, lag: late[passed] })
   worst = try splits.max_by(split => split.lag)
@@ -49,9 +102,7 @@ pub fn checkpoints(slide: Slide?, length: Size, limit: Size) -> List<Checkpoint>
   claim every i in 1..result.size { result[i - 1].question < result[i].question }
 
   // If she fell behind, one of them is as far through this paper as her worst point was.
-  claim if slide is some(last)
-      and 0 <= last.start.passed <= last.behind.passed <= last.worst.passed < last.length
-      and length >= 2 {
+  claim if slide is some(last) and length >= 2 {
     any point in result {
       point.question - 1 == max(1, last.worst.passed * length / last.length)
     }
@@ -100,6 +151,19 @@ pub proof fn a_skip_meets_no_checkpoint(before: Sitting, after: Sitting, checkpo
   claim lateness(after, checkpoint) == lateness(before, checkpoint)
 
   a_skip_gets_nothing_done(before, after)
+}
+
+pub proof fn a_skip_hides_no_slide(before: Sitting, after: Sitting) {
+  require is_skip(before, after)
+  claim if worst_slide(before) is some(earlier) {
+    worst_slide(after) is some(later) and later.worst.lag >= earlier.worst.lag
+  }
+
+  a_skip_gets_nothing_done(before, after)
+  if worst_slide(before) is some(earlier) {
+    prove lag_at(after, earlier.worst.passed) >= lag_at(before, earlier.worst.passed)
+    prove earlier.worst.lag >= max(even_share_of(before), 1)
+  }
 }
 
 // The percentage of the paper's marks that the clock didn't cost her.
