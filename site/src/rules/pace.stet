@@ -87,6 +87,24 @@ pub fn worst_slide(sitting: Sitting) -> Slide? {
   Slide { length: sitting.paper.questions.size, start, behind, worst }
 }
 
+spec fn scaled(split: Split, slide: Slide, length: Int) -> Int {
+  split.passed * length / slide.length
+}
+
+// The number of questions at which a checkpoint may give this cause, or none if the cause is
+// untrue.
+spec fn place_for(cause: Cause, slide: Slide?, length: Int) -> Int? {
+  match (cause, slide) {
+    (:halfway, none) => length / 2
+    (:slowed, some(last)) => scaled(last.start, last, length)
+    (:fell_behind(lag), some(last)) if lag == last.behind.lag =>
+      max(1, scaled(last.behind, last, length))
+    (:furthest_behind(lag), some(last)) if lag == last.worst.lag =>
+      max(1, scaled(last.worst, last, length))
+    else => none
+  }
+}
+
 // The checkpoints for a new paper. They come as far through it as the slide's three points came
 // through the last one. Without a slide, there's just one at halfway.
 pub fn checkpoints(slide: Slide?, length: Size, limit: Size) -> List<Checkpoint> {
@@ -101,11 +119,25 @@ pub fn checkpoints(slide: Slide?, length: Size, limit: Size) -> List<Checkpoint>
 
   claim every i in 1..result.size { result[i - 1].question < result[i].question }
 
-  // If she fell behind, one of them is as far through this paper as her worst point was.
+  // Each is where its cause says.
+  claim every point in result { place_for(point.cause, slide, length) == point.question - 1 }
+  claim if slide is none { result.size == Int(length >= 2) }
+
+  // If she fell behind, the last of them is as far through this paper as her worst point was. The
+  // other two points have one as well, unless she began to slow at the very start.
   claim if slide is some(last) and length >= 2 {
-    any point in result {
-      point.question - 1 == max(1, last.worst.passed * length / last.length)
-    }
+    result.last()?.cause == Cause.furthest_behind(last.worst.lag)
+      and result.any(point => point.question - 1 == max(1, scaled(last.behind, last, length)))
+      and (scaled(last.start, last, length) == 0
+        or result.any(point => point.question - 1 == scaled(last.start, last, length)))
+  }
+
+  prove if slide is some(last) and length >= 1 {
+    0
+      <= scaled(last.start, last, length)
+      <= scaled(last.behind, last, length)
+      <= scaled(last.worst, last, length)
+      < length
   }
 
   var points = List<Checkpoint>()
