@@ -3,6 +3,7 @@ import json
 import test_tabs { BrowserTab, css, open_tab, role }
 import ../paste/plain_text { read_plain_text }
 import ../rules/bank { Bank }
+import ../rules/sitting { Sitting }
 
 // Each question is named as "Law 1?" is, and has the options "right", "wrong" and "worse".
 pub fn questions_text(topic: Str, share: Int, count: Int) -> Text {
@@ -25,10 +26,21 @@ pub fn open_with_bank(text: Str) -> BrowserTab {
 pub fn return_with_bank(text: Str) -> BrowserTab {
   var saved = Bank()
   read_plain_text(text).add_to(edit saved)
+  return_with(saved, [])
+}
+
+// The same for a bank, and the papers that she has sat.
+pub fn return_with(saved: Bank, history: [Sitting]) -> BrowserTab {
   tab = open_tab("/")
   tab.store(:unsent, "bank", json.encode(saved))
+  for past in history { tab.store_file("sittings/{past.number}", json.encode(past).bytes) }
   tab.reload()
   tab
+}
+
+pub fn saved_sitting(tab: BrowserTab, number: Int) -> Sitting {
+  file = tab.stored_file("sittings/{number}") else panic("paper {number} is saved")
+  json.decode<Sitting>(file.text())
 }
 
 // The text of each row of a table, with its cells divided by bars.

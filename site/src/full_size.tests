@@ -1,0 +1,79 @@
+// Runs the page with a bank of thousands, and the longest paper that it allows.
+import json
+import test_tabs { BrowserTab, css, open_tab, role, wait }
+import ./rules/fixtures { bank_of, paper_of, sat }
+import ./rules/sitting { Act, Sitting }
+import ./screens/steps {
+  hand_in, questions_text, return_with, saved_sitting, start_paper, table_rows,
+}
+
+with test_tabs
+
+fn add_from_file(tab: BrowserTab, text: Str) {
+  tab.add_file("exam.txt", "text/plain", text.bytes)
+  tab.drop_files(css(".drop-zone"), ["exam.txt"])
+  tab.click("Add to the bank")
+}
+
+test "a paper of 999 from a paste of 5,000 keeps its plan and its clock" {
+  set_time_limit(5m)
+  tab = open_tab("/#bank")
+  text = questions_text("Law", 50, 2500) + questions_text("Tax", 30, 2400)
+  add_from_file(tab, text + questions_text("Art", 20, 100))
+  tab.reload()
+  expect tab.is_visible("5,000 questions in 3 topics, kept in this browser.")
+
+  tab.click("Next paper")
+  tab.type(role(:field, "Questions"), "999")
+  expect tab.texts(css(".shortage li")) == ["Art needs 199, and the bank has 100."]
+  expect tab.texts(css(".topic-counts td:nth-child(3)")) == ["550", "349", "100"]
+
+  start_paper(tab, 999, 999)
+  drawn = saved_sitting(tab, 1).paper.questions
+  expect Set.of(drawn.map(it => it.prompt)).size == 999
+  expect ["Law", "Tax", "Art"].map(topic => drawn.count(it => it.topic == topic)) == [550, 349, 100]
+
+  tab.click("Question 999, unseen")
+  tab.press("a")
+  wait(10s)
+  tab.reload()
+  expect tab.is_visible("16:38:50") and tab.is_visible("Question 999 of 999")
+  hand_in(tab)
+  expect tab.texts(css(".figures dd")) == ["1 of 999", "100%", "0%"]
+}
+
+// She gives 900 questions 1:06 each, and in turn gets one right, gets one wrong and second-guesses
+// one. She flicks past 90 more, and is back on the first until the bell.
+fn longest_sitting() -> Sitting {
+  var steps = List<(Int, Int, Act)>()
+  for position in 0..900 {
+    start = position * 66
+    (first, last) = [(0, 0), (1, 1), (0, 2)][position % 3]
+    steps.push((start, position, :open))
+    steps.extend([(start + 20, position, :choose(first)), (start + 40, position, :choose(last))])
+  }
+
+  for glance in 0..90 { steps.push((59_400 + glance, 900 + glance, :open)) }
+
+  sat(paper_of(999), steps + [(59_490, 0, Act.open)], 999 * 60)
+}
+
+test "a paper of 999 that's sat to the bell is marked, and shapes the next" {
+  set_time_limit(5m)
+  tab = return_with(bank_of([("Law", 100, 5000)]), [longest_sitting()])
+  tab.visit("/#paper-1")
+  expect tab.texts(css(".figures dd")) == ["300 of 999", "50%", "90%"]
+  expect tab.texts(css(".causes strong"))
+    == ["300 Didn't know", "90 Rushed", "300 Second-guessed", "9 Never reached"]
+  expect tab.count(css(".visit")) == 991
+
+  tab.click("Plan your next paper")
+  start_paper(tab, 999, 999)
+  next = saved_sitting(tab, 2).paper
+  expect next.checkpoints.map(it => (it.count(), it.cause))
+    == [(10, :fell_behind(60_000)), (901, :furthest_behind(98 * 60_000))]
+
+  // All 600 that she missed are back, and none that she got right.
+  ids = Set.of(next.questions.map(it => it.id))
+  for position in 0..900 { expect ids.has("Law {position + 1}") == (position % 3 != 0) }
+}
