@@ -77,3 +77,16 @@ test "a paper of 999 that's sat to the bell is marked, and shapes the next" {
   ids = Set.of(next.questions.map(it => it.id))
   for position in 0..900 { expect ids.has("Law {position + 1}") == (position % 3 != 0) }
 }
+
+test "a paste that's too large to save says so, stays in the box, and harms nothing that's saved" {
+  set_time_limit(5m)
+  tab = open_tab("/#bank")
+  add_from_file(tab, questions_text("Tax", 50, 3))
+  text = questions_text("Law", 50, 6000).replace("worse", "worse\nWhy: {"because ".repeat(100)}")
+  add_from_file(tab, text)
+  expect tab.is_visible("Added 3 questions.") and not tab.is_visible("Added 6,000 questions.")
+  expect tab.has_text(css("body"), "These questions couldn't be saved")
+  expect tab.value("Questions to add").size == text.size
+  tab.reload()
+  expect tab.is_visible("3 questions in 1 topic, kept in this browser.")
+}

@@ -18,6 +18,7 @@ live saved_format = storage.slot("format", Format {})
 
 pub live bank = @saved_bank.value
 pub live is_unreadable = @saved_bank.is_unreadable
+pub live is_bank_unsaved = @saved_bank.has_failed
 pub live format = @saved_format.value
 
 pub fn add_to_bank(found: Reading) { @saved_bank.change((edit it) => found.add_to(edit it)) }

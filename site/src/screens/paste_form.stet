@@ -9,6 +9,8 @@ import ../paste/spreadsheet { read_spreadsheet }
 import ../store
 
 const max_problems_shown = 8
+const unsaved_warning = "These questions couldn't be saved, and will be gone after a reload. "
+  + "A browser has room for about 5 MB of them."
 const example = """
   # Networking (35%)
 
@@ -48,6 +50,8 @@ pub view PasteForm() {
   fn add() {
     before = store.bank.questions.size
     store.add_to_bank(@found)
+    if store.is_bank_unsaved { return toasts.show(unsaved_warning, kind: :error) }
+
     added = store.bank.questions.size - before
     repeats = @found.questions.size - added
     updated = if repeats > 0 { " Updated {repeats} that the bank already had." } else { "" }
