@@ -30,3 +30,4 @@ pub fn reason_for(cause: Cause) -> Text {
 
 expect clock(59_999) == "0:59" and clock(600_000) == "10:00" and clock(3_723_000) == "1:02:03"
 expect percent(100) == "100%" and percent(12.5) == "12.5%"
+expect countdown(1) == "0:01" and countdown(0) == "0:00" and countdown(-5000) == "0:00"

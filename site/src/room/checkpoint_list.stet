@@ -29,3 +29,11 @@ fn status_of(late: Millis?, until_due: Millis, is_over: Bool) -> (Literal, Text)
     none => ("waiting", "due in {countdown(until_due)}")
   }
 }
+
+test status_of {
+  0, -5000, false  => ("met", "0:00 to spare")
+  1, -5000, false  => ("missed", "0:01 late")
+  none, 0, false   => ("waiting", "due in 0:00")
+  none, -1, false  => ("missed", "0:00 overdue")
+  none, 5000, true => ("missed", "not reached")
+}

@@ -1,7 +1,7 @@
 import json
 import test_tabs { BrowserTab, css, open_tab, wait }
 import ../rules/timer { Timer, advance }
-import ../screens/steps { hand_in, questions_text, return_with_bank, start_paper }
+import ../screens/steps { hand_in, questions_text, return_with_bank, saved_sitting, start_paper }
 
 with test_tabs
 
@@ -138,4 +138,54 @@ test "a double click on Start neither starts two papers nor answers the first qu
   tab = return_with_bank(questions_text("Law", 100, 20))
   tab.double_click("Start the clock")
   expect tab.is_visible("Paper 1") and tab.is_visible("0 of 20 answered")
+}
+
+test "neither a damaged timer nor another paper's buys time" {
+  tab = begin()
+  later = saved_sitting(tab, 1).started + 25s
+  wait(30s)
+  for timer in ["not json", "{json.encode(advance(none, later, later))}"] {
+    tab.store(:local, "timer", timer)
+    tab.reload()
+    expect time_left(tab) == "1:30"
+  }
+}
+
+test "a browser that can save nothing more buys no time, and still rings the bell" {
+  tab = begin()
+  tab.set_storage_full(true)
+  wait(30s)
+  expect time_left(tab) == "1:30"
+  tab.reload()
+  expect time_left(tab) == "1:30"
+  wait(90s)
+  expect tab.is_visible("The time ran out at 2:00.")
+  tab.reload()
+  expect tab.is_visible("The time ran out at 2:00.")
+}
+
+test "three tabs that tick and reach the bell together lose no answer and no time" {
+  set_time_limit(120s)
+  tabs = [begin(), open_tab("/"), open_tab("/")]
+  for i, tab in tabs {
+    tab.press(["a", "b", "c"][i])
+    tab.press("right")
+    wait(10s)
+  }
+
+  wait(89s)
+  expect tabs.map(tab => time_left(tab)) == ["0:01", "0:01", "0:01"]
+  wait(1s)
+  expect tabs.map(tab => time_left(tab)) == ["", "", ""]
+  saved = saved_sitting(tabs[0], 1)
+  expect saved.ended == 120_000 and saved.sheet().map(it => it.choice) == [0, 1, 2, none]
+}
+
+test "time with the page closed goes to the question that was open, up to the bell" {
+  tab = begin()
+  wait(20s)
+  tab.press("right")
+  tab.close()
+  wait(24h)
+  expect open_tab("/").texts(css(".row-time")) == ["0:20", "1:40"]
 }
