@@ -27,7 +27,12 @@ pub live finished =
 
 pub live knowledge = Knowledge(@finished.flat_map(mark))
 pub live last_slide = if @finished.last() is some(last) { worst_slide(last) } else { none }
-pub live next_number = (@sittings.all.map((_, it) => it.number).max() else 0) + 1
+
+// A paper that can't be read keeps its number, so that no new one is saved over it.
+live taken_numbers =
+  @sittings.all.map((_, it) => it.number) + @sittings.unreadable.filter_map(key => key.to_int())
+
+pub live next_number = (@taken_numbers.max() else 0) + 1
 
 pub fn start(format: Format) {
   if @current is not none { return }

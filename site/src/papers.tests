@@ -1,0 +1,35 @@
+import json
+import test_tabs { css, role }
+import ./rules/fixtures { bank_of, paper_of }
+import ./screens/steps { return_with, start_paper, table_rows }
+
+with test_tabs
+
+// On a paper of two questions, she answers the first, and stays on it until she hands in.
+fn answered(number: Int, option: Int, end_second: Int) -> Sitting {
+  var made = Sitting(number, paper_of(2), Moment.epoch())
+  made.record(0, :choose(option), 10_000)
+  made.finish(end_second * 1000)
+  made
+}
+
+test "paper 10 is later than paper 9, for what she knows and for where she fell behind" {
+  tab = return_with(bank_of([("Law", 100, 2)]), [answered(10, 1, 120), answered(9, 0, 20)])
+  tab.type(role(:field, "Questions"), "2")
+  expect table_rows(tab, ".topic-counts") == ["Law|100%|2|1|0%"]
+  expect tab.texts(css(".checkpoints .muted"))
+    == ["Last time you were furthest behind here, by 1:00."]
+}
+
+test "a saved paper that can't be read is reported, and the next isn't saved over it" {
+  tab = return_with(bank_of([("Law", 100, 2)]), [answered(1, 0, 20)])
+
+  // Its answer comes after the bell.
+  damaged = json.encode(answered(2, 0, 120)).replace(`"at":10000`, `"at":130000`)
+  tab.store_file("sittings/2", damaged.bytes)
+  tab.reload()
+  expect tab.is_visible("Some of what this browser saved couldn't be read, and isn't shown.")
+  start_paper(tab, 2, 2)
+  expect tab.stored_file("sittings/2")?.text() == damaged
+  expect tab.is_visible("Paper 3")
+}
