@@ -7,6 +7,7 @@ import ./address { screen_at }
 import ./papers
 import ./report/report { Report, SavedReport }
 import ./room/exam_room { ExamRoom }
+import ./rules/bank { Bank }
 import ./sample/sample
 import ./screens/bank_screen { BankScreen }
 import ./screens/next_paper { NextPaper }
@@ -19,6 +20,7 @@ const config = site.Config { base: "./" }
 // Nothing of hers is deleted until she has said so.
 claim before papers.delete(_) { dialog.confirm returned true }
 claim before store.remove_questions(_) { dialog.confirm returned true }
+claim before Bank.remove { dialog.confirm returned true }
 claim before store.empty_bank() { dialog.confirm returned true }
 
 live screen = screen_at(router.fragment())

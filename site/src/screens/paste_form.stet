@@ -9,8 +9,10 @@ import ../paste/spreadsheet { read_spreadsheet }
 import ../store
 
 const max_problems_shown = 8
+
 const unsaved_warning = "These questions couldn't be saved, and will be gone after a reload. "
   + "A browser has room for about 5 MB of them."
+
 const example = """
   # Networking (35%)
 

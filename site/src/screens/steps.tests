@@ -33,7 +33,10 @@ pub fn return_with_bank(text: Str) -> BrowserTab {
 pub fn return_with(saved: Bank, history: [Sitting]) -> BrowserTab {
   tab = open_tab("/")
   tab.store(:unsent, "bank", json.encode(saved))
-  for past in history { tab.store_file("sittings/{past.number}", json.encode(past).bytes) }
+  for past in history {
+    tab.store_file("sittings/{past.number}", json.encode(past).bytes)
+  }
+
   tab.reload()
   tab
 }

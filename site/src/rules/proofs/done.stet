@@ -62,6 +62,7 @@ proof fn each_question_counts_once(
 // A visit changes whether its own question is done, and no other.
 proof fn a_visit_adds_one_at_most(visits: [Visit], length: Int, even_share: Millis) {
   require visits.size >= 1 and length >= 0
+
   spec before = visits[..visits.size - 1]
   spec visited = visits[visits.size - 1].position
   spec is_new = is_done(visits, visited, even_share) and not is_done(before, visited, even_share)
