@@ -32,3 +32,30 @@ test "a clock that goes back loses no answer, and ends no paper before its last 
   expect sitting.sheet().map(it => it.choice) == [1, 2]
   expect sitting.ended == 30_000 and not sitting.ran_out()
 }
+
+type Position = Int where 0 <= it < 3
+type Deed = look | choose_a | choose_b | erase | flag | unflag
+
+test "the replay shows each moment as it was, whatever came later" (moves: List<(Position, Deed)>) {
+  var sitting = Sitting(1, paper_of(3), Moment.epoch())
+  var model: List<Standing> = [Standing { is_opened: true }, Standing {}, Standing {}]
+  var snapshots: List<List<Standing>> = [model]
+  for i, (position, deed) in moves {
+    sitting.record(
+      position,
+      [Act.open, :choose(0), :choose(1), :clear, :flag, :unflag][Int(deed)],
+      i + 1,
+    )
+    model[position].is_opened = true
+    match deed {
+      :look => {}
+      :choose_a | :choose_b => model[position].choice = Int(deed == :choose_b)
+      :erase => model[position].choice = none
+      :flag | :unflag => model[position].is_flagged = deed == :flag
+    }
+
+    snapshots.push(model)
+  }
+
+  for moment, snapshot in snapshots { expect sitting.sheet_at(moment) == snapshot }
+}
