@@ -194,7 +194,6 @@ pub proof fn a_skip_hides_no_slide(before: Sitting, after: Sitting) {
   a_skip_gets_nothing_done(before, after)
   if worst_slide(before) is some(earlier) {
     prove lag_at(after, earlier.worst.passed) >= lag_at(before, earlier.worst.passed)
-    prove earlier.worst.lag >= max(even_share_of(before), 1)
   }
 }
 

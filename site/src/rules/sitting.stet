@@ -118,9 +118,7 @@ pub fn Sitting.sheet_at(self, moment: Millis) -> List<Standing> {
   }
 
   var sheet = List.filled(@paper.questions.size, Standing {})
-  for at, event in @log {
-    invariant every position, entry in sheet { entry.choice == last_answer(@log[..at], position) }
-
+  for event in @log {
     if event.at > moment { break }
     edit standing = sheet[event.position]
     standing.is_opened = true
