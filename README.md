@@ -78,32 +78,42 @@ if the very next quote ends that one. Rows with commas or semicolons have to be 
 
 **An outline's total** is passed over, whatever its figure, if the line's name is just "Total".
 
+**The bank has room for about 5 MB,** which is the browser's limit. A paste that doesn't fit gets a
+warning and stays in the box, and its questions last only until a reload.
+
+**A saved paper that can't be read** is reported, left as it is, and keeps its number.
+
 ## The rules, and how they're checked
 
 | Rule | Proved | Only tested |
 |-|-|-|
 | Topic counts add up to the paper's length. | They do, and the questions drawn have just the planned counts. A paper is refused only if there are no shares or too few questions. | That the page shows that plan and starts that paper. |
 | No question is repeated. | No two questions on a paper have the same id, and all come from the bank. | That the same wording gets the same id, whatever its number, capitals, spacing or order of options. |
-| The shares are kept, or a shortage is reported. | Unless a topic is marked short, every count is less than one question from its exact share. A short topic gives all that it has. | The notice itself, and which topics get the spare places. |
-| Weak spots are favored. | The function that picks a topic's questions never leaves one out for one that you need less. | Working out that need from your papers, and passing it to that function. |
-| Reloading never buys time. | Whatever timer was saved or lost, the time used is at least the wall-clock time since the start. A saved timer never runs backward. An answer at or after the limit changes nothing. | That the page saves and reads the timer, through reloads, closed tabs, two tabs and a clock that's set back. |
-| Unreached questions count against pacing, and leave knowledge alone. | A question is "never reached" just when the log has nothing for it. Every knowledge score is the same with such questions as without them. A paper that has one scores under 100% for pacing. | The two scores' formulas. |
-| Checkpoints follow where you fell behind. | They're in order, an even pace meets them, and one is as far through the paper as the worst point that was found. | Finding that point. |
-| Skipping never helps you meet a checkpoint. | Given your visits, each question counts once, from the first that leaves it answered or having had an even share. A visit that leaves it blank and short of that adds nothing. | Working out from the log which visits are over and which left an answer, and comparing the count with a checkpoint. |
-| A blank that the clock cut short isn't ignorance. | If a paper ends with less than an even share left, an opened blank that had less than an even share is never "Didn't know", and is "Rushed" unless you had decided on the right answer. A rushed blank changes no knowledge score, and puts pacing under 100%. | Each question's total time, and whether it's blank. |
-| The report is fair. | The visits add up to the time that you sat. A question's changes add up to the difference between its first answer and its last. "Didn't know" is never said of a question where you had decided on the right answer, or had less than its reading time. | Telling a decision from a slip, the reading time, and each question's total time. |
-| Nothing is deleted unasked. | Deleting a paper, removing questions and emptying the bank each follow a yes in a dialog. | That the right things are deleted. |
+| The shares are kept, or a shortage is reported. | Unless some topic is marked short, every count is less than one question from its exact share. A topic is marked short just when it gets less than it's due, and then it gives all that the bank has. | The notice itself, and which topics cover for a short one. |
+| Weak spots are favored. | A question's need goes by your latest attempt at it. Within a topic, the paper never leaves a question out for one that you need less, or need as much and met more lately. No topic is rounded up while a weaker one that has a question to spare is rounded down. | That the page passes in all your papers, oldest first. |
+| Reloading never buys time. | Whatever timer was saved or lost, the time used is at least the wall-clock time since the start. A saved timer never runs backward. An answer at or after the limit changes nothing, and one before the paper ends is always logged. A paper ends when it's handed in, but never after its limit, or before the last thing that you did. | That the page saves and reads the timer, and rings the bell, through reloads, closed tabs, three tabs at once, full storage and a clock that's set back. |
+| Unreached questions count against pacing, and leave knowledge alone. | A question is "never reached" just when the log has nothing for it. Every knowledge score is the same with such questions as without them. Pacing is just the percentage that was neither unreached nor rushed, rounded down. Knowledge is the weighted mean above, to the nearest percent. | Which questions each score on the page is taken over. |
+| Checkpoints follow where you fell behind. | You fell behind just if the log has you a whole question behind at some count of questions done. The worst point is the furthest behind, the start is the last one on pace before that, and the other is the first after the start that's a whole question behind. Each has a checkpoint as far through the next paper, though two may share one, and a start at no questions has none. Otherwise there's one at halfway, and a paper of one question has none. There are no others, they're in order, their reasons are true, and an even pace meets them. | That the page uses your last paper. |
+| Skipping never helps you meet a checkpoint. | A checkpoint is timed from the moment at which the log has that many questions done. That takes as many different questions that you answered, or gave an even share. Moving on from a blank that had less than an even share changes no checkpoint's result, and never makes your worst point look better. | The words for early, late and overdue. |
+| A blank that the clock cut short isn't ignorance. | If a paper ends with less than an even share left, an opened blank that had less than an even share is never "Didn't know", and is "Rushed" unless you had decided on the right answer. A rushed blank changes no knowledge score, and costs its part of pacing. | The report's wording. |
+| The report is fair. | The visits and each question's time are just what the log says, and the visits add up to the time that you sat. The answer marked is the last that you chose and didn't clear, as on the answer sheet. A lost mark is "Second-guessed" just if the right answer had stood for two seconds. "Didn't know" is never said of a question that had less than its reading time. Every decision after a question's first is a change, with the mark that it gained or lost. | Flags, and the answers that the replay shows partway through. |
+| Nothing is deleted unasked. | Deleting a paper, removing questions and emptying the bank each follow a yes in a dialog. Removing takes out just the questions named. A paste or a change of share takes out none, though a paste replaces a question that has the same id. | That the page names the ones that you picked, and that a new paper isn't saved over an old one. |
 
-The proofs cover calls that return, and don't rule out a panic. Reading pasted text, and all that the
-page draws, are only tested. With no server, the page has to trust the device: someone who closes it
-and then sets the clock back can hide the time that it was closed, and someone who edits the
-browser's storage can do anything.
+The proofs cover calls that return, and don't rule out a panic, which generated tests look for.
+Reading pasted text, matching a topic's spellings, saving, and all that the page draws, are only
+tested. The tests include a bank of 5,000 and papers of 999, in Chromium, but set no target for speed.
+That a question has two to eight options and a right answer, and that a paper has questions and time,
+is checked as the page runs. So are the rules on saved data, each time that it's read.
+
+With no server, the page has to trust the device: someone who closes it and then sets the clock back
+can hide the time that it was closed, and someone who edits the browser's storage can do anything. If
+two tabs save an answer at the same instant, the later save wins.
 
 ## The code
 
-In site/src, rules/ has the rules and their claims, and paste/ reads pasted text. Neither has vars or
-views. store.stet and papers.stet hold the saved state. room/ draws a paper that's under way, report/
-one that's over, and screens/ the rest.
+In site/src, rules/ has the rules and their claims, with some lemmas in rules/proofs/, and paste/ reads
+pasted text. Neither has vars or views. store.stet and papers.stet hold the saved state. room/ draws a
+paper that's under way, report/ one that's over, and screens/ the rest.
 
 It uses Stet's look, data table, code field, drop zone, icons, dialogs, toasts, tabs and shortcuts.
 Tooltips were left out of the timeline, since a long paper's bars are too thin to point at, and the
