@@ -90,10 +90,10 @@ warning and stays in the box, and its questions last only until a reload.
 | Topic counts add up to the paper's length. | They do, and the questions drawn have just the planned counts. A paper is refused only if there are no shares or too few questions. | That the page shows that plan and starts that paper. |
 | No question is repeated. | No two questions on a paper have the same id, and all come from the bank. | That the same wording gets the same id, whatever its number, capitals, spacing or order of options. |
 | The shares are kept, or a shortage is reported. | Unless some topic is marked short, every count is less than one question from its exact share. A topic is marked short just when it gets less than it's due, and then it gives all that the bank has. | The notice itself, and which topics cover for a short one. |
-| Weak spots are favored. | A question's need goes by your latest attempt at it. Within a topic, the paper never leaves a question out for one that you need less, or need as much and met more lately. No topic is rounded up while a weaker one that has a question to spare is rounded down. | That the page passes in all your papers, oldest first. |
+| Weak spots are favored. | A question's need goes by your latest attempt at it. Within a topic, the paper never leaves a question out for one that you need less, or need as much and met more lately. No topic's share is rounded up while that of a weaker one, with a question to spare, is rounded down. | That the page passes in all your papers, oldest first. |
 | Reloading never buys time. | Whatever timer was saved or lost, the time used is at least the wall-clock time since the start. A saved timer never runs backward. An answer at or after the limit changes nothing, and one before the paper ends is always logged. A paper ends when it's handed in, but never after its limit, or before the last thing that you did. | That the page saves and reads the timer, and rings the bell, through reloads, closed tabs, three tabs at once, full storage and a clock that's set back. |
 | Unreached questions count against pacing, and leave knowledge alone. | A question is "never reached" just when the log has nothing for it. Every knowledge score is the same with such questions as without them. Pacing is just the percentage that was neither unreached nor rushed, rounded down. Knowledge is the weighted mean above, to the nearest percent. | Which questions each score on the page is taken over. |
-| Checkpoints follow where you fell behind. | You fell behind just if the log has you a whole question behind at some count of questions done. The worst point is the furthest behind, the start is the last one on pace before that, and the other is the first after the start that's a whole question behind. Each has a checkpoint as far through the next paper, though two may share one, and a start at no questions has none. Otherwise there's one at halfway, and a paper of one question has none. There are no others, they're in order, their reasons are true, and an even pace meets them. | That the page uses your last paper. |
+| Checkpoints follow where you fell behind. | You fell behind just if the log has you a whole question behind at some count of questions done. The worst point is the furthest behind, the start is the last one on pace before that, and the other is the first after the start that's a whole question behind. Each has a checkpoint as far through the next paper, though two may share one, and a start that rounds down to no questions has none. If you never fell behind there's one at halfway, and a paper of one question has none. There are no others, they're in order, their reasons are true, and an even pace meets them. | That the page uses your last paper. |
 | Skipping never helps you meet a checkpoint. | A checkpoint is timed from the moment at which the log has that many questions done. That takes as many different questions that you answered, or gave an even share. Moving on from a blank that had less than an even share changes no checkpoint's result, and never makes your worst point look better. | The words for early, late and overdue. |
 | A blank that the clock cut short isn't ignorance. | If a paper ends with less than an even share left, an opened blank that had less than an even share is never "Didn't know", and is "Rushed" unless you had decided on the right answer. A rushed blank changes no knowledge score, and costs its part of pacing. | The report's wording. |
 | The report is fair. | The visits and each question's time are just what the log says, and the visits add up to the time that you sat. The answer marked is the last that you chose and didn't clear, as on the answer sheet. A lost mark is "Second-guessed" just if the right answer had stood for two seconds. "Didn't know" is never said of a question that had less than its reading time. Every decision after a question's first is a change, with the mark that it gained or lost. | Flags, and the answers that the replay shows partway through. |
