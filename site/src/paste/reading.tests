@@ -17,3 +17,20 @@ test "a question that was banked with its number isn't added again" {
   read_plain_text("# Web\nQuestion 1\nWhich port?\nA) 80\n*B) 443").add_to(edit bank)
   expect bank.questions.map((_, it) => (it.prompt, it.answer)) == [("Which port?", 1)]
 }
+
+test "pasting a bank's questions again keeps their ids, and so her attempts at them" (
+  numbers: List<u8?>,
+) {
+  form = each("N. ", "QN: ", "Question #N) ", "Question N\n", "qN\n\n")
+  var prompts = List<Text>(), text = "# Web\n"
+  for i, number in numbers {
+    label = number.map(it => form.replace("N", "{it}")) else ""
+    prompts.push("{label}Port {i}?")
+    text.add("{label}Port {i}?\nA) 80\n*B) 443\n\n")
+  }
+
+  var bank = bank_with(prompts.map(it => it[..]))
+  ids = bank.questions.keys()
+  read_plain_text(text).add_to(edit bank)
+  expect bank.questions.keys() == ids and bank.questions.all((_, it) => it.answer == 1)
+}
