@@ -22,6 +22,18 @@ pub fn classify(line: Str) -> Line {
   labeled(line) else lettered(line) else numbered(line) else :prose
 }
 
+// A question's wording, less the number in front of it or on the line above it.
+pub fn without_number(wording: Str) -> Text {
+  (first, below) = wording.cut('\n')
+  rest: Text = match classify(first.trim()) {
+    :lone_number => below else ""
+    :numbered(text) => "{text}\n{below else ""}"
+    else => wording
+  }
+
+  if rest.is_blank() { wording } else { rest.trim() }
+}
+
 fn labeled(line: Str) -> Line? {
   (label, some(rest)) = line.cut(':') else return none
   match label.trim().lower_ascii() {

@@ -1,7 +1,8 @@
 // All that was found in some pasted text.
 import ../rules/bank { Bank }
-import ../rules/question { Question }
+import ../rules/question { Question, id_for }
 import ./draft { Draft, Problem }
+import ./lines { without_number }
 import ./shares { TopicShare }
 
 pub data Reading {
@@ -30,9 +31,34 @@ pub fn Reading.take_in(edit self, draft: Draft) {
 pub fn Reading.add_to(self, edit bank: Bank) {
   // A paste takes no question out of the bank, and all of its own go in.
   claim every id, _ in old bank.questions { bank.questions.has(id) }
-  claim every question in @questions { bank.questions.has(question.id) }
+  claim every question in @questions {
+    bank.questions.has(earlier_ids(old bank).get(question.id) else question.id)
+  }
 
+  earlier = earlier_ids(bank)
   for entry in @shares { bank.set_share(entry.topic, entry.share) }
-  for question in @questions { bank.add(question) }
+  for question in @questions {
+    bank.add(Question { ..copy question, id: earlier.get(question.id) else question.id })
+  }
+
   bank.drop_unused_topics()
+}
+
+// Earlier versions read some wordings differently. This finds such a question by the id that it
+// would get today, so that a paste replaces it, and her attempts at it still count.
+fn earlier_ids(bank: Bank) -> Map<Text, Text> {
+  // A paste never replaces a question that has another wording.
+  claim every today, id in result { bank.questions.get(id) is some(it) and id_today(it) == today }
+
+  var ids = Map<Text, Text>()
+  for id, question in bank.questions {
+    today = id_today(question)
+    if not bank.questions.has(today) { ids[today] = id }
+  }
+
+  ids
+}
+
+fn id_today(question: Question) -> Text {
+  id_for(without_number(question.prompt), question.options)
 }
