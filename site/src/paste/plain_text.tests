@@ -37,6 +37,11 @@ test "a numbered question can have paragraphs, lists and code" {
     == ["General|{prompt}|a long option,y|A"]
 }
 
+test "a numbered question's list can be a paragraph of its own" {
+  prompt = "Consider these.\n\n1. First\n2. Second\n\nWhich is true?"
+  expect summary("4. {prompt}\n*A) x\nB) y") == ["General|{prompt}|x,y|A"]
+}
+
 test "a question that's pasted under two numbers goes into the bank once" {
   question = "Which port does HTTPS use?\nA. 80\nB. 443\nAnswer: B"
   var bank = Bank()
