@@ -84,6 +84,25 @@ test "however questions are numbered, their wording and ids are the same" (
     .all(it => it.id == id_for("Is it?", ["x", "y"]) and it.explanation is "" | "So.")
 }
 
+type Gaps = List<Bool> where 2 <= it.size <= 6
+
+test "however a list is spaced, it stays in its question" (gaps: Gaps, join: Join) {
+  // Where an item's number is also the next question's, the test below applies.
+  number = each(1, 40)
+  item = each("Item", "An item that\nruns on")
+  var prompt = "Consider these."
+  for i, has_gap in gaps { prompt.add("{"\n".repeat(1 + Int(has_gap))}{i + 1}. {item}") }
+  question = "Q{number}{join.written}{prompt}\n\n*A) x\nB) y\n\n"
+  expect summary("{question}1. Next?\n*A) x\nB) y\n\n{question}")
+    == ["General|{prompt}|x,y|A", "General|Next?|x,y|A", "General|{prompt}|x,y|A"]
+}
+
+test "a question that lacks options doesn't take the next one as its list" {
+  start = each("1. Oops?\n\n2.", "9. Oops?\n\n1.", "2. Oops?\n\n1. This\n2. That\n\n3.")
+  found = read_plain_text("{start} One?\n*A) x\nB) y\n\n2. Two?\n*A) x\nB) y")
+  expect found.questions.map(it => it.prompt) == ["One?", "Two?"] and found.problems.size == 1
+}
+
 test "wording that only looks like a number is kept" {
   prompt =
     each("Q4 sales fell. Why?", "Question 7 was hard?", "Which follows?\nQ3", "7", "#7", "Question")
