@@ -21,7 +21,7 @@ pub data Draft {
   line: Size,
   topic: Text,
   prompt: Text = "",
-  is_numbered: Bool = false,
+  number: Int? = none,
   options: List<Text> = [],
   is_out_of_order: Bool = false,
   answers: List<Text> = [],

@@ -1,4 +1,4 @@
-// Tells what one line of pasted questions looks like, without regard to the lines around it.
+// Tells what a line of pasted questions looks like.
 import ../rules/question { option_for }
 
 pub type Line =
@@ -8,8 +8,8 @@ pub type Line =
   | option(position: Int, text: Text, is_starred: Bool)
   | answer(Text)
   | explanation(Text)
-  | numbered(Text)
-  | lone_number
+  | numbered(number: Int, text: Text)
+  | lone_number(Int)
   | prose
 
 pub fn classify(line: Str) -> Line {
@@ -22,12 +22,19 @@ pub fn classify(line: Str) -> Line {
   labeled(line) else lettered(line) else numbered(line) else :prose
 }
 
+// Whether a line numbered 1 begins a list, as it does if 2 comes before any option or other part.
+pub fn begins_list(number: Int, below: [Str]) -> Bool {
+  if number != 1 { return false }
+  next = below.first_where(line => classify(line.trim()) is not :blank | :prose) else return false
+  classify(next.trim()) is :numbered(2, _)
+}
+
 // A question's wording, less the number in front of it or on the line above it.
 pub fn without_number(wording: Str) -> Text {
   (first, below) = wording.cut('\n')
   rest: Text = match classify(first.trim()) {
-    :lone_number => below else ""
-    :numbered(text) => "{text}\n{below else ""}"
+    :lone_number(_) => below else ""
+    :numbered(_, text) => "{text}\n{below else ""}"
     else => wording
   }
 
@@ -52,15 +59,18 @@ fn lettered(line: Str) -> Line? {
 
 // Reads "7. text", "Q7: text" or "Question #7) text", or a line that's just "Q7" or "Question 7".
 fn numbered(line: Str) -> Line? {
-  if line.get(0) is some('Q' | 'q') and is_number(line) { return :lone_number }
+  if line.get(0) is some('Q' | 'q') and number_in(line) is some(number) {
+    return :lone_number(number)
+  }
+
   (marker, text) = try split_marker(line)
-  if is_number(marker) { :numbered(text) } else { none }
+  :numbered(try number_in(marker), text)
 }
 
-fn is_number(marker: Str) -> Bool {
+fn number_in(marker: Str) -> Int? {
   lower = marker.lower_ascii()
   digits = lower.trim_prefix("question #").trim_prefix("question ").trim_prefix("q")
-  digits.parse_digits(10) is not none
+  digits.parse_digits(10)
 }
 
 // A marker has a space after it, which tells "3. Why" from "3.5 volts".

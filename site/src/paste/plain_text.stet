@@ -2,7 +2,7 @@
 import unicode
 import ../rules/question { letter }
 import ./draft { Draft }
-import ./lines { Line, classify }
+import ./lines { Line, begins_list, classify }
 import ./reading { Reading }
 import ./shares { read_share }
 
@@ -37,11 +37,12 @@ fn Reader.read(edit self, line: Str, kind: Line, below: [Str]) {
   is_in_prompt = @part is :prompt and not @follows_blank
   match kind {
     :blank => {}
-    :heading(_) | :numbered(_) | :lone_number if is_in_prompt => @read_prose(line)
+    :heading(_) | :numbered(_, _) | :lone_number(_) if is_in_prompt => @read_prose(line)
+    :numbered(number, _) if @is_list_item(number, below) => @read_prose(line)
     :heading(name) => @begin_topic(name)
     :topic(name) => @read_topic(name, below)
-    :numbered(prompt) => @begin_draft(prompt, is_numbered: true)
-    :lone_number => @read_lone_number(line, below)
+    :numbered(number, prompt) => @begin_draft(prompt, number: number)
+    :lone_number(number) => @read_lone_number(line, number, below)
     :option(position, text, is_starred) => @read_option(position, text, is_starred)
     :answer(given) => @add(:nothing, (edit draft) => draft.answers.push(given))
     :explanation(text) => @add(:explanation, (edit draft) => draft.explanation = copy text)
@@ -49,12 +50,27 @@ fn Reader.read(edit self, line: Str, kind: Line, below: [Str]) {
   }
 }
 
+// After a blank line in a numbered question, a number may begin a list, or follow the last item of
+// one.
+fn Reader.is_list_item(self, number: Int, below: [Str]) -> Bool {
+  draft = @draft else return false
+  if @part is not :prompt or draft.number is none { return false }
+  if begins_list(number, below) { return true }
+  item =
+    draft.prompt.lines().last_where(it => classify(it.trim()) is :numbered(_, _)) else return false
+
+  // If the number suits the next question too, the list has to have blank lines between its items.
+  classify(item.trim()) is :numbered(last, _)
+    and last == number - 1
+    and (draft.number != last or last == 1 or draft.prompt.contains("\n\n{item}"))
+}
+
 // A line such as "Q4" can also be the end of an option or an explanation, if no wording follows it.
-fn Reader.read_lone_number(edit self, line: Str, below: [Str]) {
+fn Reader.read_lone_number(edit self, line: Str, number: Int, below: [Str]) {
   could_run_on = @part is :option | :explanation and not @follows_blank
   next = below.first_where(it => not unicode.trim(it).is_empty()) else ""
   if could_run_on and classify(unicode.trim(next)) is not :prose { return @read_prose(line) }
-  @begin_draft("", is_numbered: true)
+  @begin_draft("", number: number)
 }
 
 // "Topic:" either labels the question that it's joined to, or heads those that follow.
@@ -93,7 +109,8 @@ fn Reader.read_prose(edit self, line: Str) {
   if edit @draft is some(draft) {
     match (@part, @follows_blank) {
       (:prompt, false) => return draft.prompt.add("\n{line.trim_end()}")
-      (:prompt, true) if draft.is_numbered => return draft.prompt.add("\n\n{line.trim_end()}")
+      (:prompt, true) if draft.number is not none =>
+        return draft.prompt.add("\n\n{line.trim_end()}")
       (:option, false) => return draft.options[draft.options.size - 1].add(" {line.trim()}")
       (:explanation, false) => return draft.explanation.add(" {line.trim()}")
       else => {}
@@ -103,9 +120,9 @@ fn Reader.read_prose(edit self, line: Str) {
   @begin_draft(line.trim())
 }
 
-fn Reader.begin_draft(edit self, prompt: Str, is_numbered: Bool = false) {
+fn Reader.begin_draft(edit self, prompt: Str, number: Int? = none) {
   @close_draft()
-  @draft = Draft { line: @line, topic: @topic, prompt, is_numbered }
+  @draft = Draft { line: @line, topic: @topic, prompt, number }
   @part = :prompt
 }
 
