@@ -28,6 +28,10 @@ fn tabbed(prompts: [Text]) -> Text {
   "Topic\tQuestion\tA\tB\tAnswer\n" + prompts.map(prompt => "IT\t{prompt}\tx\ty\tA").join("\n")
 }
 
+test "a number in a cell is no part of the wording" {
+  expect prompts_in(tabbed(["1. Which port?", "Q7: Which port?"])) == ["Which port?", "Which port?"]
+}
+
 test "quotation marks between tabs are text, unless they wrap the cell" {
   written: List<Text> = [`What does "RAID" mean?`, `A 3.5" disk is for?`, `"Hot swap" means what?`]
   expect prompts_in(tabbed(written + [`"Say ""yes"" or no?"`])) == written + [`Say "yes" or no?`]
