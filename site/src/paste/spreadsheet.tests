@@ -32,6 +32,23 @@ test "a number in a cell is no part of the wording" {
   expect prompts_in(tabbed(["1. Which port?", "Q7: Which port?"])) == ["Which port?", "Which port?"]
 }
 
+test "however a cell is numbered, it's the same question" (number: u16) {
+  label = each("", "Question ", "QUESTION #", "q")
+  join = each(". ", ") ", ".\n", ": ", "\n", "\r\n\r\n")
+  prompt = each("Which port?", "Consider these.\n1. First\n2. Second\nWhich is true?")
+  written = "{label}{number}{join}{prompt}"
+
+  // Bare digits are wording, as in "404: what is it?", unless a stop or a bracket follows them.
+  is_wording = label == "" and join[0] is not '.' | ')'
+  expect prompts_in(tabbed([in_quotes(written)])) == [if is_wording { written } else { "{prompt}" }]
+}
+
+test "a cell that only looks numbered is kept" {
+  prompt =
+    each("1. First\n2. Second\nWhich is true?", "3.5 volts?", "Q4 sales fell. Why?", "Q4", "7.")
+  expect prompts_in(tabbed([in_quotes(prompt)])) == [prompt]
+}
+
 test "quotation marks between tabs are text, unless they wrap the cell" {
   written: List<Text> = [`What does "RAID" mean?`, `A 3.5" disk is for?`, `"Hot swap" means what?`]
   expect prompts_in(tabbed(written + [`"Say ""yes"" or no?"`])) == written + [`Say "yes" or no?`]
