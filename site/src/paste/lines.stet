@@ -29,12 +29,15 @@ pub fn begins_list(number: Int, below: [Str]) -> Bool {
   classify(next.trim()) is :numbered(2, _)
 }
 
-// A question's wording, less the number in front of it or on the line above it.
+// A question's wording, less the number in front of it or on the line above it. The 1 of a list
+// isn't its number, and nor is the 404 of "404: what is it?".
 pub fn without_number(wording: Str) -> Text {
-  (first, below) = wording.cut('\n')
+  (first, others) = wording.cut('\n')
+  below = others else ""
+  if first.cut(':').0.parse_digits(10) is not none { return wording }
   rest: Text = match classify(first.trim()) {
-    :lone_number(_) => below else ""
-    :numbered(_, text) => "{text}\n{below else ""}"
+    :lone_number(_) => below
+    :numbered(number, text) if not begins_list(number, below.lines()) => "{text}\n{below}"
     else => wording
   }
 

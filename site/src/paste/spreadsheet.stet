@@ -2,6 +2,7 @@
 import csv
 import ../rules/question { letter, max_options }
 import ./draft { Draft, Problem }
+import ./lines { without_number }
 import ./reading { Reading }
 
 const cell_ends = ascii_set("\t\r\n")
@@ -78,7 +79,7 @@ fn draft_from(names: [Text], cells: [Text], line: Size) -> Draft {
   Draft {
     line,
     topic: cell_under("topic", names, cells),
-    prompt: cell_under("question", names, cells),
+    prompt: without_number(cell_under("question", names, cells)),
     options,
     answers: [cell_under("answer", names, cells)],
     explanation: cell_under("explanation", names, cells),
