@@ -136,3 +136,8 @@ expect faults("Q1\nOne?\n\nQ2\nTwo?\n*A) x\nB) y") == [(1, :too_few_options)]
 expect faults("*A) x\nB) y") == [(1, :no_prompt)]
 
 test "any text can be read without a panic" (text: Text) { _ = read_plain_text(text) }
+
+test "a no-break space neither repeats a question nor hides an option" {
+  text = "Which port?\n*A) x\nB) y\nC) z\n\n7.\u{a0}Which\u{a0}port?\n*A) x\nB) y\nC)\u{a0}z"
+  expect summary(text) == ["General|Which port?|x,y,z|A", "General|Which port?|x,y,z|A"]
+}
