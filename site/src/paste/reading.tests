@@ -1,5 +1,7 @@
 import ../rules/question { id_for }
 import ./plain_text { read_plain_text }
+import ./shares { read_outline }
+import ./spreadsheet { read_spreadsheet }
 
 // A bank as an earlier version may have saved it, with any number left in the wording.
 fn bank_with(prompts: [Str]) -> Bank {
@@ -33,4 +35,40 @@ test "pasting a bank's questions again keeps their ids, and so her attempts at t
   ids = bank.questions.keys()
   read_plain_text(text).add_to(edit bank)
   expect bank.questions.keys() == ids and bank.questions.all((_, it) => it.answer == 1)
+}
+
+table Space   | written: Str {
+  plain       | " "
+  no_break    | "\u{a0}"
+  narrow      | "\u{202f}"
+  wide        | "\u{2003}"
+  ideographic | "\u{3000}"
+}
+
+type Spaces = List<Space> where it.size >= 1
+
+// Puts each of the spaces in turn in place of a plain one.
+fn respaced(text: Str, spaces: Spaces) -> Text {
+  var written = ""
+  for i, word in text.split(' ').list() {
+    if i > 0 { written.add(spaces[i % spaces.size].written) }
+    written.add(word)
+  }
+
+  written
+}
+
+test "every paste reads the same with any kind of space" (spaces: Spaces) {
+  text = "# Tax law (30 %)\nQuestion 7\nIs it so? \n \nA) so it is\nB) no\nCorrect answer: A "
+  expect read_plain_text(text).questions.size == 1
+  expect read_plain_text(respaced(text, spaces)) == read_plain_text(text)
+
+  rows = "Topic,Question ,Option A,B,Answer\nTax law,7. Is it so?,so it is,no, A"
+  expect read_spreadsheet(respaced(rows, spaces))?.questions == read_plain_text(text).questions
+  expect read_outline(respaced("2. Tax law: 30 %\n ", spaces)) == read_outline("Tax law 30%")
+
+  banked = respaced("7. Which port?", spaces)
+  var bank = bank_with([banked])
+  read_plain_text("{banked}\nA) 80\n*B) 443").add_to(edit bank)
+  expect bank.questions.map((_, it) => it.answer) == [1]
 }
