@@ -5,6 +5,7 @@ import ./draft { Draft }
 import ./lines { Line, begins_list, classify }
 import ./reading { Reading }
 import ./shares { read_share }
+import ./spaces { with_plain_spaces }
 
 // The part of a question that a line of prose would continue.
 type Part = prompt | option | explanation | nothing
@@ -19,7 +20,8 @@ type Reader {
 }
 
 pub fn read_plain_text(text: Str) -> Reading {
-  lines = text.lines()
+  plain = with_plain_spaces(text)
+  lines = plain.lines()
   var reader = Reader {}
   for index, line in lines {
     kind = classify(unicode.trim(line))

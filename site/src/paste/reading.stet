@@ -4,6 +4,7 @@ import ../rules/question { Question, id_for }
 import ./draft { Draft, Problem }
 import ./lines { without_number }
 import ./shares { TopicShare }
+import ./spaces { with_plain_spaces }
 
 pub data Reading {
   questions: List<Question> = [],
@@ -60,5 +61,6 @@ fn earlier_ids(bank: Bank) -> Map<Text, Text> {
 }
 
 fn id_today(question: Question) -> Text {
-  id_for(without_number(question.prompt), question.options)
+  options = question.options.map(option => with_plain_spaces(option))
+  id_for(without_number(with_plain_spaces(question.prompt)), options)
 }

@@ -1,6 +1,7 @@
 // Reads the topic shares from an exam's outline.
 import unicode
 import ../rules/bank { Percent, Share }
+import ./spaces { with_plain_spaces }
 
 const digits = ascii_set("0123456789.")
 const separators = ascii_set(" \t:=,;|(-*")
@@ -46,7 +47,8 @@ fn without_numbering(name: Str) -> Str {
 pub data Outline { shares: List<TopicShare>, unread: List<Text> }
 
 pub fn read_outline(text: Str) -> Outline {
-  lines = text.lines().filter(line => not line.is_blank() and not is_total(line))
+  plain = with_plain_spaces(text)
+  lines = plain.lines().filter(line => not line.is_blank() and not is_total(line))
   Outline {
     shares: lines.filter_map(line => read_share(line)),
     unread: lines.filter(line => read_share(line) is none).map(line => "{line.trim()}"),

@@ -4,12 +4,14 @@ import ../rules/question { letter, max_options }
 import ./draft { Draft, Problem }
 import ./lines { without_number }
 import ./reading { Reading }
+import ./spaces { with_plain_spaces }
 
 const cell_ends = ascii_set("\t\r\n")
 const byte_order_mark = "\u{feff}"
 
 // Returns none unless the first row names the columns "question" and "answer".
-pub fn read_spreadsheet(text: Str) -> Reading? {
+pub fn read_spreadsheet(pasted: Str) -> Reading? {
+  text = with_plain_spaces(pasted)
   headings = text.trim_start().cut('\n').0
   if headings.has('\t') and read_rows(with_stray_quotes_escaped(text), '\t') is some(found) {
     return found
