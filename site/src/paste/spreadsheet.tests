@@ -100,3 +100,10 @@ test "any cell between tabs reads back, and so do the rows around it" (
   )
   expect prompts_in(text.replace("\n", each("\n", "\r\n", "\r"))) == ["One?", "Two?"]
 }
+
+test "lone quotes in two rows don't make one question of them" {
+  text = "Question\tA\tB\tAnswer\nFor a string?\t\"\t'\tA\nFor a character?\t\"\t'\tB"
+  found = read_spreadsheet(text) else panic("it's a table")
+  expect found.questions.map(it => (it.prompt, it.options[it.answer]))
+    == [("For a string?", `"`), ("For a character?", "'")]
+}
