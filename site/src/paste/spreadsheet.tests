@@ -107,3 +107,30 @@ test "lone quotes in two rows don't make one question of them" {
   expect found.questions.map(it => (it.prompt, it.options[it.answer]))
     == [("For a string?", `"`), ("For a character?", "'")]
 }
+
+table Cell | written: Str {
+  plain    | "x"
+  lone     | `"`
+  opening  | `"x`
+  closing  | `3.5"`
+}
+
+type Column = Int where 0 <= it < 5
+
+test "a row that's a whole question reads the same among others as it does alone" (
+  quoted: List<(Column, Cell)>,
+) {
+  headings = "Topic\tQuestion\tA\tB\tAnswer\tExplanation"
+  ending = each("\n", "\r\n", "\r")
+  var text = "{headings}", alone = Reading {}
+  for (column, cell) in quoted {
+    var cells: List<Text> = ["IT", "Which?", "this", "that", "So."]
+    cells[column] = cell.written
+    cells.insert(4, "B")
+    row = "{ending}{cells.join("\t")}"
+    text.add(row)
+    alone.questions.extend(read_spreadsheet("{headings}{row}")?.questions else [])
+  }
+
+  expect alone.questions.size == quoted.size and read_spreadsheet(text) == alone
+}
