@@ -7,6 +7,7 @@ import ./reading { Reading }
 import ./spaces { with_plain_spaces }
 
 const cell_ends = ascii_set("\t\r\n")
+const line_ends = ascii_set("\r\n")
 const byte_order_mark = "\u{feff}"
 
 // Returns none unless the first row names the columns "question" and "answer".
@@ -24,9 +25,15 @@ pub fn read_spreadsheet(pasted: Str) -> Reading? {
 // strict CSV has them, on the same lines. csv.repair can't, as it refuses a quote that isn't
 // closed.
 fn with_stray_quotes_escaped(text: Str) -> Text {
-  var rest = text.trim_prefix(byte_order_mark), strict = ""
+  rows = text.trim_prefix(byte_order_mark)
+  names = column_names(cells_around(rows, rows.size - rows.trim_start().size))
+  var rest = rows, strict = ""
   while not rest.is_empty() {
-    wrapped = wrapped_cell(rest)
+    var wrapped = wrapped_cell(rest)
+    if wrapped is some(it) and joins_questions(it, rows, rows.size - rest.size, names) {
+      wrapped = none
+    }
+
     cell = wrapped else rest.cut_in(cell_ends).0
     if wrapped is none and cell.has('"') {
       strict.add("\"{cell.replace(`"`, `""`)}\"")
@@ -53,11 +60,32 @@ fn wrapped_cell(text: Str) -> Str? {
   if rest.is_empty() or cell_ends.has(rest[0]) { text[..text.size - rest.size] } else { none }
 }
 
+// Whether the cell at `start` would run from one line that's a whole question into another.
+fn joins_questions(cell: Str, rows: Str, start: Int, names: [Text]) -> Bool {
+  cell.find_in(line_ends) is not none
+    and [start, start + cell.size - 1].all(at => is_question(names, cells_around(rows, at)))
+}
+
+fn is_question(names: [Text], cells: [Text]) -> Bool {
+  _ = draft_from(names, cells, 0).question() catch _ { return false }
+  true
+}
+
+// What's between the tabs of the line that has this position, with quotes as text.
+fn cells_around(rows: Str, at: Int) -> List<Text> {
+  start = (rows[..at].bytes.find_last_where(byte => line_ends.has(byte)) else -1) + 1
+  rows[start..].cut_in(line_ends).0.split('\t').list().map(cell => "{cell.trim()}")
+}
+
+fn column_names(headings: [Text]) -> List<Text> {
+  headings.map(cell => cell.lower_ascii().replace("option ", ""))
+}
+
 fn read_rows(text: Str, separator: csv.Separator) -> Reading? {
   repaired = csv.repair(text, separator)
   var rows = csv.reader(repaired, separator)
   _ = rows.next() catch _ { return none }
-  names = rows.row.map(cell => cell.trim().lower_ascii().replace("option ", ""))
+  names = column_names(rows.row.map(cell => "{cell.trim()}"))
   if not (names.has("question") and names.has("answer")) { return none }
 
   var found = Reading {}
