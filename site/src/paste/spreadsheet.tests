@@ -134,3 +134,14 @@ test "a row that's a whole question reads the same among others as it does alone
 
   expect alone.questions.size == quoted.size and read_spreadsheet(text) == alone
 }
+
+test "a row that a comma has given an extra cell is reported" {
+  found =
+    read_spreadsheet("Question,A,B,C,Answer\nHow many?,1,000,10,1,B") else panic("it's a table")
+  expect found.questions == [] and found.problems.map(it => Int(it.line)) == [2]
+}
+
+test "a second table is read by its own headings" {
+  text = "Topic,Question,A,B,Answer\nLaw,One?,x,y,A\n\nQuestion,Topic,A,B,Answer\nTwo?,Tax,x,y,A"
+  expect prompts_in(text) == ["One?", "Two?"]
+}
