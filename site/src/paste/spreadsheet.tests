@@ -145,3 +145,33 @@ test "a second table is read by its own headings" {
   text = "Topic,Question,A,B,Answer\nLaw,One?,x,y,A\n\nQuestion,Topic,A,B,Answer\nTwo?,Tax,x,y,A"
   expect prompts_in(text) == ["One?", "Two?"]
 }
+
+type Width = Int where 2 <= it <= 10
+data Table { options: Width, answer_place: u8, has_extra_cell: Bool, has_mark: Bool }
+
+test "each table's row is read just as it's headed, or is reported" (tables: List<Table>) {
+  separator = each("\t", ",", ";")
+  var files = List<Text>(), expected = List<List<Text>>()
+  for table in tables {
+    letters: List<Text> = ["A", "B", "C", "D", "E", "F", "G", "H", "I", "J"]
+    options = List.filled_by(table.options, i => "choice {i}")
+    var headings = letters[..table.options].list(), cells = copy options
+    headings.insert(0, "Question")
+    cells.insert(0, "Which?")
+    place = Int(table.answer_place) % (cells.size + 1)
+    headings.insert(place, "Answer")
+    cells.insert(place, "B")
+    if table.has_extra_cell { cells.insert(2, "and more") }
+    mark = if table.has_mark { "\u{feff}" } else { "" }
+    files.push("{mark}{headings.join(separator)}\n{cells.join(separator)}")
+    if table.options <= 8 and not table.has_extra_cell { expected.push(options) }
+  }
+
+  found = read_spreadsheet(files.join("\n\n")) else Reading {}
+  expect found.questions.map(it => it.options) == expected
+  expect found.questions.all(it => it.prompt == "Which?" and it.answer == 1)
+  expect found.problems.size == tables.size - expected.size
+}
+
+expect prompts_in("Question,A,B,Answer\nWhich DNS section?,Question,Answer,B")
+  == ["Which DNS section?"]
