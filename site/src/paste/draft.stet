@@ -11,6 +11,7 @@ pub table Fault   | advice: Str {
   no_answer       | "No answer is marked. Put a * before the right option, or add a line such as Answer: B."
   unknown_answer  | "The answer should be just one of this question's options."
   several_answers | "More than one answer is marked, and a question can have only one."
+  extra_cells     | "This row has more cells than there are headings. Put quotes around a cell that has a comma or a semicolon in it."
   broken_table    | "The table can't be read from here on. Look for a quote that isn't closed."
 }
 
@@ -24,12 +25,14 @@ pub data Draft {
   number: Int? = none,
   options: List<Text> = [],
   is_out_of_order: Bool = false,
+  has_extra_cells: Bool = false,
   answers: List<Text> = [],
   explanation: Text = "",
 }
 
 pub fn Draft.question(self) -> Question {
   prompt = @prompt.trim()
+  if @has_extra_cells { fail Fault.extra_cells }
   if @is_out_of_order or @options.size > max_options or @options.has("") { fail Fault.bad_options }
   if @options.size < 2 { fail Fault.too_few_options }
   if prompt.is_empty() { fail Fault.no_prompt }

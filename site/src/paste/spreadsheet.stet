@@ -1,5 +1,6 @@
 // Reads questions that were copied from a spreadsheet, or saved as CSV.
 import csv
+import unicode
 import ../rules/question { letter, max_options }
 import ./draft { Draft, Problem }
 import ./lines { without_number }
@@ -78,14 +79,14 @@ fn cells_around(rows: Str, at: Int) -> List<Text> {
 }
 
 fn column_names(headings: [Text]) -> List<Text> {
-  headings.map(cell => cell.lower_ascii().replace("option ", ""))
+  headings.map(cell => unicode.trim(cell).lower_ascii().replace("option ", ""))
 }
 
 fn read_rows(text: Str, separator: csv.Separator) -> Reading? {
   repaired = csv.repair(text, separator)
   var rows = csv.reader(repaired, separator)
   _ = rows.next() catch _ { return none }
-  names = column_names(rows.row.map(cell => "{cell.trim()}"))
+  var names = column_names(rows.row.map(cell => "{cell.trim()}"))
   if not (names.has("question") and names.has("answer")) { return none }
 
   var found = Reading {}
@@ -97,20 +98,35 @@ fn read_rows(text: Str, separator: csv.Separator) -> Reading? {
 
     if not has_row { break }
     cells = rows.row.map(cell => "{cell.trim()}")
-    if cells.any(cell => not cell.is_empty()) { found.take_in(draft_from(names, cells, rows.line)) }
+    if heads_another_table(cells) {
+      names = column_names(cells)
+    } else if cells.any(cell => not cell.is_empty()) {
+      found.take_in(draft_from(names, cells, rows.line))
+    }
   }
 
   found
 }
 
+// Files that are opened together are joined. A question's options could be "Question" and "Answer",
+// so those two names aren't enough.
+fn heads_another_table(cells: [Text]) -> Bool {
+  names = column_names(cells)
+  ["question", "a", "b", "answer"].all(name => names.has(name))
+}
+
 fn draft_from(names: [Text], cells: [Text], line: Size) -> Draft {
   var options = List.filled_by(max_options, i => cell_under(letter(i).lower_ascii(), names, cells))
+
+  // A ninth option is read only so that it's reported.
+  if options.last() != "" { options.push(cell_under("i", names, cells)) }
   while options.last() == "" { _ = options.pop() }
   Draft {
     line,
     topic: cell_under("topic", names, cells),
     prompt: without_number(cell_under("question", names, cells)),
     options,
+    has_extra_cells: (cells.find_last_where(cell => not cell.is_empty()) else -1) >= names.size,
     answers: [cell_under("answer", names, cells)],
     explanation: cell_under("explanation", names, cells),
   }
