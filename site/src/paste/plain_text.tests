@@ -131,6 +131,10 @@ test "an answer that isn't exactly one option is never guessed at" {
   expect faults("One?\nA) x\nB) y\nAnswer: {answer}") == [(1, :unknown_answer)]
 }
 
+test "the answer .c is the option with that text, and not option C" {
+  expect summary("C source?\nA) .c\nB) .h\nC) .o\nAnswer: .c") == ["General|C source?|.c,.h,.o|A"]
+}
+
 expect faults("One?\n*A) x\nC) y") == [(1, :bad_options)]
 expect faults("Q1\nOne?\n\nQ2\nTwo?\n*A) x\nB) y") == [(1, :too_few_options)]
 expect faults("*A) x\nB) y") == [(1, :no_prompt)]
