@@ -135,6 +135,31 @@ test "the answer .c is the option with that text, and not option C" {
   expect summary("C source?\nA) .c\nB) .h\nC) .o\nAnswer: .c") == ["General|C source?|.c,.h,.o|A"]
 }
 
+table Lookalike | written: Str {
+  source        | ".c"
+  archive       | ".a"
+  call          | "a()"
+  other_call    | "B()"
+  range         | "..b"
+  bits          | "Mb"
+  bytes         | "MB"
+  germ          | "E. coli"
+}
+
+test "an answer names the same option by its text as by its letter" (drawn: Set<Lookalike>) {
+  all = drawn.keys().map(it => "{it.written}") + ["this", "that"]
+  options = all.first_items(8)
+  lines = List.filled_by(options.size, i => "{letter(i)}) {options[i]}").join("\n")
+  for right, option in options {
+    name = letter(right)
+    for given in [option, name, "({name})", "{name}.", "({name}).", "{name}) {option}"] {
+      expect read_plain_text("Which?\n{lines}\nAnswer: {given}").questions.map(it => it.answer)
+        == [right]
+    }
+  }
+}
+
+expect faults("Which unit?\nA) Mb\nB) MB\nAnswer: mb") == [(1, :unknown_answer)]
 expect faults("One?\n*A) x\nC) y") == [(1, :bad_options)]
 expect faults("Q1\nOne?\n\nQ2\nTwo?\n*A) x\nB) y") == [(1, :too_few_options)]
 expect faults("*A) x\nB) y") == [(1, :no_prompt)]
