@@ -53,13 +53,18 @@ pub fn Draft.question(self) -> Question {
 
 // Reads "B", "Paris" or "B) Paris".
 fn Draft.option_named(self, given: Str) -> Int? {
-  if option_for(given.trim_chars(ascii_set("()."))) is some(position) and position < @options.size {
-    return position
-  }
+  // "(c)" and "c." are letters, but ".c" and "c()" are text.
+  bare = given.trim_prefix("(").trim_end_chars(ascii_set(")."))
+  if option_for(bare) is some(position) and position < @options.size { return position }
 
   if classify(given) is :option(position, text, _) and @options.get(position) == text {
     return position
   }
 
-  @options.find(given) else @options.find_where(option => option.equals_no_case_ascii(given))
+  // Capitals count only where they tell two options apart.
+  if @options.count(option => option.equals_no_case_ascii(given)) > 1 {
+    return @options.find(given)
+  }
+
+  @options.find_where(option => option.equals_no_case_ascii(given))
 }
