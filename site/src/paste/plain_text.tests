@@ -31,6 +31,11 @@ test "a topic after a question belongs to that question" {
   ) == ["Law|One?|x,y|A", "Tax|Two?|x,y|B"]
 }
 
+test "a topic between an answer and its explanation belongs to that question" {
+  text = "# Exam\nOne?\nA) x\nB) y\nAnswer: A\nTopic: Law\nWhy: So."
+  expect read_plain_text(text).questions.map(it => (it.topic, it.explanation)) == [("Law", "So.")]
+}
+
 test "a numbered question can have paragraphs, lists and code" {
   prompt = "Read this.\n\nif x:\n  # note\n1. First\n3.5 volts?"
   expect summary("4. {prompt}\n\n*A) a long\noption\nB) y")
