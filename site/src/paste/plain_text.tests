@@ -36,6 +36,20 @@ test "a topic between an answer and its explanation belongs to that question" {
   expect read_plain_text(text).questions.map(it => (it.topic, it.explanation)) == [("Law", "So.")]
 }
 
+type Place = Int where 1 <= it <= 5
+
+test "a topic anywhere among a question's lines is that question's alone" (places: List<Place?>) {
+  star = each("", "*")
+  var text = "# Exam"
+  for place in places {
+    var lines: List<Text> = ["One?", "{star}A) x", "B) y", "Answer: A", "Why: So."]
+    if place is some(at) { lines.insert(at, "Topic: Law") }
+    text.add("\n\n{lines.join("\n")}")
+  }
+
+  expect summary(text) == places.map(it => "{if it is none { "Exam" } else { "Law" }}|One?|x,y|A")
+}
+
 test "a numbered question can have paragraphs, lists and code" {
   prompt = "Read this.\n\nif x:\n  # note\n1. First\n3.5 volts?"
   expect summary("4. {prompt}\n\n*A) a long\noption\nB) y")
