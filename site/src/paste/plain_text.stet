@@ -77,10 +77,11 @@ fn Reader.read_lone_number(edit self, line: Str, number: Int, below: [Str]) {
 
 // "Topic:" either labels the question that it's joined to, or heads those that follow.
 fn Reader.read_topic(edit self, name: Str, below: [Str]) {
-  ends_paragraph = below.first()?.is_blank() else true
+  next = classify(unicode.trim(below.first() else ""))
+  heads_nothing = next is :blank | :option(_, _, _) | :answer(_) | :explanation(_)
   is_label = not @follows_blank
     and @draft is some(open)
-    and (ends_paragraph or open.topic.is_empty() or open.answers.is_empty())
+    and (heads_nothing or open.topic.is_empty() or open.answers.is_empty())
   if not is_label { return @begin_topic(name) }
   topic = @topic_named(name)
   @add(:nothing, (edit draft) => draft.topic = copy topic)
