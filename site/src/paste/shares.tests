@@ -45,3 +45,7 @@ test "an outline reads the same with a total as without one" (
   lines.insert(Int(place) % (lines.size + 1), line)
   expect read_outline(lines.join("\n")) == Outline { shares: topics, unread: ["Total nonsense"] }
 }
+
+test "a range can have spaces around its dash" {
+  expect read_share("Law (25% – 35%)") == TopicShare { topic: "Law", share: 30 }
+}
