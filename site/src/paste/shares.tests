@@ -49,3 +49,29 @@ test "an outline reads the same with a total as without one" (
 test "a range can have spaces around its dash" {
   expect read_share("Law (25% – 35%)") == TopicShare { topic: "Law", share: 30 }
 }
+
+type Half = Int where 0 <= it <= 50
+
+test "however a range is written, it stands for its middle" (one: Half, other: Half) {
+  topic = each("Law", "Part 2")
+  form = each(
+    " L-H%",
+    " L%–H%",
+    " L% - H%",
+    " L % – H %",
+    " L %-H %",
+    " L% to H%",
+    " (L – H%)",
+    " (L to H%)",
+    ": L - H%",
+    "\tL - H%",
+  )
+  range = form.replace("L", "{2 * min(one, other)}").replace("H", "{2 * max(one, other)}")
+  expect read_share("{topic}{range}").map(it => (it.topic, it.share.units))
+    == ("{topic}", 100 * (one + other))
+}
+
+test "a number that ends a topic's name doesn't begin a range" {
+  (topic, dash) = each(("Part 2", " - "), ("Windows 11", "-"), ("Ages 0 to", " "))
+  expect read_share("{topic}{dash}5%") == TopicShare { topic, share: 5 }
+}
