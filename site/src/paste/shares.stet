@@ -10,8 +10,7 @@ pub data TopicShare { topic: Text, share: Share }
 
 // Reads "Law: 30%", "2. Law (25-35%)" or "30% Law". A range stands for its middle.
 pub fn read_share(line: Str) -> TopicShare? {
-  plain =
-    unicode.trim(line).replace("–", "-").replace("—", "-").replace("•", "-").replace("%-", "-")
+  plain = unicode.trim(line).replace("–", "-").replace("—", "-").replace("•", "-")
   (before, after) = plain.cut_last('%')
   (rest, share) = try trailing_range(before.trim())
   name = if rest.is_blank() { after else "" } else { rest }
@@ -21,11 +20,25 @@ pub fn read_share(line: Str) -> TopicShare? {
 
 fn trailing_range(text: Str) -> (Str, Share)? {
   (rest, high) = try trailing_number(text)
-  if rest.strip_suffix("-") is some(lower) and trailing_number(lower) is some((name, low)) {
+  if range_start(rest) is some((name, low)) and low <= high {
     return (name, try Share.of(Percent.units((low.units + high.units) / 2)))
   }
 
   (rest, high)
+}
+
+// Reads the "25-" or "25% to" that ends this text. With spaces, a bare number may end a name, as in
+// "Part 2 - 30%", so it has to be set off from it, as in "Law (25 - 35%)".
+fn range_start(text: Str) -> (Str, Share)? {
+  if text.strip_suffix("-") is some(tight) and trailing_number(tight) is some(found) {
+    return found
+  }
+
+  lower =
+    (try (text.trim_end().strip_suffix("-") else text.trim_end().strip_suffix(" to"))).trim_end()
+  (name, low) = try trailing_number(lower.trim_suffix("%").trim_end())
+  is_set_off = name.trim_suffix(" ").bytes.last() is none | some('(' | ':' | '\t')
+  if lower.ends_with("%") or is_set_off { (name, low) } else { none }
 }
 
 fn trailing_number(text: Str) -> (Str, Share)? {
