@@ -46,3 +46,11 @@ test "an outline's total takes no share of the paper" {
   expect tab.texts(css(".topic-counts td:nth-child(3)")) == ["12", "22", "18", "28", "20"]
   expect tab.count(css(".shortage")) == 0
 }
+
+test "an outline finds a topic that has the same number in the bank" {
+  tab = open_with_bank("Topic,Question,A,B,Answer\n1.0 Concepts,Is it?,yes,no,B")
+  tab.click("Paste the exam's outline")
+  tab.type("One topic on each line", "1.0 Concepts 100%")
+  tab.click("Replace the shares")
+  expect tab.value("Share of 1.0 Concepts") == "100.00"
+}
