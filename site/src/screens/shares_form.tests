@@ -54,3 +54,24 @@ test "an outline finds a topic that has the same number in the bank" {
   tab.click("Replace the shares")
   expect tab.value("Share of 1.0 Concepts") == "100.00"
 }
+
+test "an outline finds each topic, however either of them numbers it" {
+  set_time_limit(120s)
+  forms: List<Text> = ["", "1. ", "2.0 ", "3) ", "4.1\t"]
+  var questions = "", outline = ""
+  for i, banked in forms {
+    for j, outlined in forms {
+      questions.add("# {banked}Area {i}{j}\nIs it {i}{j}?\n*A) yes\nB) no\n\n")
+      outline.add("{outlined}AREA {i}{j}\t4%\n")
+    }
+  }
+
+  tab = return_with_bank(questions)
+  tab.click("Question bank")
+  tab.click("Paste the exam's outline")
+  tab.paste("One topic on each line", outline)
+  expect tab.count(css(".outline li"), showing: "with 1 in the bank") == 25
+  tab.click("Replace the shares")
+  expect tab.is_visible("25 questions in 25 topics, kept in this browser.")
+  expect tab.is_visible("These add up to 100%.")
+}
