@@ -1,6 +1,6 @@
 // Reads the topic shares from an exam's outline.
 import unicode
-import ../rules/bank { Percent, Share }
+import ../rules/bank { Bank, Percent, Share }
 import ./spaces { with_plain_spaces }
 
 const digits = ascii_set("0123456789.")
@@ -52,9 +52,22 @@ fn trailing_number(text: Str) -> (Str, Share)? {
 
 // Drops the "2.", "2)" or "2.0" that an outline puts before a topic.
 fn without_numbering(name: Str) -> Str {
-  (first, some(rest)) = name.cut(' ') else return name
+  (first, some(rest)) = name.cut_in(ascii_set(" \t")) else return name
   is_number = first.trim_suffix(")").trim_chars(digits).is_empty() and first.to_int() is none
   if is_number { rest.trim() } else { name }
+}
+
+// The bank's topic may have a number in front, which the outline's has lost. If two would fit,
+// neither is guessed at.
+pub fn TopicShare.matched_to(self, bank: Bank) -> TopicShare {
+  wanted = unicode.name_key(@topic)
+  fitting = bank.shares.keys()
+    .filter(name => unicode.name_key(without_numbering(name)) == wanted and bank.count_in(name) > 0)
+  if fitting is [topic] and without_numbering(topic) != topic {
+    TopicShare { topic, share: @share }
+  } else {
+    self
+  }
 }
 
 pub data Outline { shares: List<TopicShare>, unread: List<Text> }
