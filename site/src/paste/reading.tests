@@ -72,3 +72,9 @@ test "every paste reads the same with any kind of space" (spaces: Spaces) {
   read_plain_text("{banked}\nA) 80\n*B) 443").add_to(edit bank)
   expect bank.questions.map((_, it) => it.answer) == [1]
 }
+
+test "correcting a question's answer leaves it in its topic" {
+  var bank = bank_with(["Which port?"])
+  read_plain_text("Which port?\nA) 80\n*B) 443").add_to(edit bank)
+  expect bank.questions.map((_, it) => (it.topic, it.answer)) == [("Web", 1)]
+}
