@@ -78,3 +78,23 @@ test "correcting a question's answer leaves it in its topic" {
   read_plain_text("Which port?\nA) 80\n*B) 443").add_to(edit bank)
   expect bank.questions.map((_, it) => (it.topic, it.answer)) == [("Web", 1)]
 }
+
+type Subject = web | law | general
+
+test "a question is in the last topic that she gave it" (pastes: List<(Bool, Subject?, Bool)>) {
+  var bank = Bank(), given = Map<Text, Text>()
+  for (is_first, subject, is_table) in pastes {
+    (prompt, topic) = (if is_first { "One?" } else { "Two?" }, subject?.name else "")
+    text = if is_table {
+      "Topic,Question,A,B,Answer\n{topic},{prompt},x,y,A"
+    } else {
+      "{if subject is none { "" } else { "# {topic}" }}\n{prompt}\n*A) x\nB) y"
+    }
+
+    (read_spreadsheet(text) else read_plain_text(text)).add_to(edit bank)
+    if subject is not none { given[prompt] = topic }
+    expect bank.questions.all(
+      (_, it) => it.topic.lower_ascii() == (given.get(it.prompt) else "general")
+    )
+  }
+}
