@@ -2,8 +2,6 @@
 import ../rules/question { Question, id_for, max_options, option_for }
 import ./lines { classify }
 
-const default_topic = "General"
-
 pub table Fault   | advice: Str {
   no_prompt       | "These options have no question above them."
   too_few_options | "This needs at least two options, such as A) and B). If it's the start of a longer question, give it a number."
@@ -43,7 +41,7 @@ pub fn Draft.question(self) -> Question {
 
   Question {
     id: id_for(prompt, @options),
-    topic: if @topic.is_empty() { default_topic } else { @topic },
+    topic: @topic,
     prompt,
     options: @options,
     answer,

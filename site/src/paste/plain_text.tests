@@ -5,7 +5,9 @@ import ./draft { Fault }
 fn summary(text: Str) -> List<Text> {
   found = read_plain_text(text)
   expect found.problems == []
-  found.questions.map(it => "{it.topic}|{it.prompt}|{it.options.join(",")}|{letter(it.answer)}")
+  found.questions.map(
+    it => "{Bank().topic_for(it)}|{it.prompt}|{it.options.join(",")}|{letter(it.answer)}"
+  )
 }
 
 fn faults(text: Str) -> List<(Int, Fault)> {

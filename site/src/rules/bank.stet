@@ -3,6 +3,8 @@ import json { Json }
 import unicode
 import ./question { Question }
 
+const default_topic = "General"
+
 // A percentage of the exam.
 pub type Percent = Decimal(2)
 pub type Share = Percent where 0 <= it <= 100, "A share is from 0 to 100."
@@ -21,16 +23,29 @@ pub fn Bank.new() -> Bank { Bank {} }
 // A question that's already here is replaced, which is how its answer or its topic is corrected.
 pub fn Bank.add(edit self, question: Question) {
   claim @questions.get(question.id)
-    == Question { ..question, topic: (old self).spelling_of(question.topic) }
+    == Question { ..question, topic: (old self).topic_for(question) }
   claim every id: Text {
     id == question.id or @questions.get(id) == (old @questions).get(id)
   }
 
   claim every name, share in old @shares { @shares.get(name) == share }
 
-  topic = @spelling_of(question.topic)
+  // A correction that names no topic never moves a question, which could take it off the exam.
+  claim if question.topic.is_empty() and (old @questions).get(question.id) is some(known) {
+    @questions[question.id].topic == known.topic
+  }
+
+  topic = @topic_for(question)
   if not @shares.has(topic) { @shares[topic] = 0 }
   @questions[question.id] = Question { ..question, topic }
+}
+
+// Where a pasted question goes. Its topic is empty if the paste gave it none.
+pub fn Bank.topic_for(self, question: Question) -> Text {
+  claim question.topic.is_empty() or result == @spelling_of(question.topic)
+
+  if not question.topic.is_empty() { return @spelling_of(question.topic) }
+  @questions.get(question.id)?.topic else @spelling_of(default_topic)
 }
 
 pub fn Bank.remove(edit self, ids: Set<Text>) {

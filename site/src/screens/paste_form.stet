@@ -101,7 +101,7 @@ pub view PasteForm() {
 view Preview(found: Reading) {
   if not found.questions.is_empty() {
     topics = found.questions
-      .group_by(question => question.topic)
+      .group_by(question => store.bank.topic_for(question))
       .map((topic, group) => "{topic} {group.size}")
     <p class="found" role="status">
       "Found {found.questions.size.with_noun("question", "questions")}: {topics.join(", ")}"
