@@ -1,6 +1,7 @@
 import json
 import test_tabs { css, role }
-import ./rules/fixtures { bank_of, paper_of }
+import ./rules/fixtures { bank_of, paper_of, question_on }
+import ./rules/question { Question }
 import ./screens/steps { return_with, start_paper, table_rows }
 
 with test_tabs
@@ -32,4 +33,12 @@ test "a saved paper that can't be read is reported, and the next isn't saved ove
   start_paper(tab, 2, 2)
   expect tab.stored_file("sittings/2")?.text() == damaged
   expect tab.is_visible("Paper 3")
+}
+
+test "once a question's answer is corrected, the old one no longer counts as knowing it" {
+  var bank = bank_of([("Law", 100, 2)])
+  bank.add(Question { ..question_on("Law", "Law 1"), answer: 1 })
+  tab = return_with(bank, [answered(1, 0, 20)])
+  tab.type(role(:field, "Questions"), "2")
+  expect table_rows(tab, ".topic-counts") == ["Law|100%|2|1|0%"]
 }
