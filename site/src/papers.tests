@@ -1,6 +1,6 @@
 import json
 import test_tabs { css, role }
-import ./rules/fixtures { bank_of, paper_of, question_on }
+import ./rules/fixtures { bank_of, paper_of, question_on, sat }
 import ./rules/question { Question }
 import ./screens/steps { return_with, start_paper, table_rows }
 
@@ -41,4 +41,33 @@ test "once a question's answer is corrected, the old one no longer counts as kno
   tab = return_with(bank, [answered(1, 0, 20)])
   tab.type(role(:field, "Questions"), "2")
   expect table_rows(tab, ".topic-counts") == ["Law|100%|2|1|0%"]
+}
+
+test "she knows a question just if she chose what the bank now calls right" {
+  set_time_limit(120s)
+
+  // Each mix of her choice, the corrected answer and the options' new order is a topic of its own.
+  var bank = bank_of([])
+  var asked = List<Question>()
+  var steps = List<(Int, Int, Act)>()
+  var scores = List<Text>()
+  for mix in 0..27 {
+    (chosen, right, shift) = (mix % 3, mix / 3 % 3, mix / 9)
+    question = question_on("Topic {mix}", "Is it {mix}?")
+    options = List.filled_by(3, i => question.options[(i + shift) % 3].upper_ascii())
+    asked.push(question)
+    steps.push((20 * mix, mix, :choose(chosen)))
+    scores.push(
+      if options[right] == question.options[chosen].upper_ascii() { "100%" } else { "0%" }
+    )
+    bank.set_share(question.topic, 1)
+    bank.add(Question { ..question, options, answer: right })
+  }
+
+  tab = return_with(bank, [sat(Paper { questions: asked, limit: 600_000 }, steps, 540)])
+  tab.click("Progress")
+  expect tab.texts(css(".topics .figure")) == scores
+
+  // The paper's own report is as it was.
+  expect tab.texts(css(".result strong")) == ["9 of 27"]
 }
