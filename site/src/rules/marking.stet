@@ -1,4 +1,5 @@
 // Marks a sitting, and says why each lost mark was lost.
+import ./bank { Bank }
 import ./decisions { Decision, decided, decisions_on, final_choice, gave_up }
 import ./question { Question }
 import ./sitting { Sitting, last_answer, time_on, time_open, visits_add_up }
@@ -85,6 +86,26 @@ pub fn mark(sitting: Sitting) -> List<Outcome> {
   }
 
   outcomes
+}
+
+// The same attempt, marked by the answer that the bank has now, since she may have corrected it.
+pub fn Outcome.corrected_by(self, bank: Bank) -> Outcome {
+  claim result == Outcome { ..self, question: Question { ..@question, answer: result.question.answer } }
+  claim if bank.questions.get(@question.id) is some(banked) {
+    if @question.options.has(banked.options[banked.answer]) {
+      @question.options[result.question.answer] == banked.options[banked.answer]
+    }
+  } else {
+    result == self
+  }
+
+  banked = bank.questions.get(@question.id) else return self
+  right = banked.options[banked.answer]
+  if right == @question.options[@question.answer] { return self }
+
+  // Two copies can differ in their options only if the saved data was edited.
+  answer = @question.position_of(right) else return self
+  Outcome { ..self, question: Question { ..@question, answer } }
 }
 
 // The least that a question deserves: time to read it at about 200 words a minute, and five seconds
