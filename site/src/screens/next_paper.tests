@@ -37,3 +37,8 @@ test "a bank with no shares asks for them" {
   tab = return_with_bank(questions_text("Law", 0, 30))
   expect tab.is_visible("No topic has a share of the exam yet.")
 }
+
+test "a topic with no questions is reported, though its share rounds down to none" {
+  tab = return_with_bank(questions_text("Law", 96, 30) + questions_text("Tax", 4, 0))
+  expect tab.texts(css(".shortage")) == ["The bank has no questions on Tax, which the exam covers."]
+}
