@@ -42,3 +42,15 @@ test "a topic with no questions is reported, though its share rounds down to non
   tab = return_with_bank(questions_text("Law", 96, 30) + questions_text("Tax", 4, 0))
   expect tab.texts(css(".shortage")) == ["The bank has no questions on Tax, which the exam covers."]
 }
+
+test "at any length, the notices name just the exam's topics that have no questions" {
+  set_time_limit(120s)
+  empty = questions_text("Tax", 20, 0) + questions_text("Art", 9, 0) + questions_text("Music", 1, 0)
+  tab = return_with_bank(questions_text("Law", 70, 12) + empty)
+  for length in 1..=12 {
+    tab.type(role(:field, "Questions"), "{length}")
+    said = tab.texts(css(".shortage li, p.shortage")).join(" ")
+    expect ["Law", "Tax", "Art", "Music"].map(topic => said.contains(topic))
+      == [false, true, true, true]
+  }
+}
