@@ -8,6 +8,9 @@ pub data Allotment { key topic: Text, share: Share, available: Int, due: Int, co
 
 pub fn Allotment.is_short(self) -> Bool { @available < @due }
 
+// The bank has nothing on it, but it isn't short, because its share was rounded down to none.
+pub fn Allotment.is_missing(self) -> Bool { @available == 0 and @due == 0 }
+
 // `too_few` has the number of questions in the topics that have a share.
 pub type Refusal = no_shares | too_few(Int)
 
@@ -47,6 +50,13 @@ pub fn allot(bank: Bank, knowledge: Knowledge, length: Size) -> List<Allotment> 
       row.share == bank.shares[row.topic]
         and row.is_short() == (row.count < row.due)
         and if row.is_short() { row.count == bank.count_in(row.topic) }
+    }
+  }
+
+  // A topic that the bank has nothing on never goes unreported, however small its share.
+  claim if succeeds {
+    every row in result {
+      if bank.count_in(row.topic) == 0 { row.is_short() or row.is_missing() } else { not row.is_missing() }
     }
   }
 

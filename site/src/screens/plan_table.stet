@@ -34,11 +34,17 @@ pub view PlanTable(allotments: [Allotment]) {
   ]
   live table =
     data_table.table(allotments.map(it => row_for(it)), row => row.topic, @columns, is_paged: false)
+  live missing = allotments.filter(row => row.is_missing()).map(row => row.topic)
   live left_out = store.bank.shares.filter((_, share) => share == 0).keys()
 
   <section class="panel">
     <h2>"What's on it"</h2>
     <Shortages allotments={allotments}/>
+    if not @missing.is_empty() {
+      <p class="notice shortage" role="alert">
+        "The bank has no questions on {locale.list(@missing)}, which the exam covers."
+      </p>
+    }
     <data_table.Table table={@table} label="Topics on the paper" class="topic-counts">
       view cell(row, field) {
         match field {
