@@ -71,3 +71,10 @@ test "she knows a question just if she chose what the bank now calls right" {
   // The paper's own report is as it was.
   expect tab.texts(css(".result strong")) == ["9 of 27"]
 }
+
+test "starting over erases a paper that can't be read" {
+  tab = return_with(bank_of([("Law", 100, 2)]), [])
+  tab.store_file("sittings/1", "damaged".bytes)
+  for control in ["Question bank", "Start over", "Erase everything"] { tab.click(control) }
+  expect tab.stored_file("sittings/1") is none
+}
