@@ -78,3 +78,21 @@ test "starting over erases a paper that can't be read" {
   for control in ["Question bank", "Start over", "Erase everything"] { tab.click(control) }
   expect tab.stored_file("sittings/1") is none
 }
+
+test "whatever is saved, she can start over, and then nothing is left" {
+  set_time_limit(120s)
+  (has_paper, has_bad_paper, has_bad_bank) =
+    (each(true, false), each(true, false), each(true, false))
+  tab = return_with(bank_of([]), if has_paper { [answered(1, 0, 20)] } else { [] })
+  if has_bad_paper { tab.store_file("sittings/odd", "damaged".bytes) }
+  if has_bad_bank { tab.store(:unsent, "bank", "damaged") }
+  tab.click("Question bank")
+  expect tab.is_visible("Start over") == (has_paper or has_bad_paper or has_bad_bank)
+  if not tab.is_visible("Start over") { return }
+
+  tab.click("Start over")
+  tab.click("Erase everything")
+  tab.reload()
+  expect tab.stored_file("sittings/1") is none and tab.stored_file("sittings/odd") is none
+  expect tab.count(css(".notice")) == 0 and not tab.is_visible("Start over")
+}
