@@ -19,6 +19,7 @@ const config = site.Config { base: "./" }
 
 // Nothing of hers is deleted until she has said so.
 claim before papers.delete(_) { dialog.confirm returned true }
+claim before papers.delete_all() { dialog.confirm returned true }
 claim before store.remove_questions(_) { dialog.confirm returned true }
 claim before Bank.remove { dialog.confirm returned true }
 claim before store.empty_bank() { dialog.confirm returned true }

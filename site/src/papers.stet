@@ -18,6 +18,7 @@ live saved_timer = storage.slot<Timer?>("timer", none)
 
 pub live is_loading = @sittings.is_loading
 pub live has_unreadable = @sittings.is_unavailable or not @sittings.unreadable.is_empty()
+pub live has_any = not @sittings.all.is_empty() or not @sittings.unreadable.is_empty()
 pub live current: Sitting? = @sittings.all.filter((_, it) => it.ended is none).values().first()
 pub live used = @saved_timer.value?.used else 0
 
@@ -60,6 +61,11 @@ pub fn hand_in() {
 }
 
 pub fn delete(number: Int) { @sittings.remove("{number}") }
+
+// Those that can't be read go too.
+pub fn delete_all() {
+  for key in @sittings.all.keys() + @sittings.unreadable { @sittings.remove(key) }
+}
 
 task keep_time {
   restart on @current?.number

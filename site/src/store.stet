@@ -30,7 +30,12 @@ pub fn remove_questions(ids: Set<Text>) {
   })
 }
 
-pub fn empty_bank() { @saved_bank.set(Bank()) }
+pub fn empty_bank() {
+  @saved_bank.set(Bank())
+
+  // A slot that can't be read already looks empty, so it saves nothing.
+  if @is_unreadable { _ = Storage.set(:unsent, "bank", none) }
+}
 
 pub fn set_share(topic: Str, share: Share) {
   @saved_bank.change((edit it) => {

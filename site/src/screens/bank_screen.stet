@@ -18,7 +18,7 @@ action ask_to_start_over() {
     accept: "Erase everything",
     is_destructive: true,
   ) {
-    for number in papers.finished.map(sitting => sitting.number) { papers.delete(number) }
+    papers.delete_all()
     store.empty_bank()
   }
 }
@@ -32,7 +32,7 @@ pub view BankScreen() {
         "{store.bank.questions.size.with_noun("question", "questions")} in {store.bank.shares.size.with_noun("topic", "topics")}, kept in this browser."
       </p>
     </hgroup>
-    if not store.bank.shares.is_empty() {
+    if not store.bank.shares.is_empty() or store.is_unreadable or papers.has_any {
       <div class="row">
         <button class="ghost" on.click={ask_to_start_over()}>"Start over"</button>
         <a class="button" href="#next">"Plan a paper"<Icon name={icons.arrow_right}/></a>
