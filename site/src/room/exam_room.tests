@@ -1,7 +1,11 @@
 import json
 import test_tabs { BrowserTab, css, open_tab, wait }
+import ../rules/fixtures { bank_of, question_on }
+import ../rules/question { Question }
 import ../rules/timer { Timer, advance }
-import ../screens/steps { hand_in, questions_text, return_with_bank, saved_sitting, start_paper }
+import ../screens/steps {
+  hand_in, questions_text, return_with, return_with_bank, saved_sitting, start_paper,
+}
 
 with test_tabs
 
@@ -188,4 +192,16 @@ test "time with the page closed goes to the question that was open, up to the be
   tab.close()
   wait(24h)
   expect open_tab("/").texts(css(".row-time")) == ["0:20", "1:40"]
+}
+
+test "an option keeps its line breaks, on the paper and in the report" {
+  var bank = bank_of([("Code", 100, 0)])
+  bank.add(Question { ..question_on("Code", "What is printed?"), options: ["1\n2\n3", "1 2 3"] })
+  tab = return_with(bank, [])
+  start_paper(tab, 1, 1)
+  on_paper = tab.bounding_boxes(css(".option"))
+  hand_in(tab)
+  in_report = tab.bounding_boxes(css(".snapshot .option"))
+  expect on_paper[0].height > 1.5 * on_paper[1].height
+  expect in_report[0].height > 1.5 * in_report[1].height
 }
