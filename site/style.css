@@ -66,7 +66,7 @@ h2 { font-family: var(--font-heading); font-size: 1.45rem; }
   border: 1px solid var(--border);
   border-radius: var(--radius);
   text-align: start;
-  white-space: normal;
+  white-space: pre-wrap;
   overflow-wrap: anywhere;
 }
 
