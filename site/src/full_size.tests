@@ -90,3 +90,13 @@ test "a paste that's too large to save says so, stays in the box, and harms noth
   tab.reload()
   expect tab.is_visible("3 questions in 1 topic, kept in this browser.")
 }
+
+test "after a paste that's too large, a small one is saved" {
+  set_time_limit(5m)
+  tab = open_tab("/#bank")
+  add_from_file(tab, "Law?\n*A) x\nB) y\nWhy: {"because ".repeat(700_000)}")
+  tab.type("Questions to add", questions_text("Tax", 50, 1))
+  tab.click("Add to the bank")
+  tab.reload()
+  expect tab.is_visible("1 question in 1 topic, kept in this browser.")
+}
