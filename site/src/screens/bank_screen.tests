@@ -44,3 +44,28 @@ test "rows from a spreadsheet are understood too" {
   tab = open_with_bank("Topic\tQuestion\tA\tB\tAnswer\nLaw\tIs it?\tyes\tno\tB")
   expect tab.texts(css(".questions td.wrap")) == ["Is it?"]
 }
+
+test "a paste that can't be saved leaves the bank as it was, whatever it would have changed" {
+  set_time_limit(120s)
+  tab = open_with_bank(questions_text("Law", 100, 1))
+  saved = tab.stored(:unsent, "bank")
+  tab.set_storage_full(true)
+  first = questions_text("Law", 100, 1)
+  for text in [
+    questions_text("Law", 40, 2),
+    questions_text("Tax", 10, 1),
+    first.replace("# Law", "# Another"),
+    "{first}Why: It is.",
+  ] {
+    tab.type("Questions to add", text)
+    tab.click("Add to the bank")
+    expect tab.is_visible("1 question in 1 topic, kept in this browser.")
+    expect tab.value("Share of Law") == "100.00" and tab.value("Questions to add") == text
+  }
+
+  // Nothing of those pastes comes back with the next save.
+  tab.set_storage_full(false)
+  tab.type("Questions to add", first)
+  tab.click("Add to the bank")
+  expect tab.stored(:unsent, "bank") == saved
+}
