@@ -18,10 +18,27 @@ live saved_format = storage.slot("format", Format {})
 
 pub live bank = @saved_bank.value
 pub live is_unreadable = @saved_bank.is_unreadable
-pub live is_bank_unsaved = @saved_bank.has_failed
 pub live format = @saved_format.value
 
-pub fn add_to_bank(found: Reading) { @saved_bank.change((edit it) => found.add_to(edit it)) }
+// `unsaved` questions are in the bank until a reload.
+pub type Addition = saved | unsaved | too_large
+
+pub fn add_to_bank(found: Reading) -> Addition {
+  before = @saved_bank.change((edit it) => {
+    newest = copy it
+    found.add_to(edit it)
+    newest
+  })
+  if not @saved_bank.has_failed { return :saved }
+
+  // If they stayed, no later change could be saved either.
+  @saved_bank.change((edit it) => it = copy before)
+  if not @saved_bank.has_failed { return :too_large }
+
+  // This browser saves nothing, with them or without, so she may as well have them.
+  @saved_bank.change((edit it) => found.add_to(edit it))
+  :unsaved
+}
 
 pub fn remove_questions(ids: Set<Text>) {
   @saved_bank.change((edit it) => {

@@ -1,4 +1,6 @@
+import json
 import test_tabs { css, open_tab }
+import ../rules/fixtures { bank_of }
 import ./steps { open_with_bank, questions_text }
 
 with test_tabs
@@ -68,4 +70,21 @@ test "a paste that can't be saved leaves the bank as it was, whatever it would h
   tab.type("Questions to add", first)
   tab.click("Add to the bank")
   expect tab.stored(:unsent, "bank") == saved
+}
+
+test "taking a paste back doesn't undo what another tab has just saved" {
+  tab = open_with_bank(questions_text("Law", 100, 1))
+  tab.store(:unsent, "bank", json.encode(bank_of([("Law", 100, 3)])), is_heard: false)
+  tab.set_storage_full(true)
+  tab.type("Questions to add", questions_text("Tax", 10, 1))
+  tab.click("Add to the bank")
+  expect tab.is_visible("3 questions in 1 topic, kept in this browser.")
+}
+
+test "a browser that saves nothing still lets her try the sample, with a warning" {
+  tab = open_tab("/")
+  tab.set_storage_full(true)
+  tab.click("Try a 4-minute sample")
+  expect tab.is_visible("These questions couldn't be saved, and will be gone after a reload.")
+  expect tab.is_enabled("Start the clock")
 }

@@ -10,7 +10,8 @@ import ../store
 
 const max_problems_shown = 8
 
-const unsaved_warning = "These questions couldn't be saved, and will be gone after a reload. "
+const unsaved_warning = "These questions couldn't be saved, and will be gone after a reload."
+const too_large_warning = "These questions couldn't be saved, so none was added. "
   + "A browser has room for about 5 MB of them."
 
 const example = """
@@ -46,13 +47,23 @@ fn marks_in(text: Str, found: Reading) -> List<code_view.Mark> {
     .map(line => code_view.Mark { line: problem.line, start: 0, end: line.size }))
 }
 
+// Returns whether the questions were saved.
+pub fn add_or_warn(found: Reading) -> Bool {
+  match store.add_to_bank(found) {
+    :saved => return true
+    :unsaved => toasts.show(unsaved_warning, kind: :error)
+    :too_large => toasts.show(too_large_warning, kind: :error)
+  }
+
+  false
+}
+
 pub view PasteForm() {
   live found = read_spreadsheet(@pasted) else read_plain_text(@pasted)
 
   fn add() {
     before = store.bank.questions.size
-    store.add_to_bank(@found)
-    if store.is_bank_unsaved { return toasts.show(unsaved_warning, kind: :error) }
+    if not add_or_warn(@found) { return }
 
     added = store.bank.questions.size - before
     repeats = @found.questions.size - added

@@ -3,10 +3,11 @@ import ../report/timeline { Timeline, TimelineKey }
 import ../rules/marking { mark }
 import ../sample/sample
 import ../store { Format }
+import ./paste_form { add_or_warn }
 
 fn load_sample() {
   store.remember_format(Format { length: 12, minutes: 4 })
-  store.add_to_bank(sample.questions())
+  _ = add_or_warn(sample.questions())
 }
 
 pub view Welcome() {
