@@ -205,3 +205,22 @@ test "an option keeps its line breaks, on the paper and in the report" {
   expect on_paper[0].height > 1.5 * on_paper[1].height
   expect in_report[0].height > 1.5 * in_report[1].height
 }
+
+test "what she does is timed by the clock, and not by its last tick" {
+  tab = begin()
+  wait(1400ms)
+  tab.press("a")
+  wait(1300ms)
+  hand_in(tab)
+  saved = saved_sitting(tab, 1)
+  expect saved.latest().at == 1400 and saved.ended == 2700
+}
+
+test "an answer after the limit is refused, though this tab hasn't yet heard the bell" {
+  tab = begin()
+  started = saved_sitting(tab, 1).started
+  tab.store(:local, "timer", json.encode(advance(none, started, started + 2m)), is_heard: false)
+  tab.press("a")
+  wait(1s)
+  expect saved_sitting(tab, 1).log.size == 1 and tab.is_visible("The time ran out at 2:00.")
+}
