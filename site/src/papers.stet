@@ -26,7 +26,8 @@ pub live used = @saved_timer.value?.used else 0
 pub live finished =
   @sittings.all.values().filter(it => it.ended is not none).sorted_by(it => it.number)
 
-pub live knowledge = Knowledge(@finished.flat_map(mark).map(it => it.corrected_by(store.bank)))
+live outcomes = @finished.flat_map(mark)
+pub live knowledge = Knowledge(@outcomes.map(it => it.corrected_by(store.bank)))
 pub live last_slide = if @finished.last() is some(last) { worst_slide(last) } else { none }
 
 // A paper that can't be read keeps its number, so that no new one is saved over it.

@@ -29,6 +29,7 @@ pub fn add_to_bank(found: Reading) -> Addition {
     found.add_to(edit it)
     newest
   })
+
   if not @saved_bank.has_failed { return :saved }
 
   // If they stayed, no later change could be saved either.

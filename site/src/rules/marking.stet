@@ -90,7 +90,8 @@ pub fn mark(sitting: Sitting) -> List<Outcome> {
 
 // The same attempt, marked by the answer that the bank has now, since she may have corrected it.
 pub fn Outcome.corrected_by(self, bank: Bank) -> Outcome {
-  claim result == Outcome { ..self, question: Question { ..@question, answer: result.question.answer } }
+  claim result
+    == Outcome { ..self, question: Question { ..@question, answer: result.question.answer } }
   claim if bank.questions.get(@question.id) is some(banked) {
     if @question.options.has(banked.options[banked.answer]) {
       @question.options[result.question.answer] == banked.options[banked.answer]

@@ -56,7 +56,11 @@ pub fn allot(bank: Bank, knowledge: Knowledge, length: Size) -> List<Allotment> 
   // A topic that the bank has nothing on never goes unreported, however small its share.
   claim if succeeds {
     every row in result {
-      if bank.count_in(row.topic) == 0 { row.is_short() or row.is_missing() } else { not row.is_missing() }
+      if bank.count_in(row.topic) == 0 {
+        row.is_short() or row.is_missing()
+      } else {
+        not row.is_missing()
+      }
     }
   }
 

@@ -27,7 +27,8 @@ pub fn id_for(prompt: Str, options: [Text]) -> Text {
   codec.hex(digest[..8])
 }
 
-// Finds an option that another copy of this question has, though its capitals or spacing may differ.
+// Finds an option that another copy of this question has, though its capitals or spacing may
+// differ.
 pub fn Question.position_of(self, option: Text) -> Int? {
   claim if @options.has(option) { result is some(at) and @options.get(at) == option }
   claim if result is some(at) { 0 <= at < @options.size }

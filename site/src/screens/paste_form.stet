@@ -11,6 +11,7 @@ import ../store
 const max_problems_shown = 8
 
 const unsaved_warning = "These questions couldn't be saved, and will be gone after a reload."
+
 const too_large_warning = "These questions couldn't be saved, so none was added. "
   + "A browser has room for about 5 MB of them."
 
