@@ -61,6 +61,5 @@ fn earlier_ids(bank: Bank) -> Map<Text, Text> {
 }
 
 fn id_today(question: Question) -> Text {
-  options = question.options.map(option => with_plain_spaces(option))
-  id_for(without_number(with_plain_spaces(question.prompt)), options)
+  id_for(without_number(with_plain_spaces(question.prompt)), question.options)
 }

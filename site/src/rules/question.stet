@@ -36,7 +36,7 @@ pub fn Question.position_of(self, option: Text) -> Int? {
   @options.find(option) else @options.find_where(it => simplified(it) == simplified(option))
 }
 
-fn simplified(text: Str) -> Text { unicode.name_key(text.words().list().join(" ")) }
+fn simplified(text: Str) -> Text { unicode.name_key(unicode.words(text).join(" ")) }
 
 pub fn letter(option: Int) -> Text { letters[option] }
 
