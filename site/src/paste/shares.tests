@@ -9,6 +9,7 @@ test "a share is read as outlines write it" {
     "Tax law (30% of scored content)",
     "Tax law,30",
     "Tax law 25%-35%",
+    "Tax law 25%-35",
   )
   expect read_share(line) == TopicShare { topic: "Tax law", share: 30 }
 }
