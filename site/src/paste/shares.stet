@@ -10,7 +10,10 @@ pub data TopicShare { topic: Text, share: Share }
 
 // Reads "Law: 30%", "2. Law (25-35%)" or "30% Law". A range stands for its middle.
 pub fn read_share(line: Str) -> TopicShare? {
-  plain = unicode.trim(line).replace("–", "-").replace("—", "-").replace("•", "-")
+  var plain = unicode.trim(line).replace("–", "-").replace("—", "-").replace("•", "-")
+
+  // "25%-35" doesn't end at its sign.
+  if plain.cut_last('%').1?.starts_with("-") == true { plain = plain.replace("%-", "-") }
   (before, after) = plain.cut_last('%')
   (rest, share) = try trailing_range(before.trim())
   name = if rest.is_blank() { after else "" } else { rest }

@@ -59,6 +59,7 @@ test "however a range is written, it stands for its middle" (one: Half, other: H
     " L-H%",
     " L%–H%",
     " L% - H%",
+    " L%- H%",
     " L % – H %",
     " L %-H %",
     " L% to H%",
