@@ -22,12 +22,40 @@ paragraphs needs a number in front.
 
 You can also paste a spreadsheet whose columns are Topic, Question, A, B, C, D, Answer and
 Explanation, and type the shares or paste them from the exam's outline. A question has two to eight
-options, and one right answer. To correct its answer or its topic, paste it again.
+options, and one right answer. To correct its answer or its topic, paste it again. If you give no
+topic, it keeps the one that it has, and a new question goes in General.
 
     stet run --watch               # serves it at http://127.0.0.1:8080
     stet prove --thorough          # proves the claims
     stet test --thorough --scripts # runs the tests, many of them in Chromium
     stet release                   # writes site/dist, for any host of plain files
+
+## Questions for the owner
+
+Each of these can harm a candidate today, and the brief doesn't settle it.
+
+1. **Should time with the page closed count as time on a question?** It does, so a question that was
+   open for an instant before the tab was closed can be "Didn't know", and lower her knowledge. The
+   log could record the absence instead, which changes what's saved.
+2. **Should topics cover for a short one in proportion to their shares?** They take equal turns. With
+   shares of 50%, 48% and 2%, and ten questions on the first, a paper of 100 has 10, 68 and 22.
+3. **Should capitals tell questions apart?** They don't, so of two with the same options that ask about
+   `ls -r` and `ls -R`, only the later is kept. If they did, a question that's retyped could come twice.
+4. **Should a clock that's set back end the paper?** It doesn't, and setting it back while the page is
+   closed hides that time. Ending the paper would also punish a clock that had only been corrected.
+5. **Should a paper start if it can't be saved?** It does, with a warning, and a reload then loses it.
+6. **Should a lucky guess clear a weak spot?** Any right answer does, however hurried, and sends the
+   question to the back. It could come back with the rushed ones.
+7. **Should a paste that can be read in two ways be refused?** That would also refuse good ones, so:
+   - `Answer: C` is the third option, even if another option's text is `C`.
+   - `Topic:` in a paragraph of its own heads the questions below it, and doesn't label the one above.
+   - A stray line just above a number or a heading takes them into one question's wording.
+   - A question of several paragraphs that has no number, or has a paragraph that's only `Q2`, has its
+     start reported, but its end can still be added as a question.
+   - `Q4:` at the start of a question is its number, and in plain text so is `404:`.
+   - `Law 25 - 35%` gives 35% to "Law 25", `Part 1-30%` is a range, and `# The 4% rule` has a share.
+8. **Does she need an export, or more room?** All that she has is in one browser, and the bank holds
+   about 5 MB.
 
 ## What the brief left open
 
@@ -46,6 +74,8 @@ did, so these rules apply to every saved paper.
 
 **Knowledge** goes by your latest attempt at each question. A right answer that you gave up earns
 half. A hurried answer counts a quarter as much, right or wrong, and a rushed blank doesn't count.
+If you correct a question's answer, your topic scores and your next paper go by the new one, and the
+reports on old papers stay as they were.
 **Pacing** is the share of the paper that was neither rushed nor never reached.
 
 **Weak spots** are favored inside the shares. Each topic is filled first with what you missed, then
@@ -53,7 +83,8 @@ with what you haven't tried, and then with what you got right longest ago. Place
 rounding go to your weakest topics. Shares that don't add up to 100% are taken in proportion.
 
 **A topic that's short** is reported, and the other topics cover for it. If the whole bank is too
-small, the paper won't start until you shorten it or add questions.
+small, the paper won't start until you shorten it or add questions. A topic with no questions is
+reported even if its share rounds down to none.
 
 **A question is done** from the first moment that you leave it with an answer on it, or having given
 it an even share of the time over all your visits. It stays done. You leave the last question that
@@ -68,20 +99,29 @@ one at halfway.
 
 **A question's number,** such as `7.`, `Q7:` or `Question #7)`, is no part of its wording. Nor is a line
 that's only `Question 7`, `Question #7` or `Q7`, which begins a question wherever `Question 7.` would,
-unless it runs on from an option or an explanation and has no wording below it. A spreadsheet's cells
-are taken as written. A question that's already in the bank with a number in its wording stays so, and
-should be removed before it's pasted again.
+unless it runs on from an option or an explanation and has no wording below it. A spreadsheet's cell
+loses its number too, though `404:` and the `1.` of a list are wording there. A question that's already
+in the bank with a number in its wording stays so until it's pasted again, which replaces it and keeps
+your attempts. A numbered question can hold a list that counts from 1. Every kind of space in a paste
+is read as a plain one.
 
 **Quotation marks** in tab-separated rows are text, unless they wrap the whole cell. A wrapped cell
-can hold tabs and line breaks. So a cell that opens with a lone quote is still joined to a later one,
-if the very next quote ends that one. Rows with commas or semicolons have to be strict CSV.
+can hold tabs and line breaks, but never runs from one line that's a whole question into another.
+Otherwise a cell that opens with a lone quote is joined to a later one, if the very next quote ends
+that one. Rows with commas or semicolons have to be strict CSV.
 
-**An outline's total** is passed over, whatever its figure, if the line's name is just "Total".
+**A row with text past its last heading** is reported. A second table can follow the first, with
+headings of its own and the same separator.
+
+**An outline's total** is passed over, whatever its figure, if the line's name is just "Total". A range,
+such as `25-35%` or `25% to 35%`, stands for its middle. The outline's topics are matched to the bank's
+whatever their capitals, or a number such as `2.0` in front.
 
 **The bank has room for about 5 MB,** which is the browser's limit. A paste that doesn't fit gets a
-warning and stays in the box, and its questions last only until a reload.
+warning, stays in the box and adds nothing. A browser that can save nothing at all keeps the questions
+until a reload, and says so.
 
-**A saved paper that can't be read** is reported, left as it is, and keeps its number.
+**A saved paper that can't be read** is reported, and keeps its number until you start over.
 
 ## The rules, and how they're checked
 
@@ -89,15 +129,15 @@ warning and stays in the box, and its questions last only until a reload.
 |-|-|-|
 | Topic counts add up to the paper's length. | They do, and the questions drawn have just the planned counts. A paper is refused only if there are no shares or too few questions. | That the page shows that plan and starts that paper. |
 | No question is repeated. | No two questions on a paper have the same id, and all come from the bank. | That the same wording gets the same id, whatever its number, capitals, spacing or order of options. |
-| The shares are kept, or a shortage is reported. | Unless some topic is marked short, every count is less than one question from its exact share. A topic is marked short just when it gets less than it's due, and then it gives all that the bank has. | The notice itself, and which topics cover for a short one. |
-| Weak spots are favored. | A question's need goes by your latest attempt at it. Within a topic, the paper never leaves a question out for one that you need less, or need as much and met more lately. No topic's share is rounded up while that of a weaker one, with a question to spare, is rounded down. | That the page passes in all your papers, oldest first. |
+| The shares are kept, or a shortage is reported. | Unless some topic is marked short, every count is less than one question from its exact share. A topic is marked short just when it gets less than it's due, and then it gives all that the bank has. One with no questions is always marked short or missing. | The notices themselves, and which topics cover for a short one. |
+| Weak spots are favored. | A question's need goes by your latest attempt at it. Within a topic, the paper never leaves a question out for one that you need less, or need as much and met more lately. No topic's share is rounded up while that of a weaker one, with a question to spare, is rounded down. If the bank's answer to a question is now another of the options that you saw, letter for letter, your attempt is judged by that one. | That the page passes in all your papers, oldest first and with the bank's answers. Finding an option whose capitals or spacing have changed. |
 | Reloading never buys time. | Whatever timer was saved or lost, the time used is at least the wall-clock time since the start. A saved timer never runs backward. An answer at or after the limit changes nothing, and one before the paper ends is always logged. A paper ends when it's handed in, but never after its limit, or before the last thing that you did. | That the page saves and reads the timer, and rings the bell, through reloads, closed tabs, three tabs at once, full storage and a clock that's set back. |
 | Unreached questions count against pacing, and leave knowledge alone. | A question is "never reached" just when the log has nothing for it. Every knowledge score is the same with such questions as without them. Pacing is just the percentage that was neither unreached nor rushed, rounded down. Knowledge is the weighted mean above, to the nearest percent. | Which questions each score on the page is taken over. |
 | Checkpoints follow where you fell behind. | You fell behind just if the log has you a whole question behind at some count of questions done. The worst point is the furthest behind, the start is the last one on pace before that, and the other is the first after the start that's a whole question behind. Each has a checkpoint as far through the next paper, though two may share one, and a start that rounds down to no questions has none. If you never fell behind there's one at halfway, and a paper of one question has none. There are no others, they're in order, their reasons are true, and an even pace meets them. | That the page uses your last paper. |
 | Skipping never helps you meet a checkpoint. | A checkpoint is timed from the moment at which the log has that many questions done. That takes as many different questions that you answered, or gave an even share. Moving on from a blank that had less than an even share changes no checkpoint's result, and never makes your worst point look better. | The words for early, late and overdue. |
 | A blank that the clock cut short isn't ignorance. | If a paper ends with less than an even share left, an opened blank that had less than an even share is never "Didn't know", and is "Rushed" unless you had decided on the right answer. A rushed blank changes no knowledge score, and costs its part of pacing. | The report's wording. |
-| The report is fair. | The visits and each question's time are just what the log says, and the visits add up to the time that you sat. The answer marked is the last that you chose and didn't clear, as on the answer sheet. A lost mark is "Second-guessed" just if the right answer had stood for two seconds. "Didn't know" is never said of a question that had less than its reading time. Every decision after a question's first is a change, with the mark that it gained or lost. | Flags, and the answers that the replay shows partway through. |
-| Nothing is deleted unasked. | Deleting a paper, removing questions and emptying the bank each follow a yes in a dialog. Removing takes out just the questions named. A paste or a change of share takes out none, though a paste replaces a question that has the same id. | That the page names the ones that you picked, and that a new paper isn't saved over an old one. |
+| The report is fair. | The visits and each question's time are just what the log says, and the visits add up to the time that you sat. The answer marked is the last that you chose and didn't clear, as on the answer sheet. A lost mark is "Second-guessed" just if the right answer had stood for two seconds. "Didn't know" is never said of a question that had less than its reading time, counting any time with the page closed. Every decision after a question's first is a change, with the mark that it gained or lost. | Flags, and the answers that the replay shows partway through. |
+| Nothing is deleted unasked. | The functions that delete papers, remove questions and empty the bank are called only after a yes in a dialog. Removing takes out just the questions named. A paste or a change of share takes out none, though a paste replaces a question that has the same id. | That the page names the ones that you picked, and that a new paper isn't saved over an old one. No claim stops other code in papers.stet or store.stet from writing to storage directly. |
 
 The proofs cover calls that return, and don't rule out a panic, which generated tests look for.
 Reading pasted text, matching a topic's spellings, saving, and all that the page draws, are only
