@@ -80,6 +80,14 @@ pub fn draw_questions(bank: Bank, knowledge: Knowledge, length: Size, seed: Int)
       question.topic == row.topic and bank.questions.get(question.id) == question
     }
 
+    // These add to this topic's count alone, and are all that it has.
+    prove every i in 0..at {
+      chosen.count(question => question.topic == rows[i].topic) == 0
+    }
+
+    prove chosen.count(question => question.topic == row.topic) == row.count
+    prove drawn.count(question => question.topic == row.topic) == 0
+
     drawn.extend(chosen)
   }
 
