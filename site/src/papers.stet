@@ -7,13 +7,14 @@ import ./rules/marking { mark }
 import ./rules/pace { checkpoints, worst_slide }
 import ./rules/paper { Paper }
 import ./rules/sitting { Act, Sitting }
-import ./rules/timer { Millis, Timer, advance }
+import ./rules/timer { Timer, advance }
 import ./store { Format }
 
 live sittings = storage.records<Sitting>("sittings")
 
 // The timer is saved every second. It's kept apart from the sitting so that one tab's tick can't
-// overwrite another tab's answer.
+// overwrite another tab's answer. So its absences go into the log only when she next acts, or the
+// paper ends.
 live saved_timer = storage.slot<Timer?>("timer", none)
 
 pub live is_loading = @sittings.is_loading
@@ -50,14 +51,21 @@ pub fn start(format: Format) {
 
 pub fn record(position: Int, act: Act) {
   open = @current else return
-  time = read_clock(open.started)
-  @sittings.change("{open.number}", (edit it) => it.record(position, act, time))
+  timer = read_clock(open.started)
+  @sittings.change("{open.number}", (edit it) => {
+    for absence in timer.absences { it.record_absence(absence) }
+    it.record(position, act, timer.used)
+  })
 }
 
 pub fn hand_in() {
   open = @current else return
-  time = read_clock(open.started)
-  @sittings.change("{open.number}", (edit it) => it.finish(time))
+  timer = read_clock(open.started)
+  @sittings.change("{open.number}", (edit it) => {
+    for absence in timer.absences { it.record_absence(absence) }
+    it.finish(timer.used)
+  })
+
   router.replace("#paper-{open.number}")
 }
 
@@ -72,17 +80,25 @@ task keep_time {
   restart on @current?.number
 
   while @current is some(open) {
-    time = read_clock(open.started)
+    time = read_clock(open.started).used
     if time >= open.paper.limit { return hand_in() }
     await sleep(Duration.from_ms(1000 - time % 1000))
   }
 }
 
-fn read_clock(started: Moment) -> Millis {
+// An absence begins as the page closes, which may be most of a second after its last tick.
+task read_clock_on_leaving {
+  loop {
+    await Window.wait_for(["pagehide"])
+    if @current is some(open) { _ = read_clock(open.started) }
+  }
+}
+
+fn read_clock(started: Moment) -> Timer {
   now = Clock.now()
   @saved_timer.change((edit saved) => {
     advanced = advance(saved, started, now)
     saved = advanced
-    advanced.used
+    advanced
   })
 }

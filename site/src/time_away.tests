@@ -1,6 +1,9 @@
 // Closes the page in the middle of a paper, and reads what the report makes of that.
-import test_tabs { BrowserTab, css, open_tab, wait }
+import json
+import random
+import test_tabs { BrowserTab, css, open_blank_tab, open_tab, wait }
 import ./rules/marking { mark }
+import ./rules/timer { advance }
 import ./screens/steps { hand_in, questions_text, return_with_bank, saved_sitting, start_paper }
 
 with test_tabs
@@ -35,14 +38,16 @@ test "a question that was open for a second before the page closed is rushed" {
   expect tab.texts(css(".figures dd")) == ["1 of 10", "100%", "10%"]
 }
 
-type Seconds = Int where 1 <= it <= 9
-type Step = stay(Seconds) | close(Seconds) | answer | move_on | reload | change_tabs
-type Steps = List<Step> where it.size <= 8
+type Step = stay(seconds: Int) | close(seconds: Int) | answer | move_on | reload | change_tabs
 
-test "however she comes and goes, a question has just the time that the page was running" (
-  steps: Steps,
-) {
+// A tab is slow to open, so this draws a few long runs. rules/sitting.tests draws many more.
+test "however she comes and goes, a question has just the time that the page was running" {
   set_time_limit(5m)
+  var steps = List<Step>(), rng = random.new(each(1..=3))
+  for seconds in [1, 5, 6, 9] { steps.extend([:stay(seconds), :close(seconds), :move_on]) }
+  steps.extend([:answer, :answer, :reload, :change_tabs])
+  rng.shuffle(edit steps)
+
   var tab = begin(9, 2), spent = List.filled(9, 0), position = 0, taken = 0
   for step in steps {
     match step {
@@ -70,4 +75,64 @@ test "however she comes and goes, a question has just the time that the page was
   saved = saved_sitting(tab, 1)
   expect mark(saved).map(it => it.spent) == spent.map(seconds => seconds * 1000)
   expect saved.length() == taken * 1000
+}
+
+test "five seconds are counted from when the page closed, and not from its last tick" {
+  set_time_limit(120s)
+  (closed, spent) = each((5000ms, 6900), (5001ms, 1900))
+  first = begin(2, 2)
+  wait(1900ms)
+  tab = close_for(first, closed)
+  hand_in(tab)
+  expect mark(saved_sitting(tab, 1))[0].spent == spent
+}
+
+test "a paper that the last version began carries on, with its timer as that saved it" {
+  set_time_limit(120s)
+  first = begin(2, 2)
+  started = saved_sitting(first, 1).started
+  first.close()
+  wait(1m)
+
+  tab = open_blank_tab()
+  times = "\"started\":{json.encode(started)},\"seen\":{json.encode(started + 20s)}"
+  tab.store(:local, "timer", "\{{times},\"used\":20000}")
+  tab.visit("/")
+  expect tab.texts(css("[role=timer]")) == ["1:00"]
+  wait(3s)
+  hand_in(tab)
+  expect tab.texts(css(".row-time")) == ["0:23"]
+}
+
+test "tabs that wake together count their sleep once, and save over no answer" {
+  set_time_limit(120s)
+  tabs = [begin(2, 2), open_tab("/")]
+  before = saved_sitting(tabs[0], 1)
+  wait(30s)
+
+  // Neither has read the clock since 0:10.
+  asleep = advance(
+    advance(none, before.started, before.started + 5s),
+    before.started,
+    before.started + 10s,
+  )
+  tabs[0].store(:local, "timer", json.encode(asleep), is_heard: false)
+  wait(3s)
+  expect saved_sitting(tabs[0], 1) == before
+
+  for tab in tabs { tab.press("a") }
+  hand_in(tabs[0])
+  expect saved_sitting(tabs[0], 1).visits().map(it => (it.to, it.is_away))
+    == [(10_000, false), (31_000, true), (33_000, false)]
+}
+
+test "a page that's running isn't away, though it's hidden and can save nothing" {
+  set_time_limit(120s)
+  tab = begin(2, 2)
+  tab.set_storage_full(true)
+  tab.hide()
+  wait(30s)
+  tab.show()
+  hand_in(tab)
+  expect tab.texts(css(".row-time")) == ["0:30"]
 }

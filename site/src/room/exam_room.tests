@@ -185,13 +185,13 @@ test "three tabs that tick and reach the bell together lose no answer and no tim
   expect saved.ended == 120_000 and saved.sheet().map(it => it.choice) == [0, 1, 2, none]
 }
 
-test "time with the page closed goes to the question that was open, up to the bell" {
+test "time with the page closed doesn't go to the question that was open" {
   tab = begin()
   wait(20s)
   tab.press("right")
   tab.close()
   wait(24h)
-  expect open_tab("/").texts(css(".row-time")) == ["0:20", "1:40"]
+  expect open_tab("/").texts(css(".row-time")) == ["0:20", "0:00"]
 }
 
 test "an option keeps its line breaks, on the paper and in the report" {
@@ -222,5 +222,6 @@ test "an answer after the limit is refused, though this tab hasn't yet heard the
   tab.store(:local, "timer", json.encode(advance(none, started, started + 2m)), is_heard: false)
   tab.press("a")
   wait(1s)
-  expect saved_sitting(tab, 1).log.size == 1 and tab.is_visible("The time ran out at 2:00.")
+  expect saved_sitting(tab, 1).log.map(it => it.act) == [:open, :away]
+  expect tab.is_visible("The time ran out at 2:00.")
 }

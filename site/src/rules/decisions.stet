@@ -80,7 +80,7 @@ pub fn decisions_on(sitting: Sitting, position: Int) -> List<Decision> {
     option: Int? = match event.act {
       :choose(chosen) => chosen
       :clear => none
-      :open | :flag | :unflag => continue
+      :open | :flag | :unflag | :away => continue
     }
 
     if option == final_choice(decisions) { continue }

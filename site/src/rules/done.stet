@@ -26,7 +26,9 @@ pub fn progress(sitting: Sitting) -> List<Millis> {
 spec fn is_done(visits: [Visit], position: Int, even_share: Millis) -> Bool {
   last = visits.last() else return false
   is_done(visits[..visits.size - 1], position, even_share)
-    or (last.position == position and (last.has_answer or time_on(visits, position) >= even_share))
+    or (last.position == position
+      and last.is_left
+      and (last.has_answer or time_on(visits, position) >= even_share))
 }
 
 spec fn moments_done(visits: [Visit], even_share: Millis) -> [Millis] {
@@ -56,9 +58,9 @@ fn done_times(visits: [Visit], even_share: Millis) -> List<Millis> {
 
     invariant times == moments_done(visits[..at], even_share)
 
-    spent.get_or_insert(visit.position, 0) += visit.to - visit.from
+    spent.get_or_insert(visit.position, 0) += visit.spent()
     is_enough = visit.has_answer or spent[visit.position] >= even_share
-    if is_enough and done.add(visit.position) { times.push(visit.to) }
+    if visit.is_left and is_enough and done.add(visit.position) { times.push(visit.to) }
   }
 
   times

@@ -71,7 +71,7 @@ pub fn mark(sitting: Sitting) -> List<Outcome> {
   var outcomes = List<Outcome>()
   for position, question in sitting.paper.questions {
     stays = visits.filter(visit => visit.position == position)
-    spent = stays.sum(visit => visit.to - visit.from)
+    spent = stays.sum(visit => visit.spent())
     prove spent == time_on(visits, position)
     proof visits_add_up(sitting.log, position, sitting.length())
     prove spent == time_open(sitting.log, position, sitting.length())

@@ -104,14 +104,14 @@ test "a blank that had just an even share is done, and isn't rushed" {
 // On six questions in six minutes, she waits so many thirds of an even share, and then acts.
 type Thirds = Int where 0 <= it <= 5
 type Position = Int where 0 <= it < 6
-type Deed = look | answer | erase
+type Deed = look | answer | erase | go_away
 data Move { pause: Thirds, position: Position, deed: Deed }
 
 fn played(moves: [Move], last_pause: Thirds?) -> Sitting {
   var sitting = Sitting(1, paper_of(6), Moment.epoch()), now = 0
   for move in moves {
     now += move.pause * 20_000
-    sitting.record(move.position, [Act.open, :choose(1), :clear][Int(move.deed)], now)
+    sitting.record(move.position, [Act.open, :choose(1), :clear, :away][Int(move.deed)], now)
   }
 
   if last_pause is some(pause) { sitting.finish(now + pause * 20_000) }
@@ -126,10 +126,12 @@ fn model_done_times(sitting: Sitting) -> List<Millis> {
   for i, event in log {
     if log.get(i + 1)?.position == event.position or done.has(event.position) { continue }
     left = log.get(i + 1)?.at else sitting.ended else continue
-    on_screen =
-      List.filled_by(left / 1000, second => log.last_where(it => it.at <= second * 1000)?.position)
+    on_screen = List
+      .filled_by(left / 1000, second => log.last_where(it => it.at <= second * 1000))
+      .filter(it => it?.act != Act.away)
+      .map(it => it?.position)
     acts = log[..i + 1].filter(it => it.position == event.position).map(it => it.act)
-    has_answer = acts.last_where(act => act is not :open) is some(:choose(_))
+    has_answer = acts.last_where(act => act is not :open | :away) is some(:choose(_))
     if has_answer or on_screen.count(it => it == event.position) >= 60 {
       done[event.position] = left
     }

@@ -2,9 +2,10 @@
 // answers, the marks and the replay are worked out.
 import json { Json }
 import ./paper { Paper }
-import ./timer { Millis }
+import ./timer { Absence, Millis, max_gap }
 
-pub type Act = open | choose(Int) | clear | flag | unflag
+// From an `away` until the next event, the page was running in no tab.
+pub type Act = open | choose(Int) | clear | flag | unflag | away
 
 // `at` counts from the start of the paper, and `position` is the question's place in it.
 pub data Event { at: Millis, position: Int, act: Act }
@@ -59,6 +60,40 @@ pub fn Sitting.record(edit self, position: Int, act: Act, used: Millis) {
   if @ended is none and used < @paper.limit and fits(@paper, event) { @log.push(event) }
 }
 
+// The page was running at the last event, so only what comes after that can be time away. That
+// leaves out an absence that's already here, and cuts short one from a timer that was lost.
+pub fn Sitting.record_absence(edit self, absence: Absence) {
+  spec last = old @latest()
+  spec left = Event { at: max(absence.from, last.at), position: last.position, act: :away }
+  spec back = Event { at: absence.to, position: last.position, act: :open }
+  claim identical(self, Sitting { ..old self, log: @log })
+  claim if @ended is none
+      and last.act is not :away
+      and left.at < @paper.limit
+      and back.at - left.at > 5000 {
+    if back.at < @paper.limit {
+      @log == old @log + [left] + [back]
+    } else {
+      @log == old @log + [left]
+    }
+  } else {
+    @log == old @log
+  }
+
+  // No question has had any more time when she comes back than when she left, or another answer.
+  claim if @log.size > old @log.size {
+    every question: Int {
+      time_open(@log, question, back.at) == time_open(old @log, question, left.at)
+        and last_answer(@log, question) == last_answer(old @log, question)
+    }
+  }
+
+  (position, from) = (@latest().position, max(absence.from, @latest().at))
+  if @latest().act is :away or absence.to - from <= max_gap { return }
+  @record(position, :away, from)
+  @record(position, :open, absence.to)
+}
+
 // A paper whose time ran out while the page was closed ends at its limit.
 pub fn Sitting.finish(edit self, used: Millis) {
   claim identical(self, Sitting { ..old self, ended: @ended }) and @ended is not none
@@ -96,11 +131,11 @@ pub spec fn last_answer(log: [Event], position: Int) -> Int? {
 }
 
 // How long a question has been on her screen by `until`. It's there from each event of its own to
-// the next event.
+// the next event, unless she was away.
 pub spec fn time_open(log: [Event], position: Int, until: Millis) -> Int {
   last = log.last() else return 0
   time_open(log[..log.size - 1], position, last.at)
-    + if last.position == position { until - last.at } else { 0 }
+    + if last.position == position and last.act is not :away { until - last.at } else { 0 }
 }
 
 // Where one question stands.
@@ -123,7 +158,7 @@ pub fn Sitting.sheet_at(self, moment: Millis) -> List<Standing> {
     edit standing = sheet[event.position]
     standing.is_opened = true
     match event.act {
-      :open => {}
+      :open | :away => {}
       :choose(option) => standing.choice = option
       :clear => standing.choice = none
       :flag => standing.is_flagged = true
@@ -141,18 +176,32 @@ pub fn Sitting.sheet(self) -> List<Standing> {
   @sheet_at(@paper.limit)
 }
 
-// An unbroken stay on one question, and whether that had an answer on it at the end.
-pub data Visit { position: Int, from: Millis, to: Millis, has_answer: Bool }
+// An unbroken stay on one question, or a stretch of time away while that question was open. At its
+// end the question may have had an answer on it, and she may have left it, which going away isn't.
+pub data Visit {
+  position: Int,
+  from: Millis,
+  to: Millis,
+  is_away: Bool,
+  has_answer: Bool,
+  is_left: Bool,
+}
 
 // Whether the last event is on another question than the one before it.
 pub spec fn ends_with_move(log: [Event]) -> Bool {
   log.size >= 2 and log[log.size - 1].position != log[log.size - 2].position
 }
 
-// When she came to the question that the log ends on.
+// Whether the last event moves to another question, goes away or comes back.
+pub spec fn ends_a_visit(log: [Event]) -> Bool {
+  ends_with_move(log)
+    or (log.size >= 2 and (log[log.size - 1].act is :away) != (log[log.size - 2].act is :away))
+}
+
+// When the visit that the log ends in began.
 pub spec fn arrived_at(log: [Event]) -> Millis {
   last = log.last() else return 0
-  if log.size == 1 or ends_with_move(log) { last.at } else { arrived_at(log[..log.size - 1]) }
+  if log.size == 1 or ends_a_visit(log) { last.at } else { arrived_at(log[..log.size - 1]) }
 }
 
 // The visit that the log ends in, if it lasts until `until`.
@@ -161,15 +210,16 @@ pub spec fn last_visit(log: [Event], until: Millis) -> Visit {
 
   position = log[log.size - 1].position
   has_answer = last_answer(log, position) is not none
-  Visit { position, from: arrived_at(log), to: until, has_answer }
+  is_away = log[log.size - 1].act is :away
+  Visit { position, from: arrived_at(log), to: until, is_away, has_answer, is_left: true }
 }
 
-// The visits that she ended by moving to another question.
+// The visits that a later event has ended.
 pub spec fn visits_left(log: [Event]) -> [Visit] {
   last = log.last() else return []
   before = log[..log.size - 1]
-  if ends_with_move(log) {
-    visits_left(before) + [last_visit(before, last.at)]
+  if ends_a_visit(log) {
+    visits_left(before) + [Visit { ..last_visit(before, last.at), is_left: ends_with_move(log) }]
   } else {
     visits_left(before)
   }
@@ -178,7 +228,7 @@ pub spec fn visits_left(log: [Event]) -> [Visit] {
 pub fn Sitting.visits(self) -> List<Visit> {
   claim result == visits_left(@log) + [last_visit(@log, @length())]
 
-  // Every moment of the sitting is put down to just one question.
+  // Every moment of the sitting is in just one visit.
   claim result.sum(visit => visit.to - visit.from) == @length() - @log[0].at
 
   var visits = List<Visit>(), arrival = @log[0], answered = Set<Int>()
@@ -187,7 +237,9 @@ pub fn Sitting.visits(self) -> List<Visit> {
     invariant if at == 0 {
       arrival == @log[0]
     } else {
-      arrival.at == arrived_at(@log[..at]) and arrival.position == @log[at - 1].position
+      arrival.at == arrived_at(@log[..at])
+        and arrival.position == @log[at - 1].position
+        and (arrival.act is :away) == (@log[at - 1].act is :away)
     }
 
     invariant every position: Int {
@@ -196,15 +248,16 @@ pub fn Sitting.visits(self) -> List<Visit> {
 
     invariant visits.sum(visit => visit.to - visit.from) == arrival.at - @log[0].at
 
-    if event.position != arrival.position {
-      visits.push(visit_from(arrival, event.at, answered))
+    is_move = event.position != arrival.position
+    if is_move or (event.act is :away) != (arrival.act is :away) {
+      visits.push(visit_from(arrival, event.at, answered, is_left: is_move))
       arrival = event
     }
 
     match event.act {
       :choose(_) => _ = answered.add(event.position)
       :clear => _ = answered.swap_remove(event.position)
-      :open | :flag | :unflag => {}
+      :open | :flag | :unflag | :away => {}
     }
   }
 
@@ -212,9 +265,14 @@ pub fn Sitting.visits(self) -> List<Visit> {
   visits
 }
 
-fn visit_from(arrival: Event, to: Millis, answered: Set<Int>) -> Visit {
-  position = arrival.position
-  Visit { position, from: arrival.at, to, has_answer: answered.has(position) }
+fn visit_from(arrival: Event, to: Millis, answered: Set<Int>, is_left: Bool = true) -> Visit {
+  (position, is_away) = (arrival.position, arrival.act is :away)
+  Visit { position, from: arrival.at, to, is_away, has_answer: answered.has(position), is_left }
+}
+
+// The time that it gave to its question.
+pub fn Visit.spent(self) -> Millis {
+  if @is_away { 0 } else { @to - @from }
 }
 
 // The visits that are over. She leaves the last question when the paper ends.
@@ -232,7 +290,11 @@ pub fn Sitting.past_visits(self) -> List<Visit> {
 }
 
 pub spec fn time_on(visits: [Visit], position: Int) -> Int {
-  visits.sum(visit => if visit.position == position { visit.to - visit.from } else { 0 })
+  visits.sum(visit => if visit.position == position and not visit.is_away {
+    visit.to - visit.from
+  } else {
+    0
+  })
 }
 
 // A question's visits add up to the time that the log has it on her screen.

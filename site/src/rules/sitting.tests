@@ -1,4 +1,6 @@
 import ./fixtures { paper_of, sat }
+import ./marking { mark }
+import ./timer { Timer, advance }
 
 test "the sheet follows answers, changes and flags" {
   steps: List<(Int, Int, Act)> = [
@@ -58,4 +60,47 @@ test "the replay shows each moment as it was, whatever came later" (moves: List<
   }
 
   for moment, snapshot in snapshots { expect sitting.sheet_at(moment) == snapshot }
+}
+
+// The page reads the clock after so many seconds. Then she may open a question, and the timer may
+// be lost.
+type Gap = Int where 0 <= it <= 20
+data Tick { gap: Gap, opens: Position?, loses_timer: Bool }
+
+test "each second goes to the open question, or is away if it's in a long gap" (ticks: List<Tick>) {
+  start = Moment.epoch()
+  var sitting = Sitting(1, paper_of(3), start), saved: Timer? = none, now = 0
+
+  // The model keeps the seconds at which the page is known to have run, and those of her moves.
+  var ran: List<Int> = [0], moves: List<(Int, Int)> = [(0, 0)]
+  for tick in ticks {
+    now += tick.gap
+    if now >= 180 { break }
+    timer = advance(saved, start, start + 1s * now)
+    ran.push(now)
+    if tick.opens is some(position) {
+      for absence in timer.absences { sitting.record_absence(absence) }
+      sitting.record(position, :open, timer.used)
+      moves.push((now, position))
+    }
+
+    saved = if tick.loses_timer { none } else { timer }
+    if tick.loses_timer { ran.retain(second => second <= moves[moves.size - 1].0) }
+  }
+
+  // She hands in, or the bell rings.
+  last = advance(saved, start, start + 1s * now)
+  for absence in last.absences { sitting.record_absence(absence) }
+  sitting.finish(last.used)
+  ran.push(now)
+
+  seconds = List.filled_by(min(now, 180), second => {
+    next = ran.partition_point(it => it <= second)
+    if ran[next] - ran[next - 1] > 5 { none } else { moves.last_where(it => it.0 <= second)?.1 }
+  })
+
+  expect sitting.length() == seconds.size * 1000
+  for outcome in mark(sitting) {
+    expect outcome.spent == seconds.count(it => it == outcome.position) * 1000
+  }
 }

@@ -3,8 +3,19 @@ import json { Json }
 
 pub type Millis = Int
 
+// A running page reads the clock every second. If no tab does for longer than this, she's away.
+pub const max_gap = 5000
+
+// Both ends count from the start of the paper.
+pub data Absence { from: Millis, to: Millis }
+
 // `seen` is what the wall clock said when it was last read.
-pub type Timer { pub readonly started: Moment, seen: Moment, pub readonly used: Millis }
+pub type Timer {
+  pub readonly started: Moment,
+  seen: Moment,
+  pub readonly used: Millis,
+  pub readonly absences: List<Absence> = [],
+}
   claim @used >= 0 and @used >= @seen.ms() - @started.ms()
 
 pub Timer is Json
@@ -23,10 +34,24 @@ pub fn advance(saved: Timer?, started: Moment, now: Moment) -> Timer {
     result.used == max(0, now.ms() - started.ms())
   }
 
-  (seen, used) = match saved {
-    some(last) if last.started == started => (last.seen, last.used)
-    else => (started, 0)
+  // She was away just if more than five seconds have passed since the last reading.
+  claim if saved is some(last) and last.started == started {
+    if now.ms() - last.seen.ms() > 5000 {
+      result.absences == last.absences + [Absence { from: last.used, to: result.used }]
+    } else {
+      result.absences == last.absences
+    }
   }
 
-  Timer { started, seen: now, used: used + max(0, now.ms() - seen.ms()) }
+  var timer = match saved {
+    some(last) if last.started == started => last
+    else => Timer { started, seen: started, used: 0 }
+  }
+
+  gap = max(0, now.ms() - timer.seen.ms())
+  if gap > max_gap {
+    timer.absences.push(Absence { from: timer.used, to: timer.used + gap })
+  }
+
+  Timer { ..timer, seen: now, used: timer.used + gap }
 }
