@@ -97,9 +97,10 @@ one at halfway.
 
 **Time away** is any stretch of more than five seconds in which the page ran in no tab, being closed or
 asleep. The clock runs through it, and checkpoints, falling behind and a slip's two seconds go by the
-clock. But it's no part of any question's time, and going away isn't leaving the question. If the saved
-timer is lost, the time since the last thing that you did is taken as such a stretch. Papers that were
-finished before the page recorded time away keep their times.
+clock. But it's no part of any question's time, and going away isn't leaving the question. The report gives
+any total, and its timeline and replay show each stretch. If the saved timer is lost, the time since the
+last thing that you did is taken as one. Papers that were finished before the page recorded time away
+keep their times.
 
 **A question's number,** such as `7.`, `Q7:` or `Question #7)`, is no part of its wording. Nor is a line
 that's only `Question 7`, `Question #7` or `Q7`, which begins a question wherever `Question 7.` would,

@@ -36,6 +36,53 @@ test "a question that was open for a second before the page closed is rushed" {
   expect tab.texts(css(".causes strong"))
     == ["0 Didn't know", "1 Rushed", "0 Second-guessed", "8 Never reached"]
   expect tab.texts(css(".figures dd")) == ["1 of 10", "100%", "10%"]
+  expect tab.texts(css(".time-away")) == ["Time away: 9:29, with the page closed or asleep."]
+  expect tab.is_visible("At 10:00 · Away")
+}
+
+test "the clock and the checkpoints run through time away, which the replay shows" {
+  set_time_limit(5m)
+  tab = leave_question_2(4m)
+  expect tab.texts(css("[role=timer]")) == ["5:29"]
+  wait(1s)
+  for _ in 0..8 {
+    tab.press("right")
+    wait(20s)
+    tab.press("a")
+  }
+
+  hand_in(tab)
+  expect tab.is_visible("Handed in after 7:12 of 10:00.")
+  expect tab.texts(css(".row-time"))[1] == "0:02" and tab.texts(css(".verdict"))[1] == "Rushed"
+  expect tab.texts(css(".time-away")) == ["Time away: 4:00, with the page closed or asleep."]
+  expect tab.texts(css(".figures dd")) == ["9 of 10", "100%", "90%"]
+  expect tab.texts(css(".checkpoints li > *")) == ["5 questions done by 5:00", "0:52 late"]
+
+  // Question 2 has a bar of a second on each side of the band.
+  expect tab.texts(css(".plot .away")) == ["Away"] and tab.count(css(".visit")) == 11
+  expect tab.count(css(`.visit.is-rushed[width="1"]:is([x="30"], [x="271"])`)) == 2
+  (band, plot) = (tab.bounding_box(css(".plot .away")), tab.bounding_box(css(".plot")))
+  expect [band.x - plot.x, band.width].map(it => (432.0 * it / plot.width).round()) == [31.0, 240.0]
+  for (second, shown) in [
+    ("30", "0:30 · Question 2"), ("31", "0:31 · Away"), ("271", "4:31 · Question 2"),
+  ] {
+    tab.type("Time in the replay", second)
+    expect tab.texts(css(".snapshot .eyebrow")) == ["At {shown}"]
+  }
+}
+
+test "neither a reload nor closing one of two tabs is time away" {
+  set_time_limit(120s)
+  first = begin(10, 10)
+  wait(20s)
+  first.reload()
+  tab = open_tab("/")
+  first.close()
+  wait(30s)
+  tab.press("right")
+  hand_in(tab)
+  expect tab.texts(css(".row-time"))[0] == "0:50" and tab.texts(css(".verdict"))[0] == "Didn't know"
+  expect tab.count(css(".time-away, .away")) == 0
 }
 
 type Step = stay(seconds: Int) | close(seconds: Int) | answer | move_on | reload | change_tabs

@@ -1,7 +1,7 @@
 // Plays a sitting back, showing what was on her screen at each moment.
 import icons { Icon }
 import ../rules/marking { Outcome }
-import ../rules/sitting { Sitting }
+import ../rules/sitting { Act, Sitting }
 import ../rules/timer { Millis }
 import ../wording { clock }
 import ./marked_options { MarkedOptions }
@@ -60,20 +60,26 @@ pub view Replay(sitting: Sitting, outcomes: [Outcome], edit moment: Millis) {
       </div>
       <Snapshot sitting={sitting} moment={@moment}/>
     </div>
-    <TimelineKey/>
+    <TimelineKey sitting={sitting}/>
   </section>
 }
 
 view Snapshot(sitting: Sitting, moment: Millis) {
-  live position = sitting.log.last_where(event => event.at <= moment)?.position else 0
+  live latest = sitting.log.last_where(event => event.at <= moment)
+  live position = @latest?.position else 0
   live standing = sitting.sheet_at(moment)[@position]
   live question = sitting.paper.questions[@position]
 
   <div class="snapshot">
-    <p class="eyebrow">
-      "At {clock(moment)} · Question {@position + 1}" if @standing.is_flagged { " · Flagged" }
-    </p>
-    <p class="prompt">{@question.prompt}</p>
-    <MarkedOptions question={@question} choice={@standing.choice}/>
+    if @latest?.act == Act.away {
+      <p class="eyebrow">"At {clock(moment)} · Away"</p>
+      <p>"The page was closed or asleep. The clock ran on, but this time went to no question."</p>
+    } else {
+      <p class="eyebrow">
+        "At {clock(moment)} · Question {@position + 1}" if @standing.is_flagged { " · Flagged" }
+      </p>
+      <p class="prompt">{@question.prompt}</p>
+      <MarkedOptions question={@question} choice={@standing.choice}/>
+    }
   </div>
 }

@@ -22,6 +22,7 @@ pub view SavedReport(number: Int) {
 pub view Report(title: Str, sitting: Sitting) {
   var moment = sitting.length()
   live outcomes = mark(sitting)
+  live away = sitting.time_away()
 
   <title>"{title} · Mock Exam"</title>
   <header>
@@ -34,6 +35,9 @@ pub view Report(title: Str, sitting: Sitting) {
           "Handed in after {clock(sitting.length())} of {clock(sitting.paper.limit)}."
         }
       </p>
+      if @away > 0 {
+        <p class="time-away">"Time away: {clock(@away)}, with the page closed or asleep."</p>
+      }
     </hgroup>
     <a class="button primary" href="#next">
       "Plan your next paper"<Icon name={icons.arrow_right}/>

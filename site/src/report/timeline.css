@@ -9,6 +9,12 @@ svg { width: 100%; height: 100%; }
 /* The outline keeps even the briefest visit visible. */
 .visit { fill: var(--verdict); stroke: var(--verdict); vector-effect: non-scaling-stroke; }
 
+.away { border: 1px dotted var(--muted-foreground); background: color-mix(in srgb, var(--card) 65%, transparent); }
+.plot .away { display: grid; place-content: center; inset-block: 0; }
+
+/* The label runs down the band, so that it suits a narrow one too. */
+.away span { font-weight: 600; writing-mode: vertical-rl; }
+
 .even-pace {
   stroke: var(--foreground);
   stroke-dasharray: 5 4;

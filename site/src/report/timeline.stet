@@ -41,6 +41,7 @@ pub view Timeline(sitting: Sitting, outcomes: [Outcome], moment: Millis, on.seek
       )}
     >
       <Bars sitting={sitting} outcomes={outcomes}/>
+      <Absences sitting={sitting}/>
       for outcome in outcomes {
         top = percent_down(sitting.paper, outcome.position)
         if (outcome.position + 1) % @label_step == 0 {
@@ -87,6 +88,7 @@ view Bars(sitting: Sitting, outcomes: [Outcome]) {
       />
     }
     for i, visit in sitting.visits() key i {
+      if visit.is_away { continue }
       <rect
         class="visit is-{outcomes[visit.position].verdict().name}"
         x={seconds(visit.from)}
@@ -99,9 +101,23 @@ view Bars(sitting: Sitting, outcomes: [Outcome]) {
   </svg>
 }
 
-pub view TimelineKey() {
+// Time away is no question's, so each stretch is a band across all the rows.
+view Absences(sitting: Sitting) {
+  for i, visit in sitting.visits().filter(it => it.is_away) key i {
+    <div
+      class="away"
+      style.left="{percent_across(sitting, visit.from)}%"
+      style.width="{percent_across(sitting, visit.to - visit.from)}%"
+    >
+      <span>"Away"</span>
+    </div>
+  }
+}
+
+pub view TimelineKey(sitting: Sitting) {
   <ul class="legend">
     <VerdictKey/>
+    if sitting.time_away() > 0 { <li><span class="swatch away"></span>"Away"</li> }
     <li><span class="dashes"></span>"Even pace"</li>
     <li><span class="change">"±"</span>"Changed answer"</li>
   </ul>

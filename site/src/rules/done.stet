@@ -94,6 +94,14 @@ pub proof fn a_skip_gets_nothing_done(before: Sitting, after: Sitting) {
   visits_add_up(before.log, before.latest().position, after.latest().at)
 }
 
+// Going away and coming back are logged on the question that was open, so neither gets it done.
+pub proof fn staying_gets_nothing_done(before: Sitting, after: Sitting) {
+  require after.paper == before.paper and before.ended is none and after.ended is none
+  require after.log == before.log + [after.latest()]
+  require after.latest().position == before.latest().position
+  claim done_at(after) == done_at(before)
+}
+
 // Whether she has ever answered a question, or has given it an even share by `until`.
 spec fn is_worked_on(log: [Event], position: Int, until: Millis, even_share: Millis) -> Bool {
   time_open(log, position, until) >= even_share

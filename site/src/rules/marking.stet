@@ -2,8 +2,10 @@
 import ./bank { Bank }
 import ./decisions { Decision, decided, decisions_on, final_choice, gave_up }
 import ./question { Question }
-import ./sitting { Sitting, last_answer, time_on, time_open, visits_add_up }
+import ./sitting { Event, Sitting, away_until, last_answer, time_on, time_open, visits_add_up }
 import ./timer { Millis }
+
+part proofs/marking
 
 pub table Verdict | label: Str {
   right           | "Right"
@@ -86,6 +88,15 @@ pub fn mark(sitting: Sitting) -> List<Outcome> {
   }
 
   outcomes
+}
+
+// The questions' times and the time away add up to the time taken.
+pub proof fn every_moment_counts_once(sitting: Sitting) {
+  claim mark(sitting).sum(outcome => outcome.spent) + sitting.time_away()
+    == sitting.length() - sitting.log[0].at
+
+  outcomes_add_up(mark(sitting), sitting.log, sitting.length())
+  log_adds_up(sitting.log, sitting.paper.questions.size, sitting.length())
 }
 
 // The same attempt, marked by the answer that the bank has now, since she may have corrected it.

@@ -275,6 +275,30 @@ pub fn Visit.spent(self) -> Millis {
   if @is_away { 0 } else { @to - @from }
 }
 
+// How long the log has her away by `until`.
+pub spec fn away_until(log: [Event], until: Millis) -> Int {
+  last = log.last() else return 0
+  away_until(log[..log.size - 1], last.at) + if last.act is :away { until - last.at } else { 0 }
+}
+
+pub spec fn away_in(visits: [Visit]) -> Int {
+  visits.sum(visit => if visit.is_away { visit.to - visit.from } else { 0 })
+}
+
+pub fn Sitting.time_away(self) -> Millis {
+  claim result == away_until(@log, @length())
+
+  proof absences_add_up(@log, @length())
+  @visits().sum(visit => if visit.is_away { visit.to - visit.from } else { 0 })
+}
+
+proof fn absences_add_up(log: [Event], until: Millis) {
+  require log.size >= 1
+  claim away_in(visits_left(log) + [last_visit(log, until)]) == away_until(log, until)
+
+  if log.size >= 2 { absences_add_up(log[..log.size - 1], log[log.size - 1].at) }
+}
+
 // The visits that are over. She leaves the last question when the paper ends.
 pub spec fn visits_over(sitting: Sitting) -> [Visit] {
   end = sitting.ended else return visits_left(sitting.log)

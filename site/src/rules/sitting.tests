@@ -100,6 +100,7 @@ test "each second goes to the open question, or is away if it's in a long gap" (
   })
 
   expect sitting.length() == seconds.size * 1000
+  expect sitting.time_away() == seconds.count(it => it is none) * 1000
   for outcome in mark(sitting) {
     expect outcome.spent == seconds.count(it => it == outcome.position) * 1000
   }

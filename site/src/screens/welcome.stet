@@ -33,7 +33,7 @@ pub view Welcome() {
         <a href="#example">"See its report"</a>
       </header>
       <Timeline sitting={@example} outcomes={mark(@example)} moment={@example.length()}/>
-      <TimelineKey/>
+      <TimelineKey sitting={@example}/>
     </section>
   </div>
   <ol class="steps">
