@@ -46,3 +46,8 @@ test "the replay starts from the top, can be paused, and stops at the end" {
   wait(18s)
   expect on_screen(tab) == ["At 8:00 · Question 4 · Flagged", "D"] and tab.is_visible("Replay")
 }
+
+test "the dashed line says that it takes the questions in order" {
+  expect open_tab("/#example").texts(css(".legend li:has(.dashes)"))
+    == ["Even pace, without skipping"]
+}
