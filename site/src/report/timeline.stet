@@ -118,7 +118,7 @@ pub view TimelineKey(sitting: Sitting) {
   <ul class="legend">
     <VerdictKey/>
     if sitting.time_away() > 0 { <li><span class="swatch away"></span>"Away"</li> }
-    <li><span class="dashes"></span>"Even pace"</li>
+    <li><span class="dashes"></span>"Even pace, without skipping"</li>
     <li><span class="change">"±"</span>"Changed answer"</li>
   </ul>
 }
