@@ -18,3 +18,14 @@ test "a shortage is reported, and covered only by topics that are on the exam" {
 test "there's no paper without shares" {
   expect counts(bank_of([("Law", 0, 9)]), 5) fails Refusal.no_shares
 }
+
+test "a small topic covers a small part of a shortage" {
+  expect counts(bank_of([("Law", 50, 10), ("Tax", 48, 100), ("Ethics", 2, 100)]), 100)
+    == [("Law", 10, true), ("Tax", 86, false), ("Ethics", 4, false)]
+}
+
+test "a topic that runs out while covering isn't short, and the others divide the rest" {
+  bank = bank_of([("Law", 50, 10), ("Tax", 30, 42), ("Audit", 15, 100), ("Ethics", 5, 100)])
+  expect counts(bank, 100)
+    == [("Law", 10, true), ("Tax", 42, false), ("Audit", 36, false), ("Ethics", 12, false)]
+}

@@ -54,3 +54,15 @@ test "at any length, the notices name just the exam's topics that have no questi
       == [false, true, true, true]
   }
 }
+
+test "a shortage is covered in proportion to the other topics' shares" {
+  set_time_limit(120s)
+  tab = return_with_bank(
+    questions_text("Law", 50, 10)
+      + questions_text("Tax", 45, 100)
+      + questions_text("Ethics", 5, 100)
+  )
+  tab.type(role(:field, "Questions"), "100")
+  expect tab.texts(css(".topic-counts td:nth-child(3)")) == ["10", "81", "9"]
+  expect tab.is_visible("To keep its length, it takes 36 more from Tax and 4 more from Ethics.")
+}
