@@ -19,6 +19,20 @@ spec fn strength_in(topic: Text, bank: Bank, knowledge: Knowledge) -> Int {
   knowledge.score(bank.questions_in(topic)) else -1
 }
 
+// Unless one of them runs out, each topic that isn't short takes its proportion of the places that
+// the short ones can't fill, rounded up or down.
+spec fn covers_in_proportion(rows: [Allotment]) -> Bool {
+  places = rows.sum(row => max(row.due - row.available, 0))
+  whole = rows.sum(row => if row.is_short() { 0 } else { row.share.units })
+  runs_out = any row in rows {
+    not row.is_short() and (row.available - row.due) * whole < places * row.share.units
+  }
+
+  runs_out or every row in rows {
+    row.is_short() or -whole < (row.count - row.due) * whole - places * row.share.units < whole
+  }
+}
+
 pub fn allot(bank: Bank, knowledge: Knowledge, length: Size) -> List<Allotment> {
   spec examined = bank.examined_topics()
   spec whole = examined.sum(topic => bank.shares[topic].units)
@@ -50,6 +64,21 @@ pub fn allot(bank: Bank, knowledge: Knowledge, length: Size) -> List<Allotment> 
       row.share == bank.shares[row.topic]
         and row.is_short() == (row.count < row.due)
         and if row.is_short() { row.count == bank.count_in(row.topic) }
+    }
+  }
+
+  claim if succeeds { covers_in_proportion(result) }
+
+  // Whichever run out, only rounding makes a topic cover more for its share than one that has
+  // questions left.
+  claim if succeeds {
+    every row in result {
+      every other in result {
+        if other.count < other.available {
+          (row.count - row.due - 1) * other.share.units
+            < (other.count - other.due + 1) * row.share.units
+        }
+      }
     }
   }
 
