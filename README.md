@@ -82,7 +82,9 @@ reports on old papers stay as they were.
 with what you haven't tried, and then with what you got right longest ago. Places left over by
 rounding go to your weakest topics. Shares that don't add up to 100% are taken in proportion.
 
-**A topic that's short** is reported, and the other topics cover for it. If the whole bank is too
+**A topic that's short** is reported, and the other topics divide the places that it can't fill in
+proportion to their shares, with those left over by rounding going to the weakest. One that runs out
+gives all that it has, which doesn't make it short, and the rest divide what remains. If the whole bank is too
 small, the paper won't start until you shorten it or add questions. A topic with no questions is
 reported even if its share rounds down to none.
 

@@ -26,12 +26,12 @@ test "a paper of 999 from a paste of 5,000 keeps its plan and its clock" {
   tab.click("Next paper")
   tab.type(role(:field, "Questions"), "999")
   expect tab.texts(css(".shortage li")) == ["Art needs 199, and the bank has 100."]
-  expect tab.texts(css(".topic-counts td:nth-child(3)")) == ["550", "349", "100"]
+  expect tab.texts(css(".topic-counts td:nth-child(3)")) == ["562", "337", "100"]
 
   start_paper(tab, 999, 999)
   drawn = saved_sitting(tab, 1).paper.questions
   expect Set.of(drawn.map(it => it.prompt)).size == 999
-  expect ["Law", "Tax", "Art"].map(topic => drawn.count(it => it.topic == topic)) == [550, 349, 100]
+  expect ["Law", "Tax", "Art"].map(topic => drawn.count(it => it.topic == topic)) == [562, 337, 100]
 
   tab.click("Question 999, unseen")
   tab.press("a")

@@ -1,4 +1,5 @@
 // Turns the exam's shares into a whole number of questions for each topic.
+part proofs/apportion
 
 // `weight` is the topic's share, in any unit. `strength` is how well she knows it, and only decides
 // who gets a place that the shares leave open.
@@ -62,26 +63,155 @@ pub fn quotas(topics: [Demand], length: Size) -> List<Int> {
   top_up(floors, ceilings, length, ranks)
 }
 
-// A topic that can't fill its quota gives all that it has, and the others take turns to stand in.
+// The places that short topics can't fill.
+pub spec fn unfilled(topics: [Demand], due: [Int]) -> Int {
+  require due.size == topics.size
+
+  last = topics.size - 1
+  if last < 0 { return 0 }
+  unfilled(topics[..last], due[..last]) + max(due[last] - topics[last].available, 0)
+}
+
+// The weight of the topics that aren't short.
+pub spec fn covering_weight(topics: [Demand], due: [Int]) -> Int {
+  require due.size == topics.size
+
+  last = topics.size - 1
+  if last < 0 { return 0 }
+  covering_weight(topics[..last], due[..last])
+    + if topics[last].available < due[last] { 0 } else { topics[last].weight }
+}
+
+// A topic that can't fill its quota gives all that it has, and the others divide its places as they
+// did the paper's. One that runs out while covering gives all that it has too.
 pub fn cover_shortages(topics: [Demand], due: [Int]) -> List<Int> {
   require due.size == topics.size and due.sum() <= topics.sum(topic => topic.available)
+  require topics.size > 0 and every topic in topics { topic.weight > 0 }
   claim result.size == topics.size and result.sum() == due.sum()
   claim every i, topic in topics { min(due[i], topic.available) <= result[i] <= topic.available }
   claim if (every i, topic in topics { due[i] <= topic.available }) { result == due }
 
-  var filled = List<Int>()
-  for at, topic in topics {
-    invariant filled.sum() <= due[..at].sum()
-
-    filled.push(min(due[at], topic.available))
+  spec places = unfilled(topics, due)
+  spec whole = covering_weight(topics, due)
+  spec runs_out = any i, topic in topics {
+    topic.available >= due[i] and (topic.available - due[i]) * whole < places * topic.weight
   }
 
-  limits = topics.map(topic => Int(topic.available))
-  ranks = topics.map(topic => Rank { strength: topic.strength, tie_break: -topic.weight })
-  top_up(filled, limits, due.sum(), ranks)
+  claim runs_out or every i, topic in topics {
+    topic.available < due[i]
+      or -whole < (result[i] - due[i]) * whole - places * topic.weight < whole
+  }
+
+  claim every i, topic in topics {
+    every j, other in topics {
+      if result[j] < other.available {
+        (result[i] - due[i] - 1) * other.weight < (result[j] - due[j] + 1) * topic.weight
+      }
+    }
+  }
+
+  filled = List.filled_by(topics.size, i => min(due[i], topics[i].available))
+  spare = List.filled_by(topics.size, i => Demand {
+    weight: if topics[i].available < due[i] { 0 } else { topics[i].weight },
+    available: topics[i].available - filled[i],
+    strength: topics[i].strength,
+  })
+
+  proof spares_add_up(topics, due, filled, spare)
+  extras = capped_quotas(spare, due.sum() - filled.sum())
+  counts = List.filled_by(topics.size, i => filled[i] + extras[i])
+  proof sums_add(filled, extras, counts)
+  prove runs_out or every topic in spare { topic.available * whole >= places * topic.weight }
+  prove every i, topic in topics {
+    if topic.available < due[i] {
+      counts[i] == topic.available
+    } else {
+      counts[i] - due[i] == extras[i] and spare[i].weight == topic.weight
+    }
+  }
+
+  prove runs_out
+    or every i, topic in spare { -whole < extras[i] * whole - places * topic.weight < whole }
+  counts
 }
 
-// Raises the counts until they add up to `length`. Those below their limits take turns, by rank.
+// Like `quotas`, but a topic that has less than its exact share gives all that it has, and the
+// others divide what's left.
+fn capped_quotas(topics: [Demand], length: Size) -> List<Int> {
+  proved require topics.sum(topic => topic.weight) > 0
+  proved require length <= topics.sum(topic => topic.available)
+  proved require every topic in topics { topic.weight > 0 or topic.available == 0 }
+  claim result.size == topics.size and result.sum() == length
+  claim every i, topic in topics { 0 <= result[i] <= topic.available }
+
+  spec whole = topics.sum(topic => topic.weight)
+  spec runs_out = any topic in topics { topic.available * whole < length * topic.weight }
+  claim runs_out
+    or every i, topic in topics { -whole < result[i] * whole - length * topic.weight < whole }
+  claim every i, topic in topics {
+    every j, other in topics {
+      if topic.weight > 0 and result[j] < other.available {
+        (result[i] - 1) * other.weight < (result[j] + 1) * topic.weight
+      }
+    }
+  }
+
+  var open = topics.list(), given = List.filled(topics.size, 0), places = length
+  loop {
+    invariant given.sum() + places == length and places <= open.sum(topic => topic.available)
+    invariant open.sum(topic => topic.weight) > 0
+    invariant runs_out
+      or (open == topics and places == length and every count in given { count == 0 })
+    invariant every i, topic in topics {
+      (open[i] == topic and given[i] == 0)
+        or (open[i].weight == 0 and open[i].available == 0 and given[i] == topic.available)
+    }
+
+    // Those that ran out gave no more for their shares than the others will.
+    invariant every i, topic in topics {
+      given[i] * open.sum(it => it.weight) <= places * topic.weight
+    }
+
+    total = open.sum(topic => topic.weight)
+    out = open.find_where(topic => topic.available * total < places * topic.weight) else break
+    spec gone = open[out]
+    prove gone.weight <= total
+    prove every i, topic in topics {
+      given[i] * (total - gone.weight) <= (places - gone.available) * topic.weight
+    } by {
+      running_out_raises_the_rate(given[i], topic.weight, gone, places, total)
+    }
+
+    given[out] = open[out].available
+    places -= open[out].available
+    open[out] = Demand { ..open[out], weight: 0, available: 0 }
+    proof no_weight_no_questions(open)
+  }
+
+  rest = quotas(open, places)
+  spec left = open.sum(topic => topic.weight)
+  prove every i in 0..topics.size { rest[i] <= open[i].available }
+  counts = List.filled_by(topics.size, i => given[i] + rest[i])
+  proof sums_add(given, rest, counts)
+  prove every i, topic in topics { (counts[i] - 1) * left < places * topic.weight }
+  prove every i, topic in topics {
+    counts[i] == topic.available or places * topic.weight < (counts[i] + 1) * left
+  }
+
+  prove every i, topic in topics {
+    every j, other in topics {
+      if topic.weight > 0 and counts[j] < other.available {
+        (counts[i] - 1) * other.weight < (counts[j] + 1) * topic.weight
+      }
+    }
+  } by {
+    rates_compare(counts[i] - 1, topic.weight, counts[j] + 1, other.weight, places, left)
+  }
+
+  counts
+}
+
+// Raises the counts to their limits, in order of rank, until they add up to `length`.
 fn top_up(start: [Int], limits: [Int], length: Int, ranks: [Rank]) -> List<Int> {
   proved require start.size == limits.size and start.sum() <= length <= limits.sum()
   proved require ranks.size == start.size
@@ -109,14 +239,13 @@ fn top_up(start: [Int], limits: [Int], length: Int, ranks: [Rank]) -> List<Int> 
       }
     }
 
-    turns = List.filled_by(counts.size, i => (counts[i] - start[i], ranks[i]))
     var next: Int? = none
-    for i, turn in reverse turns {
-      invariant every j in i..turns.size {
-        counts[j] >= limits[j] or (next is some(best) and turns[best] <= turns[j])
+    for i, rank in reverse ranks {
+      invariant every j in i..ranks.size {
+        counts[j] >= limits[j] or (next is some(best) and ranks[best] <= ranks[j])
       }
 
-      if counts[i] < limits[i] and turn <= turns[next else i] { next = i }
+      if counts[i] < limits[i] and rank <= ranks[next else i] { next = i }
     }
 
     counts[next else panic("the limits leave room")] += 1

@@ -1,5 +1,5 @@
 // Decides how many questions the next paper takes from each topic.
-import ./apportion { Demand, cover_shortages, quotas }
+import ./apportion { Demand, cover_shortages, covering_weight, quotas, unfilled }
 import ./bank { Bank, Share }
 import ./knowledge { Knowledge }
 
@@ -124,11 +124,30 @@ pub fn allot(bank: Bank, knowledge: Knowledge, length: Size) -> List<Allotment> 
   prove demands.sum(demand => demand.weight) == whole
   due = quotas(demands, length)
   counts = cover_shortages(demands, due)
-  List.filled_by(topics.size, i => Allotment {
+  rows = List.filled_by(topics.size, i => Allotment {
     topic: topics[i],
     share: bank.shares[topics[i]],
     available: demands[i].available,
     due: due[i],
     count: counts[i],
   })
+
+  proof rows_add_up(rows, demands, due)
+  rows
+}
+
+proof fn rows_add_up(rows: [Allotment], demands: [Demand], due: [Int]) {
+  require demands.size == rows.size and due.size == rows.size
+  require every i, row in rows {
+    row.due == due[i]
+      and row.available == demands[i].available
+      and row.share.units == demands[i].weight
+  }
+
+  claim rows.sum(row => max(row.due - row.available, 0)) == unfilled(demands, due)
+  claim rows.sum(row => if row.is_short() { 0 } else { row.share.units })
+    == covering_weight(demands, due)
+
+  last = rows.size - 1
+  if last >= 0 { rows_add_up(rows[..last], demands[..last], due[..last]) }
 }
