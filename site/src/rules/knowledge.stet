@@ -191,3 +191,14 @@ pub proof fn the_latest_attempt_counts(outcomes: [Outcome], question: Question) 
     need == :untried
   }
 }
+
+// One hurried right answer never clears a question that she missed.
+pub proof fn a_lucky_guess_clears_nothing(outcomes: [Outcome], question: Question) {
+  spec attempts = outcomes.filter(is_attempt)
+  claim if last_place(attempts, question.id) is some(at)
+      and attempts[at].spent < fair_time(attempts[at].question)
+      and last_place(attempts[..at], question.id) is some(before)
+      and attempts[before].choice() != attempts[before].question.answer {
+    Knowledge(outcomes).need(question).is_weak_spot()
+  }
+}

@@ -32,3 +32,30 @@ test "a later attempt replaces an earlier one, but not reaching the question doe
   expect paper_of(3).questions.map(it => Knowledge(history).need(it))
     == [:known, :unknown, :untried]
 }
+
+type Answer = right | wrong | blank | unreached
+
+test "a question is a weak spot until she gets it right unhurried, or twice running" (
+  papers: List<(Answer, Bool)>,
+) {
+  var history = List<Outcome>(), run = 0, expected = Need.untried
+  for (answer, is_hurried) in papers {
+    steps: List<(Int, Int, Act)> = match answer {
+      :right => [(1, 1, :choose(0))]
+      :wrong => [(1, 1, :choose(1))]
+      :blank => [(1, 1, :open)]
+      :unreached => []
+    }
+
+    history.extend(outcomes([(0, 0, Act.choose(0))] + steps, if is_hurried { 2 } else { 20 }))
+    if answer is :right {
+      run += 1
+      expected = if is_hurried and run < 2 { :rushed } else { :known }
+    } else if answer is :wrong or (answer is :blank and not is_hurried) {
+      run = 0
+      expected = if is_hurried { :rushed } else { :unknown }
+    }
+
+    expect Knowledge(history).need(paper_of(4).questions[1]) == expected
+  }
+}
