@@ -78,7 +78,9 @@ If you correct a question's answer, your topic scores and your next paper go by 
 reports on old papers stay as they were.
 **Pacing** is the share of the paper that was neither rushed nor never reached.
 
-**Weak spots** are favored inside the shares. Each topic is filled first with what you missed, then
+**Weak spots** are the questions that you missed at your latest attempt, or got right in a hurry, unless
+your attempt before that was right too. A hurried right answer comes back with the rushed ones, even
+if it was your first attempt. Inside the shares, each topic is filled first with your weak spots, then
 with what you haven't tried, and then with what you got right longest ago. Places left over by
 rounding go to your weakest topics. Shares that don't add up to 100% are taken in proportion.
 

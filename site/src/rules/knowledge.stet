@@ -2,8 +2,9 @@
 import ./marking { Outcome, Verdict, fair_time }
 import ./question { Question }
 
-// `order` is higher for a later attempt.
-data Attempt { verdict: Verdict, is_hurried: Bool, order: Int }
+// `order` is higher for a later attempt. It `follows_right` if her attempt before it at the same
+// question was right.
+data Attempt { verdict: Verdict, is_hurried: Bool, follows_right: Bool, order: Int }
 
 pub type Knowledge { latest: Map<Text, Attempt> }
 
@@ -24,12 +25,17 @@ spec fn last_place(attempts: [Outcome], id: Text) -> Int? {
   last_place(attempts[..attempts.size - 1], id)
 }
 
+spec fn was_last_right(attempts: [Outcome], id: Text) -> Bool {
+  last_place(attempts, id) is some(at) and attempts[at].verdict() == :right
+}
+
 spec fn is_last_attempt(kept: Attempt?, attempts: [Outcome], id: Text) -> Bool {
   at = last_place(attempts, id) else return kept is none
   kept is some(attempt)
     and attempt.order == at
     and attempt.verdict == attempts[at].verdict()
     and attempt.is_hurried == (attempts[at].spent < fair_time(attempts[at].question))
+    and attempt.follows_right == was_last_right(attempts[..at], id)
 }
 
 // Takes the outcomes of all her papers, oldest first.
@@ -48,9 +54,11 @@ fn latest_attempts(outcomes: [Outcome]) -> Map<Text, Attempt> {
   for order, outcome in outcomes {
     invariant every id: Text { is_last_attempt(latest.get(id), outcomes[..order], id) }
 
+    follows_right = latest.get(outcome.question.id)?.verdict == Verdict.right
     latest[outcome.question.id] = Attempt {
       verdict: outcome.verdict(),
       is_hurried: outcome.is_hurried(),
+      follows_right,
       order,
     }
   }
@@ -167,6 +175,8 @@ pub fn Knowledge.need(self, question: Question) -> Need {
     :second_guessed => :second_guessed
     :rushed => :rushed
     :unreached => :untried
+    // It may have been a lucky guess.
+    :right if attempt.is_hurried and not attempt.follows_right => :rushed
     :right => :known
   }
 }
@@ -176,16 +186,19 @@ pub fn Knowledge.recency(self, question: Question) -> Int {
   @latest.get(question.id)?.order else -1
 }
 
-// A question's need goes by her latest attempt at it, whatever came before, and whether or not it
-// has since been set and not attempted.
+// A question's need goes by her latest attempt at it, whether or not it has since been set and not
+// attempted. Only a hurried right answer depends on the attempt before it.
 pub proof fn the_latest_attempt_counts(outcomes: [Outcome], question: Question) {
   spec attempts = outcomes.filter(is_attempt)
   spec need = Knowledge(outcomes).need(question)
   claim if last_place(attempts, question.id) is some(at) {
-    (attempts[at].verdict(), need) is (:right, :known)
-        | (:unknown, :unknown)
-        | (:rushed, :rushed)
-        | (:second_guessed, :second_guessed)
+    is_sure = attempts[at].spent >= fair_time(attempts[at].question)
+      or was_last_right(attempts[..at], question.id)
+    (attempts[at].verdict(), is_sure, need) is (:right, true, :known)
+        | (:right, false, :rushed)
+        | (:unknown, _, :unknown)
+        | (:rushed, _, :rushed)
+        | (:second_guessed, _, :second_guessed)
       and Knowledge(outcomes).recency(question) == at
   } else {
     need == :untried

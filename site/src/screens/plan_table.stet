@@ -29,7 +29,7 @@ pub view PlanTable(allotments: [Allotment]) {
     column("topic", "Topic", cell_class: "wrap"),
     column("share", "Exam share"),
     column("count", "Questions"),
-    column("weak_spots", "Missed before"),
+    column("weak_spots", "Weak spots"),
     column("score", "Knowledge"),
   ]
   live table =
