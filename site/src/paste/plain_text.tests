@@ -191,3 +191,11 @@ test "a no-break space neither repeats a question nor hides an option" {
   text = "Which port?\n*A) x\nB) y\nC) z\n\n7.\u{a0}Which\u{a0}port?\n*A) x\nB) y\nC)\u{a0}z"
   expect summary(text) == ["General|Which port?|x,y,z|A", "General|Which port?|x,y,z|A"]
 }
+
+test "a title just above a heading is reported, and doesn't swallow it" {
+  text = "Practice test 1\n# Networking (35%)\nWhich port?\nA) 80\n*B) 443"
+  found = read_plain_text(text)
+  expect found.questions.map(it => (it.topic, it.prompt)) == [("Networking", "Which port?")]
+  expect found.shares.map(it => "{it.topic} {it.share}") == ["Networking 35.00"]
+  expect faults(text) == [(1, :too_few_options)]
+}
