@@ -199,3 +199,44 @@ test "a title just above a heading is reported, and doesn't swallow it" {
   expect found.shares.map(it => "{it.topic} {it.share}") == ["Networking 35.00"]
   expect faults(text) == [(1, :too_few_options)]
 }
+
+table Above   | written: Str {
+  title       | "Practice test 1"
+  numbered    | "1. Basics"
+  next_number | "2. More"
+  lone_number | "Q7"
+  comment     | "# note"
+  blank       | ""
+  option      | "A) x"
+  question    | "One?\n*A) x\nB) y"
+  answer      | "Answer: A"
+  explanation | "Why: So."
+}
+
+test "whatever is above a heading with a share, it reads as it would after a blank line" (
+  above: List<Above>,
+) {
+  start = each("# Tax law ", "  ## Tax law", "#Tax law ")
+  share = each("(30%)", "( 30.0 % ) ", "(25–35%)", "(25% to 35%)")
+  before = above.map(it => "{it.written}\n").join("")
+  rest = "{start}{share}\nLast?\n*A) x\nB) y"
+  found = read_plain_text("{before}{rest}")
+  expect found.questions.last().map(it => "{it.topic}|{it.prompt}") == "Tax law|Last?"
+  expect found.shares.map(it => "{it.topic} {it.share}") == ["Tax law 30.00"]
+  expect found == read_plain_text("{before}\n{rest}")
+}
+
+test "a comment that doesn't end with a share in brackets stays in its question" {
+  comment = each(
+    "# add 35%",
+    "# retries (3)",
+    "# odd (10 % 3)",
+    "# tip (about 10%)",
+    "# zoom (150%)",
+    "# tax (35%) is added",
+    "# mix(3, 50%)",
+    "#include <stdio.h>",
+    "x = 1 # rate (35%)",
+  )
+  expect summary("What is x?\n{comment}\n*A) x\nB) y") == ["General|What is x?\n{comment}|x,y|A"]
+}
