@@ -106,6 +106,10 @@ any total, and its timeline and replay show each stretch. If the saved timer is 
 last thing that you did is taken as one. Papers that were finished before the page recorded time away
 keep their times.
 
+**A `#` line** that has a name and ends with just a share in round brackets, such as `(35%)` or
+`(25-35%)`, is always a heading, even with no space after the `#`. Stray text just above it is reported.
+Any other `#` line that runs on from a question's wording is part of it, as a comment in code is.
+
 **A question's number,** such as `7.`, `Q7:` or `Question #7)`, is no part of its wording. Nor is a line
 that's only `Question 7`, `Question #7` or `Q7`, which begins a question wherever `Question 7.` would,
 unless it runs on from an option or an explanation and has no wording below it. A spreadsheet's cell

@@ -1,5 +1,6 @@
 // Tells what a line of pasted questions looks like.
 import ../rules/question { option_for }
+import ./shares { ends_with_share }
 
 pub type Line =
   | blank
@@ -14,9 +15,9 @@ pub type Line =
 
 pub fn classify(line: Str) -> Line {
   if line.is_empty() { return :blank }
-  if line.starts_with("#")
-      and line.trim_start_chars(ascii_set("#")).strip_prefix(" ") is some(name) {
-    return :heading(name.trim())
+  if line.starts_with("#") {
+    name = line.trim_start_chars(ascii_set("#"))
+    if name.starts_with(" ") or ends_with_share(name) { return :heading(name.trim()) }
   }
 
   labeled(line) else lettered(line) else numbered(line) else :prose

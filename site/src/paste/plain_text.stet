@@ -4,7 +4,7 @@ import ../rules/question { letter }
 import ./draft { Draft }
 import ./lines { Line, begins_list, classify }
 import ./reading { Reading }
-import ./shares { read_share }
+import ./shares { ends_with_share, read_share }
 import ./spaces { with_plain_spaces }
 
 // The part of a question that a line of prose would continue.
@@ -39,6 +39,7 @@ fn Reader.read(edit self, line: Str, kind: Line, below: [Str]) {
   is_in_prompt = @part is :prompt and not @follows_blank
   match kind {
     :blank => {}
+    :heading(name) if ends_with_share(name) => @begin_topic(name)
     :heading(_) | :numbered(_, _) | :lone_number(_) if is_in_prompt => @read_prose(line)
     :numbered(number, _) if @is_list_item(number, below) => @read_prose(line)
     :heading(name) => @begin_topic(name)

@@ -10,7 +10,7 @@ pub data TopicShare { topic: Text, share: Share }
 
 // Reads "Law: 30%", "2. Law (25-35%)" or "30% Law". A range stands for its middle.
 pub fn read_share(line: Str) -> TopicShare? {
-  var plain = unicode.trim(line).replace("–", "-").replace("—", "-").replace("•", "-")
+  var plain = with_plain_dashes(unicode.trim(line))
 
   // "25%-35" doesn't end at its sign.
   if plain.cut_last('%').1?.starts_with("-") == true { plain = plain.replace("%-", "-") }
@@ -19,6 +19,18 @@ pub fn read_share(line: Str) -> TopicShare? {
   name = if rest.is_blank() { after else "" } else { rest }
   topic = without_numbering(name.trim_chars(separators))
   if topic.is_empty() { none } else { TopicShare { topic, share } }
+}
+
+// Whether it's a topic and then just its share in brackets, as "Law (30%)" is.
+pub fn ends_with_share(line: Str) -> Bool {
+  plain = with_plain_dashes(line)
+  inside = plain.strip_suffix(")")?.cut_last('(').1 else return false
+  figures = inside.trim().strip_suffix("%") else return false
+  trailing_range(figures.trim()) is some(("", _)) and read_share(line) is not none
+}
+
+fn with_plain_dashes(text: Str) -> Text {
+  text.replace("–", "-").replace("—", "-").replace("•", "-")
 }
 
 fn trailing_range(text: Str) -> (Str, Share)? {
