@@ -88,3 +88,17 @@ test "a browser that saves nothing still lets her try the sample, with a warning
   expect tab.is_visible("These questions couldn't be saved, and will be gone after a reload.")
   expect tab.is_enabled("Start the clock")
 }
+
+test "two copies of a question are found as one, with a warning if their answers differ" {
+  tab = open_tab("/#bank")
+  first = "What does ls -r do?\n*A) Reverses the order\nB) Lists recursively\n\nWhat does ls -R do?"
+  tab.type("Questions to add", "{first}\nA) Reverses the order\n*B) Lists recursively")
+  expect tab.texts(css(".found")) == ["Found 1 question: General 1"]
+  expect tab.texts(css(".disputes li")) == [
+    "What does ls -R do? Its copies disagree, and the later is kept. Its answer is Lists recursively.",
+  ]
+
+  tab.type("Questions to add", "{first}\nA) Lists recursively\n*B) Reverses the order")
+  expect tab.texts(css(".found")) == ["Found 1 question: General 1"]
+  expect tab.count(css(".paste .notice")) == 0
+}
