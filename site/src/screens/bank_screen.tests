@@ -1,5 +1,6 @@
 import json
 import test_tabs { css, open_tab }
+import ../rules/bank { Bank }
 import ../rules/fixtures { bank_of }
 import ./steps { open_with_bank, questions_text }
 
@@ -101,4 +102,30 @@ test "two copies of a question are found as one, with a warning if their answers
   tab.type("Questions to add", "{first}\nA) Lists recursively\n*B) Reverses the order")
   expect tab.texts(css(".found")) == ["Found 1 question: General 1"]
   expect tab.count(css(".paste .notice")) == 0
+}
+
+test "however a question is repeated, the page says just what the bank will get" {
+  set_time_limit(5m)
+
+  // Each copy is a row, with its right answer.
+  copies = [
+    ("Law,Is it N?,yes,no,A", "yes"),
+    (",IS IT N?,No,Yes,B", "yes"),
+    ("Tax,7. Is  it N?,no,yes,A", "no"),
+  ]
+  tab = open_tab("/#bank")
+  for mix in 0..27 {
+    pasted = [mix % 3, mix / 3 % 3, mix / 9].map(i => copies[i])
+    rows = pasted.map(it => it.0.replace("N?", "{mix}?")).join("\n")
+    tab.type("Questions to add", "Topic,Question,A,B,Answer\n{rows}")
+    (found, warnings) = (tab.texts(css(".found")), tab.count(css(".disputes li")))
+    tab.click("Add to the bank")
+
+    bank = json.decode<Bank>(tab.stored(:unsent, "bank") else panic("the bank is saved"))
+    added = bank.questions.values()[mix..].list()
+    expect found == ["Found {added.size} question: {added[0].topic} 1"]
+    expect added[0].options[added[0].answer].lower_ascii() == pasted[2].1
+    expect warnings == Int(pasted.any(it => it.1 != pasted[2].1))
+    expect not tab.has_text(css("body"), "that the bank already had")
+  }
 }
