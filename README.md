@@ -118,6 +118,9 @@ in the bank with a number in its wording stays so until it's pasted again, which
 your attempts. A numbered question can hold a list that counts from 1. Every kind of space in a paste
 is read as a plain one.
 
+**A question that's twice in a paste** is found once, and the later copy is kept. If its copies have
+different right answers, the page quotes it in a warning before you add them.
+
 **Quotation marks** in tab-separated rows are text, unless they wrap the whole cell. A wrapped cell
 can hold tabs and line breaks, but never runs from one line that's a whole question into another.
 Otherwise a cell that opens with a lone quote is joined to a later one, if the very next quote ends

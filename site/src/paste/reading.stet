@@ -6,6 +6,7 @@ import ./lines { without_number }
 import ./shares { TopicShare }
 import ./spaces { with_plain_spaces }
 
+// `questions` has every copy of one that was pasted more than once.
 pub data Reading {
   questions: List<Question> = [],
   shares: List<TopicShare> = [],
@@ -27,6 +28,32 @@ pub fn Reading.take_in(edit self, draft: Draft) {
   }
 
   @questions.push(question)
+}
+
+// Each question once, as the bank will get it: its last copy, in the last topic that it was given.
+pub fn Reading.distinct(self) -> List<Question> {
+  claim result.all_distinct(question => question.id)
+  claim every id: Text {
+    result.any(it => it.id == id) == @questions.any(it => it.id == id)
+  }
+
+  var kept = Map<Text, Question>()
+  for at, question in @questions {
+    invariant every id, it in kept { it.id == id }
+    invariant every id: Text { kept.has(id) == @questions[..at].any(it => it.id == id) }
+
+    earlier_topic = kept.get(question.id)?.topic else ""
+    topic = if question.topic.is_empty() { earlier_topic } else { question.topic }
+    kept[question.id] = Question { ..question, topic }
+  }
+
+  kept.values()
+}
+
+// Those whose copies have different right answers.
+pub fn Reading.disputed(self) -> List<Question> {
+  copies = @questions.group_by(question => question.id)
+  @distinct().filter(kept => copies[kept.id].any(other => not kept.agrees_with(other)))
 }
 
 pub fn Reading.add_to(self, edit bank: Bank) {

@@ -98,3 +98,31 @@ test "a question is in the last topic that she gave it" (pastes: List<(Bool, Sub
     )
   }
 }
+
+test "copies disagree if their right options differ only in capitals that tell them apart" {
+  (second, count) = each(("*A) MB\nB) Mb", 1), ("A) MB\n*B) Mb", 0))
+  expect read_plain_text("Bits?\n*A) Mb\nB) MB\n\nBits?\n{second}").disputed().size == count
+}
+
+type Few = Int where 0 <= it <= 2
+
+test "what's found is what the bank gets, and no dropped answer goes unreported" (
+  copies: List<(Few, Subject?, Few, Few)>,
+) {
+  var text = "Topic,Question,A,B,C,Answer"
+  for (number, subject, order, answer) in copies {
+    text.add(
+      "\n{subject?.name else ""},Is {number}?,{["x,y,z", "Z,X,Y", "y,x,z"][order]},{["x", "y", "z"][answer]}"
+    )
+  }
+
+  found = read_spreadsheet(text) else panic("it has headings")
+  var bank = Bank()
+  found.add_to(edit bank)
+  expect found.distinct().map(it => (it.id, Bank().topic_for(it).lower_ascii(), it.answer))
+    == bank.questions.map((id, it) => (id, it.topic.lower_ascii(), it.answer))
+
+  at_odds = copies.filter(one => copies.any(other => other.0 == one.0 and other.3 != one.3))
+  expect found.disputed().map(it => it.prompt).sorted()
+    == Set.of(at_odds.map(it => "Is {it.0}?")).keys().sorted()
+}

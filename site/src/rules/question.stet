@@ -36,6 +36,11 @@ pub fn Question.position_of(self, option: Text) -> Int? {
   @options.find(option) else @options.find_where(it => simplified(it) == simplified(option))
 }
 
+// Whether another copy's right answer is this one's too, wherever it comes among the options.
+pub fn Question.agrees_with(self, other: Question) -> Bool {
+  @position_of(other.options[other.answer]) is some(at) and @options[at] == @options[@answer]
+}
+
 fn simplified(text: Str) -> Text { unicode.name_key(unicode.words(text).join(" ")) }
 
 pub fn letter(option: Int) -> Text { letters[option] }

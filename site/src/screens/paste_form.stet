@@ -67,7 +67,7 @@ pub view PasteForm() {
     if not add_or_warn(@found) { return }
 
     added = store.bank.questions.size - before
-    repeats = @found.questions.size - added
+    repeats = @found.distinct().size - added
     updated = if repeats > 0 { " Updated {repeats} that the bank already had." } else { "" }
     toasts.show("Added {added.with_noun("question", "questions")}.{updated}", kind: :success)
 
@@ -111,13 +111,32 @@ pub view PasteForm() {
 }
 
 view Preview(found: Reading) {
-  if not found.questions.is_empty() {
-    topics = found.questions
+  live questions = found.distinct()
+  live disputed = found.disputed()
+
+  if not @questions.is_empty() {
+    topics = @questions
       .group_by(question => store.bank.topic_for(question))
       .map((topic, group) => "{topic} {group.size}")
     <p class="found" role="status">
-      "Found {found.questions.size.with_noun("question", "questions")}: {topics.join(", ")}"
+      "Found {@questions.size.with_noun("question", "questions")}: {topics.join(", ")}"
     </p>
+  }
+  if not @disputed.is_empty() {
+    <div class="notice" role="alert">
+      <strong>
+        "{@disputed.size.with_noun("question is", "questions are")} repeated with different answers"
+      </strong>
+      <ul class="disputes">
+        for question in @disputed {
+          <li>
+            <q>{question.prompt}</q>
+            " Its copies disagree, and the later is kept. Its answer is "
+            <q>{question.options[question.answer]}</q>"."
+          </li>
+        }
+      </ul>
+    </div>
   }
   if not found.problems.is_empty() {
     <div class="notice">
