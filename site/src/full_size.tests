@@ -3,6 +3,7 @@ import json
 import test_tabs { BrowserTab, css, open_tab, role, wait }
 import ./rules/fixtures { bank_of, paper_of, sat }
 import ./rules/sitting { Act, Sitting }
+import ./rules/timer { advance }
 import ./screens/steps {
   hand_in, questions_text, return_with, saved_sitting, start_paper, table_rows,
 }
@@ -99,4 +100,33 @@ test "after a paste that's too large, a small one is saved" {
   tab.click("Add to the bank")
   tab.reload()
   expect tab.is_visible("1 question in 1 topic, kept in this browser.")
+}
+
+test "a paper of 999 whose tab wakes just once a minute shows every stretch away" {
+  set_time_limit(5m)
+  tab = return_with(bank_of([("Law", 100, 999)]), [])
+  start_paper(tab, 999, 999)
+  started = saved_sitting(tab, 1).started
+  var timer = advance(none, started, started)
+  for minute in 1..=998 { timer = advance(timer, started, started + 1m * minute) }
+  tab.store(:local, "timer", json.encode(timer))
+  tab.press("b")
+  wait(1s)
+  hand_in(tab)
+  expect tab.has_text(css(".time-away"), "16:38:00") and tab.count(css(".plot .away")) == 998
+  expect tab.texts(css(".causes strong"))[1] == "1 Rushed"
+}
+
+test "a paste of 5,000 that's repeated with other answers has a warning for each" {
+  set_time_limit(5m)
+  tab = open_tab("/#bank")
+  text = questions_text("Law", 100, 5000)
+  tab.add_file(
+    "exam.txt",
+    "text/plain",
+    "{text}{text.replace("*A", "A").replace("B)", "*B)")}".bytes,
+  )
+  tab.drop_files(css(".drop-zone"), ["exam.txt"])
+  expect tab.texts(css(".found")) == ["Found 5,000 questions: Law 5000"]
+  expect tab.count(css(".disputes li")) == 5000
 }

@@ -69,3 +69,8 @@ test "the topics that don't run out divide the rest by their shares" (
     expect covering.all(i => over[i] >= 0 or topics[up].strength <= topics[i].strength)
   }
 }
+
+test "a shortage can be covered by thousands of topics that run out one after another" {
+  topics = List.filled_by(5000, i => topic(i + 1, available: Int(i < 999)))
+  expect cover_shortages(topics, quotas(topics, 999)) == topics.map(it => Int(it.available))
+}
