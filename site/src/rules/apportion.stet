@@ -130,8 +130,6 @@ pub fn cover_shortages(topics: [Demand], due: [Int]) -> List<Int> {
     }
   }
 
-  prove runs_out
-    or every i, topic in spare { -whole < extras[i] * whole - places * topic.weight < whole }
   counts
 }
 

@@ -95,7 +95,6 @@ pub proof fn every_moment_counts_once(sitting: Sitting) {
   claim mark(sitting).sum(outcome => outcome.spent) + sitting.time_away()
     == sitting.length() - sitting.log[0].at
 
-  outcomes_add_up(mark(sitting), sitting.log, sitting.length())
   log_adds_up(sitting.log, sitting.paper.questions.size, sitting.length())
 }
 

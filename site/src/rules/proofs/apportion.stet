@@ -49,6 +49,7 @@ proof fn running_out_raises_the_rate(
   require count * total <= places * weight and gone.available * total < places * gone.weight
   claim count * (total - gone.weight) <= (places - gone.available) * weight
 
+  // These two add up to the claim, times `total`.
   mul_monotonic(count * total, places * weight, total - gone.weight)
   mul_monotonic(gone.available * total, places * gone.weight, weight)
 }

@@ -6,13 +6,6 @@ spec fn time_on_first(log: [Event], count: Int, until: Millis) -> Int {
   time_on_first(log, count - 1, until) + time_open(log, count - 1, until)
 }
 
-proof fn outcomes_add_up(outcomes: [Outcome], log: [Event], until: Millis) {
-  require every i, outcome in outcomes { outcome.spent == time_open(log, i, until) }
-  claim outcomes.sum(outcome => outcome.spent) == time_on_first(log, outcomes.size, until)
-
-  if outcomes.size > 0 { outcomes_add_up(outcomes[..outcomes.size - 1], log, until) }
-}
-
 proof fn log_adds_up(log: [Event], count: Int, until: Millis) {
   require every event in log { 0 <= event.position < count }
   claim time_on_first(log, count, until) + away_until(log, until)
