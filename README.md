@@ -30,33 +30,6 @@ topic, it keeps the one that it has, and a new question goes in General.
     stet test --thorough --scripts # runs the tests, many of them in Chromium
     stet release                   # writes site/dist, for any host of plain files
 
-## Questions for the owner
-
-Each of these can harm a candidate today, and the brief doesn't settle it.
-
-1. **Should time with the page closed count as time on a question?** It does, so a question that was
-   open for an instant before the tab was closed can be "Didn't know", and lower her knowledge. The
-   log could record the absence instead, which changes what's saved.
-2. **Should topics cover for a short one in proportion to their shares?** They take equal turns. With
-   shares of 50%, 48% and 2%, and ten questions on the first, a paper of 100 has 10, 68 and 22.
-3. **Should capitals tell questions apart?** They don't, so of two with the same options that ask about
-   `ls -r` and `ls -R`, only the later is kept. If they did, a question that's retyped could come twice.
-4. **Should a clock that's set back end the paper?** It doesn't, and setting it back while the page is
-   closed hides that time. Ending the paper would also punish a clock that had only been corrected.
-5. **Should a paper start if it can't be saved?** It does, with a warning, and a reload then loses it.
-6. **Should a lucky guess clear a weak spot?** Any right answer does, however hurried, and sends the
-   question to the back. It could come back with the rushed ones.
-7. **Should a paste that can be read in two ways be refused?** That would also refuse good ones, so:
-   - `Answer: C` is the third option, even if another option's text is `C`.
-   - `Topic:` in a paragraph of its own heads the questions below it, and doesn't label the one above.
-   - A stray line just above a number or a heading takes them into one question's wording.
-   - A question of several paragraphs that has no number, or has a paragraph that's only `Q2`, has its
-     start reported, but its end can still be added as a question.
-   - `Q4:` at the start of a question is its number, and in plain text so is `404:`.
-   - `Law 25 - 35%` gives 35% to "Law 25", `Part 1-30%` is a range, and `# The 4% rule` has a share.
-8. **Does she need an export, or more room?** All that she has is in one browser, and the bank holds
-   about 5 MB.
-
 ## What the brief left open
 
 The thresholds are judgments, and weren't measured on real candidates. An even share of the time is
@@ -86,8 +59,8 @@ rounding go to your weakest topics. Shares that don't add up to 100% are taken i
 
 **A topic that's short** is reported, and the other topics divide the places that it can't fill in
 proportion to their shares, with those left over by rounding going to the weakest. One that runs out
-gives all that it has, which doesn't make it short, and the rest divide what remains. If the whole bank is too
-small, the paper won't start until you shorten it or add questions. A topic with no questions is
+gives all that it has, which doesn't make it short, and the rest divide what remains. If the whole bank
+is too small, the paper won't start until you shorten it or add questions. A topic with no questions is
 reported even if its share rounds down to none.
 
 **A question is done** from the first moment that you leave it with an answer on it, or having given
@@ -145,14 +118,17 @@ until a reload, and says so.
 |-|-|-|
 | Topic counts add up to the paper's length. | They do, and the questions drawn have just the planned counts. A paper is refused only if there are no shares or too few questions. | That the page shows that plan and starts that paper. |
 | No question is repeated. | No two questions on a paper have the same id, and all come from the bank. | That the same wording gets the same id, whatever its number, capitals, spacing or order of options. |
-| The shares are kept, or a shortage is reported. | Unless some topic is marked short, every count is less than one question from its exact share. A topic is marked short just when it gets less than it's due, and then it gives all that the bank has. One with no questions is always marked short or missing. | The notices themselves, and which topics cover for a short one. |
-| Weak spots are favored. | A question's need goes by your latest attempt at it. Within a topic, the paper never leaves a question out for one that you need less, or need as much and met more lately. No topic's share is rounded up while that of a weaker one, with a question to spare, is rounded down. If the bank's answer to a question is now another of the options that you saw, letter for letter, your attempt is judged by that one. | That the page passes in all your papers, oldest first and with the bank's answers. Finding an option whose capitals or spacing have changed. |
-| Reloading never buys time. | Whatever timer was saved or lost, the time used is at least the wall-clock time since the start. A saved timer never runs backward. An answer at or after the limit changes nothing, and one before the paper ends is always logged. A paper ends when it's handed in, but never after its limit, or before the last thing that you did. | That the page saves and reads the timer, and rings the bell, through reloads, closed tabs, three tabs at once, full storage and a clock that's set back. |
+| The shares are kept, or a shortage is reported. | Unless some topic is marked short, every count is less than one question from its exact share. A topic is marked short just when it gets less than it's due, and then it gives all that the bank has. One with no questions is always marked short or missing. | The notices themselves. |
+| A shortage is covered in proportion. | Unless one runs out, each topic that isn't short takes its proportion of the unfilled places, rounded up or down. Whichever run out, no topic covers more for its share than one that has questions left, give or take a question each. | That the odd places go to the weakest, and just how the rest are rounded once a topic runs out. |
+| Weak spots are favored. | A question's need goes by your latest attempt at it. A right answer makes it known just if it was unhurried, or the attempt before it was right too, so one hurried right answer never clears a miss. Within a topic, the paper never leaves a question out for one that you need less, or need as much and met more lately. No topic's share is rounded up while that of a weaker one, with a question to spare, is rounded down. If the bank's answer to a question is now another of the options that you saw, letter for letter, your attempt is judged by that one. | That the page passes in all your papers, oldest first and with the bank's answers. Finding an option whose capitals or spacing have changed. |
+| Neither reloading nor being away buys time. | Whatever timer was saved or lost, the time used is at least the wall-clock time since the start. A saved timer never runs backward. An answer at or after the limit changes nothing, and one before the paper ends is always logged. A paper ends when it's handed in, but never after its limit, or before the last thing that you did. | That the page saves and reads the timer, and rings the bell, through reloads, closed tabs, three tabs at once, full storage and a clock that's set back. |
+| Time away is no question's. | The questions' times and the time away add up to the time taken. A saved timer notes an absence just when more than five seconds pass between two readings. Logging one gives no question any of its time, changes no answer and gets nothing done. | That a running page reads the clock every second and as it closes, and logs the timer's absences before anything else. What a lost timer means, and that older papers carry on. |
 | Unreached questions count against pacing, and leave knowledge alone. | A question is "never reached" just when the log has nothing for it. Every knowledge score is the same with such questions as without them. Pacing is just the percentage that was neither unreached nor rushed, rounded down. Knowledge is the weighted mean above, to the nearest percent. | Which questions each score on the page is taken over. |
 | Checkpoints follow where you fell behind. | You fell behind just if the log has you a whole question behind at some count of questions done. The worst point is the furthest behind, the start is the last one on pace before that, and the other is the first after the start that's a whole question behind. Each has a checkpoint as far through the next paper, though two may share one, and a start that rounds down to no questions has none. If you never fell behind there's one at halfway, and a paper of one question has none. There are no others, they're in order, their reasons are true, and an even pace meets them. | That the page uses your last paper. |
 | Skipping never helps you meet a checkpoint. | A checkpoint is timed from the moment at which the log has that many questions done. That takes as many different questions that you answered, or gave an even share. Moving on from a blank that had less than an even share changes no checkpoint's result, and never makes your worst point look better. | The words for early, late and overdue. |
 | A blank that the clock cut short isn't ignorance. | If a paper ends with less than an even share left, an opened blank that had less than an even share is never "Didn't know", and is "Rushed" unless you had decided on the right answer. A rushed blank changes no knowledge score, and costs its part of pacing. | The report's wording. |
-| The report is fair. | The visits and each question's time are just what the log says, and the visits add up to the time that you sat. The answer marked is the last that you chose and didn't clear, as on the answer sheet. A lost mark is "Second-guessed" just if the right answer had stood for two seconds. "Didn't know" is never said of a question that had less than its reading time, counting any time with the page closed. Every decision after a question's first is a change, with the mark that it gained or lost. | Flags, and the answers that the replay shows partway through. |
+| The report is fair. | The visits and each question's time are just what the log says, and the visits and the time away add up to the time that you sat. The answer marked is the last that you chose and didn't clear, as on the answer sheet. A lost mark is "Second-guessed" just if the right answer had stood for two seconds. "Didn't know" is never said of a question that had less than its reading time, not counting time away. Every decision after a question's first is a change, with the mark that it gained or lost. | Flags, and the answers that the replay shows partway through. |
+| A paste's questions are counted once. | The questions found have each id in the paste just once, and no other. | That they're the copies that the bank gets, and the warning about copies that disagree. |
 | Nothing is deleted unasked. | The functions that delete papers, remove questions and empty the bank are called only after a yes in a dialog. Removing takes out just the questions named. A paste or a change of share takes out none, though a paste replaces a question that has the same id. | That the page names the ones that you picked, and that a new paper isn't saved over an old one. No claim stops other code in papers.stet or store.stet from writing to storage directly. |
 
 The proofs cover calls that return, and don't rule out a panic, which generated tests look for.
@@ -161,9 +137,27 @@ tested. The tests include a bank of 5,000 and papers of 999, in Chromium, but se
 That a question has two to eight options and a right answer, and that a paper has questions and time,
 is checked as the page runs. So are the rules on saved data, each time that it's read.
 
-With no server, the page has to trust the device: someone who closes it and then sets the clock back
-can hide the time that it was closed, and someone who edits the browser's storage can do anything. If
-two tabs save an answer at the same instant, the later save wins.
+## Limits
+
+- **The page has to trust the device.** A clock that's set back doesn't end the paper, and setting it
+  back while the page is closed hides that time. Someone who edits the browser's storage can do anything.
+- **A browser may put a hidden tab to sleep,** and that's time away. If it wakes the tab now and then,
+  each sleep is a stretch of its own.
+- **A paper starts even if it can't be saved,** with a warning, and a reload then loses it. If two tabs
+  save an answer at the same instant, the later save wins.
+- **There's no export.** All that you have is in one browser, and the bank holds about 5 MB.
+- **Capitals don't tell questions apart,** so of two with the same options that ask about `ls -r` and
+  `ls -R`, only the later is kept. In separate pastes that's a correction, and gets no warning.
+- **A paste that can be read in two ways isn't refused:**
+  - `Answer: C` is the third option, even if another option's text is `C`.
+  - `Topic:` in a paragraph of its own heads the questions below it, and doesn't label the one above.
+  - A stray line just above a number, or above a heading that doesn't end with a share in brackets,
+    takes it into one question's wording.
+  - A comment in a question's code, such as `# tip (15%)`, is a heading if it ends with such a share.
+  - A question of several paragraphs that has no number, or has a paragraph that's only `Q2`, has its
+    start reported, but its end can still be added as a question.
+  - `Q4:` at the start of a question is its number, and in plain text so is `404:`.
+  - `Law 25 - 35%` gives 35% to "Law 25", `Part 1-30%` is a range, and `# The 4% rule` has a share.
 
 ## The code
 
