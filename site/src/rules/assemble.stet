@@ -91,7 +91,16 @@ pub fn draw_questions(bank: Bank, knowledge: Knowledge, length: Size, seed: Int)
     drawn.extend(chosen)
   }
 
+  spec by_topic = drawn
   rng.shuffle(edit drawn)
+
+  // Shuffling changes no topic's count.
+  prove every row in rows {
+    drawn.count(question => question.topic == row.topic) == row.count
+  } by {
+    prove by_topic.count(question => question.topic == row.topic) == row.count
+  }
+
   drawn
 }
 
