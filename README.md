@@ -22,8 +22,9 @@ paragraphs needs a number in front.
 
 You can also paste a spreadsheet whose columns are Topic, Question, A, B, C, D, Answer and
 Explanation, and type the shares or paste them from the exam's outline. A question has two to eight
-options, and one right answer. To correct its answer or its topic, paste it again. If you give no
-topic, it keeps the one that it has, and a new question goes in General.
+options, and any number of them can be right, so long as one is right and one is wrong. To correct its
+answer or its topic, paste it again. If you give no topic, it keeps the one that it has, and a new
+question goes in General.
 
     stet run --watch               # serves it at http://127.0.0.1:8080
     stet prove --thorough          # proves the claims
@@ -42,14 +43,30 @@ did, so these rules apply to every saved paper.
 |-|-|
 | Never reached | You never opened the question. |
 | Second-guessed | You had the right answer, and changed or cleared it. An answer replaced in under two seconds is a slip, and is ignored. |
-| Rushed | You gave it less than five seconds plus one for every 20 characters. Or it's blank, it had less than an even share of the time in all, and the paper ended with less than an even share left, at the bell or handed in. |
+| Rushed | You gave it less than five seconds for each option that it asks for, plus one for every 20 characters. Or it's blank, it had less than an even share of the time in all, and the paper ended with less than an even share left, at the bell or handed in. |
 | Didn't know | Any other wrong or blank answer. |
 
 **Knowledge** goes by your latest attempt at each question. A right answer that you gave up earns
 half. A hurried answer counts a quarter as much, right or wrong, and a rushed blank doesn't count.
 If you correct a question's answer, your topic scores and your next paper go by the new one, and the
-reports on old papers stay as they were.
+reports on old papers stay as they were. The scores and the choice of questions ignore an attempt that
+asked for another number of options than the bank now does. Checkpoints still go by how that paper was paced.
 **Pacing** is the share of the paper that was neither rushed nor never reached.
+
+**A question with several right options** has tick boxes, and takes no more ticks than it asks for. That
+many is a full set, and only exactly the right set earns the mark. Fewer make a part answer, which is a
+blank in every rule here. A full set that you break in under two seconds is a slip, and is ignored. A change
+runs from one full set to the next that differs, and is timed when that one is complete. If you end without
+a full set, that's one change, to blank, timed when you last broke a set that wasn't a slip.
+
+**To mark several options,** star each, or give their letters in any order, as in `Answer: A, C`. Commas,
+semicolons, spaces or "and" separate them, and capitals can run together. An answer that can be read as one
+option is that option. A question is reported and left out if a letter is repeated or has no option, if every
+option is marked, or if its stars and its answer lines don't all agree. So is one that has another number
+marked than its wording asks for in round brackets that hold just "Choose" or "Select" and a number, whatever
+their capitals and with or without a full stop. The number is in figures, or is a word up to "twenty".
+
+**The bank's table** shows every question's right options. Hide that column if it would spoil a paper.
 
 **Weak spots** are the questions that you missed at your latest attempt, or got right in a hurry, unless
 your attempt before that was right too. A hurried right answer comes back with the rushed ones, even
