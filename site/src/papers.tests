@@ -1,6 +1,7 @@
 import json
-import test_tabs { css, role }
-import ./rules/fixtures { bank_of, paper_of, question_on, sat }
+import test_tabs { css, open_tab, role }
+import ./rules/fixtures { bank_of, paper_of, question_on, sat, set_of }
+import ./rules/option_set { OptionSet }
 import ./rules/question { Question }
 import ./screens/steps { return_with, start_paper, table_rows }
 
@@ -37,7 +38,7 @@ test "a saved paper that can't be read is reported, and the next isn't saved ove
 
 test "once a question's answer is corrected, the old one no longer counts as knowing it" {
   var bank = bank_of([("Law", 100, 2)])
-  bank.add(Question { ..question_on("Law", "Law 1"), answer: 1 })
+  bank.add(Question { ..question_on("Law", "Law 1"), answer: set_of("B") })
   tab = return_with(bank, [answered(1, 0, 20)])
   tab.type(role(:field, "Questions"), "2")
   expect table_rows(tab, ".topic-counts") == ["Law|100%|2|1|0%"]
@@ -61,7 +62,7 @@ test "she knows a question just if she chose what the bank now calls right" {
       if options[right] == question.options[chosen].upper_ascii() { "100%" } else { "0%" }
     )
     bank.set_share(question.topic, 1)
-    bank.add(Question { ..question, options, answer: right })
+    bank.add(Question { ..question, options, answer: OptionSet.only(right) })
   }
 
   tab = return_with(bank, [sat(Paper { questions: asked, limit: 600_000 }, steps, 540)])
@@ -95,4 +96,28 @@ test "whatever is saved, she can start over, and then nothing is left" {
   tab.reload()
   expect tab.stored_file("sittings/1") is none and tab.stored_file("sittings/odd") is none
   expect tab.count(css(".notice")) == 0 and not tab.is_visible("Start over")
+}
+
+test "a bank and papers that were saved when an answer was a number carry on as they were" {
+  set_time_limit(120s)
+  question = `{"id":"1","topic":"Web","prompt":"Port?","options":["80","443"],"answer":1,"explanation":"So."}`
+  bank = `{"shares":{"Web":100.00},"questions":{"1":QUESTION}}`
+  sitting = `{"number":NUMBER,"paper":{"questions":[QUESTION],"limit":60000,"checkpoints":[]},`
+    + `"started":"1970-01-01T00:00:00Z","log":[{"at":0,"position":0,"act":"open"},`
+    + `{"at":5000,"position":0,"act":{"choose":0}},{"at":9000,"position":0,"act":{"choose":1}}]}`
+  tab = open_tab("/")
+  tab.store(:unsent, "bank", bank.replace("QUESTION", question))
+
+  // The second was left under way.
+  for i, number in [`1,"ended":20000`, "2"] {
+    tab.store_file(
+      "sittings/{i + 1}",
+      sitting.replace("QUESTION", question).replace("NUMBER", number).bytes,
+    )
+  }
+
+  tab.visit("/#progress")
+  expect tab.texts(css(".result strong, .topics .figure")) == ["1 of 1", "1 of 1", "100%"]
+  tab.click("Paper 1")
+  expect tab.texts(css(".changes .badge, .changes small")) == ["+1", "80 → 443"]
 }

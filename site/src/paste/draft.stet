@@ -1,4 +1,5 @@
 // A question as it was pasted, and what can be wrong with one.
+import ../rules/option_set { OptionSet }
 import ../rules/question { Question, id_for, max_options, option_for }
 import ./lines { classify }
 
@@ -44,7 +45,7 @@ pub fn Draft.question(self) -> Question {
     topic: @topic,
     prompt,
     options: @options,
-    answer,
+    answer: OptionSet.only(answer),
     explanation: @explanation.trim(),
   }
 }

@@ -6,7 +6,7 @@ fn summary(text: Str) -> List<Text> {
   found = read_plain_text(text)
   expect found.problems == []
   found.questions.map(
-    it => "{Bank().topic_for(it)}|{it.prompt}|{it.options.join(",")}|{letter(it.answer)}"
+    it => "{Bank().topic_for(it)}|{it.prompt}|{it.options.join(",")}|{it.answer.list().map(letter).join("")}"
   )
 }
 
@@ -174,8 +174,9 @@ test "an answer names the same option by its text as by its letter" (drawn: Set<
   for right, option in options {
     name = letter(right)
     for given in [option, name, "({name})", "{name}.", "({name}).", "{name}) {option}"] {
-      expect read_plain_text("Which?\n{lines}\nAnswer: {given}").questions.map(it => it.answer)
-        == [right]
+      expect read_plain_text("Which?\n{lines}\nAnswer: {given}").questions
+          .map(it => it.answer.list())
+        == [[right]]
     }
   }
 }

@@ -1,3 +1,4 @@
+import ../rules/fixtures { set_of }
 import ../rules/question { id_for }
 import ./plain_text { read_plain_text }
 import ./shares { read_outline }
@@ -8,7 +9,13 @@ fn bank_with(prompts: [Str]) -> Bank {
   options: List<Text> = ["80", "443"]
   var bank = Bank()
   for prompt in prompts {
-    bank.add(Question { id: id_for(prompt, options), topic: "Web", prompt, options, answer: 0 })
+    bank.add(Question {
+      id: id_for(prompt, options),
+      topic: "Web",
+      prompt,
+      options,
+      answer: set_of("A"),
+    })
   }
 
   bank
@@ -17,7 +24,7 @@ fn bank_with(prompts: [Str]) -> Bank {
 test "a question that was banked with its number isn't added again" {
   var bank = bank_with(["Question 1\nWhich port?"])
   read_plain_text("# Web\nQuestion 1\nWhich port?\nA) 80\n*B) 443").add_to(edit bank)
-  expect bank.questions.map((_, it) => (it.prompt, it.answer)) == [("Which port?", 1)]
+  expect bank.questions.map((_, it) => (it.prompt, it.answer)) == [("Which port?", set_of("B"))]
 }
 
 test "pasting a bank's questions again keeps their ids, and so her attempts at them" (
@@ -34,7 +41,7 @@ test "pasting a bank's questions again keeps their ids, and so her attempts at t
   var bank = bank_with(prompts.map(it => it[..]))
   ids = bank.questions.keys()
   read_plain_text(text).add_to(edit bank)
-  expect bank.questions.keys() == ids and bank.questions.all((_, it) => it.answer == 1)
+  expect bank.questions.keys() == ids and bank.questions.all((_, it) => it.answer == set_of("B"))
 }
 
 table Space   | written: Str {
@@ -70,13 +77,13 @@ test "every paste reads the same with any kind of space" (spaces: Spaces) {
   banked = respaced("7. Which port?", spaces)
   var bank = bank_with([banked])
   read_plain_text("{banked}\nA) 80\n*B) 443").add_to(edit bank)
-  expect bank.questions.map((_, it) => it.answer) == [1]
+  expect bank.questions.map((_, it) => it.answer) == [set_of("B")]
 }
 
 test "correcting a question's answer leaves it in its topic" {
   var bank = bank_with(["Which port?"])
   read_plain_text("Which port?\nA) 80\n*B) 443").add_to(edit bank)
-  expect bank.questions.map((_, it) => (it.topic, it.answer)) == [("Web", 1)]
+  expect bank.questions.map((_, it) => (it.topic, it.answer)) == [("Web", set_of("B"))]
 }
 
 type Subject = web | law | general

@@ -1,8 +1,9 @@
 test "rows are read by their columns' names, and a bad one is reported by its line" {
   text = "Answer|Question|Topic|A|Option B|C\nb|\"One,\nor not?\"|Law|x|y|\n|||||\nD|Two?|Law|x|y|z"
   found = read_spreadsheet(text.replace("|", each("\t", ",", ";"))) else panic("it's a table")
-  expect found.questions.map(it => "{it.topic} {it.prompt} {it.options.join("/")} {it.answer}")
-    == ["Law One,\nor not? x/y 1"]
+  expect found.questions.map(
+    it => "{it.topic} {it.prompt} {it.options.join("/")} {it.answer.list().map(at => "{at}").join("+")}"
+  ) == ["Law One,\nor not? x/y 1"]
   expect found.problems.map(it => (Int(it.line), it.fault)) == [(5, :unknown_answer)]
 }
 
@@ -104,7 +105,7 @@ test "any cell between tabs reads back, and so do the rows around it" (
 test "lone quotes in two rows don't make one question of them" {
   text = "Question\tA\tB\tAnswer\nFor a string?\t\"\t'\tA\nFor a character?\t\"\t'\tB"
   found = read_spreadsheet(text) else panic("it's a table")
-  expect found.questions.map(it => (it.prompt, it.options[it.answer]))
+  expect found.questions.map(it => (it.prompt, it.texts_of(it.answer).join("+")))
     == [("For a string?", `"`), ("For a character?", "'")]
 }
 
@@ -169,7 +170,7 @@ test "each table's row is read just as it's headed, or is reported" (tables: Lis
 
   found = read_spreadsheet(files.join("\n\n")) else Reading {}
   expect found.questions.map(it => it.options) == expected
-  expect found.questions.all(it => it.prompt == "Which?" and it.answer == 1)
+  expect found.questions.all(it => it.prompt == "Which?" and it.answer.list() == [1])
   expect found.problems.size == tables.size - expected.size
 }
 

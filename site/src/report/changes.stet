@@ -1,5 +1,7 @@
 // Which changed answers gained or lost marks.
+import locale
 import ../rules/marking { Outcome }
+import ../rules/option_set { OptionSet }
 import ../rules/question { Question }
 import ../rules/timer { Millis }
 import ../wording { clock }
@@ -38,6 +40,6 @@ pub view Changes(outcomes: [Outcome], on.show: Millis) {
   </section>
 }
 
-fn text_of(question: Question, option: Int?) -> Text {
-  question.options[option else return "(blank)"]
+fn text_of(question: Question, answer: OptionSet?) -> Text {
+  locale.list(question.texts_of(answer else return "(blank)"))
 }

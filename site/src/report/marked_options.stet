@@ -1,16 +1,17 @@
+import ../rules/option_set { OptionSet }
 import ../rules/question { Question, letter }
 
-// A question's options, showing the right one and the one that she chose.
-pub view MarkedOptions(question: Question, choice: Int?) {
+// A question's options, showing the right ones and those that she chose.
+pub view MarkedOptions(question: Question, chosen: OptionSet) {
   <ul class="options">
     for option, text in question.options key option {
-      is_right = option == question.answer
-      <li class="option" class.chosen={choice == option} class.correct={is_right}>
+      is_right = question.answer.has(option)
+      <li class="option" class.chosen={chosen.has(option)} class.correct={is_right}>
         <span class="bubble">{letter(option)}</span>
         <span>{text}</span>
-        if choice == option or is_right {
+        if chosen.has(option) or is_right {
           <small>
-            if choice != option {
+            if not chosen.has(option) {
               "Right answer"
             } else if is_right {
               "Yours, right"

@@ -1,6 +1,7 @@
 // Every question of a paper with its answer, and the reason for its verdict.
 import widgets/tabs
 import ../rules/marking { Outcome, Verdict, fair_time, tally }
+import ../rules/option_set { OptionSet }
 import ../wording { clock, countdown }
 import ./marked_options { MarkedOptions }
 
@@ -42,7 +43,7 @@ view Entry(outcome: Outcome, starts_open: Bool) {
       <span class="verdict">{outcome.verdict().label}</span>
     </summary>
     <div class="body">
-      <MarkedOptions question={outcome.question} choice={outcome.choice()}/>
+      <MarkedOptions question={outcome.question} chosen={outcome.choice() else OptionSet()}/>
       <div class="stack">
         if not outcome.question.explanation.is_empty() { <p>{outcome.question.explanation}</p> }
         <p class="muted account">"{outcome.question.topic}. {account_of(outcome)}"</p>

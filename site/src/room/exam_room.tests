@@ -1,6 +1,6 @@
 import json
 import test_tabs { BrowserTab, css, open_tab, wait }
-import ../rules/fixtures { bank_of, question_on }
+import ../rules/fixtures { bank_of, question_on, set_of }
 import ../rules/question { Question }
 import ../rules/timer { Timer, advance }
 import ../screens/steps {
@@ -182,7 +182,8 @@ test "three tabs that tick and reach the bell together lose no answer and no tim
   wait(1s)
   expect tabs.map(tab => time_left(tab)) == ["", "", ""]
   saved = saved_sitting(tabs[0], 1)
-  expect saved.ended == 120_000 and saved.sheet().map(it => it.choice) == [0, 1, 2, none]
+  expect saved.ended == 120_000
+    and saved.sheet().map(it => it.choice) == [set_of("A"), set_of("B"), set_of("C"), none]
 }
 
 test "time with the page closed doesn't go to the question that was open" {

@@ -2,6 +2,7 @@
 import icons { Icon }
 import widgets/shortcuts { KeyCaps }
 import ../papers { record }
+import ../rules/option_set { OptionSet }
 import ../rules/paper { Paper }
 import ../rules/question { letter }
 import ../rules/sitting { Standing }
@@ -26,8 +27,8 @@ pub view QuestionCard(paper: Paper, position: Int, standing: Standing, on.finish
       for option, text in @shown.options key option {
         <button
           class="plain option"
-          class.chosen={standing.choice == option}
-          aria-pressed={standing.choice == option}
+          class.chosen={standing.choice == OptionSet.only(option)}
+          aria-pressed={standing.choice == OptionSet.only(option)}
           on.click={record(position, :choose(option))}
         >
           <span class="bubble">{letter(option)}</span>

@@ -16,7 +16,7 @@ pub type Bank {
   // Each question is kept under its own id, so none is here twice.
   claim every id, question in @questions { question.id == id }
 
-pub Bank is Json
+pub Bank is Json { is_saved = true }
 
 pub fn Bank.new() -> Bank { Bank {} }
 

@@ -1,9 +1,10 @@
-import ./fixtures { bank_of, question_on }
+import ./fixtures { bank_of, question_on, set_of }
 
 test "a question that's added again replaces the first" {
   var bank = bank_of([("Law", 100, 2)])
-  bank.add(Question { ..question_on("Tax", "Law 1"), answer: 2 })
-  expect bank.questions.map((_, it) => (it.topic, it.answer)) == [("Tax", 2), ("Law", 0)]
+  bank.add(Question { ..question_on("Tax", "Law 1"), answer: set_of("C") })
+  expect bank.questions.map((_, it) => (it.topic, it.answer))
+    == [("Tax", set_of("C")), ("Law", set_of("A"))]
 }
 
 test "a topic is the same whatever its capitals" {

@@ -1,12 +1,13 @@
 // Tells the answers that she decided on from slips of the finger.
+import ./option_set { OptionSet }
 import ./sitting { Event, Sitting, last_answer }
 import ./timer { Millis }
 
 // An answer that's replaced sooner than this was a slip of the finger, and not a decision.
 const slip = 2000
 
-// An `option` of none means that she cleared her answer.
-pub data Decision { at: Millis, option: Int? }
+// An `answer` of none means that she cleared her answer.
+pub data Decision { at: Millis, answer: OptionSet? }
 
 // When a question's answer last changed. Choosing the same one again changes nothing.
 spec fn changed_at(log: [Event], position: Int) -> Millis {
@@ -24,12 +25,12 @@ spec fn replaces_decision(log: [Event], position: Int) -> Bool {
     and last.at - changed_at(before, position) >= 2000
 }
 
-// Whether she ever replaced this option after it had stood for two seconds.
-pub spec fn gave_up(log: [Event], position: Int, option: Int) -> Bool {
+// Whether she ever replaced this answer after it had stood for two seconds.
+pub spec fn gave_up(log: [Event], position: Int, answer: OptionSet) -> Bool {
   if log.is_empty() { return false }
   before = log[..log.size - 1]
-  gave_up(before, position, option)
-    or (replaces_decision(log, position) and last_answer(before, position) == option)
+  gave_up(before, position, answer)
+    or (replaces_decision(log, position) and last_answer(before, position) == answer)
 }
 
 // The decisions that she has since replaced.
@@ -46,10 +47,10 @@ spec fn replaced(log: [Event], position: Int) -> [Decision] {
 
 // Going back to an answer after a slip is no new decision.
 spec fn with_last_answer(earlier: [Decision], log: [Event], position: Int) -> [Decision] {
-  option = last_answer(log, position)
-  previous: Int? = if earlier.last() is some(made) { made.option } else { none }
-  if option == previous { return earlier }
-  earlier + [Decision { at: changed_at(log, position), option }]
+  answer = last_answer(log, position)
+  previous: OptionSet? = if earlier.last() is some(made) { made.answer } else { none }
+  if answer == previous { return earlier }
+  earlier + [Decision { at: changed_at(log, position), answer }]
 }
 
 pub spec fn decided(log: [Event], position: Int) -> [Decision] {
@@ -61,11 +62,11 @@ pub fn decisions_on(sitting: Sitting, position: Int) -> List<Decision> {
   claim final_choice(result) == last_answer(sitting.log, position)
 
   // She decided on just the answer that she ended with, and those that stood for two seconds.
-  claim every option: Int {
-    result.any(made => made.option == option)
-      == (last_answer(sitting.log, position) == option or gave_up(sitting.log, position, option))
+  claim every answer: OptionSet {
+    result.any(made => made.answer == answer)
+      == (last_answer(sitting.log, position) == answer or gave_up(sitting.log, position, answer))
   } by {
-    replaced_just_if_given_up(sitting.log, position, option)
+    replaced_just_if_given_up(sitting.log, position, answer)
   }
 
   var decisions = List<Decision>()
@@ -77,27 +78,27 @@ pub fn decisions_on(sitting: Sitting, position: Int) -> List<Decision> {
     }
 
     if event.position != position { continue }
-    option: Int? = match event.act {
-      :choose(chosen) => chosen
+    answer: OptionSet? = match event.act {
+      :choose(chosen) => OptionSet.only(chosen)
       :clear => none
       :open | :flag | :unflag | :away => continue
     }
 
-    if option == final_choice(decisions) { continue }
+    if answer == final_choice(decisions) { continue }
     if decisions.last() is some(last) and event.at - last.at < slip { _ = decisions.pop() }
-    if option != final_choice(decisions) { decisions.push(Decision { at: event.at, option }) }
+    if answer != final_choice(decisions) { decisions.push(Decision { at: event.at, answer }) }
   }
 
   decisions
 }
 
-proof fn replaced_just_if_given_up(log: [Event], position: Int, option: Int) {
-  claim gave_up(log, position, option)
-    == any made in replaced(log, position) { made.option == option }
+proof fn replaced_just_if_given_up(log: [Event], position: Int, answer: OptionSet) {
+  claim gave_up(log, position, answer)
+    == any made in replaced(log, position) { made.answer == answer }
 
   if log.size > 0 {
-    replaced_just_if_given_up(log[..log.size - 1], position, option)
+    replaced_just_if_given_up(log[..log.size - 1], position, answer)
   }
 }
 
-pub fn final_choice(decisions: [Decision]) -> Int? { (try decisions.last()).option }
+pub fn final_choice(decisions: [Decision]) -> OptionSet? { (try decisions.last()).answer }

@@ -1,12 +1,18 @@
 // Small values for the tests to share.
 import ./bank { Bank, Share }
+import ./option_set { OptionSet }
 import ./paper { Paper }
 import ./question { Question }
 import ./sitting { Act, Sitting }
 
+// The options that have these letters, as in "AC".
+pub fn set_of(letters: Str) -> OptionSet {
+  OptionSet.of(letters.bytes.map(byte => Int(byte - 'A'))) else panic("each letter is there once")
+}
+
 // Its right answer is A, and its id is its prompt.
 pub fn question_on(topic: Str, prompt: Str) -> Question {
-  Question { id: prompt, topic, prompt, options: ["yes", "no", "maybe"], answer: 0 }
+  Question { id: prompt, topic, prompt, options: ["yes", "no", "maybe"], answer: set_of("A") }
 }
 
 // Each topic comes with its share and its number of questions, which are named "Law 1" and so on.

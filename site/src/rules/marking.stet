@@ -1,7 +1,8 @@
 // Marks a sitting, and says why each lost mark was lost.
 import ./bank { Bank }
 import ./decisions { Decision, decided, decisions_on, final_choice, gave_up }
-import ./question { Question }
+import ./option_set { OptionSet }
+import ./question { Question, has_right_options_of, is_answer_of }
 import ./sitting { Event, Sitting, away_until, last_answer, time_on, time_open, visits_add_up }
 import ./timer { Millis }
 
@@ -60,7 +61,7 @@ pub fn mark(sitting: Sitting) -> List<Outcome> {
   // Unless another verdict comes first, just those blanks and what she hurried over are rushed.
   claim every outcome in result {
     if outcome.is_reached
-        and every made in outcome.decisions { made.option != outcome.question.answer } {
+        and every made in outcome.decisions { made.answer != outcome.question.answer } {
       (outcome.verdict() == :rushed)
         == (outcome.spent < fair_time(outcome.question)
           or (outcome.choice() is none and outcome.spent < share and time_left < share))
@@ -103,19 +104,17 @@ pub fn Outcome.corrected_by(self, bank: Bank) -> Outcome {
   claim result
     == Outcome { ..self, question: Question { ..@question, answer: result.question.answer } }
   claim if bank.questions.get(@question.id) is some(banked) {
-    if @question.options.has(banked.options[banked.answer]) {
-      @question.options[result.question.answer] == banked.options[banked.answer]
+    if has_right_options_of(@question, banked) {
+      is_answer_of(banked, @question, result.question.answer)
     }
   } else {
     result == self
   }
 
   banked = bank.questions.get(@question.id) else return self
-  right = banked.options[banked.answer]
-  if right == @question.options[@question.answer] { return self }
 
   // Two copies can differ in their options only if the saved data was edited.
-  answer = @question.position_of(right) else return self
+  answer = @question.answer_from(banked) else return self
   Outcome { ..self, question: Question { ..@question, answer } }
 }
 
@@ -129,7 +128,7 @@ pub fn fair_time(question: Question) -> Millis {
   5000 + characters * 50
 }
 
-pub fn Outcome.choice(self) -> Int? { final_choice(@decisions) }
+pub fn Outcome.choice(self) -> OptionSet? { final_choice(@decisions) }
 
 pub fn Outcome.is_hurried(self) -> Bool { @spent < fair_time(@question) }
 
@@ -139,16 +138,16 @@ pub fn Outcome.verdict(self) -> Verdict {
 
   // She's never told that she didn't know an answer that she had chosen, or had no time to read.
   claim if result == :unknown {
-    @spent >= fair_time(@question) and every made in @decisions { made.option != @question.answer }
+    @spent >= fair_time(@question) and every made in @decisions { made.answer != @question.answer }
   }
 
   claim if result == :second_guessed {
-    any made in @decisions { made.option == @question.answer }
+    any made in @decisions { made.answer == @question.answer }
   }
 
   if not @is_reached { return :unreached }
   if @choice() == @question.answer { return :right }
-  if @decisions.any(made => made.option == @question.answer) { return :second_guessed }
+  if @decisions.any(made => made.answer == @question.answer) { return :second_guessed }
   if @is_hurried() or (@is_cut_off and @choice() is none) { :rushed } else { :unknown }
 }
 
@@ -157,15 +156,15 @@ pub fn tally(outcomes: [Outcome], verdict: Verdict) -> Int {
 }
 
 // `marks` is 1 if the change gained a mark, -1 if it lost one, and otherwise 0.
-pub data Change { position: Int, at: Millis, from: Int?, to: Int?, marks: Int }
+pub data Change { position: Int, at: Millis, from: OptionSet?, to: OptionSet?, marks: Int }
 
 pub fn Outcome.changes(self) -> List<Change> {
   // Each decision after the first is a change from the one before it.
   claim result.size == max(@decisions.size - 1, 0)
   claim every i, change in result {
     change.position == @position
-      and change.from == @decisions[i].option
-      and change.to == @decisions[i + 1].option
+      and change.from == @decisions[i].answer
+      and change.to == @decisions[i + 1].answer
       and change.at == @decisions[i + 1].at
   }
 
@@ -175,12 +174,12 @@ pub fn Outcome.changes(self) -> List<Change> {
 
   // The changes account for all the difference between her first answer and her last.
   claim if @decisions.first() is some(first) {
-    result.sum(change => change.marks) == @worth(@choice()) - @worth(first.option)
+    result.sum(change => change.marks) == @worth(@choice()) - @worth(first.answer)
   }
 
   var changes = List<Change>()
   for i in 1..@decisions.size {
-    (from, to) = (@decisions[i - 1].option, @decisions[i].option)
+    (from, to) = (@decisions[i - 1].answer, @decisions[i].answer)
     marks = @worth(to) - @worth(from)
     changes.push(Change { position: @position, at: @decisions[i].at, from, to, marks })
   }
@@ -188,4 +187,4 @@ pub fn Outcome.changes(self) -> List<Change> {
   changes
 }
 
-fn Outcome.worth(self, option: Int?) -> Int { Int(option == @question.answer) }
+fn Outcome.worth(self, answer: OptionSet?) -> Int { Int(answer == @question.answer) }

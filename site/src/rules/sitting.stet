@@ -1,6 +1,7 @@
 // One attempt at a paper. All that's kept is a log of what she did and when, from which the
 // answers, the marks and the replay are worked out.
 import json { Json }
+import ./option_set { OptionSet }
 import ./paper { Paper }
 import ./timer { Absence, Millis, max_gap }
 
@@ -23,7 +24,7 @@ pub type Sitting {
   claim every i in 1..@log.size { @log[i - 1].at <= @log[i].at }
   claim if @ended is some(end) { @log[@log.size - 1].at <= end <= @paper.limit }
 
-pub Sitting is Json
+pub Sitting is Json { is_saved = true }
 
 pub fn Sitting.new(number: Int, paper: Paper, started: Moment) -> Sitting {
   claim result.number == number and result.paper == paper and result.started == started
@@ -123,9 +124,9 @@ pub fn Sitting.length(self) -> Millis {
 pub fn Sitting.ran_out(self) -> Bool { @ended == @paper.limit }
 
 // The answer that she last chose for a question, unless she has cleared it since.
-pub spec fn last_answer(log: [Event], position: Int) -> Int? {
+pub spec fn last_answer(log: [Event], position: Int) -> OptionSet? {
   last = log.last() else return none
-  if last.position == position and last.act is :choose(option) { return option }
+  if last.position == position and last.act is :choose(option) { return OptionSet.only(option) }
   if last.position == position and last.act is :clear { return none }
   last_answer(log[..log.size - 1], position)
 }
@@ -139,7 +140,7 @@ pub spec fn time_open(log: [Event], position: Int, until: Millis) -> Int {
 }
 
 // Where one question stands.
-pub data Standing { is_opened: Bool = false, choice: Int? = none, is_flagged: Bool = false }
+pub data Standing { is_opened: Bool = false, choice: OptionSet? = none, is_flagged: Bool = false }
 
 pub fn Standing.flag_toggle(self) -> Act {
   if @is_flagged { :unflag } else { :flag }
@@ -159,7 +160,7 @@ pub fn Sitting.sheet_at(self, moment: Millis) -> List<Standing> {
     standing.is_opened = true
     match event.act {
       :open | :away => {}
-      :choose(option) => standing.choice = option
+      :choose(option) => standing.choice = OptionSet.only(option)
       :clear => standing.choice = none
       :flag => standing.is_flagged = true
       :unflag => standing.is_flagged = false

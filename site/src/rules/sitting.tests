@@ -1,4 +1,4 @@
-import ./fixtures { paper_of, sat }
+import ./fixtures { paper_of, sat, set_of }
 import ./marking { mark }
 import ./timer { Timer, advance }
 
@@ -7,10 +7,13 @@ test "the sheet follows answers, changes and flags" {
     (5, 0, :choose(1)), (6, 0, :flag), (10, 1, :choose(2)), (20, 1, :clear), (30, 0, :unflag),
   ]
   sitting = sat(paper_of(3), steps, 40)
-  expect sitting.sheet_at(10_000).map(it => it.choice) == [1, 2, none]
+  expect sitting.sheet_at(10_000).map(it => it.choice) == [set_of("B"), set_of("C"), none]
   expect sitting.sheet_at(10_000)[0].is_flagged
-  expect sitting.sheet()
-    == [Standing { is_opened: true, choice: 1 }, Standing { is_opened: true }, Standing {}]
+  expect sitting.sheet() == [
+    Standing { is_opened: true, choice: set_of("B") },
+    Standing { is_opened: true },
+    Standing {},
+  ]
 }
 
 test "a return to a question is another visit" {
@@ -21,7 +24,7 @@ test "a return to a question is another visit" {
 
 test "an answer at the limit is too late, and the paper ends there" {
   sitting = sat(paper_of(2), [(119, 0, :choose(0)), (120, 1, :choose(0))], 500)
-  expect sitting.sheet().map(it => it.choice) == [0, none]
+  expect sitting.sheet().map(it => it.choice) == [set_of("A"), none]
   expect sitting.ran_out() and sitting.length() == 120_000
 }
 
@@ -31,7 +34,7 @@ test "a question or an option that isn't on the paper is ignored" {
 
 test "a clock that goes back loses no answer, and ends no paper before its last one" {
   sitting = sat(paper_of(2), [(30, 0, :choose(1)), (10, 1, :choose(2))], 5)
-  expect sitting.sheet().map(it => it.choice) == [1, 2]
+  expect sitting.sheet().map(it => it.choice) == [set_of("B"), set_of("C")]
   expect sitting.ended == 30_000 and not sitting.ran_out()
 }
 
@@ -51,7 +54,7 @@ test "the replay shows each moment as it was, whatever came later" (moves: List<
     model[position].is_opened = true
     match deed {
       :look => {}
-      :choose_a | :choose_b => model[position].choice = Int(deed == :choose_b)
+      :choose_a | :choose_b => model[position].choice = OptionSet.only(Int(deed == :choose_b))
       :erase => model[position].choice = none
       :flag | :unflag => model[position].is_flagged = deed == :flag
     }

@@ -124,7 +124,7 @@ test "however a question is repeated, the page says just what the bank will get"
     bank = json.decode<Bank>(tab.stored(:unsent, "bank") else panic("the bank is saved"))
     added = bank.questions.values()[mix..].list()
     expect found == ["Found {added.size} question: {added[0].topic} 1"]
-    expect added[0].options[added[0].answer].lower_ascii() == pasted[2].1
+    expect added[0].texts_of(added[0].answer).map(it => it.lower_ascii()) == [pasted[2].1]
     expect warnings == Int(pasted.any(it => it.1 != pasted[2].1))
     expect not tab.has_text(css("body"), "that the bank already had")
   }

@@ -1,5 +1,6 @@
 // The box that questions are pasted into, which says what it has understood as she types.
 import icons { Icon }
+import locale
 import uploads
 import extra/code_view
 import widgets/toasts
@@ -132,7 +133,7 @@ view Preview(found: Reading) {
           <li>
             <q>{question.prompt}</q>
             " Its copies disagree, and the later is kept. Its answer is "
-            <q>{question.options[question.answer]}</q>"."
+            <q>{locale.list(question.texts_of(question.answer))}</q>"."
           </li>
         }
       </ul>
