@@ -57,3 +57,11 @@ pub fn skipping_steps(seconds: Int) -> List<(Int, Int, Act)> {
 pub fn skipped_until_bell() -> Sitting {
   sat(paper_of(10), skipping_steps(108) + [(590, 0, Act.open)], 600)
 }
+
+// Its right options are A and C, and less than 12.45 seconds on it is hurried.
+pub fn ports(number: Int) -> Question {
+  prompt = "Which ports are encrypted{number} (Choose two.)"
+  Question { id: prompt, topic: "Web", prompt, options: ["22", "25", "443", "80"], answer: set_of("AC") }
+}
+
+pub fn ports_paper() -> Paper { Paper { questions: List.filled_by(10, ports), limit: 600_000 } }

@@ -1,6 +1,6 @@
 // Marks a sitting, and says why each lost mark was lost.
 import ./bank { Bank }
-import ./decisions { Decision, decided, decisions_on, final_choice, gave_up }
+import ./decisions { Decision, decided, decisions_on, final_choice, gave_up, sets_decided }
 import ./option_set { OptionSet }
 import ./question { Question, has_right_options_of, is_answer_of }
 import ./sitting { Event, Sitting, away_until, last_answer, time_on, time_open, visits_add_up }
@@ -40,7 +40,14 @@ pub fn mark(sitting: Sitting) -> List<Outcome> {
 
   // The answer that's marked is the last one that she chose, however many slips came before it.
   claim every i, outcome in result { outcome.choice() == last_answer(sitting.log, i) }
-  claim every i, outcome in result { outcome.decisions == decided(sitting.log, i) }
+  claim every i, outcome in result {
+    outcome.decisions
+      == if outcome.question.answer.count() == 1 {
+        decided(sitting.log, i)
+      } else {
+        sets_decided(sitting.log, i)
+      }
+  }
 
   // A slip onto the right answer is never called second-guessing, and giving it up always is.
   claim every i, outcome in result {
@@ -119,13 +126,13 @@ pub fn Outcome.corrected_by(self, bank: Bank) -> Outcome {
 }
 
 // The least that a question deserves: time to read it at about 200 words a minute, and five seconds
-// to think.
+// to think about each option that it asks for.
 pub fn fair_time(question: Question) -> Millis {
   spec to_read = question.prompt.char_count() + question.options.sum(option => option.char_count())
-  claim (result - 5000) * 20 == to_read * 1000
+  claim (result - 5000 * question.answer.count()) * 20 == to_read * 1000
 
   characters = question.prompt.char_count() + question.options.sum(option => option.char_count())
-  5000 + characters * 50
+  5000 * question.asks_for() + characters * 50
 }
 
 pub fn Outcome.choice(self) -> OptionSet? { final_choice(@decisions) }

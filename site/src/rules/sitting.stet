@@ -5,8 +5,18 @@ import ./option_set { OptionSet }
 import ./paper { Paper }
 import ./timer { Absence, Millis, max_gap }
 
-// From an `away` until the next event, the page was running in no tab.
-pub type Act = open | choose(Int) | clear | flag | unflag | away
+// From an `away` until the next event, the page was running in no tab. On a question that has tick
+// boxes, each tick or untick is logged as the set that it leaves, or as a `clear` if it leaves
+// none.
+pub type Act =
+  | open
+  | choose(Int)
+  | clear
+  | flag
+  | unflag
+  | away
+  | full_set(OptionSet)
+  | part_set(OptionSet)
 
 // `at` counts from the start of the paper, and `position` is the question's place in it.
 pub data Event { at: Millis, position: Int, act: Act }
@@ -35,13 +45,26 @@ pub fn Sitting.new(number: Int, paper: Paper, started: Moment) -> Sitting {
 
 fn fits(paper: Paper, event: Event) -> Bool {
   claim result
-    == (0 <= event.position < paper.questions.size
-      and if event.act is :choose(option) {
-        0 <= option < paper.questions[event.position].options.size
+    == (paper.questions.get(event.position) is some(asked)
+      and (if event.act is :choose(option) {
+        0 <= option < asked.options.size and asked.answer.count() == 1
       })
+      and (if event.act is :full_set(ticks) | :part_set(ticks) {
+        ticks.is_within(asked.options.size)
+      })
+      and (if event.act is :full_set(ticks) {
+        ticks.count() == asked.answer.count() and ticks.count() >= 2
+      })
+      and (if event.act is :part_set(ticks) { 1 <= ticks.count() < asked.answer.count() }))
 
   question = paper.questions.get(event.position) else return false
-  if event.act is :choose(option) { 0 <= option < question.options.size } else { true }
+  (options, wanted) = (question.options.size, question.asks_for())
+  match event.act {
+    :choose(option) => wanted == 1 and 0 <= option < options
+    :full_set(ticks) => ticks.is_within(options) and wanted > 1 and ticks.count() == wanted
+    :part_set(ticks) => ticks.is_within(options) and 0 < ticks.count() < wanted
+    :open | :clear | :flag | :unflag | :away => true
+  }
 }
 
 // Does nothing once the paper is over, or if there's no such question or option.
@@ -59,6 +82,24 @@ pub fn Sitting.record(edit self, position: Int, act: Act, used: Millis) {
 
   event = Event { at: max(used, @latest().at), position, act }
   if @ended is none and used < @paper.limit and fits(@paper, event) { @log.push(event) }
+}
+
+// What a click on an option does, or its key. Returns false if a tick is refused because she has a
+// full set.
+pub fn Sitting.pick(edit self, position: Int, option: Int, used: Millis) -> Bool {
+  question = @paper.questions.get(position) else return true
+  if not 0 <= option < question.options.size { return true }
+  (ticks, wanted) = (@sheet()[position].ticks().toggled(option), question.asks_for())
+  act: Act = match ticks.count() {
+    _ if wanted == 1 => :choose(option)
+    0 => :clear
+    count if count < wanted => :part_set(ticks)
+    count if count == wanted => :full_set(ticks)
+    else => return false
+  }
+
+  @record(position, act, used)
+  true
 }
 
 // The page was running at the last event, so only what comes after that can be time away. That
@@ -123,11 +164,12 @@ pub fn Sitting.length(self) -> Millis {
 
 pub fn Sitting.ran_out(self) -> Bool { @ended == @paper.limit }
 
-// The answer that she last chose for a question, unless she has cleared it since.
+// The answer that she last chose for a question, unless she has cleared or broken it since.
 pub spec fn last_answer(log: [Event], position: Int) -> OptionSet? {
   last = log.last() else return none
   if last.position == position and last.act is :choose(option) { return OptionSet.only(option) }
-  if last.position == position and last.act is :clear { return none }
+  if last.position == position and last.act is :full_set(ticks) { return ticks }
+  if last.position == position and last.act is :clear | :part_set(_) { return none }
   last_answer(log[..log.size - 1], position)
 }
 
@@ -139,8 +181,15 @@ pub spec fn time_open(log: [Event], position: Int, until: Millis) -> Int {
     + if last.position == position and last.act is not :away { until - last.at } else { 0 }
 }
 
-// Where one question stands.
-pub data Standing { is_opened: Bool = false, choice: OptionSet? = none, is_flagged: Bool = false }
+// Where one question stands. Ticks that are too few to be her `choice` are a `part` answer.
+pub data Standing {
+  is_opened: Bool = false,
+  choice: OptionSet? = none,
+  part: OptionSet? = none,
+  is_flagged: Bool = false,
+}
+
+pub fn Standing.ticks(self) -> OptionSet { @choice else @part else OptionSet() }
 
 pub fn Standing.flag_toggle(self) -> Act {
   if @is_flagged { :unflag } else { :flag }
@@ -160,8 +209,10 @@ pub fn Sitting.sheet_at(self, moment: Millis) -> List<Standing> {
     standing.is_opened = true
     match event.act {
       :open | :away => {}
-      :choose(option) => standing.choice = OptionSet.only(option)
-      :clear => standing.choice = none
+      :choose(option) => (standing.choice, standing.part) = (OptionSet.only(option), none)
+      :full_set(ticks) => (standing.choice, standing.part) = (ticks, none)
+      :part_set(ticks) => (standing.choice, standing.part) = (none, ticks)
+      :clear => (standing.choice, standing.part) = (none, none)
       :flag => standing.is_flagged = true
       :unflag => standing.is_flagged = false
     }
@@ -256,8 +307,8 @@ pub fn Sitting.visits(self) -> List<Visit> {
     }
 
     match event.act {
-      :choose(_) => _ = answered.add(event.position)
-      :clear => _ = answered.swap_remove(event.position)
+      :choose(_) | :full_set(_) => _ = answered.add(event.position)
+      :clear | :part_set(_) => _ = answered.swap_remove(event.position)
       :open | :flag | :unflag | :away => {}
     }
   }

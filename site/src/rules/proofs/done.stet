@@ -16,7 +16,7 @@ spec fn are_visits(visits: [Visit], length: Int, until: Millis) -> Bool {
 
 proof fn an_answer_was_chosen(log: [Event], position: Int) {
   claim last_answer(log, position) is none
-    or any event in log { event.position == position and event.act is :choose(_) }
+    or any event in log { event.position == position and event.act is :choose(_) | :full_set(_) }
 
   if log.size > 0 { an_answer_was_chosen(log[..log.size - 1], position) }
 }
@@ -28,7 +28,7 @@ proof fn visits_follow_log(log: [Event], length: Int, until: Millis) {
   claim are_visits(visits, length, until)
   claim every visit in visits {
     not visit.has_answer
-      or any event in log { event.position == visit.position and event.act is :choose(_) }
+      or any event in log { event.position == visit.position and event.act is :choose(_) | :full_set(_) }
   }
 
   last = log[log.size - 1]
