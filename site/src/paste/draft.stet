@@ -2,21 +2,26 @@
 import ../rules/option_set { OptionSet }
 import ../rules/question { Question, id_for, max_options, option_for }
 import ./lines { classify }
+import ./several { asks_for_another_number, several_letters }
 
 pub table Fault   | advice: Str {
   no_prompt       | "These options have no question above them."
   too_few_options | "This needs at least two options, such as A) and B). If it's the start of a longer question, give it a number."
   bad_options     | "The options should run A, B, C and so on, up to H, and none can be empty."
   no_answer       | "No answer is marked. Put a * before the right option, or add a line such as Answer: B."
-  unknown_answer  | "The answer should be just one of this question's options."
-  several_answers | "More than one answer is marked, and a question can have only one."
+  unknown_answer  | "The answer should be one of this question's options, or the letters of several, such as A, C."
+  no_such_option  | "One of the answer's letters has no option."
+  repeated_letter | "One of the answer's letters is repeated."
+  answers_differ  | "Its answer is given more than once, by stars or answer lines that disagree."
+  all_marked      | "Every option is marked, and at least one has to be wrong."
+  wrong_number    | "Its wording says how many options to choose, and a different number is marked."
   extra_cells     | "This row has more cells than there are headings. Put quotes around a cell that has a comma or a semicolon in it."
   broken_table    | "The table can't be read from here on. Look for a quote that isn't closed."
 }
 
 pub data Problem { key line: Size, excerpt: Text, fault: Fault }
 
-// `answers` has each answer that was given for it, as a letter or as an option's text.
+// `answers` has each answer that was written out for it, as letters or as an option's text.
 pub data Draft {
   line: Size,
   topic: Text,
@@ -25,6 +30,7 @@ pub data Draft {
   options: List<Text> = [],
   is_out_of_order: Bool = false,
   has_extra_cells: Bool = false,
+  starred: List<Int> = [],
   answers: List<Text> = [],
   explanation: Text = "",
 }
@@ -36,18 +42,34 @@ pub fn Draft.question(self) -> Question {
   if @options.size < 2 { fail Fault.too_few_options }
   if prompt.is_empty() { fail Fault.no_prompt }
 
-  marked = @answers.map(given => @option_named(given) else fail Fault.unknown_answer)
+  var marked = @answers.map(given => @options_named(given))
+  if not @starred.is_empty() { marked.push(@options_at(@starred)) }
   answer = marked.first() else fail Fault.no_answer
-  if marked.any(other => other != answer) { fail Fault.several_answers }
+  if marked.any(other => other != answer) { fail Fault.answers_differ }
+  if answer.count() == @options.size { fail Fault.all_marked }
+  if asks_for_another_number(prompt, answer.count()) { fail Fault.wrong_number }
 
   Question {
     id: id_for(prompt, @options),
     topic: @topic,
     prompt,
     options: @options,
-    answer: OptionSet.only(answer),
+    answer,
     explanation: @explanation.trim(),
   }
+}
+
+pub fn Draft.has_answer(self) -> Bool { not @starred.is_empty() or not @answers.is_empty() }
+
+// An option's text may look like several letters, so one option is tried first.
+fn Draft.options_named(self, given: Str) -> OptionSet {
+  if @option_named(given) is some(position) { return OptionSet.only(position) }
+  @options_at(several_letters(given) else fail Fault.unknown_answer)
+}
+
+fn Draft.options_at(self, positions: [Int]) -> OptionSet {
+  if positions.any(position => position >= @options.size) { fail Fault.no_such_option }
+  OptionSet.of(positions) else fail Fault.repeated_letter
 }
 
 // Reads "B", "Paris" or "B) Paris".

@@ -1,6 +1,5 @@
 // Reads questions as people write them in a document.
 import unicode
-import ../rules/question { letter }
 import ./draft { Draft }
 import ./lines { Line, begins_list, classify }
 import ./reading { Reading }
@@ -82,7 +81,7 @@ fn Reader.read_topic(edit self, name: Str, below: [Str]) {
   heads_nothing = next is :blank | :option(_, _, _) | :answer(_) | :explanation(_)
   is_label = not @follows_blank
     and @draft is some(open)
-    and (heads_nothing or open.topic.is_empty() or open.answers.is_empty())
+    and (heads_nothing or open.topic.is_empty() or not open.has_answer())
   if not is_label { return @begin_topic(name) }
   topic = @topic_named(name)
   @add(:nothing, (edit draft) => draft.topic = copy topic)
@@ -104,7 +103,7 @@ fn Reader.topic_named(edit self, name: Str) -> Text {
 fn Reader.read_option(edit self, position: Int, text: Str, is_starred: Bool) {
   @add(:option, (edit draft) => {
     if position != draft.options.size { draft.is_out_of_order = true }
-    if is_starred { draft.answers.push(letter(position)) }
+    if is_starred { draft.starred.push(position) }
     draft.options.push(text)
   })
 }

@@ -1,5 +1,5 @@
 import ../rules/bank { Bank }
-import ../rules/question { id_for }
+import ../rules/question { id_for, letter }
 import ./draft { Fault }
 
 fn summary(text: Str) -> List<Text> {
@@ -143,12 +143,16 @@ test "an explanation runs to the next blank line" {
 
 test "a bad question is reported by its line, and the rest are kept" {
   text = "One?\nA) x\nB) y\n\nTwo?\n*A) x\nB) y\n\nA stray line\n\nThree?\n*A) x\n*B) y"
-  expect faults(text) == [(1, :no_answer), (9, :too_few_options), (11, :several_answers)]
+  expect faults(text) == [(1, :no_answer), (9, :too_few_options), (11, :all_marked)]
   expect read_plain_text(text).questions.size == 1
 }
 
-test "an answer that isn't exactly one option is never guessed at" {
-  answer = each("C", "A, B", "A and B", "AB", "A) y", "A. x, B. y", "")
+test "an answer that names every option is reported" {
+  expect faults("One?\nA) x\nB) y\nAnswer: {each("A, B", "A and B", "AB")}") == [(1, :all_marked)]
+}
+
+test "an answer that's neither an option nor several letters is never guessed at" {
+  answer = each("C", "A) y", "A. x, B. y", "")
   expect faults("One?\nA) x\nB) y\nAnswer: {answer}") == [(1, :unknown_answer)]
 }
 
