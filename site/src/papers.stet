@@ -58,6 +58,19 @@ pub fn record(position: Int, act: Act) {
   })
 }
 
+// Returns false if a tick is refused because she has a full set.
+pub fn pick(position: Int, option: Int) -> Bool {
+  open = @current else return true
+  timer = read_clock(open.started)
+  var is_allowed = true
+  @sittings.change("{open.number}", (edit it) => {
+    for absence in timer.absences { it.record_absence(absence) }
+    is_allowed = it.pick(position, option, timer.used)
+  })
+
+  is_allowed
+}
+
 pub fn hand_in() {
   open = @current else return
   timer = read_clock(open.started)

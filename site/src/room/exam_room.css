@@ -37,6 +37,7 @@ main {
 .sheet.long .bubble { --size: 1.7rem; }
 .legend .bubble { --size: 0.9rem; }
 .answered { border-color: var(--primary); background: var(--primary); color: var(--primary-foreground); }
+.part-answered { border-color: var(--primary-text); background: linear-gradient(to top, color-mix(in srgb, var(--primary-text) 40%, transparent) 50%, transparent 50%); }
 .skipped { border-style: dashed; background: var(--accent); }
 [aria-current] { box-shadow: 0 0 0 2px var(--card), 0 0 0 4px var(--foreground); }
 

@@ -28,9 +28,11 @@ fn commands(position: Int, standing: Standing) -> List<Command<(Int, Act)>> {
 action ask_to_hand_in(sheet: List<Standing>) {
   skip if running
 
-  blank = sheet.count(standing => standing.choice is none)
+  blank = sheet.count(standing => standing.ticks().count() == 0)
+  parts = sheet.count(standing => standing.part is not none)
   flagged = sheet.count(standing => standing.is_flagged)
-  detail = "You have {blank} unanswered and {flagged} flagged."
+  part_answered = if parts > 0 { ", {parts} part answered" } else { "" }
+  detail = "You have {blank} unanswered{part_answered} and {flagged} flagged."
   if await dialog.confirm(
     "Hand in this paper?",
     detail: detail,
@@ -50,8 +52,10 @@ task withdraw_question {
 
 pub view ExamRoom(sitting: Sitting) {
   var listener = shortcuts.Listener()
+  var was_refused = false
   live position = sitting.latest().position
   live sheet = sitting.sheet()
+  live ticks = @sheet[@position].ticks()
   live left = sitting.paper.limit - papers.used
 
   // On a phone, the answer sheet and the buttons may be a screen below the question.
@@ -61,14 +65,25 @@ pub view ExamRoom(sitting: Sitting) {
     Window.scroll_to("room")
   }
 
+  task withdraw_hint {
+    restart on @position, @ticks
+
+    @was_refused = false
+  }
+
+  fn pick(option: Int) {
+    if not papers.pick(@position, option) { @was_refused = true }
+  }
+
   <div
     id="room"
     class="room"
-    on.keydown={
-      if @listener.press(event, commands(@position, @sheet[@position])) is some((target, act)) {
-        papers.record(target, act)
-      }
-    }
+    on.keydown={match @listener.press(event, commands(@position, @sheet[@position])) {
+      // A key that's held down would tick and untick over and over.
+      some((_, :choose(option))) => if not event.repeat { pick(option) }
+      some((target, act)) => papers.record(target, act)
+      none => {}
+    }}
   >
     <title>"Paper {sitting.number} · Mock Exam"</title>
     <header>
@@ -84,6 +99,8 @@ pub view ExamRoom(sitting: Sitting) {
         paper={sitting.paper}
         position={@position}
         standing={@sheet[@position]}
+        was_refused={@was_refused}
+        on.pick={pick(value)}
         on.finish={ask_to_hand_in(@sheet)}
       />
       <aside class="stack">
@@ -118,7 +135,7 @@ view AnswerSheet(sheet: [Standing], current: Int) {
         <button
           class="plain bubble {state_of(standing)}"
           class.flagged={standing.is_flagged}
-          aria-label="Question {position + 1}, {state_of(standing)}{if standing.is_flagged { ", flagged" } else { "" }}"
+          aria-label="Question {position + 1}, {state_of(standing).replace("-", " ")}{if standing.is_flagged { ", flagged" } else { "" }}"
           aria-current={if position == current { "step" }}
           on.click={papers.record(position, :open)}
         >
@@ -128,6 +145,9 @@ view AnswerSheet(sheet: [Standing], current: Int) {
     </div>
     <ul class="legend">
       <li><span class="bubble answered"></span>"Answered"</li>
+      if sheet.any(standing => standing.part is not none) {
+        <li><span class="bubble part-answered"></span>"Part answered"</li>
+      }
       <li><span class="bubble skipped"></span>"Skipped"</li>
       <li><span class="bubble flagged"></span>"Flagged"</li>
     </ul>
@@ -137,6 +157,8 @@ view AnswerSheet(sheet: [Standing], current: Int) {
 fn state_of(standing: Standing) -> Literal {
   if standing.choice is not none {
     "answered"
+  } else if standing.part is not none {
+    "part-answered"
   } else if standing.is_opened {
     "skipped"
   } else {

@@ -6,6 +6,13 @@
 .flag[aria-pressed="true"] { background: var(--warning-soft); color: var(--warning); }
 .flag[aria-pressed="true"] :global(svg) { fill: currentColor; }
 
+.refusal { padding: 0.1rem 0.5rem; border-radius: var(--radius); background: var(--warning-soft); color: var(--warning); white-space: nowrap; }
+.tick-box { display: grid; flex: none; padding: 0.1rem; border: 1.5px solid var(--input); border-radius: 4px; color: transparent; }
+.chosen .tick-box { border-color: var(--tone); background: var(--tone); color: var(--card); }
+
+/* Beside a tick box, the letter is only a label. */
+.options .option .tick-box + .bubble { width: 1em; border: 0; background: none; color: inherit; }
+
 @media (hover: hover) {
   .option:not(.chosen):hover { background: var(--muted); }
 }

@@ -2,14 +2,15 @@
 import icons { Icon }
 import widgets/shortcuts { KeyCaps }
 import ../papers { record }
-import ../rules/option_set { OptionSet }
 import ../rules/paper { Paper }
 import ../rules/question { letter }
 import ../rules/sitting { Standing }
 
-pub view QuestionCard(paper: Paper, position: Int, standing: Standing, on.finish) {
+pub view QuestionCard(paper: Paper, position: Int, standing: Standing, was_refused: Bool, on.pick: Int, on.finish) {
   live is_last = position == paper.questions.size - 1
   live shown = paper.questions[position]
+  live has_boxes = @shown.has_tick_boxes()
+  live ticks = standing.ticks()
 
   <section class="panel">
     <header>
@@ -23,14 +24,23 @@ pub view QuestionCard(paper: Paper, position: Int, standing: Standing, on.finish
       </button>
     </header>
     <h2 class="prompt" aria-live="polite">{@shown.prompt}</h2>
+    if @has_boxes {
+      <p class="ticks" role="status">
+        <strong>"Choose {@shown.asks_for()}. You've ticked {@ticks.count()}."</strong>
+        if was_refused { " " <span class="refusal">"Untick one first."</span> }
+      </p>
+    }
     <div class="options" key={position} role="group" aria-label="Options">
       for option, text in @shown.options key option {
         <button
           class="plain option"
-          class.chosen={standing.choice == OptionSet.only(option)}
-          aria-pressed={standing.choice == OptionSet.only(option)}
-          on.click={record(position, :choose(option))}
+          class.chosen={@ticks.has(option)}
+          role={if @has_boxes { "checkbox" }}
+          aria-checked={if @has_boxes { @ticks.has(option) }}
+          aria-pressed={if not @has_boxes { @ticks.has(option) }}
+          on.click={on.pick(option)}
         >
+          if @has_boxes { <span class="tick-box"><Icon name={icons.check}/></span> }
           <span class="bubble">{letter(option)}</span>
           " "
           <span>{text}</span>
@@ -41,7 +51,7 @@ pub view QuestionCard(paper: Paper, position: Int, standing: Standing, on.finish
       <button disabled={position == 0} on.click={record(position - 1, :open)}>
         <Icon name={icons.arrow_left}/>"Back"
       </button>
-      <button class="ghost" disabled={standing.choice is none} on.click={record(position, :clear)}>
+      <button class="ghost" disabled={@ticks.count() == 0} on.click={record(position, :clear)}>
         "Clear"
       </button>
       <button
@@ -58,7 +68,7 @@ pub view QuestionCard(paper: Paper, position: Int, standing: Standing, on.finish
         <KeyCaps keys="a"/>
         "to"
         <KeyCaps keys={letter(@shown.options.size - 1).lower_ascii()}/>
-        "Answer"
+        if @has_boxes { "Tick or untick" } else { "Answer" }
       </li>
       <li><KeyCaps keys="left"/><KeyCaps keys="right"/>"Move"</li>
       <li><KeyCaps keys="m"/>"Flag"</li>

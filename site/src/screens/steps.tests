@@ -15,6 +15,16 @@ pub fn questions_text(topic: Str, share: Int, count: Int) -> Text {
   text
 }
 
+// Each question has the options 22, 25, 443 and 80, of which A and C are right.
+pub fn ports_text(count: Int) -> Text {
+  var text = "# Web (100%)\n\n"
+  for number in 0..count {
+    text.add("Which ports are encrypted{number} (Choose two.)\n*A) 22\nB) 25\n*C) 443\nD) 80\n\n")
+  }
+
+  text
+}
+
 pub fn open_with_bank(text: Str) -> BrowserTab {
   tab = open_tab("/#bank")
   tab.type("Questions to add", text)

@@ -1,0 +1,62 @@
+// Sits questions that have several right options.
+import test_tabs { BrowserTab, css, open_tab, wait }
+import ./screens/steps { ports_text, return_with_bank, start_paper }
+
+with test_tabs
+
+fn begin() -> BrowserTab {
+  tab = return_with_bank(ports_text(10))
+  start_paper(tab, 10, 10)
+  tab
+}
+
+fn ticked(tab: BrowserTab) -> List<Text> {
+  tab.texts(css("[role=checkbox][aria-checked=true] .bubble"))
+}
+
+test "a third tick is refused, ticks survive a reload, and too few are a part answer" {
+  set_time_limit(120s)
+  tab = begin()
+  expect tab.texts(css(".ticks")) == ["Choose 2. You've ticked 0."]
+  wait(10s)
+  tab.click("A 22")
+  wait(2s)
+  tab.press("b")
+  tab.click("D 80")
+  expect tab.texts(css(".ticks")) == ["Choose 2. You've ticked 2. Untick one first."]
+  tab.reload()
+  expect ticked(tab) == ["A", "B"] and tab.is_visible("Question 1, answered")
+  wait(8s)
+  tab.click("B 25")
+  expect tab.is_visible("Question 1, part answered") and tab.is_visible("0 of 10 answered")
+  wait(10s)
+  tab.click("Hand in")
+  expect tab.is_visible("You have 9 unanswered, 1 part answered and 0 flagged.")
+}
+
+test "the hint lasts until she unticks or moves, and Clear unticks all" {
+  set_time_limit(120s)
+  tab = begin()
+  for (key, letters, has_hint) in [
+    ("c", "C", false), ("a", "AC", false), ("e", "AC", false), ("d", "AC", true), ("m", "AC", true),
+    ("c", "A", false), ("d", "AD", false), ("b", "AD", true), ("right", "", false),
+    ("b", "B", false),
+  ] {
+    tab.press(key)
+    expect ticked(tab).join("") == letters and tab.is_visible("Untick one first.") == has_hint
+  }
+
+  for _ in 0..2 {
+    tab.click("Clear")
+    expect ticked(tab) == [] and tab.is_disabled("Clear")
+    tab.press("left")
+  }
+}
+
+test "two tabs add to one set, and can't take it past what's asked for" {
+  set_time_limit(120s)
+  tabs = [begin(), open_tab("/")]
+  for i, key in ["a", "b", "c", "d"] { tabs[i % 2].press(key) }
+  wait(1s)
+  expect tabs.map(tab => ticked(tab).join("")) == ["AB", "AB"]
+}
