@@ -14,6 +14,11 @@ fn ticked(tab: BrowserTab) -> List<Text> {
   tab.texts(css("[role=checkbox][aria-checked=true] .bubble"))
 }
 
+// Each option that the report has a note on, as its letter and then the note.
+fn notes(tab: BrowserTab, place: Str) -> List<Text> {
+  tab.texts(css("{place} .option:has(small) :is(.bubble, small)"))
+}
+
 test "a third tick is refused, ticks survive a reload, and too few are a part answer" {
   set_time_limit(120s)
   tab = begin()
@@ -32,6 +37,17 @@ test "a third tick is refused, ticks survive a reload, and too few are a part an
   wait(10s)
   tab.click("Hand in")
   expect tab.is_visible("You have 9 unanswered, 1 part answered and 0 flagged.")
+
+  tab.click("Hand it in")
+  expect tab.texts(css(".changes :is(.badge, small, button)"))
+    == ["±0", "22 and 25 → (blank)", "See 0:20"]
+  tab.click("Didn't know (1)")
+  expect notes(tab, ".entry") == ["A", "Yours, right", "C", "Right, missed"]
+  expect tab.is_visible("You ticked 1 of the 2 that it asked for, which counts as a blank.")
+  tab.type("Time in the replay", "15")
+  expect notes(tab, ".snapshot") == ["A", "Yours, right", "B", "Yours, wrong", "C", "Right, missed"]
+  tab.type("Time in the replay", "11")
+  expect notes(tab, ".snapshot") == ["A", "Yours, right", "C", "Right, missed"]
 }
 
 test "the hint lasts until she unticks or moves, and Clear unticks all" {

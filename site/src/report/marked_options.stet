@@ -1,6 +1,15 @@
 import ../rules/option_set { OptionSet }
 import ../rules/question { Question, letter }
 
+table note_on(is_chosen: Bool, is_right: Bool, has_tick_boxes: Bool) -> Str? {
+  true | true | _ => "Yours, right"
+  true | false | false => "Yours"
+  true | false | true => "Yours, wrong"
+  false | true | false => "Right answer"
+  false | true | true => "Right, missed"
+  false | false | _ => none
+}
+
 // A question's options, showing the right ones and those that she chose.
 pub view MarkedOptions(question: Question, chosen: OptionSet) {
   <ul class="options">
@@ -9,16 +18,8 @@ pub view MarkedOptions(question: Question, chosen: OptionSet) {
       <li class="option" class.chosen={chosen.has(option)} class.correct={is_right}>
         <span class="bubble">{letter(option)}</span>
         <span>{text}</span>
-        if chosen.has(option) or is_right {
-          <small>
-            if not chosen.has(option) {
-              "Right answer"
-            } else if is_right {
-              "Yours, right"
-            } else {
-              "Yours"
-            }
-          </small>
+        if note_on(chosen.has(option), is_right, question.has_tick_boxes()) is some(note) {
+          <small>{note}</small>
         }
       </li>
     }

@@ -1,7 +1,6 @@
 // Plays a sitting back, showing what was on her screen at each moment.
 import icons { Icon }
 import ../rules/marking { Outcome }
-import ../rules/option_set { OptionSet }
 import ../rules/sitting { Act, Sitting }
 import ../rules/timer { Millis }
 import ../wording { clock }
@@ -80,7 +79,7 @@ view Snapshot(sitting: Sitting, moment: Millis) {
         "At {clock(moment)} · Question {@position + 1}" if @standing.is_flagged { " · Flagged" }
       </p>
       <p class="prompt">{@question.prompt}</p>
-      <MarkedOptions question={@question} chosen={@standing.choice else OptionSet()}/>
+      <MarkedOptions question={@question} chosen={@standing.ticks()}/>
     }
   </div>
 }

@@ -56,5 +56,5 @@ pub view Report(title: Str, sitting: Sitting) {
     <PaceNotes sitting={sitting} outcomes={@outcomes}/>
   </div>
   <TopicTable outcomes={@outcomes}/>
-  <Review outcomes={@outcomes}/>
+  <Review outcomes={@outcomes} sheet={sitting.sheet()}/>
 }

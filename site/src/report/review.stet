@@ -1,11 +1,11 @@
 // Every question of a paper with its answer, and the reason for its verdict.
 import widgets/tabs
 import ../rules/marking { Outcome, Verdict, fair_time, tally }
-import ../rules/option_set { OptionSet }
+import ../rules/sitting { Standing }
 import ../wording { clock, countdown }
 import ./marked_options { MarkedOptions }
 
-pub view Review(outcomes: [Outcome]) {
+pub view Review(outcomes: [Outcome], sheet: [Standing]) {
   var only: Verdict? = none
   live filters: List<Verdict?> =
     [none] + Verdict.all.filter(it => tally(outcomes, it) > 0).map(it => some(it))
@@ -29,13 +29,13 @@ pub view Review(outcomes: [Outcome]) {
     </tabs.Tabs>
     <tabs.Panel id="review">
       for outcome in outcomes if @only is none or @only == outcome.verdict() {
-        <Entry key={@only is none} outcome={outcome} starts_open={@only is not none}/>
+        <Entry key={@only is none} outcome={outcome} standing={sheet[outcome.position]} starts_open={@only is not none}/>
       }
     </tabs.Panel>
   </section>
 }
 
-view Entry(outcome: Outcome, starts_open: Bool) {
+view Entry(outcome: Outcome, standing: Standing, starts_open: Bool) {
   <details class="entry is-{outcome.verdict().name}" open={starts_open}>
     <summary>
       <span class="bubble">"{outcome.position + 1}"</span>
@@ -43,10 +43,13 @@ view Entry(outcome: Outcome, starts_open: Bool) {
       <span class="verdict">{outcome.verdict().label}</span>
     </summary>
     <div class="body">
-      <MarkedOptions question={outcome.question} chosen={outcome.choice() else OptionSet()}/>
+      <MarkedOptions question={outcome.question} chosen={standing.ticks()}/>
       <div class="stack">
         if not outcome.question.explanation.is_empty() { <p>{outcome.question.explanation}</p> }
         <p class="muted account">"{outcome.question.topic}. {account_of(outcome)}"</p>
+        if standing.part is some(ticks) {
+          <p class="muted">"You ticked {ticks.count()} of the {outcome.question.asks_for()} that it asked for, which counts as a blank."</p>
+        }
       </div>
     </div>
   </details>
