@@ -3,7 +3,7 @@ import router
 import storage
 import ./rules/assemble { draw_questions }
 import ./rules/knowledge { Knowledge }
-import ./rules/marking { mark }
+import ./rules/marking { mark, marked_again }
 import ./rules/pace { checkpoints, worst_slide }
 import ./rules/paper { Paper }
 import ./rules/sitting { Act, Sitting }
@@ -28,7 +28,7 @@ pub live finished =
   @sittings.all.values().filter(it => it.ended is not none).sorted_by(it => it.number)
 
 live outcomes = @finished.flat_map(mark)
-pub live knowledge = Knowledge(@outcomes.map(it => it.corrected_by(store.bank)))
+pub live knowledge = Knowledge(marked_again(@outcomes, store.bank))
 pub live last_slide = if @finished.last() is some(last) { worst_slide(last) } else { none }
 
 // A paper that can't be read keeps its number, so that no new one is saved over it.

@@ -1,6 +1,6 @@
 // Sits questions that have several right options.
 import test_tabs { BrowserTab, css, open_tab, wait }
-import ./screens/steps { ports_text, return_with_bank, start_paper }
+import ./screens/steps { hand_in, ports_text, return_with_bank, start_paper, table_rows }
 
 with test_tabs
 
@@ -75,4 +75,26 @@ test "two tabs add to one set, and can't take it past what's asked for" {
   for i, key in ["a", "b", "c", "d"] { tabs[i % 2].press(key) }
   wait(1s)
   expect tabs.map(tab => ticked(tab).join("")) == ["AB", "AB"]
+}
+
+test "a corrected set counts, unless it's of another size, and the old report stays as it was" {
+  set_time_limit(120s)
+  heading = "# Web (100%)\nWhich ports are encrypted?"
+  tab = return_with_bank("{heading}\n*A) 22\nB) 25\nC) 443\n*D) 80")
+  start_paper(tab, 1, 1)
+  for key in ["a", "c"] { tab.press(key) }
+  wait(30s)
+  hand_in(tab)
+  expect tab.texts(css(".figures dd"))[0] == "0 of 1"
+  for (options, scores) in [
+    ("*A) 443\n*B) 22\nC) 80\nD) 25", "100%"),
+    ("*A) 443\n*B) 22\n*C) 80\nD) 25", "No score"),
+  ] {
+    tab.click("Question bank")
+    tab.type("Questions to add", "{heading}\n{options}")
+    for control in ["Add to the bank", "Next paper"] { tab.click(control) }
+    expect table_rows(tab, ".topic-counts") == ["Web|100%|1|0|{scores}"]
+    for control in ["Progress", "Paper 1"] { tab.click(control) }
+    expect tab.texts(css(".figures dd"))[0] == "0 of 1"
+  }
 }

@@ -1,5 +1,6 @@
-import ./fixtures { paper_of, sat }
-import ./marking { mark }
+import ./fixtures { bank_of, paper_of, sat, set_of }
+import ./marking { mark, marked_again }
+import ./paper { Paper }
 import ./sitting { Act }
 
 fn outcomes(steps: [(Int, Int, Act)], end_second: Int) -> List<Outcome> {
@@ -57,5 +58,17 @@ test "a question is a weak spot until she gets it right unhurried, or twice runn
     }
 
     expect Knowledge(history).need(paper_of(4).questions[1]) == expected
+  }
+}
+
+test "her latest attempt is the last that asked for as many options as the bank does" {
+  one = paper_of(1).questions[0]
+  two = Question { ..one, answer: set_of("AB") }
+  history = mark(sat(paper_of(1), [(1, 0, :choose(1))], 20))
+    + mark(sat(Paper { questions: [two], limit: 60_000 }, [(1, 0, :full_set(two.answer))], 20))
+  for (answer, need) in [("A", Need.unknown), ("B", :known), ("AB", :known), ("AC", :unknown)] {
+    var bank = bank_of([])
+    bank.add(Question { ..one, answer: set_of(answer) })
+    expect Knowledge(marked_again(history, bank)).need(one) == need
   }
 }

@@ -106,6 +106,24 @@ pub proof fn every_moment_counts_once(sitting: Sitting) {
   log_adds_up(sitting.log, sitting.paper.questions.size, sitting.length())
 }
 
+// Her outcomes as the bank would mark them now. If it asks for another number of options than she was asked for, she had no way to give its answer, so that outcome is left out.
+pub fn marked_again(outcomes: [Outcome], bank: Bank) -> List<Outcome> {
+  claim result == outcomes.filter(it => asked_as_now(it, bank)).map(it => it.corrected_by(bank))
+
+  outcomes.filter(it => it.suits(bank)).map(it => it.corrected_by(bank))
+}
+
+spec fn asked_as_now(outcome: Outcome, bank: Bank) -> Bool {
+  if bank.questions.get(outcome.question.id) is some(banked) {
+    banked.answer.count() == outcome.question.answer.count()
+  } else { true }
+}
+
+fn Outcome.suits(self, bank: Bank) -> Bool {
+  banked = bank.questions.get(@question.id) else return true
+  banked.asks_for() == @question.asks_for()
+}
+
 // The same attempt, marked by the answer that the bank has now, since she may have corrected it.
 pub fn Outcome.corrected_by(self, bank: Bank) -> Outcome {
   claim result
