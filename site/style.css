@@ -31,6 +31,7 @@ h2 { font-family: var(--font-heading); font-size: 1.45rem; }
 .panel > header { display: flex; flex-wrap: wrap; align-items: center; justify-content: space-between; gap: 0.5rem 1rem; }
 .panel tr { --row-background: var(--card); }
 .panel th { background: var(--card); }
+.questions td.answer { min-width: 8rem; white-space: normal; overflow-wrap: anywhere; }
 .list small { white-space: normal; }
 
 .pair { display: grid; grid-template-columns: repeat(auto-fit, minmax(min(22rem, 100%), 1fr)); gap: 1.25rem; }

@@ -1,6 +1,7 @@
 // The screen for adding questions, setting the shares and looking through the bank.
 import fields
 import icons { Icon }
+import locale
 import extra/data_table { DataTable, column }
 import widgets/dialog
 import ../papers
@@ -46,19 +47,20 @@ pub view BankScreen() {
   }
 }
 
-// The answers are left out, so that looking through the bank doesn't spoil the next paper.
-pub data QuestionRow { id: Text, prompt: Text, topic: Text }
+pub data QuestionRow { id: Text, prompt: Text, answer: Text, topic: Text }
 pub QuestionRow is fields.Fields
 
 view QuestionTable() {
   live rows = store.bank.questions.map((id, question) => QuestionRow {
     id,
     prompt: question.prompt,
+    answer: locale.list(question.texts_of(question.answer)),
     topic: question.topic,
   })
 
   live columns = [
     column("prompt", "Question", cell_class: "wrap"),
+    column("answer", "Right answer", cell_class: "answer", searchable: false),
     column("topic", "Topic", filter: true),
   ]
   live table = data_table.table(@rows, row => row.id, @columns, selectable: true)

@@ -2,7 +2,7 @@ import json
 import test_tabs { css, open_tab }
 import ../rules/bank { Bank }
 import ../rules/fixtures { bank_of }
-import ./steps { open_with_bank, questions_text }
+import ./steps { open_with_bank, ports_text, questions_text }
 
 with test_tabs
 
@@ -128,4 +128,14 @@ test "however a question is repeated, the page says just what the bank will get"
     expect warnings == Int(pasted.any(it => it.1 != pasted[2].1))
     expect not tab.has_text(css("body"), "that the bank already had")
   }
+}
+
+test "the bank, and the warning about copies that disagree, name every right option" {
+  tab = open_tab("/#bank")
+  mistaken = ports_text(1).replace("*C", "C").replace("D)", "*D)")
+  tab.type("Questions to add", mistaken + ports_text(1) + questions_text("Law", 0, 1))
+  expect tab.texts(css(".disputes q"))[1] == "22 and 443"
+  tab.click("Add to the bank")
+  tab.reload()
+  expect tab.texts(css(".questions td.answer")) == ["22 and 443", "right"]
 }
