@@ -84,6 +84,13 @@ C) Link aggregation
 D) Power over Ethernet
 Why: Each VLAN is a broadcast domain of its own.
 
+Which ports carry encrypted traffic by default? (Choose two.)
+*A) 22
+B) 23
+C) 80
+*D) 443
+Why: SSH and HTTPS are encrypted, while Telnet and HTTP are not.
+
 # Security (30%)
 
 Which pair counts as two-factor authentication?
@@ -156,6 +163,14 @@ C) Skimming
 *D) Tailgating
 Why: It relies on the employee's politeness.
 
+Which of these are hash functions? (Choose three.)
+*A) SHA-256
+B) AES
+*C) MD5
+D) RSA
+*E) BLAKE2
+Why: AES and RSA are ciphers, which a key can reverse.
+
 # Hardware (20%)
 
 Four 2 TB disks are set up as RAID 5. How much space is usable?
@@ -207,6 +222,13 @@ C) 80 seconds
 D) 100 seconds
 Why: A byte is eight bits.
 
+Which RAID levels use parity? (Choose two.)
+A) RAID 1
+*B) RAID 5
+*C) RAID 6
+D) RAID 10
+Why: RAID 1 and RAID 10 keep whole copies instead.
+
 # Databases (15%)
 
 Which SQL clause filters groups after they have been aggregated?
@@ -257,3 +279,10 @@ B) Fewer tables
 *C) Less duplicated data
 D) Stronger encryption
 Why: A fact that is stored once cannot disagree with itself.
+
+Which statements end a transaction? (Choose two.)
+A) BEGIN
+*B) COMMIT
+C) SAVEPOINT
+*D) ROLLBACK
+Why: COMMIT keeps its changes, and ROLLBACK undoes them.

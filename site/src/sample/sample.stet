@@ -29,7 +29,7 @@ const script: List<(Int, Int, Act)> = [
 // A made-up sitting of twelve questions in eight minutes, to show what a report is like.
 pub fn example_sitting() -> Sitting {
   all = questions().questions
-  picked = [0, 15, 23, 2, 13, 29, 4, 16, 22, 34, 8, 19].map(index => all[index])
+  picked = [0, 16, 25, 2, 14, 32, 4, 17, 24, 37, 8, 20].map(index => all[index])
   limit = 8 * 60_000
   made = Paper { questions: picked, limit, checkpoints: checkpoints(none, picked.size, limit) }
   var example = Sitting(0, made, Moment.epoch())

@@ -30,6 +30,12 @@ const example = """
   A) SHA-256
   B) AES
   Answer: A
+
+  Which are ciphers? (Choose two.)
+  A) AES
+  B) MD5
+  C) RSA
+  Answer: A, C
   """
 
 // It's kept here so that it's still there after a look at another screen.
@@ -102,7 +108,8 @@ pub view PasteForm() {
       <h3>"Write them like this"</h3>
       <pre>{example}</pre>
       <p class="muted">
-        "A heading gives the topic and its share of the exam. Numbers and explanations are optional."
+        "A heading gives the topic and its share of the exam. Numbers and explanations are optional. "
+        "If several options are right, star each or give all their letters."
       </p>
       <p class="muted">
         "Or paste a spreadsheet whose columns are Topic, Question, A, B, C, D, Answer and Explanation."
