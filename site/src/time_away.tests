@@ -183,3 +183,13 @@ test "a page that's running isn't away, though it's hidden and can save nothing"
   hand_in(tab)
   expect tab.texts(css(".row-time")) == ["0:30"]
 }
+
+test "a band's label is level where it fits, and runs down a narrow band" {
+  set_time_limit(120s)
+  tab = close_for(leave_question_2(4m), 6s)
+  hand_in(tab)
+  (labels, bands) =
+    (tab.bounding_boxes(css(".plot .away span")), tab.bounding_boxes(css(".plot .away")))
+  expect labels.map(it => it.width > it.height) == [true, false]
+  expect labels[0].width < bands[0].width and labels[1].height > bands[1].width
+}

@@ -10,10 +10,13 @@ svg { width: 100%; height: 100%; }
 .visit { fill: var(--verdict); stroke: var(--verdict); vector-effect: non-scaling-stroke; }
 
 .away { border: 1px dotted var(--muted-foreground); background: color-mix(in srgb, var(--card) 65%, transparent); }
-.plot .away { display: grid; place-content: center; inset-block: 0; }
+.plot .away { display: grid; place-content: center; inset-block: 0; container-type: inline-size; }
+.away span { font-weight: 600; }
 
-/* The label runs down the band, so that it suits a narrow one too. */
-.away span { font-weight: 600; writing-mode: vertical-rl; }
+/* The label runs down a band that's too narrow for it. */
+@container (width < 3.2em) {
+  .away span { writing-mode: vertical-rl; }
+}
 
 .even-pace {
   stroke: var(--foreground);
