@@ -1,11 +1,12 @@
 // Runs the page with a bank of thousands, and the longest paper that it allows.
 import json
 import test_tabs { BrowserTab, css, open_tab, role, wait }
-import ./rules/fixtures { bank_of, paper_of, sat }
+import ./rules/fixtures { bank_of, paper_of, ports, sat, set_of }
+import ./rules/paper { Paper }
 import ./rules/sitting { Act, Sitting }
 import ./rules/timer { advance }
 import ./screens/steps {
-  hand_in, questions_text, return_with, saved_sitting, start_paper, table_rows,
+  hand_in, ports_text, questions_text, return_with, saved_sitting, start_paper, table_rows,
 }
 
 with test_tabs
@@ -129,4 +130,39 @@ test "a paste of 5,000 that's repeated with other answers has a warning for each
   tab.drop_files(css(".drop-zone"), ["exam.txt"])
   expect tab.texts(css(".found")) == ["Found 5,000 questions: Law 5000"]
   expect tab.count(css(".disputes li")) == 5000
+}
+
+test "a paper of 999 with tick boxes is marked, and the next is drawn from a paste of 5,000" {
+  set_time_limit(5m)
+
+  // She has each one right, and unticks C. Then in turn she ticks it again, ticks D, and moves on.
+  var steps = List<(Int, Int, Act)>(), bank = bank_of([("Web", 100, 0)])
+  for position in 0..999 {
+    bank.add(ports(position))
+    last = [Act.full_set(set_of("AC")), :full_set(set_of("AD")), :open][position % 3]
+    for i, act in [
+      Act.part_set(set_of("A")),
+      :full_set(set_of("AC")),
+      :part_set(set_of("A")),
+      last,
+    ] {
+      steps.push((60 * position + 10 * i, position, act))
+    }
+  }
+
+  tab = return_with(bank, [
+    sat(Paper { questions: bank.questions.values(), limit: 999 * 60_000 }, steps, 999 * 60),
+  ])
+  tab.visit("/#paper-1")
+  expect tab.texts(css(".figures dd")) == ["333 of 999", "67%", "100%"]
+  expect tab.is_visible("Your 666 changes gained 0 marks and lost 666.")
+
+  tab.click("Question bank")
+  add_from_file(tab, ports_text(5000))
+  expect tab.is_visible("Added 4,001 questions. Updated 999 that the bank already had.")
+  tab.click("Next paper")
+  start_paper(tab, 999, 999)
+  for key in ["c", "a", "b"] { tab.press(key) }
+  hand_in(tab)
+  expect tab.texts(css(".figures dd"))[0] == "1 of 999"
 }

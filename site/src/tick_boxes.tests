@@ -98,3 +98,11 @@ test "a corrected set counts, unless it's of another size, and the old report st
     expect tab.texts(css(".figures dd"))[0] == "0 of 1"
   }
 }
+
+test "a key that's held down ticks once" {
+  tab = begin()
+  tab.key_down("a")
+  tab.key_repeat("a")
+  tab.key_up("a")
+  expect ticked(tab) == ["A"]
+}
