@@ -2,12 +2,12 @@ import ../rules/option_set { OptionSet }
 import ../rules/question { Question, letter }
 
 table note_on(is_chosen: Bool, is_right: Bool, has_tick_boxes: Bool) -> Str? {
-  true | true | _ => "Yours, right"
-  true | false | false => "Yours"
-  true | false | true => "Yours, wrong"
-  false | true | false => "Right answer"
-  false | true | true => "Right, missed"
-  false | false | _ => none
+  true  | true  | _     => "Yours, right"
+  true  | false | false => "Yours"
+  true  | false | true  => "Yours, wrong"
+  false | true  | false => "Right answer"
+  false | true  | true  => "Right, missed"
+  false | false | _     => none
 }
 
 // A question's options, showing the right ones and those that she chose.

@@ -29,7 +29,12 @@ pub view Review(outcomes: [Outcome], sheet: [Standing]) {
     </tabs.Tabs>
     <tabs.Panel id="review">
       for outcome in outcomes if @only is none or @only == outcome.verdict() {
-        <Entry key={@only is none} outcome={outcome} standing={sheet[outcome.position]} starts_open={@only is not none}/>
+        <Entry
+          key={@only is none}
+          outcome={outcome}
+          standing={sheet[outcome.position]}
+          starts_open={@only is not none}
+        />
       }
     </tabs.Panel>
   </section>
@@ -48,7 +53,9 @@ view Entry(outcome: Outcome, standing: Standing, starts_open: Bool) {
         if not outcome.question.explanation.is_empty() { <p>{outcome.question.explanation}</p> }
         <p class="muted account">"{outcome.question.topic}. {account_of(outcome)}"</p>
         if standing.part is some(ticks) {
-          <p class="muted">"You ticked {ticks.count()} of the {outcome.question.asks_for()} that it asked for, which counts as a blank."</p>
+          <p class="muted">
+            "You ticked {ticks.count()} of the {outcome.question.asks_for()} that it asked for, which counts as a blank."
+          </p>
         }
       </div>
     </div>

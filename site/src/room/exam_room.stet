@@ -80,7 +80,8 @@ pub view ExamRoom(sitting: Sitting) {
     class="room"
     on.keydown={match @listener.press(event, commands(@position, @sheet[@position])) {
       // A key that's held down would tick and untick over and over.
-      some((_, :choose(_))) if event.repeat and sitting.paper.questions[@position].has_tick_boxes() => {}
+      some((_, :choose(_)))
+        if event.repeat and sitting.paper.questions[@position].has_tick_boxes() => {}
       some((_, :choose(option))) => pick(option)
       some((target, act)) => papers.record(target, act)
       none => {}

@@ -6,7 +6,14 @@ import ../rules/paper { Paper }
 import ../rules/question { letter }
 import ../rules/sitting { Standing }
 
-pub view QuestionCard(paper: Paper, position: Int, standing: Standing, was_refused: Bool, on.pick: Int, on.finish) {
+pub view QuestionCard(
+  paper: Paper,
+  position: Int,
+  standing: Standing,
+  was_refused: Bool,
+  on.pick: Int,
+  on.finish,
+) {
   live is_last = position == paper.questions.size - 1
   live shown = paper.questions[position]
   live has_boxes = @shown.has_tick_boxes()

@@ -1,6 +1,6 @@
 // Tells the answers that she decided on from slips of the finger.
 import ./option_set { OptionSet }
-import ./sitting { Event, Sitting, last_answer }
+import ./sitting { Event, Sitting, blanking_keeps_answer, is_blanked, last_answer }
 import ./timer { Millis }
 
 // An answer that's replaced sooner than this was a slip of the finger, and not a decision.
@@ -181,6 +181,22 @@ proof fn replaced_just_if_given_up(log: [Event], position: Int, answer: OptionSe
 
   if log.size > 0 {
     replaced_just_if_given_up(log[..log.size - 1], position, answer)
+  }
+}
+
+pub proof fn blanking_keeps_decisions(log: [Event], blanked: [Event], position: Int) {
+  require is_blanked(log, blanked)
+  claim changed_at(blanked, position) == changed_at(log, position)
+  claim broken_at(blanked, position) == broken_at(log, position)
+  claim replaced(blanked, position) == replaced(log, position)
+  claim broken(blanked, position) == broken(log, position)
+  claim decided(blanked, position) == decided(log, position)
+  claim sets_decided(blanked, position) == sets_decided(log, position)
+
+  blanking_keeps_answer(log, blanked, position, 0)
+  if log.size > 0 {
+    blanking_keeps_answer(log[..log.size - 1], blanked[..log.size - 1], position, 0)
+    blanking_keeps_decisions(log[..log.size - 1], blanked[..log.size - 1], position)
   }
 }
 

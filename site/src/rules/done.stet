@@ -104,8 +104,9 @@ pub proof fn staying_gets_nothing_done(before: Sitting, after: Sitting) {
 
 // Whether she has ever answered a question, or has given it an even share by `until`.
 spec fn is_worked_on(log: [Event], position: Int, until: Millis, even_share: Millis) -> Bool {
-  time_open(log, position, until) >= even_share
-    or any event in log { event.position == position and event.act is :choose(_) | :full_set(_) }
+  time_open(log, position, until) >= even_share or any event in log {
+    event.position == position and event.act is :choose(_) | :full_set(_)
+  }
 }
 
 pub spec fn questions_worked_on(sitting: Sitting) -> Int {

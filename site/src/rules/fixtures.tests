@@ -61,7 +61,15 @@ pub fn skipped_until_bell() -> Sitting {
 // Its right options are A and C, and less than 12.45 seconds on it is hurried.
 pub fn ports(number: Int) -> Question {
   prompt = "Which ports are encrypted{number} (Choose two.)"
-  Question { id: prompt, topic: "Web", prompt, options: ["22", "25", "443", "80"], answer: set_of("AC") }
+  Question {
+    id: prompt,
+    topic: "Web",
+    prompt,
+    options: ["22", "25", "443", "80"],
+    answer: set_of("AC"),
+  }
 }
 
-pub fn ports_paper() -> Paper { Paper { questions: List.filled_by(10, ports), limit: 600_000 } }
+pub fn ports_paper() -> Paper {
+  Paper { questions: List.filled_by(10, ports), limit: 600_000 }
+}

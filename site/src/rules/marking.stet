@@ -1,9 +1,12 @@
 // Marks a sitting, and says why each lost mark was lost.
 import ./bank { Bank }
 import ./decisions { Decision, decided, decisions_on, final_choice, gave_up, sets_decided }
-import ./option_set { OptionSet }
-import ./question { Question, has_right_options_of, is_answer_of }
-import ./sitting { Event, Sitting, away_until, last_answer, time_on, time_open, visits_add_up }
+import ./done { an_answer_was_chosen }
+import ./option_set { OptionSet, a_set_is_its_options }
+import ./question { Question, has_right_options_of, is_answer_of, max_options }
+import ./sitting {
+  Event, Sitting, away_until, last_answer, last_ticks, time_on, time_open, visits_add_up,
+}
 import ./timer { Millis }
 
 part proofs/marking
@@ -60,6 +63,10 @@ pub fn mark(sitting: Sitting) -> List<Outcome> {
   spec share = sitting.paper.limit / sitting.paper.questions.size
   spec time_left = sitting.paper.limit - sitting.length()
   claim every outcome in result {
+    outcome.is_cut_off == (outcome.spent < share and time_left < share)
+  }
+
+  claim every outcome in result {
     if outcome.verdict() == :unknown and outcome.choice() is none {
       outcome.spent >= share or time_left >= share
     }
@@ -98,6 +105,20 @@ pub fn mark(sitting: Sitting) -> List<Outcome> {
   outcomes
 }
 
+// She earns the mark just when her ticks are exactly the right options.
+pub proof fn only_the_right_set_earns_the_mark(sitting: Sitting, position: Int) {
+  require 0 <= position < sitting.paper.questions.size
+
+  spec ticks = last_ticks(sitting.log, position)
+  spec right = sitting.paper.questions[position].answer
+  claim (mark(sitting)[position].verdict() == :right)
+    == every option in 0..max_options { ticks.has(option) == right.has(option) }
+
+  a_set_is_its_options(ticks, right, max_options)
+  prove sitting.sheet_at(sitting.paper.limit)[position].ticks() == ticks
+  an_answer_was_chosen(sitting.log, position)
+}
+
 // The questions' times and the time away add up to the time taken.
 pub proof fn every_moment_counts_once(sitting: Sitting) {
   claim mark(sitting).sum(outcome => outcome.spent) + sitting.time_away()
@@ -106,7 +127,8 @@ pub proof fn every_moment_counts_once(sitting: Sitting) {
   log_adds_up(sitting.log, sitting.paper.questions.size, sitting.length())
 }
 
-// Her outcomes as the bank would mark them now. If it asks for another number of options than she was asked for, she had no way to give its answer, so that outcome is left out.
+// Her outcomes as the bank would mark them now. If it asks for another number of options than she
+// was asked for, she had no way to give its answer, so that outcome is left out.
 pub fn marked_again(outcomes: [Outcome], bank: Bank) -> List<Outcome> {
   claim result == outcomes.filter(it => asked_as_now(it, bank)).map(it => it.corrected_by(bank))
 
@@ -116,7 +138,9 @@ pub fn marked_again(outcomes: [Outcome], bank: Bank) -> List<Outcome> {
 spec fn asked_as_now(outcome: Outcome, bank: Bank) -> Bool {
   if bank.questions.get(outcome.question.id) is some(banked) {
     banked.answer.count() == outcome.question.answer.count()
-  } else { true }
+  } else {
+    true
+  }
 }
 
 fn Outcome.suits(self, bank: Bank) -> Bool {

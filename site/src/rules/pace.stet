@@ -1,12 +1,13 @@
 // Where she fell behind an even pace, and the checkpoints that this earns the next paper. Progress
 // is the number of questions done, so neither skipping nor jumping ahead adds to it.
+import ./decisions { blanking_keeps_decisions }
 import ./done {
   a_skip_gets_nothing_done, done_at, even_share_of, is_skip, only_work_is_progress, progress,
   questions_worked_on,
 }
-import ./marking { Outcome, tally }
+import ./marking { Outcome, mark, tally }
 import ./paper { Cause, Checkpoint }
-import ./sitting { Sitting }
+import ./sitting { Sitting, blanking_keeps_answer, blanking_keeps_visits, is_blanked }
 import ./timer { Millis }
 
 // How late she was with no questions done, with one, and so on. If the paper ended with some still
@@ -194,6 +195,23 @@ pub proof fn a_skip_hides_no_slide(before: Sitting, after: Sitting) {
   a_skip_gets_nothing_done(before, after)
   if worst_slide(before) is some(earlier) {
     prove lag_at(after, earlier.worst.passed) >= lag_at(before, earlier.worst.passed)
+  }
+}
+
+// A part answer does nothing that a blank wouldn't. Her scores and weak spots are worked out from
+// the outcomes alone.
+pub proof fn a_part_answer_is_a_blank(sitting: Sitting, blanked: Sitting, checkpoint: Checkpoint) {
+  require blanked.paper == sitting.paper and blanked.ended == sitting.ended
+  require is_blanked(sitting.log, blanked.log)
+  claim mark(blanked) == mark(sitting)
+  claim done_at(blanked) == done_at(sitting)
+  claim lateness(blanked, checkpoint) == lateness(sitting, checkpoint)
+  claim lags(blanked) == lags(sitting)
+
+  blanking_keeps_visits(sitting.log, blanked.log, sitting.length())
+  prove every i in 0..sitting.paper.questions.size { mark(blanked)[i] == mark(sitting)[i] } by {
+    blanking_keeps_answer(sitting.log, blanked.log, i, sitting.length())
+    blanking_keeps_decisions(sitting.log, blanked.log, i)
   }
 }
 

@@ -3,7 +3,7 @@ import codec
 import json { Json }
 import sha256
 import unicode
-import ./option_set { OptionSet }
+import ./option_set { OptionSet, count_below }
 
 const letters: List<Text> = ["A", "B", "C", "D", "E", "F", "G", "H"]
 pub const max_options = 8
@@ -109,6 +109,25 @@ pub fn Question.answer_from(self, other: Question) -> OptionSet? {
 
   var found = OptionSet()
   for at, text in other.options {
+    invariant found.count() == count_below(other.answer, at) and found.is_within(@options.size)
+    invariant if has_right_options_of(self, other) {
+      every place in 0..@options.size {
+        if found.has(place) {
+          any right in 0..at {
+            other.answer.has(right) and other.options[right] == @options[place]
+          }
+        }
+      }
+    }
+
+    invariant if has_right_options_of(self, other) {
+      every right in 0..at {
+        if other.answer.has(right) {
+          any place, own in @options { found.has(place) and own == other.options[right] }
+        }
+      }
+    }
+
     if other.answer.has(at) { found = found.toggled(try @position_of(text, taken: found)) }
   }
 

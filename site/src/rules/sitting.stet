@@ -3,6 +3,7 @@
 import json { Json }
 import ./option_set { OptionSet }
 import ./paper { Paper }
+import ./question { max_options }
 import ./timer { Absence, Millis, max_gap }
 
 // From an `away` until the next event, the page was running in no tab. On a question that has tick
@@ -87,9 +88,28 @@ pub fn Sitting.record(edit self, position: Int, act: Act, used: Millis) {
 // What a click on an option does, or its key. Returns false if a tick is refused because she has a
 // full set.
 pub fn Sitting.pick(edit self, position: Int, option: Int, used: Millis) -> Bool {
+  spec before = last_ticks(old @log, position)
+  claim identical(self, Sitting { ..old self, log: @log })
+  claim if not result or old @ended is not none or used >= @paper.limit {
+    identical(self, old self)
+  }
+
+  claim if @paper.questions.get(position) is some(asked) and 0 <= option < asked.options.size {
+    result
+        == (asked.answer.count() == 1
+          or before.has(option)
+          or before.count() < asked.answer.count())
+      and if result and old @ended is none and used < @paper.limit {
+        last_ticks(@log, position)
+          == if asked.answer.count() == 1 { OptionSet.only(option) } else { before.toggled(option) }
+      }
+  }
+
   question = @paper.questions.get(position) else return true
   if not 0 <= option < question.options.size { return true }
   (ticks, wanted) = (@sheet()[position].ticks().toggled(option), question.asks_for())
+  prove ticks == before.toggled(option) and ticks.is_within(question.options.size)
+  prove ticks.count() > 0 or ticks == OptionSet()
   act: Act = match ticks.count() {
     _ if wanted == 1 => :choose(option)
     0 => :clear
@@ -98,6 +118,7 @@ pub fn Sitting.pick(edit self, position: Int, option: Int, used: Millis) -> Bool
     else => return false
   }
 
+  prove fits(@paper, Event { at: max(used, @latest().at), position, act })
   @record(position, act, used)
   true
 }
@@ -167,10 +188,24 @@ pub fn Sitting.ran_out(self) -> Bool { @ended == @paper.limit }
 // The answer that she last chose for a question, unless she has cleared or broken it since.
 pub spec fn last_answer(log: [Event], position: Int) -> OptionSet? {
   last = log.last() else return none
-  if last.position == position and last.act is :choose(option) { return OptionSet.only(option) }
+  if last.position == position and last.act is :choose(option) and 0 <= option < max_options {
+    return OptionSet.only(option)
+  }
+
   if last.position == position and last.act is :full_set(ticks) { return ticks }
   if last.position == position and last.act is :clear | :part_set(_) { return none }
   last_answer(log[..log.size - 1], position)
+}
+
+// The options that she has ticked, whether or not they're enough for an answer.
+pub spec fn last_ticks(log: [Event], position: Int) -> OptionSet {
+  last = log.last() else return OptionSet()
+  if last.position == position and last.act is :part_set(ticks) { return ticks }
+  if last.position == position and last.act is :choose(_) | :full_set(_) | :clear {
+    return last_answer(log, position) else OptionSet()
+  }
+
+  last_ticks(log[..log.size - 1], position)
 }
 
 // How long a question has been on her screen by `until`. It's there from each event of its own to
@@ -200,6 +235,19 @@ pub fn Sitting.sheet_at(self, moment: Millis) -> List<Standing> {
   claim result.size == @paper.questions.size
   claim if moment >= @paper.limit {
     every position, standing in result { standing.choice == last_answer(@log, position) }
+  }
+
+  claim if moment >= @paper.limit {
+    every position, standing in result { standing.ticks() == last_ticks(@log, position) }
+  }
+
+  // At no moment has she more ticks than were asked for, and just that many are an answer.
+  claim every position, standing in result {
+    wanted = @paper.questions[position].answer.count()
+    standing.ticks().count() <= wanted
+      and standing.ticks().is_within(@paper.questions[position].options.size)
+      and (standing.choice is not none) == (standing.ticks().count() == wanted)
+      and (standing.part is not none) == (0 < standing.ticks().count() < wanted)
   }
 
   var sheet = List.filled(@paper.questions.size, Standing {})
@@ -381,5 +429,41 @@ pub proof fn visits_add_up(log: [Event], position: Int, until: Millis) {
 
   if log.size >= 2 {
     visits_add_up(log[..log.size - 1], position, log[log.size - 1].at)
+  }
+}
+
+// Whether the second log is the first with each part answer left blank.
+pub spec fn is_blanked(log: [Event], blanked: [Event]) -> Bool {
+  blanked.size == log.size and every i, event in log {
+    blanked[i].at == event.at
+      and blanked[i].position == event.position
+      and blanked[i].act == if event.act is :part_set(_) { Act.clear } else { event.act }
+  }
+}
+
+pub proof fn blanking_keeps_answer(log: [Event], blanked: [Event], position: Int, until: Millis) {
+  require is_blanked(log, blanked)
+  claim last_answer(blanked, position) == last_answer(log, position)
+  claim time_open(blanked, position, until) == time_open(log, position, until)
+
+  if log.size > 0 {
+    blanking_keeps_answer(
+      log[..log.size - 1],
+      blanked[..log.size - 1],
+      position,
+      log[log.size - 1].at,
+    )
+  }
+}
+
+pub proof fn blanking_keeps_visits(log: [Event], blanked: [Event], until: Millis) {
+  require is_blanked(log, blanked) and log.size >= 1
+  claim visits_left(blanked) == visits_left(log)
+  claim last_visit(blanked, until) == last_visit(log, until)
+
+  last = log[log.size - 1]
+  blanking_keeps_answer(log, blanked, last.position, until)
+  if log.size >= 2 {
+    blanking_keeps_visits(log[..log.size - 1], blanked[..log.size - 1], last.at)
   }
 }

@@ -14,9 +14,10 @@ spec fn are_visits(visits: [Visit], length: Int, until: Millis) -> Bool {
   }
 }
 
-proof fn an_answer_was_chosen(log: [Event], position: Int) {
-  claim last_answer(log, position) is none
-    or any event in log { event.position == position and event.act is :choose(_) | :full_set(_) }
+pub proof fn an_answer_was_chosen(log: [Event], position: Int) {
+  claim last_answer(log, position) is none or any event in log {
+    event.position == position and event.act is :choose(_) | :full_set(_)
+  }
 
   if log.size > 0 { an_answer_was_chosen(log[..log.size - 1], position) }
 }
@@ -27,8 +28,9 @@ proof fn visits_follow_log(log: [Event], length: Int, until: Millis) {
   spec visits = visits_left(log) + [last_visit(log, until)]
   claim are_visits(visits, length, until)
   claim every visit in visits {
-    not visit.has_answer
-      or any event in log { event.position == visit.position and event.act is :choose(_) | :full_set(_) }
+    not visit.has_answer or any event in log {
+      event.position == visit.position and event.act is :choose(_) | :full_set(_)
+    }
   }
 
   last = log[log.size - 1]
