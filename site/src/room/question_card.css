@@ -13,6 +13,11 @@
 /* Beside a tick box, the letter is only a label. */
 .options .option .tick-box + .bubble { width: 1em; border: 0; background: none; color: inherit; }
 
+/* A line is kept for the hint, so that the options don't move under her finger. */
+@media (width < 27rem) {
+  .ticks { min-height: 2lh; }
+}
+
 @media (hover: hover) {
   .option:not(.chosen):hover { background: var(--muted); }
 }
