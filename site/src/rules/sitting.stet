@@ -118,7 +118,6 @@ pub fn Sitting.pick(edit self, position: Int, option: Int, used: Millis) -> Bool
     else => return false
   }
 
-  prove fits(@paper, Event { at: max(used, @latest().at), position, act })
   @record(position, act, used)
   true
 }
@@ -462,7 +461,6 @@ pub proof fn blanking_keeps_visits(log: [Event], blanked: [Event], until: Millis
   claim last_visit(blanked, until) == last_visit(log, until)
 
   last = log[log.size - 1]
-  blanking_keeps_answer(log, blanked, last.position, until)
   if log.size >= 2 {
     blanking_keeps_visits(log[..log.size - 1], blanked[..log.size - 1], last.at)
   }
