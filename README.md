@@ -6,7 +6,7 @@ keeps everything there. It's written in Stet, whose pages are experimental, and 
 in Chromium.
 
 1. **Paste** your questions into the question bank, or try the sample exam.
-2. **Sit** a paper. A to H answer, ← and → move, and M flags.
+2. **Sit** a paper. A to H answer or tick, ← and → move, and M flags.
 3. **Replay** it, to see where the minutes went and what each changed answer gained or lost.
 4. **Go again.** The next paper favors your weak spots, and has checkpoints where you fell behind.
 
@@ -19,6 +19,11 @@ paragraphs needs a number in front.
     A) 80
     *B) 443
     Why: Port 80 is for plain HTTP.
+
+    Which ports are encrypted? (Choose two.)
+    *A) 22
+    B) 25
+    *C) 443
 
 You can also paste a spreadsheet whose columns are Topic, Question, A, B, C, D, Answer and
 Explanation, and type the shares or paste them from the exam's outline. A question has two to eight
@@ -66,7 +71,8 @@ option is marked, or if its stars and its answer lines don't all agree. So is on
 marked than its wording asks for in round brackets that hold just "Choose" or "Select" and a number, whatever
 their capitals and with or without a full stop. The number is in figures, or is a word up to "twenty".
 
-**The bank's table** shows every question's right options. Hide that column if it would spoil a paper.
+**The bank's table** shows every question's right options. Its Columns button can hide them, and its search
+passes over them.
 
 **Weak spots** are the questions that you missed at your latest attempt, or got right in a hurry, unless
 your attempt before that was right too. A hurried right answer comes back with the rushed ones, even
@@ -137,7 +143,7 @@ until a reload, and says so.
 | No question is repeated. | No two questions on a paper have the same id, and all come from the bank. | That the same wording gets the same id, whatever its number, capitals, spacing or order of options. |
 | The shares are kept, or a shortage is reported. | Unless some topic is marked short, every count is less than one question from its exact share. A topic is marked short just when it gets less than it's due, and then it gives all that the bank has. One with no questions is always marked short or missing. | The notices themselves. |
 | A shortage is covered in proportion. | Unless one runs out, each topic that isn't short takes its proportion of the unfilled places, rounded up or down. Whichever run out, no topic covers more for its share than one that has questions left, give or take a question each. | That the odd places go to the weakest, and just how the rest are rounded once a topic runs out. |
-| Weak spots are favored. | A question's need goes by your latest attempt at it. A right answer makes it known just if it was unhurried, or the attempt before it was right too, so one hurried right answer never clears a miss. Within a topic, the paper never leaves a question out for one that you need less, or need as much and met more lately. No topic's share is rounded up while that of a weaker one, with a question to spare, is rounded down. If the bank's answer to a question is now another of the options that you saw, letter for letter, your attempt is judged by that one. | That the page passes in all your papers, oldest first and with the bank's answers. Finding an option whose capitals or spacing have changed. |
+| Weak spots are favored. | A question's need goes by your latest attempt at it. A right answer makes it known just if it was unhurried, or the attempt before it was right too, so one hurried right answer never clears a miss. Within a topic, the paper never leaves a question out for one that you need less, or need as much and met more lately. No topic's share is rounded up while that of a weaker one, with a question to spare, is rounded down. An attempt is left out just if the bank now asks for another number of options. Otherwise, if the bank's right options are among those that you saw, letter for letter, and no two of them are alike, it's judged by those. | That the page passes in all your papers, oldest first and with the bank's answers. Finding an option whose capitals or spacing have changed, or two that read alike. |
 | Neither reloading nor being away buys time. | Whatever timer was saved or lost, the time used is at least the wall-clock time since the start. A saved timer never runs backward. An answer at or after the limit changes nothing, and one before the paper ends is always logged. A paper ends when it's handed in, but never after its limit, or before the last thing that you did. | That the page saves and reads the timer, and rings the bell, through reloads, closed tabs, three tabs at once, full storage and a clock that's set back. |
 | Time away is no question's. | The questions' times and the time away add up to the time taken. A saved timer notes an absence just when more than five seconds pass between two readings. Logging one gives no question any of its time, changes no answer and gets nothing done. | That a running page reads the clock every second and as it closes, and logs the timer's absences before anything else. What a lost timer means, and that older papers carry on. |
 | Unreached questions count against pacing, and leave knowledge alone. | A question is "never reached" just when the log has nothing for it. Every knowledge score is the same with such questions as without them. Pacing is just the percentage that was neither unreached nor rushed, rounded down. Knowledge is the weighted mean above, to the nearest percent. | Which questions each score on the page is taken over. |
@@ -145,13 +151,16 @@ until a reload, and says so.
 | Skipping never helps you meet a checkpoint. | A checkpoint is timed from the moment at which the log has that many questions done. That takes as many different questions that you answered, or gave an even share. Moving on from a blank that had less than an even share changes no checkpoint's result, and never makes your worst point look better. | The words for early, late and overdue. |
 | A blank that the clock cut short isn't ignorance. | If a paper ends with less than an even share left, an opened blank that had less than an even share is never "Didn't know", and is "Rushed" unless you had decided on the right answer. A rushed blank changes no knowledge score, and costs its part of pacing. | The report's wording. |
 | The report is fair. | The visits and each question's time are just what the log says, and the visits and the time away add up to the time that you sat. The answer marked is the last that you chose and didn't clear, as on the answer sheet. A lost mark is "Second-guessed" just if the right answer had stood for two seconds. "Didn't know" is never said of a question that had less than its reading time, not counting time away. Every decision after a question's first is a change, with the mark that it gained or lost. | Flags, and the answers that the replay shows partway through. |
+| Only the right set earns the mark. | A question is "Right" just when your ticks are exactly its right options. At no moment does the answer sheet have more ticks than were asked for. A tick is refused just if you have a full set, and then changes nothing. Any other, before the paper ends, ticks or unticks just that option. | That a click or a key does that, the hint, and ticks surviving a reload. |
+| A part answer is a blank. | If each part answer in a paper were a blank, every question would have the same time, decisions and verdict, and you'd be just as late at each checkpoint and each count of questions done. | That the page takes its scores and weak spots from those alone. The sheet's and the dialog's counts. |
+| Ticking isn't changing your mind. | With tick boxes, your decisions are just the full sets that stood for two seconds, and then the set or the blank that you ended with, less any that repeats the one before. Each is timed as above. A question with one right option keeps its own rule, by which a blank that stood is a decision too. | The report's wording. That banks and papers from before there were tick boxes open with the same results. |
 | A paste's questions are counted once. | The questions found have each id in the paste just once, and no other. | That they're the copies that the bank gets, and the warning about copies that disagree. |
 | Nothing is deleted unasked. | The functions that delete papers, remove questions and empty the bank are called only after a yes in a dialog. Removing takes out just the questions named. A paste or a change of share takes out none, though a paste replaces a question that has the same id. | That the page names the ones that you picked, and that a new paper isn't saved over an old one. No claim stops other code in papers.stet or store.stet from writing to storage directly. |
 
 The proofs cover calls that return, and don't rule out a panic, which generated tests look for.
 Reading pasted text, matching a topic's spellings, saving, and all that the page draws, are only
 tested. The tests include a bank of 5,000 and papers of 999, in Chromium, but set no target for speed.
-That a question has two to eight options and a right answer, and that a paper has questions and time,
+That a question has two to eight options, of which some but not all are right, and that a paper has questions and time,
 is checked as the page runs. So are the rules on saved data, each time that it's read.
 
 ## Limits
@@ -162,11 +171,14 @@ is checked as the page runs. So are the rules on saved data, each time that it's
   each sleep is a stretch of its own.
 - **A paper starts even if it can't be saved,** with a warning, and a reload then loses it. If two tabs
   save an answer at the same instant, the later save wins.
-- **There's no export.** All that you have is in one browser, and the bank holds about 5 MB.
+- **There's no export.** All that you have is in one browser, and the bank holds about 5 MB. A bank
+  from before there were tick boxes grows by about 20 bytes a question when it's next saved, so one that was
+  nearly full has to lose some questions first. An older version of the page can't read what this one saves.
 - **Capitals don't tell questions apart,** so of two with the same options that ask about `ls -r` and
   `ls -R`, only the later is kept. In separate pastes that's a correction, and gets no warning.
 - **A paste that can be read in two ways isn't refused:**
   - `Answer: C` is the third option, even if another option's text is `C`.
+  - In CSV, `A,C` with no quotes around it is two cells, so it can be the answer A with the explanation "C".
   - `Topic:` in a paragraph of its own heads the questions below it, and doesn't label the one above.
   - A stray line just above a number, or above a heading that doesn't end with a share in brackets,
     takes it into one question's wording.
