@@ -8,7 +8,8 @@ in Chromium.
 1. **Paste** your questions into the question bank, or try the sample exam.
 2. **Sit** a paper. A to H answer or tick, ← and → move, and M flags.
 3. **Replay** it, to see where the minutes went and what each changed answer gained or lost.
-4. **Go again.** The next paper favors your weak spots, and has checkpoints where you fell behind.
+4. **Go again.** The next paper has the questions that you pinned in a report, favors your weak spots, and
+   has checkpoints where you fell behind.
 
 Questions look like this. `Answer: B` can take the place of the star, and a question of several
 paragraphs needs a number in front.
@@ -71,17 +72,28 @@ option is marked, or if its stars and its answer lines don't all agree. So is on
 marked than its wording asks for in round brackets that hold just "Choose" or "Select" and a number, whatever
 their capitals and with or without a full stop. The number is in figures, or is a word up to "twenty".
 
-**The bank's table** shows every question's right options. Its Columns button can hide them, and its search
-passes over them.
+**The bank's table** hides the right options each time that you open the bank. "Show answers" shows and
+hides them, at any width. Its search passes over them.
+
+**A pin** asks for a question on your next paper. It belongs to the question in the bank, so it shows in every
+report that has it, the example's too. It lasts until you unpin it, remove the question, start over, or finish a
+later paper with an answer on it, right or wrong. A blank or a part answer leaves it. It changes no mark,
+score or checkpoint.
+
+**The shares outrank pins.** A pin takes the place of any unpinned question in its topic, and can win its topic
+a place that's left over by rounding, but never takes more from another topic. If a topic has more pins than
+places, those that you need most go on, in the order below. The plan says how many don't fit, counting any in a
+topic with no share, and they stay pinned. Its Pinned and Weak spots columns count what the paper will hold.
 
 **Weak spots** are the questions that you missed at your latest attempt, or got right in a hurry, unless
 your attempt before that was right too. A hurried right answer comes back with the rushed ones, even
-if it was your first attempt. Inside the shares, each topic is filled first with your weak spots, then
-with what you haven't tried, and then with what you got right longest ago. Places left over by
-rounding go to your weakest topics. Shares that don't add up to 100% are taken in proportion.
+if it was your first attempt. Inside the shares, each topic is filled first with your pins, then with your
+weak spots, then with what you haven't tried, and then with what you got right longest ago. Places left over by
+rounding go first to topics that have a pin for them, and then to your weakest. Shares that don't add up to
+100% are taken in proportion.
 
 **A topic that's short** is reported, and the other topics divide the places that it can't fill in
-proportion to their shares, with those left over by rounding going to the weakest. One that runs out
+proportion to their shares, with those left over by rounding given out as above. One that runs out
 gives all that it has, which doesn't make it short, and the rest divide what remains. If the whole bank
 is too small, the paper won't start until you shorten it or add questions. A topic with no questions is
 reported even if its share rounds down to none.
