@@ -60,10 +60,11 @@ view QuestionTable() {
 
   live columns = [
     column("prompt", "Question", cell_class: "wrap"),
-    column("answer", "Right answer", cell_class: "answer", searchable: false),
+    column("answer", "Right answer", hidden: true, cell_class: "answer", searchable: false),
     column("topic", "Topic", filter: true),
   ]
   live table = data_table.table(@rows, row => row.id, @columns, selectable: true)
+  live shows_answers = @table.visible_columns.any(it => it.field == "answer")
 
   action remove_selected() {
     skip if running
@@ -83,6 +84,14 @@ view QuestionTable() {
 
   <DataTable table={@table} label="Questions" class="questions">
     view buttons() {
+      <label>
+        <input
+          type="checkbox"
+          checked={@shows_answers}
+          on.change={@table.show_column("answer", checked)}
+        />
+        "Show answers"
+      </label>
       <button disabled={@table.selected.is_empty()} on.click={remove_selected()}>
         "Remove selected"
       </button>

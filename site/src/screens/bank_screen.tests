@@ -1,5 +1,5 @@
 import json
-import test_tabs { css, open_tab }
+import test_tabs { css, open_tab, role }
 import ../rules/bank { Bank }
 import ../rules/fixtures { bank_of }
 import ./steps { open_with_bank, ports_text, questions_text }
@@ -137,5 +137,35 @@ test "the bank, and the warning about copies that disagree, name every right opt
   expect tab.texts(css(".disputes q"))[1] == "22 and 443"
   tab.click("Add to the bank")
   tab.reload()
+  tab.click("Show answers")
   expect tab.texts(css(".questions td.answer")) == ["22 and 443", "right"]
+}
+
+test "the answers are hidden each time that she opens the bank, on a wide screen or a phone" {
+  set_time_limit(120s)
+  tab = open_with_bank("Which ports are encrypted? (Choose two.)\n*A) 22\nB) 25\n*C) 443")
+  tab.resize(each(1280, 390), 800)
+  expect tab.is_visible("Which ports are encrypted? (Choose two.)")
+  expect not tab.has_text(css(".questions"), "443")
+  tab.click("Show answers")
+  expect tab.is_visible("22 and 443") and tab.has_text(css(".questions"), "443")
+  expect not tab.overflows_horizontally(css("html"))
+  tab.click("Show answers")
+  expect not tab.has_text(css(".questions"), "443")
+
+  for control in ["Show answers", "Plan a paper", "Question bank"] { tab.click(control) }
+  expect not tab.has_text(css(".questions"), "443") and not tab.is_checked("Show answers")
+  tab.click("Show answers")
+  tab.reload()
+  expect not tab.has_text(css(".questions"), "443") and not tab.is_checked("Show answers")
+}
+
+test "Show answers brings back answers that she hid from the Columns button" {
+  tab = open_with_bank(ports_text(1))
+  for control in ["Show answers", "Columns"] { tab.click(control) }
+  tab.click(role(:checkbox, "Right answer"))
+  tab.press("escape")
+  expect not tab.is_visible("22 and 443") and not tab.is_checked("Show answers")
+  tab.click("Show answers")
+  expect tab.is_visible("22 and 443")
 }
