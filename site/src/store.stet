@@ -48,6 +48,10 @@ pub fn remove_questions(ids: Set<Text>) {
   })
 }
 
+pub fn pin(id: Text) { @saved_bank.change((edit it) => it.pin(id)) }
+
+pub fn unpin(ids: Set<Text>) { @saved_bank.change((edit it) => it.unpin(ids)) }
+
 pub fn empty_bank() {
   @saved_bank.set(Bank())
 

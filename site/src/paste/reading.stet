@@ -63,6 +63,8 @@ pub fn Reading.add_to(self, edit bank: Bank) {
     bank.questions.has(earlier_ids(old bank).get(question.id) else question.id)
   }
 
+  claim identical(bank.pins, old bank.pins)
+
   earlier = earlier_ids(bank)
   for entry in @shares { bank.set_share(entry.topic, entry.share) }
   for question in @questions {

@@ -4,6 +4,12 @@ summary { display: flex; align-items: center; gap: 0.75rem; padding-block: 0.6re
 .prompt { flex: 1; }
 .verdict { color: var(--verdict); font-size: 0.85rem; font-weight: 600; }
 
+/* The button lies over the end of the summary, since a summary can't hold another control. */
+.entry-row { --pin-width: 5.5rem; position: relative; }
+.entry-row:has(.pin) summary { margin-inline-end: calc(var(--pin-width) + 0.75rem); }
+.pin { position: absolute; inset-block-start: 0.55rem; inset-inline-end: 0; width: var(--pin-width); }
+.pin[aria-pressed="true"] { background: var(--primary); color: var(--primary-foreground); }
+
 .body {
   display: grid;
   grid-template-columns: repeat(auto-fit, minmax(min(18rem, 100%), 1fr));
@@ -13,5 +19,9 @@ summary { display: flex; align-items: center; gap: 0.75rem; padding-block: 0.6re
 }
 
 @media (width < 40rem) {
-  .verdict { width: 3.6rem; font-size: 0.75rem; }
+  /* The wording gets the whole width, below the number, the verdict and the button. */
+  summary { flex-wrap: wrap; row-gap: 0.5rem; }
+  .entry-row:has(.pin) summary { margin-inline-end: 0; }
+  .prompt { order: 1; flex-basis: 100%; }
+  summary::after { margin-inline-start: 0; }
 }

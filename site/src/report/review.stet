@@ -1,7 +1,9 @@
 // Every question of a paper with its answer, and the reason for its verdict.
+import icons { Icon }
 import widgets/tabs
 import ../rules/marking { Outcome, Verdict, fair_time, tally }
 import ../rules/sitting { Standing }
+import ../store
 import ../wording { clock, countdown }
 import ./marked_options { MarkedOptions }
 
@@ -29,12 +31,15 @@ pub view Review(outcomes: [Outcome], sheet: [Standing]) {
     </tabs.Tabs>
     <tabs.Panel id="review">
       for outcome in outcomes if @only is none or @only == outcome.verdict() {
-        <Entry
-          key={@only is none}
-          outcome={outcome}
-          standing={sheet[outcome.position]}
-          starts_open={@only is not none}
-        />
+        <div class="entry-row">
+          <Entry
+            key={@only is none}
+            outcome={outcome}
+            standing={sheet[outcome.position]}
+            starts_open={@only is not none}
+          />
+          <PinButton id={outcome.question.id} number={outcome.position + 1}/>
+        </div>
       }
     </tabs.Panel>
   </section>
@@ -60,6 +65,23 @@ view Entry(outcome: Outcome, standing: Standing, starts_open: Bool) {
       </div>
     </div>
   </details>
+}
+
+view PinButton(id: Text, number: Int) {
+  live is_in_bank = store.bank.questions.has(id)
+  live is_pinned = store.bank.pins.has(id)
+
+  if @is_in_bank {
+    <button
+      class="pin small"
+      aria-label="Pin question {number}"
+      aria-pressed={@is_pinned}
+      on.click={if @is_pinned { store.unpin(Set.of([id])) } else { store.pin(id) }}
+    >
+      <Icon name={icons.pin}/>
+      if @is_pinned { "Pinned" } else { "Pin" }
+    </button>
+  }
 }
 
 fn account_of(outcome: Outcome) -> Text {

@@ -1,4 +1,5 @@
-// The question bank: every question that has been pasted in, and the exam's share for each topic.
+// The question bank: every question that has been pasted in, which of them she has pinned, and the
+// exam's share for each topic.
 import json { Json }
 import unicode
 import ./question { Question }
@@ -12,9 +13,12 @@ pub type Share = Percent where 0 <= it <= 100, "A share is from 0 to 100."
 pub type Bank {
   pub readonly shares: Map<Text, Share> = Map(),
   pub readonly questions: Map<Text, Question> = Map(),
+  pub readonly pins: Set<Text> = Set(),
 }
   // Each question is kept under its own id, so none is here twice.
   claim every id, question in @questions { question.id == id }
+  // A pin goes with its question, so one that's removed and pasted back isn't pinned.
+  claim every id in @pins { @questions.has(id) }
 
 pub Bank is Json { is_saved = true }
 
@@ -29,6 +33,7 @@ pub fn Bank.add(edit self, question: Question) {
   }
 
   claim every name, share in old @shares { @shares.get(name) == share }
+  claim identical(@pins, old @pins)
 
   // A correction that names no topic never moves a question, which could take it off the exam.
   claim if question.topic.is_empty() and (old @questions).get(question.id) is some(known) {
@@ -54,13 +59,33 @@ pub fn Bank.remove(edit self, ids: Set<Text>) {
   }
 
   claim identical(@shares, old @shares)
+  claim every id: Text { @pins.has(id) == ((old @pins).has(id) and not ids.has(id)) }
 
   @questions.retain((id, _) => not ids.has(id))
+  @pins.retain(id => not ids.has(id))
+}
+
+// Does nothing if there's no such question, which another tab may just have removed.
+pub fn Bank.pin(edit self, id: Text) {
+  claim identical(self, Bank { ..old self, pins: @pins })
+  claim every other: Text {
+    @pins.has(other) == ((old @pins).has(other) or (other == id and @questions.has(id)))
+  }
+
+  if @questions.has(id) { @pins.add(id) }
+}
+
+pub fn Bank.unpin(edit self, ids: Set<Text>) {
+  claim identical(self, Bank { ..old self, pins: @pins })
+  claim every id: Text { @pins.has(id) == ((old @pins).has(id) and not ids.has(id)) }
+
+  @pins.retain(id => not ids.has(id))
 }
 
 pub fn Bank.set_share(edit self, topic: Str, share: Share) {
   spec name = (old self).spelling_of(topic)
   claim @shares.get(name) == share and identical(@questions, old @questions)
+  claim identical(@pins, old @pins)
   claim every other: Text {
     other == name or @shares.get(other) == (old @shares).get(other)
   }
@@ -70,7 +95,7 @@ pub fn Bank.set_share(edit self, topic: Str, share: Share) {
 
 // Forgets the topics that have neither a share nor a question.
 pub fn Bank.drop_unused_topics(edit self) {
-  claim identical(@questions, old @questions)
+  claim identical(@questions, old @questions) and identical(@pins, old @pins)
   claim every topic, share in old @shares { share == 0 or @shares.get(topic) == share }
 
   used = Set.of(@questions.map((_, question) => question.topic))

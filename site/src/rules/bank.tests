@@ -21,3 +21,10 @@ test "a topic stays while it has a share or a question" {
   bank.drop_unused_topics()
   expect bank.shares.keys() == ["Law", "Tax"]
 }
+
+test "only a question that's in the bank can be pinned" {
+  var bank = bank_of([("Law", 100, 2)])
+  bank.pin("Law 2")
+  bank.pin("Law 3")
+  expect bank.pins.keys() == ["Law 2"]
+}

@@ -1,0 +1,102 @@
+// Pins questions in a report, and follows them to the next paper.
+import test_tabs { BrowserTab, css, open_tab, wait }
+import ./screens/steps { hand_in, questions_text, return_with_bank, start_paper }
+
+with test_tabs
+
+// She presses each key on a question of its own, gives each 30 seconds, and hands in. Returns the
+// wordings, in the paper's order.
+fn sit(tab: BrowserTab, keys: [Str]) -> List<Text> {
+  tab.click("Next paper")
+  start_paper(tab, keys.size, keys.size)
+  var prompts = List<Text>()
+  for key in keys {
+    prompts.extend(tab.texts(css(".prompt")))
+    tab.press(key)
+    wait(30s)
+    tab.press("right")
+  }
+
+  hand_in(tab)
+  prompts
+}
+
+// She gets all four of paper 1 right, and pins the second. Returns their wordings too.
+fn pin_second() -> (BrowserTab, List<Text>) {
+  tab = return_with_bank(questions_text("Law", 100, 30))
+  first = sit(tab, ["a", "a", "a", "a"])
+  tab.click("Pin question 2")
+  (tab, first)
+}
+
+// The wordings that a paper's report shows as pinned.
+fn pinned_in(tab: BrowserTab, number: Int) -> List<Text> {
+  tab.click("Progress")
+  tab.click("Paper {number}")
+  tab.texts(css(".entry-row:has(.pin[aria-pressed=true]) summary .prompt"))
+}
+
+fn paste(tab: BrowserTab, text: Str) {
+  tab.click("Question bank")
+  tab.type("Questions to add", text)
+  tab.click("Add to the bank")
+}
+
+test "a pin shows without opening its question, outlasts a reload, and comes off again" {
+  set_time_limit(120s)
+  (tab, _) = pin_second()
+  tab.reload()
+  expect tab.texts(css(".pin")) == ["Pin", "Pinned", "Pin", "Pin"]
+  expect tab.texts(css(".figures dd")) == ["4 of 4", "100%", "100%"]
+  tab.click("Pin question 2")
+  expect tab.count(css(".entry[open]")) == 0
+  tab.reload()
+  expect tab.texts(css(".pin")) == ["Pin", "Pin", "Pin", "Pin"]
+}
+
+test "a question of any verdict can be pinned, if it's in the bank" {
+  set_time_limit(120s)
+  tab = open_tab("/#example")
+  expect tab.count(css(".entry")) == 12 and tab.count(css(".pin")) == 0
+  for control in ["Next paper", "Try a 4-minute sample"] { tab.click(control) }
+  tab.visit("/#example")
+  for number in 1..=12 { tab.click("Pin question {number}") }
+  expect tab.texts(css(".pin")) == List.filled(12, Text("Pinned"))
+}
+
+test "a question that's removed has no button, and isn't pinned when it's pasted back" {
+  set_time_limit(120s)
+  (tab, first) = pin_second()
+  tab.click("Question bank")
+  tab.type("Search", first[1])
+  for control in ["Select {first[1]}", "Remove selected", "Remove"] { tab.click(control) }
+  expect pinned_in(tab, 1) == [] and tab.count(css(".pin")) == 3
+  expect not tab.is_visible("Pin question 2")
+  paste(tab, questions_text("Law", 100, 30))
+  expect pinned_in(tab, 1) == [] and tab.is_visible("Pin question 2")
+}
+
+test "starting over leaves no pin" {
+  set_time_limit(120s)
+  tab = return_with_bank(questions_text("Law", 100, 1))
+  _ = sit(tab, ["a"])
+  for control in ["Pin question 1", "Question bank", "Start over", "Erase everything"] {
+    tab.click(control)
+  }
+
+  paste(tab, questions_text("Law", 100, 1))
+  _ = sit(tab, ["m"])
+  expect tab.texts(css(".pin")) == ["Pin"]
+}
+
+test "two tabs keep each other's pins" {
+  set_time_limit(120s)
+  (tab, _) = pin_second()
+  other = open_tab("/#paper-1")
+  other.click("Pin question 3")
+  tab.click("Pin question 4")
+  other.click("Pin question 2")
+  for each_tab in [tab, other] {
+    expect each_tab.texts(css(".pin")) == ["Pin", "Pin", "Pinned", "Pinned"]
+  }
+}
