@@ -27,7 +27,7 @@ test "the next paper keeps the shares, brings back her misses and marks where sh
   start_paper(tab, 4, 2)
   missed = work_through(tab, [10, 85, 10, 10])
   tab.click("Plan your next paper")
-  expect table_rows(tab, ".topic-counts") == ["Law|50%|2|0|100%", "Tax|50%|2|2|0%"]
+  expect table_rows(tab, ".topic-counts") == ["Law|50%|2|0|0|100%", "Tax|50%|2|0|2|0%"]
   expect tab.texts(css(".checkpoints li > *")) == [
     "1 question done by 0:30",
     "Last time you began to lose time here.",
@@ -45,7 +45,7 @@ test "the next paper keeps the shares, brings back her misses and marks where sh
   // She kept pace that time. She has now missed three on Tax, but only two will fit.
   tab.click("Plan your next paper")
   tab.type(role(:field, "Questions"), "4")
-  expect table_rows(tab, ".topic-counts")[1] == "Tax|50%|2|2|0%"
+  expect table_rows(tab, ".topic-counts")[1] == "Tax|50%|2|0|2|0%"
   expect tab.texts(css(".checkpoints .muted")) == ["Halfway, at an even pace."]
 }
 
@@ -137,9 +137,9 @@ test "one lucky guess doesn't clear a weak spot, and a second right answer does"
   tab = return_with_bank(questions_text("Law", 100, 30))
   missed = answer_four(tab, "b", 20s)
   expect answer_four(tab, "a", 1s) == missed
-  expect table_rows(tab, ".topic-counts") == ["Law|100%|4|4|100%"]
-  expect tab.texts(css(".topic-counts th"))[3] == "Weak spots"
+  expect table_rows(tab, ".topic-counts") == ["Law|100%|4|0|4|100%"]
+  expect tab.texts(css(".topic-counts th"))[3..5] == ["Pinned", "Weak spots"]
   expect answer_four(tab, "a", 1s) == missed
-  expect table_rows(tab, ".topic-counts") == ["Law|100%|4|0|100%"]
+  expect table_rows(tab, ".topic-counts") == ["Law|100%|4|0|0|100%"]
   expect answer_four(tab, "a", 1s).all(prompt => not missed.has(prompt))
 }

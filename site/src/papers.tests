@@ -18,7 +18,7 @@ fn answered(number: Int, option: Int, end_second: Int) -> Sitting {
 test "paper 10 is later than paper 9, for what she knows and for where she fell behind" {
   tab = return_with(bank_of([("Law", 100, 2)]), [answered(10, 1, 120), answered(9, 0, 20)])
   tab.type(role(:field, "Questions"), "2")
-  expect table_rows(tab, ".topic-counts") == ["Law|100%|2|1|0%"]
+  expect table_rows(tab, ".topic-counts") == ["Law|100%|2|0|1|0%"]
   expect tab.texts(css(".checkpoints .muted"))
     == ["Last time you were furthest behind here, by 1:00."]
 }
@@ -41,7 +41,7 @@ test "once a question's answer is corrected, the old one no longer counts as kno
   bank.add(Question { ..question_on("Law", "Law 1"), answer: set_of("B") })
   tab = return_with(bank, [answered(1, 0, 20)])
   tab.type(role(:field, "Questions"), "2")
-  expect table_rows(tab, ".topic-counts") == ["Law|100%|2|1|0%"]
+  expect table_rows(tab, ".topic-counts") == ["Law|100%|2|0|1|0%"]
 }
 
 test "she knows a question just if she chose what the bank now calls right" {

@@ -1,6 +1,8 @@
 // Pins questions in a report, and follows them to the next paper.
-import test_tabs { BrowserTab, css, open_tab, wait }
-import ./screens/steps { hand_in, questions_text, return_with_bank, start_paper }
+import test_tabs { BrowserTab, css, open_tab, role, wait }
+import ./screens/steps {
+  hand_in, questions_text, return_with_bank, saved_sitting, start_paper, table_rows,
+}
 
 with test_tabs
 
@@ -34,6 +36,13 @@ fn pinned_in(tab: BrowserTab, number: Int) -> List<Text> {
   tab.click("Progress")
   tab.click("Paper {number}")
   tab.texts(css(".entry-row:has(.pin[aria-pressed=true]) summary .prompt"))
+}
+
+// Each row has the topic, its share, its questions, pinned, weak spots and knowledge.
+fn plan_for(tab: BrowserTab, length: Int) -> List<Text> {
+  tab.click("Next paper")
+  tab.type(role(:field, "Questions"), "{length}")
+  table_rows(tab, ".topic-counts")
 }
 
 fn paste(tab: BrowserTab, text: Str) {
@@ -99,4 +108,63 @@ test "two tabs keep each other's pins" {
   for each_tab in [tab, other] {
     expect each_tab.texts(css(".pin")) == ["Pin", "Pin", "Pinned", "Pinned"]
   }
+}
+
+test "a pinned question that she knows is on the next paper, with three that she hasn't tried" {
+  set_time_limit(120s)
+  (tab, first) = pin_second()
+  tab.reload()
+  expect plan_for(tab, 4) == ["Law|100%|4|1|0|100%"]
+  expect sit(tab, ["m", "m", "m", "m"]).filter(it => first.has(it)) == [first[1]]
+}
+
+// She gets the first three of paper 1 wrong, and gets the fourth right and pins it.
+fn pin_fourth() -> (BrowserTab, List<Text>) {
+  tab = return_with_bank(questions_text("Law", 100, 30))
+  first = sit(tab, ["b", "b", "b", "a"])
+  tab.click("Pin question 4")
+  (tab, first)
+}
+
+test "a pin takes a weak spot's place" {
+  set_time_limit(120s)
+  (tab, first) = pin_fourth()
+  expect plan_for(tab, 2) == ["Law|100%|2|1|1|25%"]
+  second = sit(tab, ["m", "m"])
+  expect second.has(first[3]) and second.count(it => first[..3].has(it)) == 1
+}
+
+test "unpinning gives the place back, and a pinned weak spot counts as both" {
+  set_time_limit(120s)
+  (tab, first) = pin_fourth()
+  tab.click("Pin question 4")
+  expect plan_for(tab, 2) == ["Law|100%|2|0|2|25%"]
+  tab.back()
+  tab.click("Pin question 1")
+  expect plan_for(tab, 2) == ["Law|100%|2|1|2|25%"]
+  expect sit(tab, ["m", "m"]).has(first[0])
+}
+
+test "a question that's pasted again stays pinned, and the paper has the new copy" {
+  set_time_limit(120s)
+  (tab, first) = pin_second()
+  paste(tab, "{first[1]}\n*A) worse\nB) right\nC) wrong")
+  expect pinned_in(tab, 1) == [first[1]]
+  _ = sit(tab, ["m"])
+  asked = saved_sitting(tab, 2).paper.questions[0]
+  expect asked.prompt == first[1] and asked.options == ["worse", "right", "wrong"]
+  expect asked.texts_of(asked.answer) == ["worse"]
+}
+
+fn delete_paper(tab: BrowserTab, number: Int) {
+  for control in ["Progress", "Delete paper {number}"] { tab.click(control) }
+  tab.click(role(:button, "Delete"))
+}
+
+test "a pin outlasts the paper that she pinned it from" {
+  set_time_limit(120s)
+  (tab, first) = pin_second()
+  delete_paper(tab, 1)
+  expect plan_for(tab, 1) == ["Law|100%|1|1|0|No score"]
+  expect sit(tab, ["m"]) == [first[1]]
 }

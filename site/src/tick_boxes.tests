@@ -93,7 +93,7 @@ test "a corrected set counts, unless it's of another size, and the old report st
     tab.click("Question bank")
     tab.type("Questions to add", "{heading}\n{options}")
     for control in ["Add to the bank", "Next paper"] { tab.click(control) }
-    expect table_rows(tab, ".topic-counts") == ["Web|100%|1|0|{scores}"]
+    expect table_rows(tab, ".topic-counts") == ["Web|100%|1|0|0|{scores}"]
     for control in ["Progress", "Paper 1"] { tab.click(control) }
     expect tab.texts(css(".figures dd"))[0] == "0 of 1"
   }

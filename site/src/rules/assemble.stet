@@ -2,7 +2,7 @@
 import random { Rng }
 import ./bank { Bank }
 import ./knowledge { Knowledge, Need }
-import ./plan { allot }
+import ./plan { Allotment, allot }
 import ./question { Question }
 
 // The order in which a topic is filled, written out so that reordering `Need` can't change it.
@@ -16,17 +16,26 @@ spec fn turn_of(need: Need) -> Int {
   }
 }
 
-// Of two questions that she needs equally, the one that she met longer ago goes first.
-spec fn may_go_before(knowledge: Knowledge, first: Question, second: Question) -> Bool {
+// A pinned question goes before any that isn't. Otherwise it goes by her need, and of two that she
+// needs equally, the one that she met longer ago goes first.
+spec fn may_go_before(
+  pins: Set<Text>,
+  knowledge: Knowledge,
+  first: Question,
+  second: Question,
+) -> Bool {
+  if pins.has(first.id) != pins.has(second.id) { return pins.has(first.id) }
   (one, other) = (turn_of(knowledge.need(first)), turn_of(knowledge.need(second)))
   one < other or (one == other and knowledge.recency(first) <= knowledge.recency(second))
 }
 
 // Whether every question that was left out of a topic may go after all that were drawn from it.
-spec fn favors_weak_spots(drawn: [Question], bank: Bank, knowledge: Knowledge) -> Bool {
+spec fn takes_in_turn(drawn: [Question], bank: Bank, knowledge: Knowledge) -> Bool {
   every chosen in drawn {
     every _, other in bank.questions {
-      other.topic != chosen.topic or drawn.has(other) or may_go_before(knowledge, chosen, other)
+      other.topic != chosen.topic
+        or drawn.has(other)
+        or may_go_before(bank.pins, knowledge, chosen, other)
     }
   }
 }
@@ -39,14 +48,17 @@ pub fn draw_questions(bank: Bank, knowledge: Knowledge, length: Size, seed: Int)
     every question in result { bank.questions.get(question.id) == question }
   }
 
-  claim if succeeds { favors_weak_spots(result, bank, knowledge) }
+  claim if succeeds { takes_in_turn(result, bank, knowledge) }
 
-  // A question that she missed never loses its place to one that she knows or hasn't tried.
+  // A question that she missed never loses its place to one that she knows or hasn't tried, unless
+  // she has pinned that one and not it.
   claim if succeeds {
     every _, missed in bank.questions {
       if knowledge.need(missed) is not :known | :untried and not result.has(missed) {
         every chosen in result {
-          chosen.topic != missed.topic or knowledge.need(chosen) is not :known | :untried
+          chosen.topic != missed.topic
+            or knowledge.need(chosen) is not :known | :untried
+            or (bank.pins.has(chosen.id) and not bank.pins.has(missed.id))
         }
       }
     }
@@ -73,9 +85,9 @@ pub fn draw_questions(bank: Bank, knowledge: Knowledge, length: Size, seed: Int)
       drawn.count(question => question.topic == rows[i].topic) == rows[i].count
     }
 
-    invariant favors_weak_spots(drawn, bank, knowledge)
+    invariant takes_in_turn(drawn, bank, knowledge)
 
-    chosen = most_needed(bank.questions_in(row.topic), knowledge, row.count, edit rng)
+    chosen = most_needed(bank.questions_in(row.topic), bank.pins, knowledge, row.count, edit rng)
     prove every question in chosen {
       question.topic == row.topic and bank.questions.get(question.id) == question
     }
@@ -104,9 +116,11 @@ pub fn draw_questions(bank: Bank, knowledge: Knowledge, length: Size, seed: Int)
   drawn
 }
 
-// Her weak spots come first, then what she hasn't tried, then what she got right longest ago.
+// Her pins come first, then her weak spots, then what she hasn't tried, then what she got right
+// longest ago.
 fn most_needed(
   questions: [Question],
+  pins: Set<Text>,
   knowledge: Knowledge,
   count: Int,
   edit rng: Rng,
@@ -115,13 +129,30 @@ fn most_needed(
   claim result.size == count and result.all_distinct(question => question.id)
   claim every chosen in result { questions.has(chosen) }
 
-  // No question is left out in favor of one that she needs less.
+  // No question is left out in favor of one whose turn comes later.
   claim every other in questions {
-    result.has(other) or every chosen in result { may_go_before(knowledge, chosen, other) }
+    result.has(other) or every chosen in result { may_go_before(pins, knowledge, chosen, other) }
   }
 
   var ranked = questions.list()
   rng.shuffle(edit ranked)
-  ranked.sort_by(question => (Int(knowledge.need(question)), knowledge.recency(question)))
+  ranked.sort_by(
+    question => (
+      not pins.has(question.id),
+      Int(knowledge.need(question)),
+      knowledge.recency(question),
+    )
+  )
   ranked[..count].list()
+}
+
+// What a topic's places will hold, whatever the seed. A question can count as both.
+pub data Makeup { pinned: Int, weak_spots: Int }
+
+pub fn makeup_of(row: Allotment, bank: Bank, knowledge: Knowledge) -> Makeup {
+  questions = bank.questions_in(row.topic)
+  pinned = min(questions.count(it => bank.pins.has(it.id)), row.count)
+  pinned_weak = questions.count(it => bank.pins.has(it.id) and knowledge.need(it).is_weak_spot())
+  other_weak = questions.count(it => not bank.pins.has(it.id) and knowledge.need(it).is_weak_spot())
+  Makeup { pinned, weak_spots: min(pinned_weak, pinned) + min(other_weak, row.count - pinned) }
 }

@@ -29,6 +29,50 @@ test "another seed gives another order" {
   expect drawn(Knowledge([]), 12, 1) != drawn(Knowledge([]), 12, 2)
 }
 
+test "with nothing pinned, a seed draws the paper that it did before there were pins" {
+  bank = bank_of([("Law", 45, 6), ("Tax", 35, 6), ("Art", 20, 1)])
+  steps: List<(Int, Int, Act)> = [(1, 0, :choose(1)), (20, 1, :choose(0)), (40, 2, :open)]
+  knowledge = Knowledge(mark(sat(paper_of(3), steps, 40)))
+  papers = [2, 4, 6, 11].map(length => draw_questions(bank, knowledge, length, 7))
+  expect papers.map(paper => paper.map(it => it.id).join(", ")) == [
+    "Tax 3, Art 1",
+    "Law 1, Tax 3, Art 1, Tax 4",
+    "Law 6, Law 1, Tax 3, Tax 2, Art 1, Tax 4",
+    "Art 1, Law 3, Law 1, Law 5, Law 6, Tax 4, Law 4, Tax 1, Tax 5, Tax 2, Tax 3",
+  ]
+}
+
+test "a pinned question can come anywhere on the paper" {
+  var bank = bank_of([("Law", 100, 30)]), places = Set<Int?>()
+  bank.pin("Law 7")
+  for seed in 0..40 {
+    places.add(draw_questions(bank, Knowledge([]), 4, seed).find_where(it => it.id == "Law 7"))
+  }
+
+  expect places == Set<Int?>.of([0, 1, 2, 3])
+}
+
+test "the plan counts the pins and the weak spots that the paper holds" (
+  pins: [Bool; 6],
+  seed: u8,
+) {
+  // Law 1 and 2 are right, 3 to 5 are weak spots, and 6 is never reached.
+  steps = List.filled_by(5, i => (20 * i, i, Act.choose(Int(i >= 2))))
+  knowledge = Knowledge(mark(sat(paper_of(6), steps, 100)))
+  var bank = bank_of([("Law", 100, 6)])
+  for i, is_pinned in pins {
+    if is_pinned { bank.pin("Law {i + 1}") }
+  }
+
+  for length in 1..=6 {
+    ids = draw_questions(bank, knowledge, length, seed).map(it => it.id)
+    makeup = makeup_of(allot(bank, knowledge, length)[0], bank, knowledge)
+    expect makeup.pinned == ids.count(id => bank.pins.has(id))
+    expect makeup.pinned == min(bank.pins.size, length)
+    expect makeup.weak_spots == ids.count(id => id is "Law 3" | "Law 4" | "Law 5")
+  }
+}
+
 type Few = Int where 0 <= it <= 6
 type Topics = List<(Share, Few)> where it.size <= 4
 type Moves = List<(u16, Few, Act)> where it.size <= 20

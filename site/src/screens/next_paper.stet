@@ -33,7 +33,9 @@ pub view NextPaper() {
     <hgroup>
       <h1>"Paper {papers.next_number}"</h1>
       <p>
-        if papers.finished.is_empty() {
+        if not store.bank.pins.is_empty() {
+          "It keeps the exam's shares, and fills each topic with your pins first, then your weak spots."
+        } else if papers.finished.is_empty() {
           "Your first paper follows the exam's shares. The next ones will favor your weak spots too."
         } else {
           "It keeps the exam's shares, and fills each topic with your weak spots first."

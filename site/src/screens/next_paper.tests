@@ -10,7 +10,7 @@ test "the plan shows each topic's count, the pace and a checkpoint" {
   tab = return_with_bank(exam)
   tab.type(role(:field, "Questions"), "5")
   tab.type("Minutes", "6")
-  expect table_rows(tab, ".topic-counts") == ["Law|60%|3|0|No score", "Tax|40%|2|0|No score"]
+  expect table_rows(tab, ".topic-counts") == ["Law|60%|3|0|0|No score", "Tax|40%|2|0|0|No score"]
   expect tab.is_visible("That's 1:12 for each question.")
   expect tab.is_visible("2 questions done by 2:24")
   expect tab.is_visible("Left out for having no share: Art.")
@@ -22,7 +22,7 @@ test "a topic's shortage is reported, with what stands in for it" {
   tab.type(role(:field, "Questions"), "10")
   expect tab.texts(css(".shortage li")) == ["Law needs 6, and the bank has 4."]
   expect tab.is_visible("To keep its length, it takes 2 more from Tax.")
-  expect table_rows(tab, ".topic-counts") == ["Law|60%|4|0|No score", "Tax|40%|6|0|No score"]
+  expect table_rows(tab, ".topic-counts") == ["Law|60%|4|0|0|No score", "Tax|40%|6|0|0|No score"]
 }
 
 test "a bank that's too small is reported, and the paper can be shortened to fit" {
@@ -30,7 +30,7 @@ test "a bank that's too small is reported, and the paper can be shortened to fit
   expect tab.is_visible("The bank is too small for this paper.")
   expect tab.is_disabled("Start the clock")
   tab.click("Shorten the paper to 12")
-  expect table_rows(tab, ".topic-counts") == ["Law|60%|4|0|No score", "Tax|40%|8|0|No score"]
+  expect table_rows(tab, ".topic-counts") == ["Law|60%|4|0|0|No score", "Tax|40%|8|0|0|No score"]
 }
 
 test "a bank with no shares asks for them" {

@@ -3,24 +3,34 @@ import fields
 import locale
 import extra/data_table { column }
 import ../papers
+import ../rules/assemble { makeup_of }
 import ../rules/bank { Percent }
 import ../rules/plan { Allotment }
 import ../store
 import ../wording { percent }
 import ./score_meter { ScoreMeter }
 
-pub data PlanRow { topic: Text, share: Percent, score: Int?, count: Int, weak_spots: Int }
+pub data PlanRow {
+  topic: Text,
+  share: Percent,
+  score: Int?,
+  count: Int,
+  pinned: Int,
+  weak_spots: Int,
+}
+
 pub PlanRow is fields.Fields
 
 fn row_for(allotment: Allotment) -> PlanRow {
   questions = store.bank.questions_in(allotment.topic)
-  weak_spots = questions.count(question => papers.knowledge.need(question).is_weak_spot())
+  makeup = makeup_of(allotment, store.bank, papers.knowledge)
   PlanRow {
     topic: allotment.topic,
     share: allotment.share,
     score: papers.knowledge.score(questions),
     count: allotment.count,
-    weak_spots: min(weak_spots, allotment.count),
+    pinned: makeup.pinned,
+    weak_spots: makeup.weak_spots,
   }
 }
 
@@ -29,6 +39,7 @@ pub view PlanTable(allotments: [Allotment]) {
     column("topic", "Topic", cell_class: "wrap"),
     column("share", "Exam share"),
     column("count", "Questions"),
+    column("pinned", "Pinned"),
     column("weak_spots", "Weak spots"),
     column("score", "Knowledge"),
   ]
