@@ -79,6 +79,9 @@ pub fn hand_in() {
     it.finish(timer.used)
   })
 
+  // The pins come off now, and aren't worked out from her papers, so deleting one brings none back.
+  answered = open.answered()
+  if store.bank.pins.has_any(answered) { store.unpin(answered) }
   router.replace("#paper-{open.number}")
 }
 

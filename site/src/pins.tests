@@ -1,7 +1,7 @@
 // Pins questions in a report, and follows them to the next paper.
 import test_tabs { BrowserTab, css, open_tab, role, wait }
 import ./screens/steps {
-  hand_in, questions_text, return_with_bank, saved_sitting, start_paper, table_rows,
+  hand_in, ports_text, questions_text, return_with_bank, saved_sitting, start_paper, table_rows,
 }
 
 with test_tabs
@@ -167,4 +167,93 @@ test "a pin outlasts the paper that she pinned it from" {
   delete_paper(tab, 1)
   expect plan_for(tab, 1) == ["Law|100%|1|1|0|No score"]
   expect sit(tab, ["m"]) == [first[1]]
+}
+
+// Starts a paper of four, and moves on until she has this question open.
+fn begin_at(tab: BrowserTab, prompt: Str) {
+  tab.click("Next paper")
+  start_paper(tab, 4, 4)
+  for _ in 0..3 {
+    if tab.texts(css(".prompt"))[0] != prompt { tab.press("right") }
+  }
+
+  expect tab.texts(css(".prompt"))[0] == prompt
+}
+
+test "an answer on a later paper takes a pin off for good, right or wrong" {
+  set_time_limit(120s)
+  (tab, first) = pin_second()
+  begin_at(tab, first[1])
+  tab.press(each("a", "b"))
+  hand_in(tab)
+  expect pinned_in(tab, 1) == [] and pinned_in(tab, 2) == []
+  expect plan_for(tab, 4)[0].starts_with("Law|100%|4|0|")
+  delete_paper(tab, 2)
+  tab.reload()
+  expect plan_for(tab, 4) == ["Law|100%|4|0|0|100%"] and pinned_in(tab, 1) == []
+  tab.click("Pin question 2")
+  expect sit(tab, ["m"]) == [first[1]]
+}
+
+test "she can pin a question again from the paper that took its pin off" {
+  set_time_limit(120s)
+  (tab, first) = pin_second()
+  _ = sit(tab, ["a"])
+  tab.click("Pin question 1")
+  wait(2m)
+  tab.reload()
+  expect pinned_in(tab, 1) == [first[1]] and pinned_in(tab, 2) == [first[1]]
+}
+
+test "the bell takes a pin off too, even if the page was closed" {
+  set_time_limit(120s)
+  (tab, first) = pin_second()
+  begin_at(tab, first[1])
+  tab.press("b")
+  tab.close()
+  wait(1h)
+  expect pinned_in(open_tab("/"), 2) == []
+}
+
+test "a pin stays if she leaves its question blank, or clears her answer" {
+  set_time_limit(120s)
+  (tab, first) = pin_second()
+  begin_at(tab, first[1])
+  if each(false, true) {
+    tab.press("a")
+    wait(10s)
+    tab.click("Clear")
+  }
+
+  wait(30s)
+  hand_in(tab)
+  expect pinned_in(tab, 1) == [first[1]] and pinned_in(tab, 2) == [first[1]]
+  expect sit(tab, ["m"]) == [first[1]]
+}
+
+test "a pin stays if the bell rings before she reaches its question" {
+  set_time_limit(120s)
+  (tab, first) = pin_second()
+  tab.click("Pin question 3")
+  tab.click("Next paper")
+  start_paper(tab, 2, 1)
+  tab.press("a")
+  wait(1m)
+  unreached = tab.texts(css(".entry.is-unreached summary .prompt"))
+  expect unreached.size == 1 and first[1..3].has(unreached[0])
+  expect pinned_in(tab, 1) == unreached and pinned_in(tab, 2) == unreached
+  expect sit(tab, ["m"]) == unreached
+}
+
+test "a part answer leaves a pin, and a full set takes it off" {
+  set_time_limit(120s)
+  tab = return_with_bank(ports_text(30))
+  first = sit(tab, ["m"])
+  tab.click("Pin question 1")
+  expect sit(tab, ["a"]) == first
+  expect pinned_in(tab, 1) == first and pinned_in(tab, 2) == first
+  begin_at(tab, first[0])
+  for key in ["a", "b"] { tab.press(key) }
+  hand_in(tab)
+  expect pinned_in(tab, 3) == []
 }

@@ -275,6 +275,22 @@ pub fn Sitting.sheet(self) -> List<Standing> {
   @sheet_at(@paper.limit)
 }
 
+// The ids of the questions that have an answer on them, right or wrong. A part answer isn't one.
+pub fn Sitting.answered(self) -> Set<Text> {
+  claim every id: Text {
+    result.has(id) == any position, question in @paper.questions {
+      question.id == id and last_answer(@log, position) is not none
+    }
+  }
+
+  var ids = Set<Text>()
+  for position, standing in @sheet() {
+    if standing.choice is not none { ids.add(@paper.questions[position].id) }
+  }
+
+  ids
+}
+
 // An unbroken stay on one question, or a stretch of time away while that question was open. At its
 // end the question may have had an answer on it, and she may have left it, which going away isn't.
 pub data Visit {
