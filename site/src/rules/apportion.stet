@@ -1,16 +1,18 @@
 // Turns the exam's shares into a whole number of questions for each topic.
 part proofs/apportion
 
-// `weight` is the topic's share, in any unit. `strength` is how well she knows it, and only decides
-// who gets a place that the shares leave open.
-pub data Demand { weight: Size, available: Size, strength: Int }
+// `weight` is the topic's share, in any unit. `strength` is how well she knows it, and `pinned` is
+// how many of its questions she has pinned. Those two only decide who gets a place that the shares
+// leave open.
+pub data Demand { weight: Size, available: Size, strength: Int, pinned: Size = 0 }
 
 // Of two topics, the one with the lower rank is served first.
-data Rank { lacks_questions: Bool = false, strength: Int, tie_break: Int }
+data Rank { lacks_questions: Bool = false, lacks_pins: Bool, strength: Int, tie_break: Int }
 Rank is Ordered
 
 // What each topic is due. Each gets its exact share rounded down. The places that are left go to
-// the weakest topics that have a question for them, or among equals to the largest fractions.
+// topics that have a question for them: first those that have a pin for them, then the weakest, and
+// among equals the largest fractions.
 pub fn quotas(topics: [Demand], length: Size) -> List<Int> {
   require topics.sum(topic => topic.weight) > 0
   spec whole = topics.sum(topic => topic.weight)
@@ -20,14 +22,19 @@ pub fn quotas(topics: [Demand], length: Size) -> List<Int> {
   // Each quota is less than one question away from the exact share.
   claim every i, topic in topics { -whole < result[i] * whole - length * topic.weight < whole }
 
-  // A spare place never passes over a topic that could use it, for a stronger one or one that
-  // can't.
+  // A spare place never passes over a topic that could use it, for one that can't. Where just
+  // one of them has a pin for it, that one gets it, and otherwise it never goes to the stronger.
   claim every i, up in topics {
     every j, down in topics {
       if result[i] * whole > length * up.weight
           and result[j] * whole < length * down.weight
           and result[j] < down.available {
-        up.strength <= down.strength and result[i] <= up.available
+        result[i] <= up.available
+          and if (result[i] <= up.pinned) == (result[j] < down.pinned) {
+            up.strength <= down.strength
+          } else {
+            result[i] <= up.pinned
+          }
       }
     }
   }
@@ -48,6 +55,7 @@ pub fn quotas(topics: [Demand], length: Size) -> List<Int> {
     invariant every i in 0..at {
       ranks[i].strength == topics[i].strength
         and ranks[i].lacks_questions == (topics[i].available <= floors[i])
+        and ranks[i].lacks_pins == (topics[i].pinned <= floors[i])
     }
 
     exact = length * topic.weight
@@ -55,6 +63,7 @@ pub fn quotas(topics: [Demand], length: Size) -> List<Int> {
     ceilings.push(exact.ceil_div(total))
     ranks.push(Rank {
       lacks_questions: topic.available <= exact / total,
+      lacks_pins: topic.pinned <= exact / total,
       strength: topic.strength,
       tie_break: -(exact % total),
     })
@@ -115,6 +124,7 @@ pub fn cover_shortages(topics: [Demand], due: [Int]) -> List<Int> {
     weight: if topics[i].available < due[i] { 0 } else { topics[i].weight },
     available: topics[i].available - filled[i],
     strength: topics[i].strength,
+    pinned: max(topics[i].pinned - filled[i], 0),
   })
 
   proof spares_add_up(topics, due, filled, spare)

@@ -151,7 +151,7 @@ pub data Makeup { pinned: Int, weak_spots: Int }
 
 pub fn makeup_of(row: Allotment, bank: Bank, knowledge: Knowledge) -> Makeup {
   questions = bank.questions_in(row.topic)
-  pinned = min(questions.count(it => bank.pins.has(it.id)), row.count)
+  pinned = min(bank.pinned_in(row.topic), row.count)
   pinned_weak = questions.count(it => bank.pins.has(it.id) and knowledge.need(it).is_weak_spot())
   other_weak = questions.count(it => not bank.pins.has(it.id) and knowledge.need(it).is_weak_spot())
   Makeup { pinned, weak_spots: min(pinned_weak, pinned) + min(other_weak, row.count - pinned) }

@@ -127,6 +127,12 @@ pub fn Bank.count_in(self, topic: Str) -> Int {
   @questions_in(topic).size
 }
 
+pub fn Bank.pinned_in(self, topic: Str) -> Int {
+  claim result == @questions.values().count(it => it.topic == topic and @pins.has(it.id))
+
+  @questions.values().count(question => question.topic == topic and @pins.has(question.id))
+}
+
 pub fn Bank.total_share(self) -> Percent {
   Percent.units(@shares.values().sum(share => share.units))
 }

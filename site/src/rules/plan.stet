@@ -93,16 +93,21 @@ pub fn allot(bank: Bank, knowledge: Knowledge, length: Size) -> List<Allotment> 
     }
   }
 
-  // While a topic that's rounded down has a question to spare, none that's rounded up is stronger
-  // than it, or short.
+  // While a topic that's rounded down has a question to spare, none that's rounded up is short.
+  // Where just one of the two has a pin for the odd place, that one gets it, and otherwise it never
+  // goes to the stronger.
   claim if succeeds {
     every up in result {
       every down in result {
         if up.due * whole > length * up.share.units
             and down.due * whole < length * down.share.units
             and down.due < down.available {
-          strength_in(up.topic, bank, knowledge) <= strength_in(down.topic, bank, knowledge)
-            and not up.is_short()
+          not up.is_short()
+            and if (up.due <= bank.pinned_in(up.topic)) == (down.due < bank.pinned_in(down.topic)) {
+              strength_in(up.topic, bank, knowledge) <= strength_in(down.topic, bank, knowledge)
+            } else {
+              up.due <= bank.pinned_in(up.topic)
+            }
         }
       }
     }
@@ -116,6 +121,7 @@ pub fn allot(bank: Bank, knowledge: Knowledge, length: Size) -> List<Allotment> 
     weight: bank.shares[topic].units,
     available: bank.count_in(topic),
     strength: knowledge.score(bank.questions_in(topic)) else -1,
+    pinned: bank.pinned_in(topic),
   })
 
   usable = demands.sum(demand => demand.available)
@@ -134,6 +140,19 @@ pub fn allot(bank: Bank, knowledge: Knowledge, length: Size) -> List<Allotment> 
 
   proof rows_add_up(rows, demands, due)
   rows
+}
+
+// A topic that has more pins than the paper has places for it. One that has no share has none.
+pub data Crowding { key topic: Text, pinned: Int, places: Int }
+
+pub fn crowded_topics(rows: [Allotment], bank: Bank) -> List<Crowding> {
+  bank.shares.keys()
+    .map(topic => Crowding {
+      topic,
+      pinned: bank.pinned_in(topic),
+      places: rows.first_where(row => row.topic == topic)?.count else 0,
+    })
+    .filter(it => it.pinned > it.places)
 }
 
 proof fn rows_add_up(rows: [Allotment], demands: [Demand], due: [Int]) {

@@ -1,5 +1,6 @@
 import test_tabs { css, role }
-import ./steps { questions_text, return_with_bank, table_rows }
+import ../rules/fixtures { bank_of }
+import ./steps { hand_in, questions_text, return_with, return_with_bank, start_paper, table_rows }
 
 with test_tabs
 
@@ -65,4 +66,28 @@ test "a shortage is covered in proportion to the other topics' shares" {
   tab.type(role(:field, "Questions"), "100")
   expect tab.texts(css(".topic-counts td:nth-child(3)")) == ["10", "81", "9"]
   expect tab.is_visible("To keep its length, it takes 36 more from Tax and 4 more from Ethics.")
+}
+
+test "pins that the shares have no room for are reported, and wait for a later paper" {
+  set_time_limit(120s)
+  var bank = bank_of([("Law", 50, 9), ("Tax", 50, 9), ("Art", 0, 9)])
+  for id in ["Law 1", "Law 2", "Law 3", "Tax 1", "Art 1"] { bank.pin(id) }
+  tab = return_with(bank, [])
+  tab.type(role(:field, "Questions"), "4")
+  expect table_rows(tab, ".topic-counts") == ["Law|50%|2|2|0|No score", "Tax|50%|2|1|0|No score"]
+  expect tab.texts(css(".waiting-pins :is(strong, li)")) == [
+    "To keep the exam's shares, 2 pinned questions have to wait for a later paper.",
+    "Law has 3 pinned, and 2 places on this paper.",
+    "Art has 1 pinned, and 0 places on this paper.",
+  ]
+
+  start_paper(tab, 4, 4)
+  for _ in 0..4 {
+    for key in ["a", "right"] { tab.press(key) }
+  }
+
+  hand_in(tab)
+  tab.click("Plan your next paper")
+  expect tab.texts(css(".topic-counts td:nth-child(4)")) == ["1", "0"]
+  expect tab.texts(css(".waiting-pins li")) == ["Art has 1 pinned, and 0 places on this paper."]
 }

@@ -5,7 +5,7 @@ import extra/data_table { column }
 import ../papers
 import ../rules/assemble { makeup_of }
 import ../rules/bank { Percent }
-import ../rules/plan { Allotment }
+import ../rules/plan { Allotment, Crowding, crowded_topics }
 import ../store
 import ../wording { percent }
 import ./score_meter { ScoreMeter }
@@ -56,6 +56,7 @@ pub view PlanTable(allotments: [Allotment]) {
         "The bank has no questions on {locale.list(@missing)}, which the exam covers."
       </p>
     }
+    <WaitingPins topics={crowded_topics(allotments, store.bank)}/>
     <data_table.Table table={@table} label="Topics on the paper" class="topic-counts">
       view cell(row, field) {
         match field {
@@ -86,5 +87,22 @@ view Shortages(allotments: [Allotment]) {
       }
     </ul>
     <p>"To keep its length, it takes {locale.list(extras)}."</p>
+  </div>
+}
+
+view WaitingPins(topics: [Crowding]) {
+  if topics.is_empty() { return }
+
+  waiting = topics.sum(it => it.pinned - it.places)
+
+  <div class="notice waiting-pins" role="alert">
+    <strong>
+      "To keep the exam's shares, {waiting.with_noun("pinned question has", "pinned questions have")} to wait for a later paper."
+    </strong>
+    <ul>
+      for it in topics {
+        <li>"{it.topic} has {it.pinned} pinned, and {it.places.with_noun("place", "places")} on this paper."</li>
+      }
+    </ul>
   </div>
 }
