@@ -5,6 +5,8 @@ import ./knowledge { Knowledge, Need }
 import ./plan { Allotment, allot }
 import ./question { Question }
 
+part proofs/assemble
+
 // The order in which a topic is filled, written out so that reordering `Need` can't change it.
 spec fn turn_of(need: Need) -> Int {
   match need {
@@ -60,6 +62,15 @@ pub fn draw_questions(bank: Bank, knowledge: Knowledge, length: Size, seed: Int)
             or knowledge.need(chosen) is not :known | :untried
             or (bank.pins.has(chosen.id) and not bank.pins.has(missed.id))
         }
+      }
+    }
+  }
+
+  // A pinned question is left out only if pins have every place in its topic.
+  claim if succeeds {
+    every id, wanted in bank.questions {
+      if bank.pins.has(id) and not result.has(wanted) {
+        every chosen in result { chosen.topic != wanted.topic or bank.pins.has(chosen.id) }
       }
     }
   }
@@ -143,6 +154,10 @@ fn most_needed(
       knowledge.recency(question),
     )
   )
+  prove every i in 0..count {
+    every j in count..ranked.size { may_go_before(pins, knowledge, ranked[i], ranked[j]) }
+  }
+
   ranked[..count].list()
 }
 
@@ -155,4 +170,25 @@ pub fn makeup_of(row: Allotment, bank: Bank, knowledge: Knowledge) -> Makeup {
   pinned_weak = questions.count(it => bank.pins.has(it.id) and knowledge.need(it).is_weak_spot())
   other_weak = questions.count(it => not bank.pins.has(it.id) and knowledge.need(it).is_weak_spot())
   Makeup { pinned, weak_spots: min(pinned_weak, pinned) + min(other_weak, row.count - pinned) }
+}
+
+// The paper holds just as many pins and weak spots in each topic as the plan showed her.
+pub proof fn the_plan_counts_the_paper(bank: Bank, knowledge: Knowledge, length: Size, seed: Int) {
+  claim if allot(bank, knowledge, length) returns rows
+      and draw_questions(bank, knowledge, length, seed) returns paper {
+    every row in rows { holds(paper, row, bank, knowledge) }
+  }
+
+  if allot(bank, knowledge, length) returns rows
+      and draw_questions(bank, knowledge, length, seed) returns paper {
+    prove every row in rows { holds(paper, row, bank, knowledge) } by {
+      topic_holds(paper, row, bank, knowledge)
+    }
+  }
+}
+
+spec fn holds(paper: [Question], row: Allotment, bank: Bank, knowledge: Knowledge) -> Bool {
+  (drawn, shown) = (paper.filter(it => it.topic == row.topic), makeup_of(row, bank, knowledge))
+  drawn.count(it => bank.pins.has(it.id)) == shown.pinned
+    and drawn.count(it => knowledge.need(it) is not :known | :untried) == shown.weak_spots
 }

@@ -135,6 +135,12 @@ pub fn marked_again(outcomes: [Outcome], bank: Bank) -> List<Outcome> {
   outcomes.filter(it => it.suits(bank)).map(it => it.corrected_by(bank))
 }
 
+// All that her scores take from the bank is its questions, so a pin changes none.
+pub proof fn pins_change_no_outcome(outcomes: [Outcome], bank: Bank, pinned: Bank) {
+  require identical(pinned.questions, bank.questions)
+  claim marked_again(outcomes, pinned) == marked_again(outcomes, bank)
+}
+
 spec fn asked_as_now(outcome: Outcome, bank: Bank) -> Bool {
   if bank.questions.get(outcome.question.id) is some(banked) {
     banked.answer.count() == outcome.question.answer.count()

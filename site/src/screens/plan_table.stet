@@ -101,7 +101,9 @@ view WaitingPins(topics: [Crowding]) {
     </strong>
     <ul>
       for it in topics {
-        <li>"{it.topic} has {it.pinned} pinned, and {it.places.with_noun("place", "places")} on this paper."</li>
+        <li>
+          "{it.topic} has {it.pinned} pinned, and {it.places.with_noun("place", "places")} on this paper."
+        </li>
       }
     </ul>
   </div>
