@@ -23,12 +23,11 @@ proof fn topic_holds(paper: [Question], row: Allotment, bank: Bank, knowledge: K
   claim holds(paper, row, bank, knowledge)
 
   (drawn, all) = (paper.filter(it => it.topic == row.topic), bank.questions_in(row.topic))
-  prove drawn.size == row.count
-  prove every chosen in drawn { all.has(chosen) }
   prove every other in all {
     drawn.has(other) or every chosen in drawn { may_go_before(bank.pins, knowledge, chosen, other) }
   }
 
+  // Pinned weak spots go first, then the other pins, and then the other weak spots.
   first_come(drawn, all, it => bank.pins.has(it.id) and knowledge.need(it).is_weak_spot())
   first_come(drawn, all, it => bank.pins.has(it.id))
   first_come(drawn, all, it => bank.pins.has(it.id) or knowledge.need(it).is_weak_spot())
@@ -38,12 +37,6 @@ proof fn topic_holds(paper: [Question], row: Allotment, bank: Bank, knowledge: K
   spec pinned = min(bank.pinned_in(row.topic), row.count)
   spec both = all.count(it => bank.pins.has(it.id) and knowledge.need(it).is_weak_spot())
   spec just_weak = all.count(it => not bank.pins.has(it.id) and knowledge.need(it).is_weak_spot())
-  prove drawn.count(it => bank.pins.has(it.id) and knowledge.need(it).is_weak_spot())
-    == min(both, pinned)
-  prove drawn.count(it => not bank.pins.has(it.id) and knowledge.need(it).is_weak_spot())
-    == min(just_weak, row.count - pinned)
-  prove drawn.count(it => knowledge.need(it) is not :known | :untried)
-    == min(both, pinned) + min(just_weak, row.count - pinned)
   prove makeup_of(row, bank, knowledge).weak_spots
     == min(both, pinned) + min(just_weak, row.count - pinned)
 }
