@@ -166,3 +166,26 @@ test "a paper of 999 with tick boxes is marked, and the next is drawn from a pas
   hand_in(tab)
   expect tab.texts(css(".figures dd"))[0] == "1 of 999"
 }
+
+test "a paper of 999 is drawn from thousands of pins, and takes off just those that she answers" {
+  set_time_limit(5m)
+  var bank = bank_of([("Law", 100, 5000)])
+  for number in 1000..=5000 { bank.pin("Law {number}") }
+  tab = return_with(bank, [longest_sitting()])
+  tab.visit("/#paper-1")
+  tab.click("Pin question 2")
+  expect tab.count(css(".pin")) == 999 and tab.count(css(".pin[aria-pressed=true]")) == 1
+
+  tab.click("Plan your next paper")
+  tab.type(role(:field, "Questions"), "999")
+  expect table_rows(tab, ".topic-counts") == ["Law|100%|999|999|1|50%"]
+  expect tab.texts(css(".waiting-pins li"))
+    == ["Law has 4002 pinned, and 999 places on this paper."]
+  start_paper(tab, 999, 999)
+  tab.press("b")
+  hand_in(tab)
+  expect tab.count(css(".pin[aria-pressed=true]")) == 998
+
+  for control in ["Question bank", "Show answers"] { tab.click(control) }
+  expect tab.texts(css(".questions td.answer"))[0] == "yes"
+}

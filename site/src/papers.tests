@@ -120,4 +120,8 @@ test "a bank and papers that were saved when an answer was a number carry on as 
   expect tab.texts(css(".result strong, .topics .figure")) == ["1 of 1", "1 of 1", "100%"]
   tab.click("Paper 1")
   expect tab.texts(css(".changes .badge, .changes small")) == ["+1", "80 → 443"]
+  expect tab.texts(css(".pin")) == ["Pin"]
+  tab.click("Pin question 1")
+  tab.reload()
+  expect tab.texts(css(".pin")) == ["Pinned"]
 }

@@ -1,7 +1,9 @@
 // Pins questions in a report, and follows them to the next paper.
 import test_tabs { BrowserTab, css, open_tab, role, wait }
+import ./rules/fixtures { bank_of, skipped_until_bell }
 import ./screens/steps {
-  hand_in, ports_text, questions_text, return_with_bank, saved_sitting, start_paper, table_rows,
+  hand_in, ports_text, questions_text, return_with, return_with_bank, saved_sitting, start_paper,
+  table_rows,
 }
 
 with test_tabs
@@ -256,4 +258,37 @@ test "a part answer leaves a pin, and a full set takes it off" {
   for key in ["a", "b"] { tab.press(key) }
   hand_in(tab)
   expect pinned_in(tab, 3) == []
+}
+
+test "pinning changes nothing else in a report, in Progress or in the checkpoints" {
+  set_time_limit(120s)
+  tab = return_with(bank_of([("Law", 100, 10)]), [skipped_until_bell()])
+  var seen = List<List<Text>>()
+  for _ in 0..2 {
+    _ = plan_for(tab, 10)
+    var texts = tab.texts(css(".checkpoints li, .topic-counts td:last-child"))
+    tab.click("Progress")
+    texts.extend(tab.texts(css("main")))
+    tab.click("Paper 1")
+    seen.push(texts + tab.texts(css(".figures, .causes, .pace, .by-topic, .entry summary")))
+    for number in 1..=3 { tab.click("Pin question {number}") }
+  }
+
+  expect seen[0] == seen[1] and seen[0].size > 10
+}
+
+test "a pinned question looks no different while she sits it" {
+  set_time_limit(120s)
+  tab = return_with_bank(questions_text("Law", 100, 1))
+  var screens = List<Text>()
+  for _ in 0..2 {
+    start_paper(tab, 1, 1)
+    screens.push(tab.screen())
+    hand_in(tab)
+    tab.click("Pin question 1")
+    delete_paper(tab, 1)
+    tab.click("Next paper")
+  }
+
+  expect screens[0] == screens[1]
 }

@@ -3,7 +3,7 @@ import ./fixtures { bank_of, paper_of, sat }
 import ./marking { mark }
 import ./pace { checkpoints, lateness, pacing_score, worst_slide }
 import ./paper { Paper }
-import ./plan { Refusal }
+import ./plan { Refusal, crowded_topics }
 import ./sitting { Act, Sitting }
 
 fn drawn(knowledge: Knowledge, length: Size, seed: Int) -> List<Text> {
@@ -84,9 +84,11 @@ type Rounds = List<Round> where it.size <= 4
 test "any papers that she has sat lead to another, or to the true reason why not" (
   topics: Topics,
   rounds: Rounds,
+  pins: List<(Few, Few)>,
 ) {
   names = ["Law", "Tax", "Art", "Music"]
-  bank = bank_of(List.filled_by(topics.size, i => (names[i], topics[i].0, Int(topics[i].1))))
+  var bank = bank_of(List.filled_by(topics.size, i => (names[i], topics[i].0, Int(topics[i].1))))
+  for (topic, number) in pins { bank.pin("{names[topic % 4]} {number}") }
   examined = topics.filter(topic => topic.0 > 0)
   usable = examined.sum(topic => topic.1)
   var history = List<Sitting>()
@@ -104,6 +106,11 @@ test "any papers that she has sat lead to another, or to the true reason why not
       continue
     }
 
+    // Each pin is on the paper, or is one of those that the plan says have to wait.
+    crowded = crowded_topics(allot(bank, Knowledge(history.flat_map(mark)), length), bank)
+    expect questions.count(it => bank.pins.has(it.id)) + crowded.sum(it => it.pinned - it.places)
+      == bank.pins.size
+
     slide = if history.last() is some(last) { worst_slide(last) } else { none }
     made = Paper { questions, limit, checkpoints: checkpoints(slide, length, limit) }
     var next = Sitting(number, made, Moment.epoch())
@@ -113,6 +120,7 @@ test "any papers that she has sat lead to another, or to the true reason why not
     for point in made.checkpoints { _ = lateness(next, point) }
     for outcome in mark(next) { _ = outcome.changes() }
     expect questions.size == length and 0 <= pacing_score(mark(next)) <= 100
+    bank.unpin(next.answered())
     history.push(next)
   }
 }
