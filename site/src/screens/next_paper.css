@@ -3,6 +3,7 @@
 .format input { width: 100%; font-size: 1.3rem; }
 .start { margin: 0; min-height: 3rem; font-size: 1.1rem; }
 
-@media (width < 60rem) {
+/* Below this, the table of topics wouldn't fit beside the form. */
+@media (width < 72rem) {
   .plan { grid-template-columns: minmax(0, 1fr); }
 }

@@ -91,3 +91,14 @@ test "pins that the shares have no room for are reported, and wait for a later p
   expect tab.texts(css(".topic-counts td:nth-child(4)")) == ["1", "0"]
   expect tab.texts(css(".waiting-pins li")) == ["Art has 1 pinned, and 0 places on this paper."]
 }
+
+test "all of the plan's columns are in view on a tablet or a small laptop" {
+  set_time_limit(120s)
+  tab = return_with_bank(questions_text("Law", 100, 30))
+  for width in [810, 1024, 1152, 1280] {
+    tab.resize(width, 800)
+    last = tab.bounding_box(css(".topic-counts th:last-child"))
+    whole = tab.bounding_box(css(".topic-counts"))
+    expect last.x + last.width <= whole.x + whole.width
+  }
+}

@@ -38,8 +38,8 @@ pub view PlanTable(allotments: [Allotment]) {
   live columns = [
     column("topic", "Topic", cell_class: "wrap"),
     column("share", "Exam share"),
-    column("count", "Questions"),
-    column("pinned", "Pinned"),
+    column("count", "Questions", width: 108),
+    column("pinned", "Pinned", width: 88),
     column("weak_spots", "Weak spots"),
     column("score", "Knowledge"),
   ]
