@@ -154,8 +154,11 @@ until a reload, and says so.
 | Topic counts add up to the paper's length. | They do, and the questions drawn have just the planned counts. A paper is refused only if there are no shares or too few questions. | That the page shows that plan and starts that paper. |
 | No question is repeated. | No two questions on a paper have the same id, and all come from the bank. | That the same wording gets the same id, whatever its number, capitals, spacing or order of options. |
 | The shares are kept, or a shortage is reported. | Unless some topic is marked short, every count is less than one question from its exact share. A topic is marked short just when it gets less than it's due, and then it gives all that the bank has. One with no questions is always marked short or missing. | The notices themselves. |
-| A shortage is covered in proportion. | Unless one runs out, each topic that isn't short takes its proportion of the unfilled places, rounded up or down. Whichever run out, no topic covers more for its share than one that has questions left, give or take a question each. | That the odd places go to the weakest, and just how the rest are rounded once a topic runs out. |
-| Weak spots are favored. | A question's need goes by your latest attempt at it. A right answer makes it known just if it was unhurried, or the attempt before it was right too, so one hurried right answer never clears a miss. Within a topic, the paper never leaves a question out for one that you need less, or need as much and met more lately. No topic's share is rounded up while that of a weaker one, with a question to spare, is rounded down. An attempt is left out just if the bank now asks for another number of options. Otherwise, if the bank's right options are among those that you saw, letter for letter, and no two of them are alike, it's judged by those. | That the page passes in all your papers, oldest first and with the bank's answers. Finding an option whose capitals or spacing have changed, or two that read alike. |
+| A shortage is covered in proportion. | Unless one runs out, each topic that isn't short takes its proportion of the unfilled places, rounded up or down. Whichever run out, no topic covers more for its share than one that has questions left, give or take a question each. | That the odd places go to pins and then to the weakest, and just how the rest are rounded once a topic runs out. |
+| Weak spots are favored. | A question's need goes by your latest attempt at it. A right answer makes it known just if it was unhurried, or the attempt before it was right too, so one hurried right answer never clears a miss. Within a topic, the paper never leaves a question out for one that you need less, or need as much and met more lately, unless only that one is pinned. No topic's share is rounded up while that of a weaker one, with a question to spare, is rounded down, unless only the stronger has a pin for the place. An attempt is left out just if the bank now asks for another number of options. Otherwise, if the bank's right options are among those that you saw, letter for letter, and no two of them are alike, it's judged by those. | That the page passes in all your papers, oldest first and with the bank's answers. Finding an option whose capitals or spacing have changed, or two that read alike. |
+| A pinned question is on your next paper, if the shares have room. | It's left out only if pins have every place in its topic. No topic's share is rounded up without a pin for the place, while one that has a pin for it is rounded down. Each topic on the paper has just as many pins and weak spots as the plan works out. | That the page shows those figures, and the notice about pins that don't fit. That a pinned question is shuffled in and looks no different. That with nothing pinned, a seed draws the same paper as before. |
+| A pin lasts until it's answered or taken off. | Only a question in the bank is pinned. Pinning, unpinning and removing change just the pins named, and a paste or a change of share changes none. A paper's answered questions are just those whose last answer you didn't clear or break. | That the end of a paper unpins those, that starting over clears all pins, and that reloading or deleting a paper changes none. |
+| A pin changes no mark, score or checkpoint. | Pinning and unpinning change nothing else in the bank, and the attempts that your scores go by are the same whatever is pinned. Marks and checkpoints are worked out without the bank. | What the page shows before and after pinning, and that a bank from before there were pins opens. |
 | Neither reloading nor being away buys time. | Whatever timer was saved or lost, the time used is at least the wall-clock time since the start. A saved timer never runs backward. An answer at or after the limit changes nothing, and one before the paper ends is always logged. A paper ends when it's handed in, but never after its limit, or before the last thing that you did. | That the page saves and reads the timer, and rings the bell, through reloads, closed tabs, three tabs at once, full storage and a clock that's set back. |
 | Time away is no question's. | The questions' times and the time away add up to the time taken. A saved timer notes an absence just when more than five seconds pass between two readings. Logging one gives no question any of its time, changes no answer and gets nothing done. | That a running page reads the clock every second and as it closes, and logs the timer's absences before anything else. What a lost timer means, and that older papers carry on. |
 | Unreached questions count against pacing, and leave knowledge alone. | A question is "never reached" just when the log has nothing for it. Every knowledge score is the same with such questions as without them. Pacing is just the percentage that was neither unreached nor rushed, rounded down. Knowledge is the weighted mean above, to the nearest percent. | Which questions each score on the page is taken over. |
@@ -183,6 +186,10 @@ is checked as the page runs. So are the rules on saved data, each time that it's
   each sleep is a stretch of its own.
 - **A paper starts even if it can't be saved,** with a warning, and a reload then loses it. If two tabs
   save an answer at the same instant, the later save wins.
+- **Pins are saved with the bank, and apart from the papers.** If storage is full and only one of them is saved
+  as a paper ends, the page warns you, and after a reload a pin may be back, or off too soon.
+- **A pin is taken off only from a report.** If you delete every paper that has its question, it stays until the
+  question is next set, or you remove it.
 - **There's no export.** All that you have is in one browser, and the bank holds about 5 MB. A bank
   from before there were tick boxes grows by about 20 bytes a question when it's next saved, so one that was
   nearly full has to lose some questions first. An older version of the page can't read what this one saves.
