@@ -188,7 +188,7 @@ is checked as the page runs. So are the rules on saved data, each time that it's
   save an answer at the same instant, the later save wins.
 - **Pins are saved with the bank, and apart from the papers.** If storage is full and only one of them is saved
   as a paper ends, the page warns you, and after a reload a pin may be back, or off too soon.
-- **A pin is taken off only from a report.** If you delete every paper that has its question, it stays until the
+- **You can unpin only in a report.** If you delete every paper that has the question, its pin stays until the
   question is next set, or you remove it.
 - **There's no export.** All that you have is in one browser, and the bank holds about 5 MB. A bank
   from before there were tick boxes grows by about 20 bytes a question when it's next saved, so one that was
