@@ -149,34 +149,136 @@ until a reload, and says so.
 
 ## The rules, and how they're checked
 
-| Rule | Proved | Only tested |
-|-|-|-|
-| Topic counts add up to the paper's length. | They do, and the questions drawn have just the planned counts. A paper is refused only if there are no shares or too few questions. | That the page shows that plan and starts that paper. |
-| No question is repeated. | No two questions on a paper have the same id, and all come from the bank. | That the same wording gets the same id, whatever its number, capitals, spacing or order of options. |
-| The shares are kept, or a shortage is reported. | Unless some topic is marked short, every count is less than one question from its exact share. A topic is marked short just when it gets less than it's due, and then it gives all that the bank has. One with no questions is always marked short or missing. | The notices themselves. |
-| A shortage is covered in proportion. | Unless one runs out, each topic that isn't short takes its proportion of the unfilled places, rounded up or down. Whichever run out, no topic covers more for its share than one that has questions left, give or take a question each. | That the odd places go to pins and then to the weakest, and just how the rest are rounded once a topic runs out. |
-| Weak spots are favored. | A question's need goes by your latest attempt at it. A right answer makes it known just if it was unhurried, or the attempt before it was right too, so one hurried right answer never clears a miss. Within a topic, the paper never leaves a question out for one that you need less, or need as much and met more lately, unless only that one is pinned. No topic's share is rounded up while that of a weaker one, with a question to spare, is rounded down, unless only the stronger has a pin for the place. An attempt is left out just if the bank now asks for another number of options. Otherwise, if the bank's right options are among those that you saw, letter for letter, and no two of them are alike, it's judged by those. | That the page passes in all your papers, oldest first and with the bank's answers. Finding an option whose capitals or spacing have changed, or two that read alike. |
-| A pinned question is on your next paper, if the shares have room. | It's left out only if pins have every place in its topic. No topic's share is rounded up without a pin for the place, while one that has a pin for it is rounded down. Each topic on the paper has just as many pins and weak spots as the plan works out. | That the page shows those figures, and the notice about pins that don't fit. That a pinned question is shuffled in and looks no different. That with nothing pinned, a seed draws the same paper as before. |
-| A pin lasts until it's answered or taken off. | Only a question in the bank is pinned. Pinning, unpinning and removing change just the pins named, and a paste or a change of share changes none. A paper's answered questions are just those whose last answer you didn't clear or break. | That the end of a paper unpins those, that starting over clears all pins, and that reloading or deleting a paper changes none. |
-| A pin changes no mark, score or checkpoint. | Pinning and unpinning change nothing else in the bank, and the attempts that your scores go by are the same whatever is pinned. Marks and checkpoints are worked out without the bank. | What the page shows before and after pinning, and that a bank from before there were pins opens. |
-| Neither reloading nor being away buys time. | Whatever timer was saved or lost, the time used is at least the wall-clock time since the start. A saved timer never runs backward. An answer at or after the limit changes nothing, and one before the paper ends is always logged. A paper ends when it's handed in, but never after its limit, or before the last thing that you did. | That the page saves and reads the timer, and rings the bell, through reloads, closed tabs, three tabs at once, full storage and a clock that's set back. |
-| Time away is no question's. | The questions' times and the time away add up to the time taken. A saved timer notes an absence just when more than five seconds pass between two readings. Logging one gives no question any of its time, changes no answer and gets nothing done. | That a running page reads the clock every second and as it closes, and logs the timer's absences before anything else. What a lost timer means, and that older papers carry on. |
-| Unreached questions count against pacing, and leave knowledge alone. | A question is "never reached" just when the log has nothing for it. Every knowledge score is the same with such questions as without them. Pacing is just the percentage that was neither unreached nor rushed, rounded down. Knowledge is the weighted mean above, to the nearest percent. | Which questions each score on the page is taken over. |
-| Checkpoints follow where you fell behind. | You fell behind just if the log has you a whole question behind at some count of questions done. The worst point is the furthest behind, the start is the last one on pace before that, and the other is the first after the start that's a whole question behind. Each has a checkpoint as far through the next paper, though two may share one, and a start that rounds down to no questions has none. If you never fell behind there's one at halfway, and a paper of one question has none. There are no others, they're in order, their reasons are true, and an even pace meets them. | That the page uses your last paper. |
-| Skipping never helps you meet a checkpoint. | A checkpoint is timed from the moment at which the log has that many questions done. That takes as many different questions that you answered, or gave an even share. Moving on from a blank that had less than an even share changes no checkpoint's result, and never makes your worst point look better. | The words for early, late and overdue. |
-| A blank that the clock cut short isn't ignorance. | If a paper ends with less than an even share left, an opened blank that had less than an even share is never "Didn't know", and is "Rushed" unless you had decided on the right answer. A rushed blank changes no knowledge score, and costs its part of pacing. | The report's wording. |
-| The report is fair. | The visits and each question's time are just what the log says, and the visits and the time away add up to the time that you sat. The answer marked is the last that you chose and didn't clear, as on the answer sheet. A lost mark is "Second-guessed" just if the right answer had stood for two seconds. "Didn't know" is never said of a question that had less than its reading time, not counting time away. Every decision after a question's first is a change, with the mark that it gained or lost. | Flags, and the answers that the replay shows partway through. |
-| Only the right set earns the mark. | A question is "Right" just when your ticks are exactly its right options. At no moment does the answer sheet have more ticks than were asked for. A tick is refused just if you have a full set, and then changes nothing. Any other, before the paper ends, ticks or unticks just that option. | That a click or a key does that, the hint, and ticks surviving a reload. |
-| A part answer is a blank. | If each part answer in a paper were a blank, every question would have the same time, decisions and verdict, and you'd be just as late at each checkpoint and each count of questions done. | That the page takes its scores and weak spots from those alone. The sheet's and the dialog's counts. |
-| Ticking isn't changing your mind. | With tick boxes, your decisions are just the full sets that stood for two seconds, and then the set or the blank that you ended with, less any that repeats the one before. Each is timed as above. A question with one right option keeps its own rule, by which a blank that stood is a decision too. | The report's wording. That banks and papers from before there were tick boxes open with the same results. |
-| A paste's questions are counted once. | The questions found have each id in the paste just once, and no other. | That they're the copies that the bank gets, and the warning about copies that disagree. |
-| Nothing is deleted unasked. | The functions that delete papers, remove questions and empty the bank are called only after a yes in a dialog. Removing takes out just the questions named. A paste or a change of share takes out none, though a paste replaces a question that has the same id. | That the page names the ones that you picked, and that a new paper isn't saved over an old one. No claim stops other code in papers.stet or store.stet from writing to storage directly. |
+The proofs are about how the page works things out from a bank, a clock reading and its log of what you did.
+**Reading a paste, saving and loading, and all that the page draws are only tested,** for every rule below. So
+no proof says that a question was read as you meant it, or that a saved answer or pin stays saved. REVIEWS.md
+has open bugs in both, and in one the browser's Back button loses a finished paper's answers.
 
-The proofs cover calls that return, and don't rule out a panic, which generated tests look for.
-Reading pasted text, matching a topic's spellings, saving, and all that the page draws, are only
-tested. The tests include a bank of 5,000 and papers of 999, in Chromium, but set no target for speed.
-That a question has two to eight options, of which some but not all are right, and that a paper has questions and time,
-is checked as the page runs. So are the rules on saved data, each time that it's read.
+### Making a paper
+
+**Topic counts add up to the paper's length.**
+- Proved: they do, and the questions drawn have just the planned counts. A paper is refused only if there are no
+  shares or too few questions.
+- Only tested: that the page shows that plan and starts that paper.
+
+**No question is repeated.**
+- Proved: every question on a paper comes from the bank, and no entry of the bank is drawn twice.
+- Only tested: that two copies of a question make one entry, whatever their number, capitals, spacing or order of options.
+
+**The shares are kept, or a shortage is reported.**
+- Proved: unless a topic is short, every count is less than one question from its exact share. A topic is marked short
+  just when it gets less than it's due, and then it gives all that it has. One with a share and no questions is always marked.
+- Only tested: the notices, and matching a topic's spellings.
+
+**A shortage is covered in proportion.**
+- Proved: the other topics divide the unfilled places by their shares, rounded up or down, unless one of them runs out.
+  Even then, none takes more for its share than a topic that has questions left, give or take a question each.
+- Only tested: that the odd places go to pins and then to the weakest topics, and the rounding once a topic runs out.
+
+**Weak spots are favored.**
+- Proved: pins aside, each topic is filled in order of need, and then with what you met longest ago. Need goes by your
+  latest attempt. A right answer makes a question known just if it was unhurried or your attempt before it was right too,
+  so one hurried right answer never clears a miss. Pins aside, a place left over by rounding never goes to a stronger topic
+  while a weaker one that was rounded down has a question for it.
+- Only tested: that the page uses all your papers, oldest first.
+
+**A corrected answer applies to your earlier attempts.**
+- Proved: an attempt is judged by the bank's answer, if you saw those options letter for letter and no two of them are
+  alike. A correction drops an attempt just if the bank now asks for another number of options.
+- Only tested: options whose capitals or spacing have changed, or that read alike, and that the page uses the corrected attempts.
+
+### Pins
+
+**A pinned question is on your next paper, if the shares have room.**
+- Proved: it's left out only if other pins have every place in its topic, or the topic has no places. A place left over by
+  rounding goes first to a topic that has a pin for it. Each topic gets just as many pins and weak spots as the plan counts.
+- Only tested: the notice about pins that don't fit, that a pinned question is shuffled in and looks no different, and that
+  with nothing pinned, papers are drawn as before.
+
+**A pin lasts until it's answered or taken off.**
+- Proved: only a question in the bank is pinned. Pinning, unpinning and removing change just the pins named, and a paste or a
+  change of share changes none. A question counts as answered just if you didn't clear or break its last answer.
+- Only tested: when pins come off by themselves. The end of a paper unpins those answered, starting over unpins all, and
+  reloading or deleting a paper unpins none. Going back to a paper that has ended can take one off wrongly (REVIEWS.md).
+
+**A pin changes no mark, score or checkpoint.**
+- Proved: pinning and unpinning change nothing else in the bank, and your scores go by the same attempts whatever is pinned.
+  Marks and checkpoints are worked out without the bank.
+- Only tested: that a bank from before there were pins opens.
+
+### Time and pace
+
+**Neither reloading nor being away buys time.**
+- Proved: the time used is at least what the device's clock says has passed since the start, even if the saved timer is lost.
+  A saved timer never runs backward. An answer at or after the limit changes nothing, and one before the paper ends goes into
+  its log. A paper ends when it's handed in, but never after its limit or before the last thing that you did.
+- Only tested: that the page keeps the timer and rings the bell, through reloads, closed tabs, three tabs at once, full storage
+  and a clock that's set back. Setting it back while the page is closed does buy time.
+
+**Time away counts toward no question.**
+- Proved: the questions' times and the time away add up to the time taken. A saved timer notes an absence just when more than
+  five seconds pass between two readings of the clock. An absence changes no answer and gets no question done.
+- Only tested: that a running page reads the clock every second and as it closes, and logs each absence. Also what a lost
+  timer means, and that older papers carry on.
+
+**Unreached questions count against pacing, and leave knowledge alone.**
+- Proved: a question is "Never reached" just when the log has nothing for it, and such questions change no knowledge score.
+  Pacing is the percentage that was neither unreached nor rushed, rounded down. Knowledge is weighted as above, to the nearest percent.
+- Only tested: which questions each score on the page covers.
+
+**Checkpoints follow where you fell behind.**
+- Proved: you fell behind just if you were a whole question behind an even pace as you got one done, or as the paper ended.
+  The checkpoints are then the three described above, each as far through the new paper as it came in the old. Two may fall
+  together, and one at the very start is dropped. Otherwise there's one at halfway. A paper of one question has none. They're
+  in order, their reasons are true, and an even pace meets them.
+- Only tested: that the page uses your last paper.
+
+**Skipping never helps you meet a checkpoint.**
+- Proved: to meet one, you have to have answered that many different questions, or given them an even share of the time.
+  Leaving a blank sooner changes no checkpoint's result, and never makes your worst point look better.
+- Only tested: the words for early, late and overdue.
+
+### Marking
+
+**The report is fair.**
+- Proved: each question's time and visits are just what the log says. The answer marked is the last that you chose and didn't
+  clear. A lost mark is "Second-guessed" just if the right answer had stood for two seconds. "Didn't know" is never said of a
+  question that had less than its reading time. Each changed answer is counted, with the mark that it gained or lost.
+- Only tested: flags, and the answers that the replay shows partway through.
+
+**A blank that the clock cut short isn't ignorance.**
+- Proved: if a paper ends with less than an even share left, a blank that you opened and gave less than an even share is
+  "Rushed", or "Second-guessed" if you gave up the right answer. A rushed blank costs pacing, and changes no knowledge score.
+
+**Only the right set earns the mark.**
+- Proved: a question is "Right" just when your ticks are exactly its right options. You never have more ticks than it asks for.
+  A new tick is refused just if you have a full set. Until the paper ends, any other ticks or unticks just that option.
+- Only tested: that a click or a key does that, and the hint.
+
+**A part answer is a blank.**
+- Proved: if each part answer were a blank, your times, changes, verdicts and pace would be the same.
+- Only tested: that your scores and weak spots go by those alone, and the counts on the answer sheet and at hand-in.
+
+**Ticking isn't changing your mind.**
+- Proved: with tick boxes, changes run only between the full sets that stood for two seconds and the set or the blank that you
+  ended with, and are timed as above. With one right option, a blank that stood for two seconds counts too.
+- Only tested: that banks and papers from before there were tick boxes open with the same results.
+
+### Your bank
+
+**A paste's questions are counted once.**
+- Proved: once a paste has been read, its count has each question that was read just once, however many copies there were.
+- Only tested: that the bank gets the later copy, and the warning about copies that disagree.
+
+**Nothing is deleted unasked.**
+- Proved: the page deletes a paper, removes questions or empties the bank only after a yes in a dialog. Removing takes out just
+  the questions named. A paste or a change of share takes out none, though a paste replaces the bank's copy of the same question.
+- Only tested: that what goes is what you picked. **No proof stops a paper or the bank from being saved over,** which is how
+  the Back button loses answers.
+
+The proofs don't rule out a panic, which generated tests look for. The tests include a bank of 5,000 and papers of 999, in
+Chromium, but set no target for speed. Some rules are checked as the page runs: that a question has two to eight options, of
+which some but not all are right, that a paper has questions and time, and that saved data is valid each time that it's read.
 
 ## Limits
 
