@@ -105,3 +105,113 @@ I saw each of these. README.md names the first six.
   "443 Ans: B", which shows the answer on the paper. An option's line breaks are lost too, so two options of code can end up alike.
 - **A spreadsheet's column with an unknown heading is dropped,** with no warning. Under "Choice E", that lost an option.
 - **A share typed as `35%`, `12,5` or `33.333` goes back to its old value,** with no message.
+
+## 2027-01-08, a second look, at 12a0206
+
+The code is as it was for the review above, so I looked elsewhere, and didn't try its findings again. I drove the
+built site in Chromium 156, with real clicks, keys and time. I found six more bugs, all in reading what's pasted.
+None loses a paper.
+
+**What I tried, and found right.** Killing the browser during a paper, and just after a pin, a paste and "Start
+over". Four tabs on one paper, whose clocks agreed after 45 seconds. Reloading the instant after an answer, where
+the browser asks first, and going on anyway lost that answer once in twelve. The bell with the hand-in dialog open.
+A broken full set, and answers corrected and then corrected back, with the scores checked by hand. Removing questions
+under a search, odd lengths and minutes, Caps Lock and Ctrl, Back during a paper, a double click on "Start the clock",
+and the replay's controls. A bank of 5,000 in 1,000 topics, which took under four seconds to add, and a paper of 999
+with every question answered, at under 30 ms a key. I also tried about 45 odd pastes, two outlines and seven files.
+No proved rule failed.
+
+### Bugs, worst first
+
+**6. A line such as `Rationale:` or `Category:` in a question's wording cuts the question short.**
+
+    # Change control (100%)
+
+    1. Read this change request.
+    Change: reboot the server
+    Rationale: memory leak
+    What is missing from it?
+    *A) A rollback plan
+    B) A reason
+    Why: Every change needs one.
+
+All four lines above the options are the wording, so they should be kept, or the question reported. The page says
+"Found 1 question", with no warning, and keeps only "Read this change request. Change: reboot the server". The other
+two lines are lost, so the paper never asks the question. With no `Why:` line, they become its explanation.
+
+Likewise, under `# Security (100%)`, the wording `1. What does this event record?`, `Event ID: 4625`, `Category: Logon`
+loses its third line. That question goes in a new topic, "Logon", whose share is 0, so no paper draws it.
+
+**7. Topics that differ only in a number in front become one, and a share is lost.** Paste ten questions under each of
+`# 802.11 Standards (60%)`, `# 802.3 Standards (30%)` and `# Routing (10%)`.
+
+There should be three topics, and a paper of 10 should take 6, 3 and 1, since SPEC.md says that it keeps the official
+shares. The page says "Found 30 questions: Standards 20, Routing 10". The 60% is gone, and the plan takes 8 from
+"Standards" at 30% and 2 from Routing. The only hint is that the shares "add up to 40%". `# 1.1 Overview (60%)` and
+`# 2.1 Overview (40%)` merge too. If the bank has the two full names, from a spreadsheet, an outline that spells them
+the same way matches neither, and leaves both with no share.
+
+**8. A topic with a long dash in its name doesn't match itself.** Add a spreadsheet with ten questions in
+`Law – Contracts`, which has an en dash, and ten in `Tax`. Then paste this outline:
+
+    Law – Contracts: 60%
+    Tax: 40%
+
+The names are the same letter for letter, so a paper of 10 should take 6 and 4. The dialog says "Law - Contracts: 60%,
+with 0 in the bank", with a hyphen. The plan then takes all 10 from Tax, and reports a shortage that isn't there:
+"Law - Contracts needs 6, and the bank has 0."
+
+Headings do it too. Add questions under `# Law – Contracts (100%)`, and then correct one's answer under
+`# Law – Contracts`. With no warning, that question moves to a second topic that looks the same and has no share.
+
+**9. Of several explanations, only the last is kept.**
+
+    Which port does HTTPS use?
+    A) 80
+    Why: That is plain HTTP.
+    *B) 443
+    Why: That is HTTP over TLS.
+    C) 22
+    Why: That is SSH.
+
+All three should be kept, or the question reported. There's no warning, and the report explains the right answer, 443,
+with just "That is SSH." An `Explanation:` line followed by a `Rationale:` line loses the first in the same way.
+
+**10. A `Topic:` line between a question's number and its wording is lost.**
+
+    Question 1
+    Topic: Networking
+    Which port does HTTPS use?
+    A) 80
+    *B) 443
+
+This is one question, in Networking. The page says "1 will be left out", quotes nothing, and advises "give it a number",
+though it has one. Nothing is left out: the question is added to General, and Networking never appears.
+
+**11. A file with no topic takes the last topic of the file that's opened with it.** The bank has "What is the VAT
+rate?" in Tax. With "Open a file", choose two files: one of questions under `# Law (50%)`, and then one that has just
+the VAT question, with another answer and no heading.
+
+README.md says that a question with no topic keeps the one that it has, and the page does say Tax if the second file
+is opened alone. Opened together, the VAT question moves to Law, and Tax is left empty. The only hint is the count for Law.
+
+### For the owner to decide
+
+I saw each of these.
+
+- **The sample stays in her exam.** After "Try a 4-minute sample", I pasted 30 questions under `# Law (100%)`. The plan
+  for 12 took 6 from the sample's topics. Should the page offer to take the sample out?
+- **Putting a wrong clock right ends the paper.** Seconds into a paper of 30 minutes, I set the clock back an hour and
+  then restored it. The report said "The time ran out at 30:00". I simulated the clock in the page.
+- **Every level of heading is a topic.** Under `# Networking (60%)`, a subheading such as `## Ports` or `### Question 1`
+  takes the questions below it into a new topic with no share. So does a `# ls -l` line in an explanation, with no
+  warning, which whoever fixes bug 3 should try.
+- **A `Topic:` line with no blank line above it and one below it labels the question above,** even if the topic before
+  was given as a heading in just that form. Two questions swapped topics that way.
+- **Options in two columns are read as two options.** `A) 80   C) 22` above `B) 443   D) 25`, with `Answer: B`, is added
+  with no warning, and its right option reads "443   D) 25".
+- **A spreadsheet's second Answer column is dropped,** with no warning, so a question whose answers were A and C got just A.
+- **A heading's share can become part of its name.** `# Risk (12,5%)`, `# Cost (33.333%)` and a spreadsheet's `Law (30%)`
+  are topics of those names, with no share.
+- **A file in Windows-1252 or UTF-16,** as Excel can save, is refused with "That file isn't plain text." The first had
+  just a few characters such as £ and é. The message doesn't say to save it as UTF-8.
