@@ -1,9 +1,9 @@
 import json
-import test_tabs { css, open_tab, role }
+import test_tabs { css, open_tab, role, wait }
 import ./rules/fixtures { bank_of, paper_of, question_on, sat, set_of }
 import ./rules/option_set { OptionSet }
 import ./rules/question { Question }
-import ./screens/steps { return_with, start_paper, table_rows }
+import ./screens/steps { return_with, saved_sitting, start_paper, table_rows }
 
 with test_tabs
 
@@ -124,4 +124,21 @@ test "a bank and papers that were saved when an answer was a number carry on as 
   tab.click("Pin question 1")
   tab.reload()
   expect tab.texts(css(".pin")) == ["Pinned"]
+}
+
+test "a page that couldn't save an answer doesn't end a paper that another tab has ended" {
+  set_time_limit(120s)
+  tab = return_with(bank_of([("Law", 100, 2)]), [])
+  start_paper(tab, 2, 1)
+  var theirs = saved_sitting(tab, 1)
+  tab.set_storage_full(true)
+  tab.press("b")
+  wait(5s)
+  tab.set_storage_full(false)
+
+  for position in 0..2 { theirs.record(position, :choose(0), 3000) }
+  theirs.finish(4000)
+  tab.store_file("sittings/1", json.encode(theirs).bytes)
+  wait(1m)
+  expect saved_sitting(tab, 1) == theirs and tab.is_visible("Handed in after 0:04 of 1:00.")
 }
