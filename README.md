@@ -114,6 +114,10 @@ any total, and its timeline and replay show each stretch. If the saved timer is 
 last thing that you did is taken as one. Papers that were finished before the page recorded time away
 keep their times.
 
+**A page that you come back to,** by Back or in a tab that was asleep, shows what's saved now. For the moment
+that it takes to find that out, it saves no paper, and ignores an answer or a start. A paper that's still
+unfinished then carries on, or ends at its bell.
+
 **A `#` line** that has a name and ends with just a share in round brackets, such as `(35%)` or
 `(25-35%)`, is always a heading, even with no space after the `#`. Stray text just above it is reported.
 Any other `#` line that runs on from a question's wording is part of it, as a comment in code is.
@@ -152,7 +156,7 @@ until a reload, and says so.
 The proofs are about how the page works things out from a bank, a clock reading and its log of what you did.
 **Reading a paste, saving and loading, and all that the page draws are only tested,** for every rule below. So
 no proof says that a question was read as you meant it, or that a saved answer or pin stays saved. REVIEWS.md
-has open bugs in both, and in one the browser's Back button loses a finished paper's answers.
+has open bugs in reading a paste.
 
 ### Making a paper
 
@@ -199,7 +203,7 @@ has open bugs in both, and in one the browser's Back button loses a finished pap
 - Proved: only a question in the bank is pinned. Pinning, unpinning and removing change just the pins named, and a paste or a
   change of share changes none. A question counts as answered just if you didn't clear or break its last answer.
 - Only tested: when pins come off by themselves. The end of a paper unpins those answered, starting over unpins all, and
-  reloading or deleting a paper unpins none. Going back to a paper that has ended can take one off wrongly (REVIEWS.md).
+  reloading or deleting a paper unpins none. Nor does going Back to a paper that has ended.
 
 **A pin changes no mark, score or checkpoint.**
 - Proved: pinning and unpinning change nothing else in the bank, and your scores go by the same attempts whatever is pinned.
@@ -240,6 +244,10 @@ has open bugs in both, and in one the browser's Back button loses a finished pap
 
 ### Marking
 
+**A finished paper never changes, and a deleted one never comes back.**
+- Proved: once a paper has ended, no answer, absence or hand-in changes that copy of it.
+- Only tested: that an older copy isn't saved over it, by a page that you went Back to, or whose tab was frozen or stopped.
+
 **The report is fair.**
 - Proved: each question's time and visits are just what the log says. The answer marked is the last that you chose and didn't
   clear. A lost mark is "Second-guessed" just if the right answer had stood for two seconds. "Didn't know" is never said of a
@@ -273,8 +281,7 @@ has open bugs in both, and in one the browser's Back button loses a finished pap
 **Nothing is deleted unasked.**
 - Proved: the page deletes a paper, removes questions or empties the bank only after a yes in a dialog. Removing takes out just
   the questions named. A paste or a change of share takes out none, though a paste replaces the bank's copy of the same question.
-- Only tested: that what goes is what you picked. **No proof stops a paper or the bank from being saved over,** which is how
-  the Back button loses answers.
+- Only tested: that what goes is what you picked. No proof stops a paper or the bank from being saved over.
 
 The proofs don't rule out a panic, which generated tests look for. The tests include a bank of 5,000 and papers of 999, in
 Chromium, but set no target for speed. Some rules are checked as the page runs: that a question has two to eight options, of
@@ -287,7 +294,8 @@ which some but not all are right, that a paper has questions and time, and that 
 - **A browser may put a hidden tab to sleep,** and that's time away. If it wakes the tab now and then,
   each sleep is a stretch of its own.
 - **A paper starts even if it can't be saved,** with a warning, and a reload then loses it. If two tabs
-  save an answer at the same instant, the later save wins.
+  save a paper at the same instant, the later save wins. A page that couldn't save gives way to another tab that
+  has finished the paper, but otherwise keeps its own copy, as it can't tell a deleted paper from one that was never saved.
 - **Pins are saved with the bank, and apart from the papers.** If storage is full and only one of them is saved
   as a paper ends, the page warns you, and after a reload a pin may be back, or off too soon.
 - **You can unpin only in a report.** If you delete every paper that has the question, its pin stays until the
@@ -313,7 +321,8 @@ which some but not all are right, that a paper has questions and time, and that 
 
 In site/src, rules/ has the rules and their claims, with some lemmas in rules/proofs/, and paste/ reads
 pasted text. Neither has vars or views. store.stet and papers.stet hold the saved state. room/ draws a
-paper that's under way, report/ one that's over, and screens/ the rest.
+paper that's under way, report/ one that's over, and screens/ the rest. The scripts in test/ drive the built
+site with node, for the Back button and sleeping tabs, which a page test can't imitate.
 
 It uses Stet's look, data table, code field, drop zone, icons, dialogs, toasts, tabs and shortcuts.
 Tooltips were left out of the timeline, since a long paper's bars are too thin to point at, and the

@@ -88,6 +88,7 @@ await withChromium(async newBrowser => {
       const other = isSameTab ? tab : await browser.openTab()
       await meanwhile(other)
       await other.hasSaved()
+      await other.visit("/elsewhere.html")
       await other.pass(60)
       await goBack()
       await then(tab)

@@ -43,9 +43,10 @@ action ask_to_hand_in(sheet: List<Standing>) {
   }
 }
 
-// The time may run out, or another tab hand the paper in, while she's being asked.
+// While she's being asked, the time may run out, or another tab hand the paper in and start the
+// next.
 task withdraw_question {
-  run while papers.current is none
+  restart on papers.current?.started
 
   ask_to_hand_in.stop()
 }
