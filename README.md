@@ -141,9 +141,17 @@ that one. Rows with commas or semicolons have to be strict CSV.
 **A row with text past its last heading** is reported. A second table can follow the first, with
 headings of its own and the same separator.
 
-**An outline's total** is passed over, whatever its figure, if the line's name is just "Total". A range,
-such as `25-35%` or `25% to 35%`, stands for its middle. The outline's topics are matched to the bank's
-whatever their capitals, or a number such as `2.0` in front.
+**An outline's total** is passed over, whatever its figure, if the line's name is just "Total" and you have no
+questions in a topic of that name. A range, such as `25-35%` or `25% to 35%`, stands for its middle.
+
+**A topic's name** that's spelled as the bank has it is always that topic, with a share or without. Capitals and
+the length of a dash don't matter. A heading keeps a number in front, such as `2.0` or `802.11`, so headings with
+different numbers are different topics, in one paste or several. A number is passed over in just two cases, and only
+if one name fits in the bank and one in what you pasted:
+- A numbered heading with a share finds the bank's topic that has no number. The bank remembers that heading, which
+  finds the topic from then on, and one with another number is a new topic.
+- An outline finds a topic however either of them is numbered. A name that's new to the bank loses its number there,
+  unless that tells it from another.
 
 **The bank has room for about 5 MB,** which is the browser's limit. A paste that doesn't fit gets a
 warning, stays in the box and adds nothing. A browser that can save nothing at all keeps the questions
@@ -315,7 +323,8 @@ which some but not all are right, that a paper has questions and time, and that 
   - A question of several paragraphs that has no number, or has a paragraph that's only `Q2`, has its
     start reported, but its end can still be added as a question.
   - `Q4:` at the start of a question is its number, and in plain text so is `404:`.
-  - `Law 25 - 35%` gives 35% to "Law 25", `Part 1-30%` is a range, and `# The 4% rule` has a share.
+  - `Law 25 - 35%` gives 35% to "Law 25", `Part 1-30%` is a range, and `# The 4% rule` has a share,
+    unless the bank has that topic.
 
 ## The code
 

@@ -1,5 +1,6 @@
 // Reads questions as people write them in a document.
 import unicode
+import ../rules/bank { Bank }
 import ./draft { Draft }
 import ./lines { Line, begins_list, classify }
 import ./reading { Reading }
@@ -10,6 +11,7 @@ import ./spaces { with_plain_spaces }
 type Part = prompt | option | explanation | nothing
 
 type Reader {
+  bank: read Bank,
   found: Reading = Reading {},
   topic: Text = "",
   draft: Draft? = none,
@@ -18,10 +20,11 @@ type Reader {
   line: Size = 0,
 }
 
-pub fn read_plain_text(text: Str) -> Reading {
+// The bank says what her topics are called.
+pub fn read_plain_text(text: Str, bank: Bank = Bank()) -> Reading {
   plain = with_plain_spaces(text)
   lines = plain.lines()
-  var reader = Reader {}
+  var reader = Reader { bank }
   for index, line in lines {
     kind = classify(unicode.trim(line))
     reader.line = index + 1
@@ -30,6 +33,7 @@ pub fn read_plain_text(text: Str) -> Reading {
   }
 
   reader.close_draft()
+  reader.found.match_headings(bank)
   reader.found
 }
 
@@ -95,7 +99,7 @@ fn Reader.begin_topic(edit self, name: Str) {
 // A topic's name may have its share after it, which is noted.
 fn Reader.topic_named(edit self, name: Str) -> Text {
   if not name.has('%') { return name }
-  entry = read_share(name) else return name
+  entry = read_share(name, bank: @bank) else return name
   @found.shares.push(entry)
   entry.topic
 }

@@ -1,16 +1,19 @@
 // All that was found in some pasted text.
-import ../rules/bank { Bank }
+import ../rules/bank { Bank, topic_key }
 import ../rules/question { Question, id_for }
 import ./draft { Draft, Problem }
 import ./lines { without_number }
 import ./shares { TopicShare }
 import ./spaces { with_plain_spaces }
+import ./topics { topics_for_headings }
 
-// `questions` has every copy of one that was pasted more than once.
+// `questions` has every copy of one that was pasted more than once. `headings` has the bank's topic
+// for each numbered heading that found one with no number, by the heading's key.
 pub data Reading {
   questions: List<Question> = [],
   shares: List<TopicShare> = [],
   problems: List<Problem> = [],
+  headings: Map<Text, Text> = Map(),
 }
 
 pub fn Reading.take_in(edit self, draft: Draft) {
@@ -28,6 +31,18 @@ pub fn Reading.take_in(edit self, draft: Draft) {
   }
 
   @questions.push(question)
+}
+
+pub fn Reading.match_headings(edit self, bank: Bank) {
+  shared = @shares.map(entry => entry.topic)
+  named = Set.of(@questions.map(question => question.topic)).keys()
+  @headings = topics_for_headings(shared + named, shared, bank)
+  if @headings.is_empty() { return }
+  for edit entry in @shares {
+    entry.topic = @headings.get(topic_key(entry.topic)) else continue
+  }
+
+  for edit it in @questions { it.topic = @headings.get(topic_key(it.topic)) else continue }
 }
 
 // Each question once, as the bank will get it: its last copy, in the last topic that it was given.
@@ -66,6 +81,7 @@ pub fn Reading.add_to(self, edit bank: Bank) {
   claim identical(bank.pins, old bank.pins)
 
   earlier = earlier_ids(bank)
+  for heading, topic in @headings { bank.note_heading(topic, heading) }
   for entry in @shares { bank.set_share(entry.topic, entry.share) }
   for question in @questions {
     bank.add(Question { ..copy question, id: earlier.get(question.id) else question.id })

@@ -1,7 +1,8 @@
 // Reads the topic shares from an exam's outline.
 import unicode
-import ../rules/bank { Bank, Percent, Share }
+import ../rules/bank { Bank, Percent, Share, with_plain_dashes }
 import ./spaces { with_plain_spaces }
+import ./topics { topics_for_outline, without_numbering }
 
 const digits = ascii_set("0123456789.")
 const separators = ascii_set(" \t:=,;|(-*")
@@ -9,16 +10,38 @@ const separators = ascii_set(" \t:=,;|(-*")
 pub data TopicShare { topic: Text, share: Share }
 
 // Reads "Law: 30%", "2. Law (25-35%)" or "30% Law". A range stands for its middle.
-pub fn read_share(line: Str) -> TopicShare? {
-  var plain = with_plain_dashes(unicode.trim(line))
+pub fn read_share(line: Str, bank: Bank = Bank()) -> TopicShare? {
+  written = unicode.trim(line)
+
+  // The bank may have a topic such as "The 4% rule" or "Windows 11".
+  if bank.shares.has(written) and not ends_with_share(written) { return none }
+  var plain = with_plain_dashes(written)
 
   // "25%-35" doesn't end at its sign.
   if plain.cut_last('%').1?.starts_with("-") == true { plain = plain.replace("%-", "-") }
-  (before, after) = plain.cut_last('%')
-  (rest, share) = try trailing_range(before.trim())
-  name = if rest.is_blank() { after else "" } else { rest }
-  topic = without_numbering(name.trim_chars(separators))
+  (rest, share) = try trailing_range(plain.cut_last('%').0.trim())
+  name = if rest.is_blank() {
+    written.cut_last('%').1 else ""
+  } else {
+    written.first_chars(rest.char_count())
+  }
+
+  topic = topic_in(name, bank)
   if topic.is_empty() { none } else { TopicShare { topic, share } }
+}
+
+// Drops the marks around a name, unless the bank's topic has them, as "A*" does.
+fn topic_in(text: Str, bank: Bank) -> Text {
+  bare = without_marks(text)
+  bank.shares
+      .filter((topic, _) => text.contains(topic) and without_marks(topic) == bare)
+      .keys()
+      .max_by(topic => topic.size)
+    else bare
+}
+
+fn without_marks(text: Str) -> Str {
+  unicode.trim_where(text, char => separators.has(with_plain_dashes("{char}")[0]))
 }
 
 // Whether it's a topic and then just its share in brackets, as "Law (30%)" is.
@@ -27,10 +50,6 @@ pub fn ends_with_share(line: Str) -> Bool {
   inside = plain.strip_suffix(")")?.cut_last('(').1 else return false
   figures = inside.trim().strip_suffix("%") else return false
   trailing_range(figures.trim()) is some(("", _)) and read_share(line) is not none
-}
-
-fn with_plain_dashes(text: Str) -> Text {
-  text.replace("–", "-").replace("—", "-").replace("•", "-")
 }
 
 fn trailing_range(text: Str) -> (Str, Share)? {
@@ -65,34 +84,18 @@ fn trailing_number(text: Str) -> (Str, Share)? {
   (rest, try Share.of(try Percent.read(text[rest.size..])))
 }
 
-// Drops the "2.", "2)" or "2.0" that an outline puts before a topic.
-fn without_numbering(name: Str) -> Str {
-  (first, some(rest)) = name.cut_in(ascii_set(" \t")) else return name
-  is_number = first.trim_suffix(")").trim_chars(digits).is_empty() and first.to_int() is none
-  if is_number { rest.trim() } else { name }
-}
-
-// The bank's topic may have a number in front, which the outline's has lost. If two would fit,
-// neither is guessed at.
-pub fn TopicShare.matched_to(self, bank: Bank) -> TopicShare {
-  wanted = unicode.name_key(@topic)
-  fitting = bank.shares.keys()
-    .filter(name => unicode.name_key(without_numbering(name)) == wanted and bank.count_in(name) > 0)
-  if fitting is [topic] and without_numbering(topic) != topic {
-    TopicShare { topic, share: @share }
-  } else {
-    self
-  }
-}
-
 pub data Outline { shares: List<TopicShare>, unread: List<Text> }
 
-pub fn read_outline(text: Str) -> Outline {
+pub fn read_outline(text: Str, bank: Bank = Bank()) -> Outline {
   plain = with_plain_spaces(text)
-  lines = plain.lines().filter(line => not line.is_blank() and not is_total(line))
+  is_total_a_topic = bank.count_in(bank.spelling_of("Total")) > 0
+  lines =
+    plain.lines().filter(line => not line.is_blank() and (is_total_a_topic or not is_total(line)))
+  written = lines.filter_map(line => read_share(line, bank: bank))
+  topics = topics_for_outline(written.map(entry => entry.topic), bank)
   Outline {
-    shares: lines.filter_map(line => read_share(line)),
-    unread: lines.filter(line => read_share(line) is none).map(line => "{line.trim()}"),
+    shares: List.filled_by(written.size, i => TopicShare { ..written[i], topic: topics[i] }),
+    unread: lines.filter(line => read_share(line, bank: bank) is none).map(line => "{line.trim()}"),
   }
 }
 
@@ -101,5 +104,5 @@ pub fn read_outline(text: Str) -> Outline {
 fn is_total(line: Str) -> Bool {
   name = read_share(line)?.topic
     else line.char_list().filter(unicode.is_letter).map(it => "{it}").join("")
-  unicode.trim(name).equals_no_case_ascii("total")
+  without_numbering(unicode.trim(name)).equals_no_case_ascii("total")
 }

@@ -11,7 +11,7 @@ test "a share is read as outlines write it" {
     "Tax law 25%-35%",
     "Tax law 25%-35",
   )
-  expect read_share(line) == TopicShare { topic: "Tax law", share: 30 }
+  expect read_outline(line).shares == [TopicShare { topic: "Tax law", share: 30 }]
 }
 
 expect read_share("IPv6 12.5%") == TopicShare { topic: "IPv6", share: 12.5 }

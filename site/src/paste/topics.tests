@@ -1,25 +1,23 @@
 // Whatever she calls her topics, each keeps its own questions and its own share.
-import ../rules/bank { Bank, Percent, Share }
+import ../rules/bank { Percent, Share }
 import ./plain_text { read_plain_text }
 import ./shares { read_outline }
 import ./spreadsheet { read_spreadsheet }
 
 fn paste(edit bank: Bank, text: Str) {
-  found = read_spreadsheet(text) else read_plain_text(text)
+  found = read_spreadsheet(text) else read_plain_text(text, bank: bank)
   expect found.problems == []
   found.add_to(edit bank)
 }
 
 // The bank's name for each topic of an outline, and its share.
 fn outlined(bank: Bank, text: Str) -> List<(Text, Share)> {
-  read_outline(text).shares
-    .map(it => it.matched_to(bank))
-    .map(it => (bank.spelling_of(it.topic), it.share))
+  read_outline(text, bank: bank).shares.map(it => (bank.spelling_of(it.topic), it.share))
 }
 
 fn under(heading: Str, prompt: Str) -> Text { "# {heading}\n{prompt}\n*A) x\nB) y\n\n" }
 
-// Has one question in each topic, whose wording is the topic's name.
+// Has one question in each topic.
 fn from_spreadsheet(names: [Text]) -> Bank {
   var bank = Bank()
   rows = names.map(name => "\n{name}\tOn {name}?\tx\ty\tA")
@@ -99,4 +97,42 @@ test "an outline never gives one topic two shares" (banked: Set<Name>, listed: S
   bank = from_spreadsheet(banked.keys().map(it => "{it.written}"))
   names = listed.keys().filter(it => it is not :star | :total).map(it => "{it.written} (5%)")
   expect Set.of(outlined(bank, names.join("\n")).map(it => it.0)).size == names.size
+}
+
+test "a heading's number is passed over only with a share, and where one name fits on each side" {
+  for (banked, headings, expected) in [
+    ("Law", "2.0 Law (5%)", "Law"),
+    ("Law", "2.0 Law (5%)|2.0 LAW", "Law|Law"),
+    ("Law", "2.0 Law", "2.0 Law"),
+    ("Law", "2.0 Law (5%)|3.0 Law", "2.0 Law|3.0 Law"),
+    ("Law", "2.0 Law (5%)|Law (5%)", "2.0 Law|Law"),
+    ("Law|1.0 Law", "2.0 Law (5%)", "2.0 Law"),
+    ("1.0 Law", "2.0 Law (5%)", "2.0 Law"),
+    ("1.0 Law", "Law (5%)", "Law"),
+  ] {
+    var bank = from_spreadsheet(banked.split('|').list().map(it => "{it}"))
+    known = bank.questions.size
+    paste(edit bank, headings.split('|').list().map(it => under(it, "Under {it}?")).join(""))
+    expect bank.questions.values()[known..].map(it => it.topic).join("|") == expected
+  }
+}
+
+test "an outline's number is passed over only where one name fits on each side" {
+  for (banked, listed, expected) in [
+    ("1.0 Law", "2. Law", "1.0 Law"),
+    ("1.0 Law", "2. Law|3. Law", "2. Law|3. Law"),
+    ("1.0 Law|2.0 Law", "Law", "Law"),
+    ("Law|2.0 Law", "3.0 Law", "3.0 Law"),
+    ("Law|2.0 Law", "2.0 Law|law", "2.0 Law|Law"),
+    ("Tax", "2.0 Law", "Law"),
+  ] {
+    bank = from_spreadsheet(banked.split('|').list().map(it => "{it}"))
+    expect outlined(bank, "{listed.replace("|", " 5%\n")} 5%").map(it => it.0).join("|") == expected
+  }
+}
+
+test "a heading still finds the topic that an earlier version saved with a hyphen" {
+  var bank = from_spreadsheet(["Law - Contracts"])
+  paste(edit bank, under("Law – Contracts (100%)", "Is it?"))
+  expect bank.shares.keys() == ["Law - Contracts"] and bank.total_share() == 100
 }

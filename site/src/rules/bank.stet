@@ -10,10 +10,13 @@ const default_topic = "General"
 pub type Percent = Decimal(2)
 pub type Share = Percent where 0 <= it <= 100, "A share is from 0 to 100."
 
+// `headings` has the key of the numbered heading that found a topic with no number, so that a
+// heading with another number doesn't find it too.
 pub type Bank {
   pub readonly shares: Map<Text, Share> = Map(),
   pub readonly questions: Map<Text, Question> = Map(),
   pub readonly pins: Set<Text> = Set(),
+  pub readonly headings: Map<Text, Text> = Map(),
 }
   // Each question is kept under its own id, so none is here twice.
   claim every id, question in @questions { question.id == id }
@@ -93,6 +96,12 @@ pub fn Bank.set_share(edit self, topic: Str, share: Share) {
   @shares[@spelling_of(topic)] = share
 }
 
+pub fn Bank.note_heading(edit self, topic: Text, heading: Text) {
+  claim identical(self, Bank { ..old self, headings: @headings })
+
+  @headings[topic] = heading
+}
+
 // Forgets the topics that have neither a share nor a question.
 pub fn Bank.drop_unused_topics(edit self) {
   claim identical(@questions, old @questions) and identical(@pins, old @pins)
@@ -100,6 +109,7 @@ pub fn Bank.drop_unused_topics(edit self) {
 
   used = Set.of(@questions.map((_, question) => question.topic))
   @shares.retain((topic, share) => share > 0 or used.has(topic))
+  @headings.retain((topic, _) => @shares.has(topic))
 }
 
 pub fn Bank.examined_topics(self) -> List<Text> {
@@ -140,6 +150,15 @@ pub fn Bank.total_share(self) -> Percent {
 // "security" and "Security" are one topic, which keeps the spelling that it came with.
 pub fn Bank.spelling_of(self, topic: Str) -> Text {
   if @shares.has(topic) { return topic }
-  wanted = unicode.name_key(topic)
-  @shares.keys().first_where(name => unicode.name_key(name) == wanted) else topic
+  wanted = topic_key(topic)
+  @shares.keys().first_where(name => topic_key(name) == wanted) else topic
+}
+
+pub fn Bank.has_topic(self, name: Str) -> Bool { @shares.has(@spelling_of(name)) }
+
+// Earlier versions saved a heading's dashes as hyphens, so those don't tell topics apart.
+pub fn topic_key(name: Str) -> Text { unicode.name_key(with_plain_dashes(name)) }
+
+pub fn with_plain_dashes(text: Str) -> Text {
+  text.replace("–", "-").replace("—", "-").replace("•", "-")
 }

@@ -67,7 +67,7 @@ pub fn add_or_warn(found: Reading) -> Bool {
 }
 
 pub view PasteForm() {
-  live found = read_spreadsheet(@pasted) else read_plain_text(@pasted)
+  live found = read_spreadsheet(@pasted) else read_plain_text(@pasted, bank: store.bank)
 
   fn add() {
     before = store.bank.questions.size

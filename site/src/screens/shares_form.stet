@@ -45,13 +45,12 @@ pub view SharesForm() {
 
 view OutlineDialog(on.close) {
   var text = ""
-  live outline = read_outline(@text)
-  live shares = @outline.shares.map(entry => entry.matched_to(store.bank))
+  live outline = read_outline(@text, bank: store.bank)
 
   <dialog.Dialog aria-label="Paste the outline" on.close={on.close()}>
     <form
       on.submit={
-        store.replace_shares(@shares)
+        store.replace_shares(@outline.shares)
         on.close()
       }
     >
@@ -61,7 +60,7 @@ view OutlineDialog(on.close) {
         <textarea rows="6" placeholder="Networking: 35%" value={edit @text}></textarea>
       </label>
       <ul class="outline">
-        for i, entry in @shares key i {
+        for i, entry in @outline.shares key i {
           count = store.bank.count_in(store.bank.spelling_of(entry.topic))
           <li class.warning={count == 0}>
             "{entry.topic}: {percent(entry.share)}, with {count} in the bank"
@@ -71,7 +70,7 @@ view OutlineDialog(on.close) {
       </ul>
       <footer>
         <button type="button" on.click={on.close()}>"Cancel"</button>
-        <button class="primary" disabled={@shares.is_empty()}>"Replace the shares"</button>
+        <button class="primary" disabled={@outline.shares.is_empty()}>"Replace the shares"</button>
       </footer>
     </form>
   </dialog.Dialog>
