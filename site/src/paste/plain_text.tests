@@ -245,3 +245,28 @@ test "a comment that doesn't end with a share in brackets stays in its question"
   )
   expect summary("What is x?\n{comment}\n*A) x\nB) y") == ["General|What is x?\n{comment}|x,y|A"]
 }
+
+// The wording and the explanation of each question.
+fn explained(text: Str) -> List<(Text, Text)> {
+  found = read_plain_text(text)
+  expect found.problems == []
+  found.questions.map(it => (it.prompt, it.explanation))
+}
+
+const https = "Which port does HTTPS use?"
+const ssh = "Which port does SSH use?"
+
+test "a number in an explanation doesn't begin the next question" {
+  (first, second) = each(("", ""), ("1. ", "2. "), ("2. ", "3. "))
+  why = each(
+    "Remember two things:\n1. Port 80 is plain HTTP.\n2. Port 443 adds TLS.",
+    "HTTPS uses port\n443. Port 80 is for HTTP.",
+  )
+  expect explained("{first}{https}\nA) 80\n*B) 443\nWhy: {why}\n\n{second}{ssh}\n*A) 22\nB) 23")
+    == [(https, why.replace("\n", " ")), (ssh, "")]
+}
+
+test "a numbered question can run on from an explanation" {
+  expect explained("1. {https}\nA) 80\n*B) 443\nWhy: So.\n2. {ssh}\n*A) 22\nB) 23")
+    == [(https, "So."), (ssh, "")]
+}
