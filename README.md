@@ -130,6 +130,11 @@ in the bank with a number in its wording stays so until it's pasted again, which
 your attempts. A numbered question can hold a list that counts from 1. Every kind of space in a paste
 is read as a plain one.
 
+**A numbered line that runs on from an explanation** is part of it, unless it's the next question. It's that if
+its paragraph leads straight to option A, with no other number but a list of its own. So is a line that begins with
+"Question", or that has the next question's number, unless the explanation's list has got to that number, or the
+next numbered line has it too.
+
 **A question that's twice in a paste** is found once, and the later copy is kept. If its copies have
 different right answers, the page quotes it in a warning before you add them.
 
@@ -322,6 +327,10 @@ which some but not all are right, that a paper has questions and time, and that 
   - A comment in a question's code, such as `# tip (15%)`, is a heading if it ends with such a share.
   - A question of several paragraphs that has no number, or has a paragraph that's only `Q2`, has its
     start reported, but its end can still be added as a question.
+  - An explanation ends at a blank line, so an item of its list that follows one begins the next question. So does
+    an item that has an unnumbered question just below it, with no blank line.
+  - A question of several paragraphs needs a blank line above it if its number is out of turn, or would continue the
+    list in the explanation above. Otherwise its first paragraph joins that explanation.
   - `Q4:` at the start of a question is its number, and in plain text so is `404:`.
   - `Law 25 - 35%` gives 35% to "Law 25", `Part 1-30%` is a range, and `# The 4% rule` has a share,
     unless the bank has that topic.

@@ -30,6 +30,37 @@ pub fn begins_list(number: Int, below: [Str]) -> Bool {
   classify(next.trim()) is :numbered(2, _)
 }
 
+// Whether these lines are the rest of one paragraph of wording, which may hold a list, and then its
+// options.
+pub fn leads_to_options(below: [Str]) -> Bool {
+  var items = 0, has_ended = false
+  for line in below {
+    match classify(line.trim()) {
+      :option(position, _, _) => return position == 0 and items != 1
+      :heading(name) if ends_with_share(name) => return false
+      :blank | :topic(_) | :answer(_) => has_ended = true
+      :numbered(number, _) if number == items + 1 and not has_ended => items += 1
+      :prose | :heading(_) | :explanation(_) if not has_ended => {}
+      else => return false
+    }
+  }
+
+  false
+}
+
+// Whether this is the next number that begins a line, before any option.
+pub fn comes_again(number: Int, below: [Str]) -> Bool {
+  for line in below {
+    match classify(line.trim()) {
+      :numbered(next, _) | :lone_number(next) => return next == number
+      :option(_, _, _) => return false
+      else => {}
+    }
+  }
+
+  false
+}
+
 // A question's wording, less the number in front of it or on the line above it. The 1 of a list
 // isn't its number, and nor is the 404 of "404: what is it?".
 pub fn without_number(wording: Str) -> Text {

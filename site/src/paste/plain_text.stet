@@ -2,7 +2,7 @@
 import unicode
 import ../rules/bank { Bank }
 import ./draft { Draft }
-import ./lines { Line, begins_list, classify }
+import ./lines { Line, begins_list, classify, comes_again, leads_to_options }
 import ./reading { Reading }
 import ./shares { ends_with_share, read_share }
 import ./spaces { with_plain_spaces }
@@ -18,6 +18,8 @@ type Reader {
   part: Part = :nothing,
   follows_blank: Bool = true,
   line: Size = 0,
+  // The last number that began a line of the draft's explanation, or else 0.
+  explained_item: Int = 0,
 }
 
 // The bank says what her topics are called.
@@ -45,6 +47,10 @@ fn Reader.read(edit self, line: Str, kind: Line, below: [Str]) {
     :heading(name) if ends_with_share(name) => @begin_topic(name)
     :heading(_) | :numbered(_, _) | :lone_number(_) if is_in_prompt => @read_prose(line)
     :numbered(number, _) if @is_list_item(number, below) => @read_prose(line)
+    :numbered(number, _) if @continues_explanation(line, number, below) => {
+      @read_prose(line)
+      @explained_item = number
+    }
     :heading(name) => @begin_topic(name)
     :topic(name) => @read_topic(name, below)
     :numbered(number, prompt) => @begin_draft(prompt, number: number)
@@ -69,6 +75,15 @@ fn Reader.is_list_item(self, number: Int, below: [Str]) -> Bool {
   classify(item.trim()) is :numbered(last, _)
     and last == number - 1
     and (draft.number != last or last == 1 or draft.prompt.contains("\n\n{item}"))
+}
+
+// A numbered line that runs on from an explanation is part of it, unless it's the next question.
+fn Reader.continues_explanation(self, line: Str, number: Int, below: [Str]) -> Bool {
+  if @part is not :explanation or @follows_blank { return false }
+  if line.trim().lower_ascii().starts_with("question") { return false }
+  is_next_item = number - 1 == @explained_item
+  has_next_number = @draft?.number == number - 1 and not is_next_item
+  not leads_to_options(below) and (not has_next_number or comes_again(number, below))
 }
 
 // A line such as "Q4" can also be the end of an option or an explanation, if no wording follows it.
@@ -143,4 +158,5 @@ fn Reader.add(edit self, part: Part, change: fn(edit Draft)) {
 fn Reader.close_draft(edit self) {
   if @draft.take() is some(draft) { @found.take_in(draft) }
   @part = :nothing
+  @explained_item = 0
 }

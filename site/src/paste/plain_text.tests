@@ -270,3 +270,28 @@ test "a numbered question can run on from an explanation" {
   expect explained("1. {https}\nA) 80\n*B) 443\nWhy: So.\n2. {ssh}\n*A) 22\nB) 23")
     == [(https, "So."), (ssh, "")]
 }
+
+test "a question of several paragraphs can run on from an explanation, if its number says so" {
+  prompt = "Read this.\n7. Line seven\n\nIs it?"
+  (why, number) = each(("So.", "5."), ("So:\n1. This.", "5."), ("So.", "Question 9:"))
+  expect explained("4. One?\n*A) x\nB) y\nWhy: {why}\n{number} {prompt}\n*A) x\nB) y")
+    == [("One?", why.replace("\n", " ")), (prompt, "")]
+}
+
+test "an explanation can wrap just before the next question's number" {
+  expect explained(
+    "1. One?\n*A) x\nB) y\nWhy: It's layer\n2. So.{each("\n", "\n\n")}2. Two?\n*A) x\nB) y"
+  ) == [("One?", "It's layer 2. So."), ("Two?", "")]
+}
+
+test "an explanation's list can end just above a heading, a label or a number" {
+  next = each("# Law (5%)", "Topic: Law", "Question 2", "Answer: A")
+  expect explained("One?\n*A) x\nB) y\nWhy:\n1. This.\n2. That.\n{next}\nTwo?\n*A) x\nB) y")
+    == [("One?", "1. This. 2. That."), ("Two?", "")]
+}
+
+expect faults("1. One?\n*A) x\nB) y\nWhy: So.\n2. Oops?\n\n3. Three?\n*A) x\nB) y")
+  == [(5, :too_few_options)]
+
+expect explained("0. One?\n*A) x\nB) y\nWhy:\n1. This.\n2. That.\n7. Two?\n*A) x\nB) y")
+  == [("One?", "1. This. 2. That."), ("Two?", "")]
