@@ -295,3 +295,17 @@ expect faults("1. One?\n*A) x\nB) y\nWhy: So.\n2. Oops?\n\n3. Three?\n*A) x\nB) 
 
 expect explained("0. One?\n*A) x\nB) y\nWhy:\n1. This.\n2. That.\n7. Two?\n*A) x\nB) y")
   == [("One?", "1. This. 2. That."), ("Two?", "")]
+
+const request = "Read this change request.\nChange: reboot the server\nRationale: memory leak\nWhat is missing from it?"
+
+test "a label above the options is wording, and one below them isn't" {
+  (above, below, topic) = each(
+    ("", "", "Change control"),
+    ("\nCategory: Logon", "", "Change control"),
+    ("", "\nCategory: Logon", "Logon"),
+  )
+  text = "# Change control (100%)\n\n1. {request}{above}\n*A) A rollback plan\nB) A reason{below}\n"
+    + "Why: Every change needs one."
+  expect summary(text) == ["{topic}|{request}{above}|A rollback plan,A reason|A"]
+  expect explained(text) == [("{request}{above}", "Every change needs one.")]
+}
