@@ -7,6 +7,8 @@ table Wording | written: Str {
   two_lines   | "Read this.\nIs it?"
   list        | "Consider these.\n1. This\n2. That\nWhich is it?"
   comment     | "x = 1\n# note\nWhat is x?"
+  reasons     | "Read this.\nRationale: a leak\nWHY: none\nIs it?\nExplanation: so"
+  log         | "Event: 4625\nCategory: Logon\nWhat is it?\ncategory: Other"
 }
 
 table Why     | written: Str {
@@ -53,4 +55,50 @@ test "each line goes to its own question, and to its own part of that" (
     == questions.map(
       it => "{it.wording.written}|x,y|{(it.why?.written else "").trim().replace("\n", " ")}"
     )
+}
+
+// Each has a word of its own in place of WORD.
+table Extra   | written: Str {
+  prose       | "WORD"
+  numbered    | "7. WORD"
+  first_item  | "1. WORD"
+  second_item | "2. WORD"
+  why         | "Why: WORD"
+  rationale   | "Rationale: WORD"
+  category    | "Category: WORD"
+  topic       | "Topic: WORD"
+  comment     | "# WORD"
+  note        | "Reference: WORD"
+  option      | "C) WORD"
+  blank       | ""
+}
+
+type Extras = List<(u8, Extra)> where it.size <= 6
+
+test "wherever lines are put in a document, each is kept or reported" (extras: Extras) {
+  var lines: List<Text> = [
+    "1. WORD", "A) WORD", "*B) WORD", "Why: WORD", "", "WORD", "*A) WORD", "B) WORD",
+  ]
+  for (place, extra) in extras { lines.insert(Int(place) % (lines.size + 1), extra.written) }
+  words = List.filled_by(lines.size, i => "<{i + 1}>")
+  found =
+    read_plain_text(List.filled_by(lines.size, i => lines[i].replace("WORD", words[i])).join("\n"))
+  kept = found.questions.map(it => "{it.topic} {it.prompt} {it.options.join(" ")} {it.explanation}")
+
+  // A question is reported by its first line, which stands for the rest, and for its heading.
+  left_out = found.problems.filter(
+    it => it.fault is :no_prompt | :too_few_options | :bad_options | :no_answer
+  )
+  var is_in_left_out = false
+  for i, line in lines {
+    if left_out.any(it => it.line == i + 1) { is_in_left_out = true }
+    if found.questions.any(it => it.prompt.contains(words[i])) { is_in_left_out = false }
+    if line.is_empty() or is_in_left_out or found.problems.any(it => it.line == i + 1) { continue }
+
+    // A heading that stands apart needn't have any questions.
+    is_heading = ["#", "Topic", "Category"].any(start => line.starts_with(start))
+    stands_apart = i == 0 or lines[i - 1].is_empty()
+    if is_heading and (stands_apart or left_out.any(it => it.line > i)) { continue }
+    expect kept.any(text => text.contains(words[i]))
+  }
 }
