@@ -135,6 +135,11 @@ its paragraph leads straight to option A, with no other number but a list of its
 "Question", or that has the next question's number, unless the explanation's list has got to that number, or the
 next numbered line has it too.
 
+**A label in a question's wording.** Once the wording has begun, and until the first option, a `Why:`,
+`Explanation:`, `Rationale:` or `Category:` line is wording. A `Topic:` line there labels the question, and the
+wording goes on below it. Several explanations are joined. A topic that no question gets is reported if its line runs on
+from another and has no share.
+
 **A question that's twice in a paste** is found once, and the later copy is kept. If its copies have
 different right answers, the page quotes it in a warning before you add them.
 
@@ -321,7 +326,10 @@ which some but not all are right, that a paper has questions and time, and that 
 - **A paste that can be read in two ways isn't refused:**
   - `Answer: C` is the third option, even if another option's text is `C`.
   - In CSV, `A,C` with no quotes around it is two cells, so it can be the answer A with the explanation "C".
-  - `Topic:` in a paragraph of its own heads the questions below it, and doesn't label the one above.
+  - `Topic:` in a paragraph of its own heads the questions below it, and doesn't label the one above. So does
+    `Category:`, except in a numbered question's wording.
+  - A `Topic:` line can't be part of a question's wording. An explanation or a `Category:` label between the
+    wording and the options is part of it, so put those below the options.
   - A stray line just above a number, or above a heading that doesn't end with a share in brackets,
     takes it into one question's wording.
   - A comment in a question's code, such as `# tip (15%)`, is a heading if it ends with such a share.

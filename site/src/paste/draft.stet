@@ -15,6 +15,7 @@ pub table Fault   | advice: Str {
   answers_differ  | "Its answer is given more than once, by stars or answer lines that disagree."
   all_marked      | "Every option is marked, and at least one has to be wrong."
   wrong_number    | "Its wording says how many options to choose, and a different number is marked."
+  unused_topic    | "No question gets this topic, so this line is left out. A question can have just one."
   extra_cells     | "This row has more cells than there are headings. Put quotes around a cell that has a comma or a semicolon in it."
   broken_table    | "The table can't be read from here on. Look for a quote that isn't closed."
 }
@@ -60,6 +61,9 @@ pub fn Draft.question(self) -> Question {
 }
 
 pub fn Draft.has_answer(self) -> Bool { not @starred.is_empty() or not @answers.is_empty() }
+
+// Whether its wording has begun, and its options haven't.
+pub fn Draft.is_in_wording(self) -> Bool { @options.is_empty() and not @prompt.is_blank() }
 
 // An option's text may look like several letters, so one option is tried first.
 fn Draft.options_named(self, given: Str) -> OptionSet {

@@ -6,6 +6,7 @@ pub type Line =
   | blank
   | heading(Text)
   | topic(Text)
+  | category(Text)
   | option(position: Int, text: Text, is_starred: Bool)
   | answer(Text)
   | explanation(Text)
@@ -23,10 +24,12 @@ pub fn classify(line: Str) -> Line {
   labeled(line) else lettered(line) else numbered(line) else :prose
 }
 
-// Whether a line numbered 1 begins a list, as it does if 2 comes before any option or other part.
+// Whether a line numbered 1 begins a list, as it does if 2 comes before the wording ends.
 pub fn begins_list(number: Int, below: [Str]) -> Bool {
   if number != 1 { return false }
-  next = below.first_where(line => classify(line.trim()) is not :blank | :prose) else return false
+  next = below.first_where(
+    line => classify(line.trim()) is not :blank | :prose | :explanation(_) | :category(_)
+  ) else return false
   classify(next.trim()) is :numbered(2, _)
 }
 
@@ -40,7 +43,7 @@ pub fn leads_to_options(below: [Str]) -> Bool {
       :heading(name) if ends_with_share(name) => return false
       :blank | :topic(_) | :answer(_) => has_ended = true
       :numbered(number, _) if number == items + 1 and not has_ended => items += 1
-      :prose | :heading(_) | :explanation(_) if not has_ended => {}
+      :prose | :heading(_) | :explanation(_) | :category(_) if not has_ended => {}
       else => return false
     }
   }
@@ -79,7 +82,8 @@ pub fn without_number(wording: Str) -> Text {
 fn labeled(line: Str) -> Line? {
   (label, some(rest)) = line.cut(':') else return none
   match label.trim().lower_ascii() {
-    "topic" | "category" => :topic(rest.trim())
+    "topic" => :topic(rest.trim())
+    "category" => :category(rest.trim())
     "answer" | "correct" | "correct answer" => :answer(rest.trim())
     "why" | "explanation" | "rationale" => :explanation(rest.trim())
     else => none

@@ -1,7 +1,7 @@
 // Reads questions as people write them in a document.
 import unicode
 import ../rules/bank { Bank }
-import ./draft { Draft }
+import ./draft { Draft, Problem }
 import ./lines { Line, begins_list, classify, comes_again, leads_to_options }
 import ./reading { Reading }
 import ./shares { ends_with_share, read_share }
@@ -20,6 +20,8 @@ type Reader {
   line: Size = 0,
   // The last number that began a line of the draft's explanation, or else 0.
   explained_item: Int = 0,
+  // The line of each topic that was named in the middle of the text, until a question gets it.
+  unused_topics: Map<Text, Size> = Map(),
 }
 
 // The bank says what her topics are called.
@@ -35,6 +37,11 @@ pub fn read_plain_text(text: Str, bank: Bank = Bank()) -> Reading {
   }
 
   reader.close_draft()
+  for topic, line in reader.unused_topics {
+    reader.found.problems.push(Problem { line, excerpt: topic, fault: :unused_topic })
+  }
+
+  reader.found.problems.sort_by(problem => problem.line)
   reader.found.match_headings(bank)
   reader.found
 }
@@ -42,6 +49,7 @@ pub fn read_plain_text(text: Str, bank: Bank = Bank()) -> Reading {
 fn Reader.read(edit self, line: Str, kind: Line, below: [Str]) {
   // A question may hold a numbered list, or code with comments.
   is_in_prompt = @part is :prompt and not @follows_blank
+  is_in_wording = @draft is some(draft) and draft.is_in_wording()
   match kind {
     :blank => {}
     :heading(name) if ends_with_share(name) => @begin_topic(name)
@@ -52,12 +60,17 @@ fn Reader.read(edit self, line: Str, kind: Line, below: [Str]) {
       @explained_item = number
     }
     :heading(name) => @begin_topic(name)
-    :topic(name) => @read_topic(name, below)
+    :explanation(_) if is_in_wording => @read_wording(line)
+    // A blank line ends the wording of a question that has no number.
+    :category(_) if is_in_wording and (not @follows_blank or @draft?.number is not none) =>
+      @read_wording(line)
+    :topic(name) | :category(name) => @read_topic(name, below)
     :numbered(number, prompt) => @begin_draft(prompt, number: number)
     :lone_number(number) => @read_lone_number(line, number, below)
     :option(position, text, is_starred) => @read_option(position, text, is_starred)
     :answer(given) => @add(:nothing, (edit draft) => draft.answers.push(given))
-    :explanation(text) => @add(:explanation, (edit draft) => draft.explanation = copy text)
+    :explanation(text) =>
+      @add(:explanation, (edit draft) => draft.explanation.add(" {text}".trim_end()))
     :prose => @read_prose(line)
   }
 }
@@ -103,7 +116,7 @@ fn Reader.read_topic(edit self, name: Str, below: [Str]) {
     and (heads_nothing or open.topic.is_empty() or not open.has_answer())
   if not is_label { return @begin_topic(name) }
   topic = @topic_named(name)
-  @add(:nothing, (edit draft) => draft.topic = copy topic)
+  @add(if @part is :prompt { :prompt } else { :nothing }, (edit draft) => draft.topic = copy topic)
 }
 
 fn Reader.begin_topic(edit self, name: Str) {
@@ -113,10 +126,13 @@ fn Reader.begin_topic(edit self, name: Str) {
 
 // A topic's name may have its share after it, which is noted.
 fn Reader.topic_named(edit self, name: Str) -> Text {
-  if not name.has('%') { return name }
-  entry = read_share(name, bank: @bank) else return name
-  @found.shares.push(entry)
-  entry.topic
+  if name.has('%') and read_share(name, bank: @bank) is some(entry) {
+    @found.shares.push(entry)
+    return entry.topic
+  }
+
+  if not @follows_blank and not name.is_empty() { @unused_topics[name] = @line }
+  name
 }
 
 fn Reader.read_option(edit self, position: Int, text: Str, is_starred: Bool) {
@@ -125,6 +141,12 @@ fn Reader.read_option(edit self, position: Int, text: Str, is_starred: Bool) {
     if is_starred { draft.starred.push(position) }
     draft.options.push(text)
   })
+}
+
+// The wording goes on, even after an answer line.
+fn Reader.read_wording(edit self, line: Str) {
+  @part = :prompt
+  @read_prose(line)
 }
 
 fn Reader.read_prose(edit self, line: Str) {
@@ -156,7 +178,11 @@ fn Reader.add(edit self, part: Part, change: fn(edit Draft)) {
 }
 
 fn Reader.close_draft(edit self) {
-  if @draft.take() is some(draft) { @found.take_in(draft) }
+  if @draft.take() is some(draft) {
+    _ = @unused_topics.swap_remove(draft.topic)
+    @found.take_in(draft)
+  }
+
   @part = :nothing
   @explained_item = 0
 }

@@ -309,3 +309,26 @@ test "a label above the options is wording, and one below them isn't" {
   expect summary(text) == ["{topic}|{request}{above}|A rollback plan,A reason|A"]
   expect explained(text) == [("{request}{above}", "Every change needs one.")]
 }
+
+test "a topic in a question's wording labels it, and the wording goes on" {
+  start = each(
+    "Read this.\nTopic: Law",
+    "Question 1\nTopic: Law\nRead this.",
+    "Q1\nCategory: Law\nRead this.",
+  )
+  expect summary("# Exam\n{start}\nIs it?\n*A) x\nB) y\n\nTwo?\n*A) x\nB) y")
+    == ["Law|Read this.\nIs it?|x,y|A", "Exam|Two?|x,y|A"]
+}
+
+test "a numbered question's labels can be paragraphs, or come between the items of its list" {
+  prompt = "Read this.\n\nCategory: Logon\n\n1. This\nRationale: so\n2. That\n\nWhy: none\n\nIs it?"
+  expect summary("4. {prompt}\n*A) x\nB) y") == ["General|{prompt}|x,y|A"]
+}
+
+test "a category below a title still heads the questions" {
+  found = read_plain_text("Practice test\n\nCategory: Law\n\nOne?\n*A) x\nB) y")
+  expect found.questions.map(it => it.topic) == ["Law"] and found.problems.size == 1
+}
+
+expect explained("One?\nA) x\nWhy: No.\n*B) y\nRationale:\nYes.") == [("One?", "No. Yes.")]
+expect faults("One?\nTopic: Law\n*A) x\nB) y\nCategory: Tax") == [(2, :unused_topic)]
