@@ -332,3 +332,19 @@ test "a category below a title still heads the questions" {
 
 expect explained("One?\nA) x\nWhy: No.\n*B) y\nRationale:\nYes.") == [("One?", "No. Yes.")]
 expect faults("One?\nTopic: Law\n*A) x\nB) y\nCategory: Tax") == [(2, :unused_topic)]
+
+test "a note under the last option is reported, and its question is added without it" {
+  found = read_plain_text(
+    "{https}\nA) 80\n{each("*B) 443\nReference: chapter 4", "B) 443\nReference: chapter 4\nAnswer: B")}"
+  )
+  expect found.questions.map(it => (it.options.join(","), it.answer.list())) == [("80,443", [1])]
+  expect found.problems.map(it => (Int(it.line), it.excerpt)) == [(4, "Reference: chapter 4")]
+}
+
+expect summary("{https}\nA) 80\n{each("*", "")}B) 443\nAns: B") == ["General|{https}|80,443|B"]
+expect summary("{https}\nA) 80\n*B) 443\nby default") == ["General|{https}|80,443 by default|B"]
+
+test "several answers can have a label in the plural, or a full stop" {
+  answer = each("Answers: A, C", "Correct answers: A and C", "Answer: A, C.")
+  expect summary("Which?\nA) 22\nB) 25\nC) 443\n{answer}") == ["General|Which?|22,25,443|AC"]
+}
