@@ -102,3 +102,33 @@ test "wherever lines are put in a document, each is kept or reported" (extras: E
     expect kept.any(text => text.contains(words[i]))
   }
 }
+
+type Fate = continues | reported | answers | explains
+
+table Below      | written: Str           | fate: Fate {
+  words          | "by default"           | :continues
+  time           | "at 10:30"             | :continues
+  address        | "https://example.com"  | :continues
+  sentence       | "one of these: x"      | :continues
+  no_label       | ": x"                  | :continues
+  reference      | "Reference: chapter 4" | :reported
+  two_words      | "  See also: A and C"  | :reported
+  foreign        | "Réf. 2: page 9"       | :reported
+  short_answer   | "ANS: a, c"            | :answers
+  plural_answer  | "answers: A and C."    | :answers
+  correct_answer | "Correct Answers: CA." | :answers
+  explanation    | "Why: So."             | :explains
+}
+
+test "an option has just its own words, whatever is written below it" (drawn: List<Below>) {
+  // An answer or an explanation ends the option.
+  run_on = drawn.filter(it => it.fate is :continues | :reported)
+  lines = (run_on + drawn.filter(it => it.fate is :answers | :explains)).map(it => "\n{it.written}")
+  found = read_plain_text("Which?\n*A) 22\nB) 25\nNote: old\n*C) 443{lines.join("")}")
+
+  last = run_on.filter(it => it.fate is :continues).map(it => " {it.written}").join("")
+  expect found.questions.map(it => (it.options.join("|"), it.answer.list()))
+    == [("22|25 Note: old|443{last}", [0, 2])]
+  expect found.problems.map(it => Int(it.line))
+    == List.filled_by(run_on.size, i => 6 + i).filter(line => run_on[line - 6].fate is :reported)
+}
