@@ -65,8 +65,9 @@ blank in every rule here. A full set that you break in under two seconds is a sl
 runs from one full set to the next that differs, and is timed when that one is complete. If you end without
 a full set, that's one change, to blank, timed when you last broke a set that wasn't a slip.
 
-**To mark several options,** star each, or give their letters in any order, as in `Answer: A, C`. Commas,
-semicolons, spaces or "and" separate them, and capitals can run together. An answer that can be read as one
+**To mark several options,** star each, or give their letters in any order, as in `Answer: A, C`. The label can also be
+`Ans:`, `Answers:`, `Correct:`, `Correct answer:` or `Correct answers:`, in any capitals, and with nothing after it, it's wording if it's above the options. Commas,
+semicolons, spaces or "and" separate the letters, capitals can run together, and a full stop may follow. An answer that can be read as one
 option is that option. A question is reported and left out if a letter is repeated or has no option, if every
 option is marked, or if its stars and its answer lines don't all agree. So is one that has another number
 marked than its wording asks for in round brackets that hold just "Choose" or "Select" and a number, whatever
@@ -139,6 +140,9 @@ next numbered line has it too.
 `Explanation:`, `Rationale:` or `Category:` line is wording. A `Topic:` line there labels the question, and the
 wording goes on below it. Several explanations are joined. A topic that no question gets is reported if its line runs on
 from another and has no share.
+
+**A line that runs on from an option** continues it. But below the last option, one that begins with an unknown label
+of one or two words, a colon and a space, such as `Reference: chapter 4`, is reported, and its question is added without it.
 
 **A question that's twice in a paste** is found once, and the later copy is kept. If its copies have
 different right answers, the page quotes it in a warning before you add them.
@@ -339,6 +343,8 @@ which some but not all are right, that a paper has questions and time, and that 
     an item that has an unnumbered question just below it, with no blank line.
   - A question of several paragraphs needs a blank line above it if its number is out of turn, or would continue the
     list in the explanation above. Otherwise its first paragraph joins that explanation.
+  - A note below the last option is joined to it if it has no label, or a longer one, and so is the second line of
+    a note. A line of that option such as `Port: 443` is taken for a note.
   - `Q4:` at the start of a question is its number, and in plain text so is `404:`.
   - `Law 25 - 35%` gives 35% to "Law 25", `Part 1-30%` is a range, and `# The 4% rule` has a share,
     unless the bank has that topic.

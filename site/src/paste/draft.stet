@@ -15,6 +15,7 @@ pub table Fault   | advice: Str {
   answers_differ  | "Its answer is given more than once, by stars or answer lines that disagree."
   all_marked      | "Every option is marked, and at least one has to be wrong."
   wrong_number    | "Its wording says how many options to choose, and a different number is marked."
+  stray_note      | "This looks like a note, so just this line is left out. If it's part of the last option, put it on that option's line."
   unused_topic    | "No question gets this topic, so this line is left out. A question can have just one."
   extra_cells     | "This row has more cells than there are headings. Put quotes around a cell that has a comma or a semicolon in it."
   broken_table    | "The table can't be read from here on. Look for a quote that isn't closed."
@@ -68,7 +69,10 @@ pub fn Draft.is_in_wording(self) -> Bool { @options.is_empty() and not @prompt.i
 // An option's text may look like several letters, so one option is tried first.
 fn Draft.options_named(self, given: Str) -> OptionSet {
   if @option_named(given) is some(position) { return OptionSet.only(position) }
-  @options_at(several_letters(given) else fail Fault.unknown_answer)
+  letters = given.trim_suffix(".")
+  positions = several_letters(letters) else fail Fault.unknown_answer
+  if @option_named(letters) is some(position) { return OptionSet.only(position) }
+  @options_at(positions)
 }
 
 fn Draft.options_at(self, positions: [Int]) -> OptionSet {

@@ -79,12 +79,19 @@ pub fn without_number(wording: Str) -> Text {
   if rest.is_blank() { wording } else { rest.trim() }
 }
 
+// Whether it begins with a label of one or two words, as "See also: chapter 4" does.
+pub fn is_note(line: Str) -> Bool {
+  (label, some(rest)) = line.cut(':') else return false
+  1 <= label.words().list().size <= 2 and rest.trim_start() != rest
+}
+
 fn labeled(line: Str) -> Line? {
   (label, some(rest)) = line.cut(':') else return none
   match label.trim().lower_ascii() {
     "topic" => :topic(rest.trim())
     "category" => :category(rest.trim())
-    "answer" | "correct" | "correct answer" => :answer(rest.trim())
+    "answer" | "answers" | "ans" | "correct" | "correct answer" | "correct answers" =>
+      :answer(rest.trim())
     "why" | "explanation" | "rationale" => :explanation(rest.trim())
     else => none
   }

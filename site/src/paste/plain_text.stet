@@ -1,8 +1,8 @@
 // Reads questions as people write them in a document.
 import unicode
 import ../rules/bank { Bank }
-import ./draft { Draft, Problem }
-import ./lines { Line, begins_list, classify, comes_again, leads_to_options }
+import ./draft { Draft }
+import ./lines { Line, begins_list, classify, comes_again, is_note, leads_to_options }
 import ./reading { Reading }
 import ./shares { ends_with_share, read_share }
 import ./spaces { with_plain_spaces }
@@ -18,6 +18,8 @@ type Reader {
   part: Part = :nothing,
   follows_blank: Bool = true,
   line: Size = 0,
+  // The lines that have run on from the latest option, until it's known whether that's the last.
+  run_on: List<(Size, Text)> = [],
   // The last number that began a line of the draft's explanation, or else 0.
   explained_item: Int = 0,
   // The line of each topic that was named in the middle of the text, until a question gets it.
@@ -37,9 +39,7 @@ pub fn read_plain_text(text: Str, bank: Bank = Bank()) -> Reading {
   }
 
   reader.close_draft()
-  for topic, line in reader.unused_topics {
-    reader.found.problems.push(Problem { line, excerpt: topic, fault: :unused_topic })
-  }
+  for topic, line in reader.unused_topics { reader.found.report(line, topic, :unused_topic) }
 
   reader.found.problems.sort_by(problem => problem.line)
   reader.found.match_headings(bank)
@@ -60,7 +60,7 @@ fn Reader.read(edit self, line: Str, kind: Line, below: [Str]) {
       @explained_item = number
     }
     :heading(name) => @begin_topic(name)
-    :explanation(_) if is_in_wording => @read_wording(line)
+    :explanation(_) | :answer("") if is_in_wording => @read_wording(line)
     // A blank line ends the wording of a question that has no number.
     :category(_) if is_in_wording and (not @follows_blank or @draft?.number is not none) =>
       @read_wording(line)
@@ -136,11 +136,23 @@ fn Reader.topic_named(edit self, name: Str) -> Text {
 }
 
 fn Reader.read_option(edit self, position: Int, text: Str, is_starred: Bool) {
+  @end_option(is_last: false)
   @add(:option, (edit draft) => {
     if position != draft.options.size { draft.is_out_of_order = true }
     if is_starred { draft.starred.push(position) }
     draft.options.push(text)
   })
+}
+
+// A note below the last option may give the answer away, so it's kept off the paper.
+fn Reader.end_option(edit self, is_last: Bool) {
+  for (line, text) in replace(edit @run_on, []) {
+    if is_last and is_note(text) {
+      @found.report(line, text, :stray_note)
+    } else if edit @draft is some(draft) {
+      draft.options[draft.options.size - 1].add(" {text.trim()}")
+    }
+  }
 }
 
 // The wording goes on, even after an answer line.
@@ -155,7 +167,7 @@ fn Reader.read_prose(edit self, line: Str) {
       (:prompt, false) => return draft.prompt.add("\n{line.trim_end()}")
       (:prompt, true) if draft.number is not none =>
         return draft.prompt.add("\n\n{line.trim_end()}")
-      (:option, false) => return draft.options[draft.options.size - 1].add(" {line.trim()}")
+      (:option, false) => return @run_on.push((@line, line))
       (:explanation, false) => return draft.explanation.add(" {line.trim()}")
       else => {}
     }
@@ -178,6 +190,7 @@ fn Reader.add(edit self, part: Part, change: fn(edit Draft)) {
 }
 
 fn Reader.close_draft(edit self) {
+  @end_option(is_last: true)
   if @draft.take() is some(draft) {
     _ = @unused_topics.swap_remove(draft.topic)
     @found.take_in(draft)

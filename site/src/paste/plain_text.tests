@@ -348,3 +348,5 @@ test "several answers can have a label in the plural, or a full stop" {
   answer = each("Answers: A, C", "Correct answers: A and C", "Answer: A, C.")
   expect summary("Which?\nA) 22\nB) 25\nC) 443\n{answer}") == ["General|Which?|22,25,443|AC"]
 }
+
+expect summary("Which?\nAnswers:\n*A) x\nB) y") == ["General|Which?\nAnswers:|x,y|A"]

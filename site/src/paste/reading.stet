@@ -1,7 +1,7 @@
 // All that was found in some pasted text.
 import ../rules/bank { Bank, topic_key }
 import ../rules/question { Question, id_for }
-import ./draft { Draft, Problem }
+import ./draft { Draft, Fault, Problem }
 import ./lines { without_number }
 import ./shares { TopicShare }
 import ./spaces { with_plain_spaces }
@@ -20,17 +20,12 @@ pub fn Reading.take_in(edit self, draft: Draft) {
   // A draft is never dropped in silence.
   claim @questions.size + @problems.size == old @questions.size + old @problems.size + 1
 
-  question = draft.question() catch fault {
-    @problems.push(Problem {
-      line: draft.line,
-      excerpt: draft.prompt.trim().first_chars(60),
-      fault,
-    })
-
-    return
-  }
-
+  question = draft.question() catch fault { return @report(draft.line, draft.prompt, fault) }
   @questions.push(question)
+}
+
+pub fn Reading.report(edit self, line: Size, text: Str, fault: Fault) {
+  @problems.push(Problem { line, excerpt: text.trim().first_chars(60), fault })
 }
 
 pub fn Reading.match_headings(edit self, bank: Bank) {

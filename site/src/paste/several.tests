@@ -40,7 +40,8 @@ test "an Answer cell gives the same question as the stars" {
 
 test "an answer that's an option's text names that option alone" {
   text = each("AC", "A and C", "A, C")
-  expect read("Mains power is?\nA) DC\nB) {text}\nC) Neither\nAnswer: {text}") == ["B"]
+  expect read("Mains power is?\nA) DC\nB) {text}\nC) Neither\nAnswer: {text}{each("", ".")}")
+    == ["B"]
 }
 
 test "a set that can't be right is reported, with the reason" {
