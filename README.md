@@ -144,6 +144,10 @@ from another and has no share.
 **A line that runs on from an option** continues it. But below the last option, one that begins with an unknown label
 of one or two words, a colon and a space, such as `Reference: chapter 4`, is reported, and its question is added without it.
 
+**A question that an earlier version misread,** by cutting its wording short or joining other lines to it, stays as it is
+until you paste the same text again. That replaces it, and keeps your attempts and its pin. If you've changed its text, its
+answer or its topic since, it's added as a new question, and you can remove the old one.
+
 **A question that's twice in a paste** is found once, and the later copy is kept. If its copies have
 different right answers, the page quotes it in a warning before you add them.
 

@@ -5,7 +5,7 @@ import ./draft { Draft, Fault, Problem }
 import ./lines { without_number }
 import ./shares { TopicShare }
 import ./spaces { with_plain_spaces }
-import ./topics { topics_for_headings }
+import ./topics { stem, topics_for_headings }
 
 // `questions` has every copy of one that was pasted more than once. `headings` has the bank's topic
 // for each numbered heading that found one with no number, by the heading's key.
@@ -38,6 +38,23 @@ pub fn Reading.match_headings(edit self, bank: Bank) {
   }
 
   for edit it in @questions { it.topic = @headings.get(topic_key(it.topic)) else continue }
+}
+
+// A question takes the id of the bank's misread copy, and so replaces it. That has to be the very
+// thing that was misread, since a question that's only like it may be one of her own.
+pub fn Reading.replace_misread(edit self, misread: Map<Text, Question>, bank: Bank) {
+  var taken = Set.of(@questions.map(question => question.id)), ids = Map<Text, Text>()
+  for id, earlier in misread {
+    banked = bank.questions.get(earlier.id) else continue
+    is_same = banked.prompt == earlier.prompt
+      and banked.options == earlier.options
+      and banked.answer == earlier.answer
+      and banked.explanation == earlier.explanation
+      and (earlier.topic.is_empty() or stem(earlier.topic) == stem(banked.topic))
+    if is_same and not bank.questions.has(id) and taken.add(earlier.id) { ids[id] = earlier.id }
+  }
+
+  for edit question in @questions { question.id = ids.get(question.id) else continue }
 }
 
 // Each question once, as the bank will get it: its last copy, in the last topic that it was given.

@@ -133,3 +133,60 @@ test "what's found is what the bank gets, and no dropped answer goes unreported"
   expect found.disputed().map(it => it.prompt).sorted()
     == Set.of(at_odds.map(it => "Is {it.0}?")).keys().sorted()
 }
+
+// The question that an earlier version saved, whose right option is the second.
+fn as_saved(topic: Text, prompt: Text, last_option: Text, explanation: Text) -> Question {
+  options: List<Text> = ["80", last_option]
+  Question { id: id_for(prompt, options), topic, prompt, options, answer: set_of("B"), explanation }
+}
+
+fn paste(edit bank: Bank, text: Str) {
+  read_plain_text("# Web\n{text}", bank: bank).add_to(edit bank)
+}
+
+test "pasting a question that was misread replaces it, and keeps its id and its pin" {
+  options = "\nA) 80\n*B) 443"
+  (text, saved) = each(
+    ("Which?{options}\nAns: B", as_saved("Web", "Which?", "443 Ans: B", "")),
+    (
+      "Which?{options}\nReference: 4\nWhy: So.",
+      as_saved("Web", "Which?", "443 Reference: 4", "So."),
+    ),
+    ("Read.\nRationale: leak\nWhich?{options}", as_saved("Web", "Read.", "443", "leak Which?")),
+    ("Which?\nCategory: Logon{options}", as_saved("Logon", "Which?", "443", "")),
+    ("Read.\nCategory: Logon\nWhich?{options}", as_saved("Web", "Which?", "443", "")),
+    (
+      "One?{options}\nWhy:\n1. This.\n2. That.\n\nWhich?{options}",
+      as_saved("Web", "This.\n2. That.\n\nWhich?", "443", ""),
+    ),
+  )
+  var bank = Bank(), fresh = Bank()
+  bank.add(saved)
+  bank.pin(saved.id)
+  paste(edit fresh, text)
+  mended = fresh.questions.values().last() else panic("it has a question")
+  for _ in 0..2 {
+    paste(edit bank, text)
+    expect bank.questions.size == fresh.questions.size and bank.pins.has(saved.id)
+    expect bank.questions[saved.id] == Question { ..mended, id: saved.id }
+  }
+}
+
+test "a question that only begins like another doesn't replace it" {
+  short = "Read.\nA) 80\n*B) 443\n\n"
+  long = each("Read.\nRationale: leak\nA) 80\n*B) 443", "Read.\nCategory: Logon\nA) 80\n*B) 443")
+  var bank = Bank()
+  paste(edit bank, short)
+  paste(edit bank, "{each("", short)}{long}")
+  expect bank.questions.size == 2
+}
+
+test "of two questions that were cut short into one, each gets its own place in the bank" {
+  var bank = Bank()
+  bank.add(as_saved("Web", "Read.", "443", "So."))
+  text =
+    ["leak", "crash"].map(it => "Read.\nRationale: {it}\nA) 80\n*B) 443\nWhy: So.\n\n").join("")
+  for _ in 0..2 { paste(edit bank, text) }
+  expect bank.questions.map((_, it) => it.prompt)
+    == ["Read.\nRationale: leak", "Read.\nRationale: crash"]
+}

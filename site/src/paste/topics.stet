@@ -10,7 +10,7 @@ pub fn without_numbering(name: Str) -> Str {
   if is_number and first.to_int() is none { rest.trim() } else { name }
 }
 
-fn stem(name: Str) -> Text { topic_key(without_numbering(name)) }
+pub fn stem(name: Str) -> Text { topic_key(without_numbering(name)) }
 
 // Each name once, with those that differ only in their numbers together.
 fn by_stem(names: [Text]) -> Map<Text, List<Text>> {

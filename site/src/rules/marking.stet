@@ -168,7 +168,7 @@ pub fn Outcome.corrected_by(self, bank: Bank) -> Outcome {
 
   banked = bank.questions.get(@question.id) else return self
 
-  // Two copies can differ in their options only if the saved data was edited.
+  // Two copies can differ in their options only if one was misread, or the saved data was edited.
   answer = @question.answer_from(banked) else return self
   Outcome { ..self, question: Question { ..@question, answer } }
 }
