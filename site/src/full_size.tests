@@ -93,6 +93,23 @@ test "a paste that's too large to save says so, stays in the box, and harms noth
   expect tab.is_visible("3 questions in 1 topic, kept in this browser.")
 }
 
+test "a paste of 5,000 in numbered topics, each with a label, a note and a list, goes in once" {
+  set_time_limit(5m)
+  var text = ""
+  for number in 1..=5000 {
+    if number % 100 == 1 { text.add("# 802.{number} Standards (2%)\n") }
+    text.add("{number}. Read {number}.\nRationale: so\nIs it?\n*A) x\nB) y\nSee: page 4\n")
+    text.add("Why:\n1. This.\n2. That.\n")
+  }
+
+  tab = open_tab("/#bank")
+  add_from_file(tab, text)
+  tab.click("Add to the bank")
+  expect tab.is_visible("5000 will be left out")
+  expect tab.is_visible("5,000 questions in 50 topics, kept in this browser.")
+  expect tab.is_visible("These add up to 100%.")
+}
+
 test "after a paste that's too large, a small one is saved" {
   set_time_limit(5m)
   tab = open_tab("/#bank")

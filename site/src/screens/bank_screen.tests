@@ -2,7 +2,7 @@ import json
 import test_tabs { css, open_tab, role }
 import ../rules/bank { Bank }
 import ../rules/fixtures { bank_of }
-import ./steps { open_with_bank, ports_text, questions_text }
+import ./steps { open_with_bank, ports_text, questions_text, start_paper }
 
 with test_tabs
 
@@ -168,4 +168,17 @@ test "Show answers brings back answers that she hid from the Columns button" {
   expect not tab.is_visible("22 and 443") and not tab.is_checked("Show answers")
   tab.click("Show answers")
   expect tab.is_visible("22 and 443")
+}
+
+test "a note under an option is reported by its line, and the paper doesn't show it" {
+  set_time_limit(120s)
+  tab = open_with_bank(
+    "# Web (100%)\nRead this.\nRationale: TLS\nWhich port?\nA) 80\nB) 443\nReference: chapter 4\nAns: B"
+  )
+  expect tab.texts(css(".found")) == ["Found 1 question: Web 1"]
+  expect tab.has_text(css(".problems"), "Line 7: Reference: chapter 4 This looks like a note")
+  tab.click("Next paper")
+  start_paper(tab, 1, 1)
+  expect tab.texts(css(".prompt, .option"))
+    == ["Read this. Rationale: TLS Which port?", "A 80", "B 443"]
 }

@@ -70,16 +70,17 @@ pub view PasteForm() {
   live found = read_spreadsheet(@pasted) else read_plain_text(@pasted, bank: store.bank)
 
   fn add() {
-    before = store.bank.questions.size
-    if not add_or_warn(@found) { return }
+    // `found` follows the bank, so reading it afterward would read the whole paste again.
+    (adding, before) = (@found, store.bank.questions.size)
+    if not add_or_warn(adding) { return }
 
     added = store.bank.questions.size - before
-    repeats = @found.distinct().size - added
+    repeats = adding.distinct().size - added
     updated = if repeats > 0 { " Updated {repeats} that the bank already had." } else { "" }
     toasts.show("Added {added.with_noun("question", "questions")}.{updated}", kind: :success)
 
     // Text that has problems stays, so that she can mend it and add it again.
-    if @found.problems.is_empty() { @pasted = "" }
+    if adding.problems.is_empty() { @pasted = "" }
   }
 
   <div class="paste">
