@@ -65,13 +65,14 @@ blank in every rule here. A full set that you break in under two seconds is a sl
 runs from one full set to the next that differs, and is timed when that one is complete. If you end without
 a full set, that's one change, to blank, timed when you last broke a set that wasn't a slip.
 
-**To mark several options,** star each, or give their letters in any order, as in `Answer: A, C`. The label can also be
-`Ans:`, `Answers:`, `Correct:`, `Correct answer:` or `Correct answers:`, in any capitals, and with nothing after it, it's wording if it's above the options. Commas,
-semicolons, spaces or "and" separate the letters, capitals can run together, and a full stop may follow. An answer that can be read as one
-option is that option. A question is reported and left out if a letter is repeated or has no option, if every
-option is marked, or if its stars and its answer lines don't all agree. So is one that has another number
-marked than its wording asks for in round brackets that hold just "Choose" or "Select" and a number, whatever
-their capitals and with or without a full stop. The number is in figures, or is a word up to "twenty".
+**To mark several options,** star each, or give their letters in any order, as in `Answer: A, C`. The label can
+also be `Ans:`, `Answers:`, `Correct:`, `Correct answer:` or `Correct answers:`, in any capitals. Commas,
+semicolons, spaces or "and" separate the letters, capitals can run together, and a full stop may follow. An
+answer that can be read as one option is that option. A question is reported and left out if a letter is
+repeated or has no option, if every option is marked, or if its stars and its answer lines don't all agree. So
+is one that has another number marked than its wording asks for in round brackets that hold just "Choose" or
+"Select" and a number, whatever their capitals and with or without a full stop. The number is in figures, or is
+a word up to "twenty".
 
 **The bank's table** hides the right options each time that you open the bank. "Show answers" shows and
 hides them, at any width. Its search passes over them.
@@ -137,16 +138,17 @@ its paragraph leads straight to option A, with no other number but a list of its
 next numbered line has it too.
 
 **A label in a question's wording.** Once the wording has begun, and until the first option, a `Why:`,
-`Explanation:`, `Rationale:` or `Category:` line is wording. A `Topic:` line there labels the question, and the
-wording goes on below it. Several explanations are joined. A topic that no question gets is reported if its line runs on
-from another and has no share.
+`Explanation:`, `Rationale:` or `Category:` line is wording, as is an answer's label with nothing after it. A
+`Topic:` line there labels the question, and the wording goes on below it. Several explanations are joined. A
+topic that no question gets is reported if its line runs on from another and has no share.
 
-**A line that runs on from an option** continues it. But below the last option, one that begins with an unknown label
-of one or two words, a colon and a space, such as `Reference: chapter 4`, is reported, and its question is added without it.
+**A line that runs on from an option** continues it. But below the last option, one that begins with an unknown
+label of one or two words, a colon and a space, such as `Reference: chapter 4`, is reported, and its question is
+added without it.
 
-**A question that an earlier version misread,** by cutting its wording short or joining other lines to it, stays as it is
-until you paste the same text again. That replaces it, and keeps your attempts and its pin. If you've changed its text, its
-answer or its topic since, it's added as a new question, and you can remove the old one.
+**A question that an earlier version misread,** by cutting its wording short or joining other lines to it, stays
+as it is until you paste the same text again. That replaces it, and keeps your attempts and its pin. If you've
+changed its text, its answer or its topic since, it's added as a new question, and you can remove the old one.
 
 **A question that's twice in a paste** is found once, and the later copy is kept. If its copies have
 different right answers, the page quotes it in a warning before you add them.
@@ -300,6 +302,11 @@ has open bugs in reading a paste.
 
 ### Your bank
 
+**Every line of plain text is kept or reported.**
+- Proved: once lines have been gathered into a question, it's either found or reported.
+- Only tested: that each line goes to the right question and part, or is reported by itself. A heading that stands apart
+  counts as kept even if it has no questions.
+
 **A paste's questions are counted once.**
 - Proved: once a paste has been read, its count has each question that was read just once, however many copies there were.
 - Only tested: that the bank gets the later copy, and the warning about copies that disagree.
@@ -307,7 +314,8 @@ has open bugs in reading a paste.
 **Nothing is deleted unasked.**
 - Proved: the page deletes a paper, removes questions or empties the bank only after a yes in a dialog. Removing takes out just
   the questions named. A paste or a change of share takes out none, though a paste replaces the bank's copy of the same question.
-- Only tested: that what goes is what you picked. No proof stops a paper or the bank from being saved over.
+- Only tested: that what goes is what you picked, and finding the copy that an earlier version misread. No proof
+  stops a paper or the bank from being saved over.
 
 The proofs don't rule out a panic, which generated tests look for. The tests include a bank of 5,000 and papers of 999, in
 Chromium, but set no target for speed. Some rules are checked as the page runs: that a question has two to eight options, of
@@ -345,8 +353,8 @@ which some but not all are right, that a paper has questions and time, and that 
     start reported, but its end can still be added as a question.
   - An explanation ends at a blank line, so an item of its list that follows one begins the next question. So does
     an item that has an unnumbered question just below it, with no blank line.
-  - A question of several paragraphs needs a blank line above it if its number is out of turn, or would continue the
-    list in the explanation above. Otherwise its first paragraph joins that explanation.
+  - A question that has several paragraphs, or a numbered line that's no list, needs a blank line above it if its
+    number is out of turn, or would continue the list in the explanation above. Otherwise its start joins that explanation.
   - A note below the last option is joined to it if it has no label, or a longer one, and so is the second line of
     a note. A line of that option such as `Port: 443` is taken for a note.
   - `Q4:` at the start of a question is its number, and in plain text so is `404:`.

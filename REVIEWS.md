@@ -1,5 +1,8 @@
 # Reviews
 
+Of the bugs below, **3, 4, 5 and 11 are still open,** and the others have been fixed. The owner has decided that
+pins don't outrank the shares, and that a note below the last option is reported. The other gaps are undecided.
+
 ## 2027-01-08, at d65e429
 
 I drove the built site in Chromium 156, with real clicks, keys and time. I found five bugs, and the
