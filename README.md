@@ -183,8 +183,7 @@ until a reload, and says so.
 
 The proofs are about how the page works things out from a bank, a clock reading and its log of what you did.
 **Reading a paste, saving and loading, and all that the page draws are only tested,** for every rule below. So
-no proof says that a question was read as you meant it, or that a saved answer or pin stays saved. REVIEWS.md
-has open bugs in reading a paste.
+no proof says that a question was read as you meant it, or that a saved answer or pin stays saved.
 
 ### Making a paper
 
@@ -327,9 +326,14 @@ which some but not all are right, that a paper has questions and time, and that 
   back while the page is closed hides that time. Someone who edits the browser's storage can do anything.
 - **A browser may put a hidden tab to sleep,** and that's time away. If it wakes the tab now and then,
   each sleep is a stretch of its own.
-- **A paper starts even if it can't be saved,** with a warning, and a reload then loses it. If two tabs
-  save a paper at the same instant, the later save wins. A page that couldn't save gives way to another tab that
-  has finished the paper, but otherwise keeps its own copy, as it can't tell a deleted paper from one that was never saved.
+- **Putting a wrong clock forward counts as time used,** and can end the paper, so correct it between papers.
+- **A paper starts even if it can't be saved,** with a warning, and a reload then loses it. That page gives way to a
+  tab that has finished the paper, and otherwise keeps its own copy.
+- **There are two rare ways to save over a paper.** If two tabs save it at the same instant, the later save wins. And a
+  page whose own save failed can bring back a paper that another tab has since deleted.
+- **The sample stays in your bank,** and on your papers, until you start over or set its shares to 0.
+- **A topic that an earlier version merged** from two numbered headings keeps its share after you paste them again, and is
+  reported as empty until you set that to 0.
 - **Pins are saved with the bank, and apart from the papers.** If storage is full and only one of them is saved
   as a paper ends, the page warns you, and after a reload a pin may be back, or off too soon.
 - **You can unpin only in a report.** If you delete every paper that has the question, its pin stays until the
@@ -337,8 +341,8 @@ which some but not all are right, that a paper has questions and time, and that 
 - **There's no export.** All that you have is in one browser, and the bank holds about 5 MB. A bank
   from before there were tick boxes grows by about 20 bytes a question when it's next saved, so one that was
   nearly full has to lose some questions first. An older version of the page can't read what this one saves.
-- **Capitals don't tell questions apart,** so of two with the same options that ask about `ls -r` and
-  `ls -R`, only the later is kept. In separate pastes that's a correction, and gets no warning.
+- **Capitals and spacing don't tell questions apart,** so of two with the same options that ask about `ls -r` and
+  `ls -R`, or that differ only in their indentation, only the later is kept. In separate pastes that's a correction, and gets no warning.
 - **A paste that can be read in two ways isn't refused:**
   - `Answer: C` is the third option, even if another option's text is `C`.
   - In CSV, `A,C` with no quotes around it is two cells, so it can be the answer A with the explanation "C".
@@ -360,6 +364,19 @@ which some but not all are right, that a paper has questions and time, and that 
   - `Q4:` at the start of a question is its number, and in plain text so is `404:`.
   - `Law 25 - 35%` gives 35% to "Law 25", `Part 1-30%` is a range, and `# The 4% rule` has a share,
     unless the bank has that topic.
+  - Every level of heading is a topic, so `## Ports` takes the questions below it into a topic with no share. So does
+    a `# ls -l` line in an explanation.
+  - A `Topic:` line with a blank line below it and none above labels the question above.
+  - Options in two columns are read as one option to a line. An option's line breaks are lost, except in a spreadsheet.
+  - `# Risk (12,5%)`, `# Cost (33.333%)` and a spreadsheet's `Law (30%)` are topics of those names, with no share.
+- **A spreadsheet's column is dropped with no warning** if its heading is unknown, as "Choice E" is, or is a second Answer.
+- **A file has to be UTF-8.** One in Windows-1252 or UTF-16, as Excel can save, gets "That file isn't plain text."
+- **Four bugs are known:**
+  - A code comment after a blank line, such as `# double it`, splits its question and becomes the topic of those below.
+    Take out the blank line.
+  - Below four options, a line of explanation that starts with "E. coli" becomes a fifth. Join it to the `Why:` line.
+  - In plain text, a ninth option is joined to the eighth, and isn't reported. Keep to eight.
+  - When files are opened together, one with no topic takes the last topic of the one before. Add them one at a time.
 
 ## The code
 
