@@ -1,6 +1,6 @@
 // Follows a candidate from one paper to the next.
 import test_tabs { BrowserTab, css, open_tab, role, wait }
-import ./screens/steps { hand_in, questions_text, return_with_bank, start_paper, table_rows }
+import ./screens/steps { hand_in, questions_text, return_with_bank, sit, start_paper, table_rows }
 
 with test_tabs
 
@@ -115,31 +115,19 @@ test "clicking about at random breaks nothing" {
   tab.run_random_steps(60)
 }
 
-// She presses one key on each of four questions, and returns to the plan. Gives their wordings.
-fn answer_four(tab: BrowserTab, key: Str, time: Duration) -> List<Text> {
-  start_paper(tab, 4, 4)
-  var prompts = List<Text>()
-  for _ in 0..4 {
-    prompts.extend(tab.texts(css(".prompt")))
-    wait(time)
-    tab.press(key)
-    tab.press("right")
-  }
-
-  hand_in(tab)
-  expect tab.texts(css(".figures dd"))[0] == if key == "a" { "4 of 4" } else { "0 of 4" }
-  tab.click("Plan your next paper")
-  prompts.sorted()
-}
-
 test "one lucky guess doesn't clear a weak spot, and a second right answer does" {
   set_time_limit(120s)
   tab = return_with_bank(questions_text("Law", 100, 30))
-  missed = answer_four(tab, "b", 20s)
-  expect answer_four(tab, "a", 1s) == missed
-  expect table_rows(tab, ".topic-counts") == ["Law|100%|4|0|4|100%"]
-  expect tab.texts(css(".topic-counts th"))[3..5] == ["Pinned", "Weak spots"]
-  expect answer_four(tab, "a", 1s) == missed
-  expect table_rows(tab, ".topic-counts") == ["Law|100%|4|0|0|100%"]
-  expect answer_four(tab, "a", 1s).all(prompt => not missed.has(prompt))
+  missed = sit(tab, ["b"; 4], time: 20s).sorted()
+  expect tab.texts(css(".figures dd"))[0] == "0 of 4"
+  for weak_spots in [4, 0] {
+    expect sit(tab, ["a"; 4], time: 1s).sorted() == missed
+    expect tab.texts(css(".figures dd"))[0] == "4 of 4"
+    tab.click("Plan your next paper")
+    expect table_rows(tab, ".topic-counts") == ["Law|100%|4|0|{weak_spots}|100%"]
+    expect tab.texts(css(".topic-counts th"))[3..5] == ["Pinned", "Weak spots"]
+  }
+
+  expect sit(tab, ["a"; 4], time: 1s).all(prompt => not missed.has(prompt))
+  expect tab.texts(css(".figures dd"))[0] == "4 of 4"
 }

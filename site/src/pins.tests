@@ -2,28 +2,11 @@
 import test_tabs { BrowserTab, css, open_tab, role, wait }
 import ./rules/fixtures { bank_of, skipped_until_bell }
 import ./screens/steps {
-  hand_in, ports_text, questions_text, return_with, return_with_bank, saved_sitting, start_paper,
-  table_rows,
+  add_paste, hand_in, plan_for, ports_text, questions_text, return_with, return_with_bank,
+  saved_sitting, sit, start_paper,
 }
 
 with test_tabs
-
-// She presses each key on a question of its own, gives each 30 seconds, and hands in. Returns the
-// wordings, in the paper's order.
-fn sit(tab: BrowserTab, keys: [Str]) -> List<Text> {
-  tab.click("Next paper")
-  start_paper(tab, keys.size, keys.size)
-  var prompts = List<Text>()
-  for key in keys {
-    prompts.extend(tab.texts(css(".prompt")))
-    tab.press(key)
-    wait(30s)
-    tab.press("right")
-  }
-
-  hand_in(tab)
-  prompts
-}
 
 // She gets all four of paper 1 right, and pins the second. Returns their wordings too.
 fn pin_second() -> (BrowserTab, List<Text>) {
@@ -38,19 +21,6 @@ fn pinned_in(tab: BrowserTab, number: Int) -> List<Text> {
   tab.click("Progress")
   tab.click("Paper {number}")
   tab.texts(css(".entry-row:has(.pin[aria-pressed=true]) summary .prompt"))
-}
-
-// Each row has the topic, its share, its questions, pinned, weak spots and knowledge.
-fn plan_for(tab: BrowserTab, length: Int) -> List<Text> {
-  tab.click("Next paper")
-  tab.type(role(:field, "Questions"), "{length}")
-  table_rows(tab, ".topic-counts")
-}
-
-fn paste(tab: BrowserTab, text: Str) {
-  tab.click("Question bank")
-  tab.type("Questions to add", text)
-  tab.click("Add to the bank")
 }
 
 test "a pin shows without opening its question, outlasts a reload, and comes off again" {
@@ -83,7 +53,7 @@ test "a question that's removed has no button, and isn't pinned when it's pasted
   for control in ["Select {first[1]}", "Remove selected", "Remove"] { tab.click(control) }
   expect pinned_in(tab, 1) == [] and tab.count(css(".pin")) == 3
   expect not tab.is_visible("Pin question 2")
-  paste(tab, questions_text("Law", 100, 30))
+  add_paste(tab, questions_text("Law", 100, 30))
   expect pinned_in(tab, 1) == [] and tab.is_visible("Pin question 2")
 }
 
@@ -95,7 +65,7 @@ test "starting over leaves no pin" {
     tab.click(control)
   }
 
-  paste(tab, questions_text("Law", 100, 1))
+  add_paste(tab, questions_text("Law", 100, 1))
   _ = sit(tab, ["m"])
   expect tab.texts(css(".pin")) == ["Pin"]
 }
@@ -150,7 +120,7 @@ test "unpinning gives the place back, and a pinned weak spot counts as both" {
 test "a question that's pasted again stays pinned, and the paper has the new copy" {
   set_time_limit(120s)
   (tab, first) = pin_second()
-  paste(tab, "{first[1]}\n*A) worse\nB) right\nC) wrong")
+  add_paste(tab, "{first[1]}\n*A) worse\nB) right\nC) wrong")
   expect pinned_in(tab, 1) == [first[1]]
   _ = sit(tab, ["m"])
   asked = saved_sitting(tab, 2).paper.questions[0]

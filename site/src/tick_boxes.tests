@@ -1,14 +1,8 @@
 // Sits questions that have several right options.
 import test_tabs { BrowserTab, css, open_tab, wait }
-import ./screens/steps { hand_in, ports_text, return_with_bank, start_paper, table_rows }
+import ./screens/steps { add_paste, begin, hand_in, ports_text, table_rows }
 
 with test_tabs
-
-fn begin() -> BrowserTab {
-  tab = return_with_bank(ports_text(10))
-  start_paper(tab, 10, 10)
-  tab
-}
 
 fn ticked(tab: BrowserTab) -> List<Text> {
   tab.texts(css("[role=checkbox][aria-checked=true] .bubble"))
@@ -21,7 +15,7 @@ fn notes(tab: BrowserTab, place: Str) -> List<Text> {
 
 test "a third tick is refused, ticks survive a reload, and too few are a part answer" {
   set_time_limit(120s)
-  tab = begin()
+  tab = begin(10, 10, bank: ports_text(10))
   expect tab.texts(css(".ticks")) == ["Choose 2. You've ticked 0."]
   wait(10s)
   tab.click("A 22")
@@ -52,7 +46,7 @@ test "a third tick is refused, ticks survive a reload, and too few are a part an
 
 test "the hint lasts until she unticks or moves, and Clear unticks all" {
   set_time_limit(120s)
-  tab = begin()
+  tab = begin(10, 10, bank: ports_text(10))
   for (key, letters, has_hint) in [
     ("c", "C", false), ("a", "AC", false), ("e", "AC", false), ("d", "AC", true), ("m", "AC", true),
     ("c", "A", false), ("d", "AD", false), ("b", "AD", true), ("right", "", false),
@@ -71,7 +65,7 @@ test "the hint lasts until she unticks or moves, and Clear unticks all" {
 
 test "two tabs add to one set, and can't take it past what's asked for" {
   set_time_limit(120s)
-  tabs = [begin(), open_tab("/")]
+  tabs = [begin(10, 10, bank: ports_text(10)), open_tab("/")]
   for i, key in ["a", "b", "c", "d"] { tabs[i % 2].press(key) }
   wait(1s)
   expect tabs.map(tab => ticked(tab).join("")) == ["AB", "AB"]
@@ -80,8 +74,7 @@ test "two tabs add to one set, and can't take it past what's asked for" {
 test "a corrected set counts, unless it's of another size, and the old report stays as it was" {
   set_time_limit(120s)
   heading = "# Web (100%)\nWhich ports are encrypted?"
-  tab = return_with_bank("{heading}\n*A) 22\nB) 25\nC) 443\n*D) 80")
-  start_paper(tab, 1, 1)
+  tab = begin(1, 1, bank: "{heading}\n*A) 22\nB) 25\nC) 443\n*D) 80")
   for key in ["a", "c"] { tab.press(key) }
   wait(30s)
   hand_in(tab)
@@ -90,9 +83,8 @@ test "a corrected set counts, unless it's of another size, and the old report st
     ("*A) 443\n*B) 22\nC) 80\nD) 25", "100%"),
     ("*A) 443\n*B) 22\n*C) 80\nD) 25", "No score"),
   ] {
-    tab.click("Question bank")
-    tab.type("Questions to add", "{heading}\n{options}")
-    for control in ["Add to the bank", "Next paper"] { tab.click(control) }
+    add_paste(tab, "{heading}\n{options}")
+    tab.click("Next paper")
     expect table_rows(tab, ".topic-counts") == ["Web|100%|1|0|0|{scores}"]
     for control in ["Progress", "Paper 1"] { tab.click(control) }
     expect tab.texts(css(".figures dd"))[0] == "0 of 1"
@@ -100,7 +92,7 @@ test "a corrected set counts, unless it's of another size, and the old report st
 }
 
 test "a key that's held down ticks once" {
-  tab = begin()
+  tab = begin(10, 10, bank: ports_text(10))
   tab.key_down("a")
   tab.key_repeat("a")
   tab.key_up("a")

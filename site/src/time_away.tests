@@ -4,15 +4,9 @@ import random
 import test_tabs { BrowserTab, css, open_blank_tab, open_tab, wait }
 import ./rules/marking { mark }
 import ./rules/timer { advance }
-import ./screens/steps { hand_in, questions_text, return_with_bank, saved_sitting, start_paper }
+import ./screens/steps { begin, hand_in, saved_sitting }
 
 with test_tabs
-
-fn begin(length: Int, minutes: Int) -> BrowserTab {
-  tab = return_with_bank(questions_text("Law", 100, length))
-  start_paper(tab, length, minutes)
-  tab
-}
 
 fn close_for(tab: BrowserTab, time: Duration) -> BrowserTab {
   tab.close()

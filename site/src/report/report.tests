@@ -1,7 +1,7 @@
 import json
 import test_tabs { css, open_tab, role, wait }
 import ../rules/fixtures { skipped_until_bell }
-import ../screens/steps { hand_in, questions_text, return_with_bank, start_paper, table_rows }
+import ../screens/steps { begin, hand_in, questions_text, return_with_bank, table_rows }
 
 with test_tabs
 
@@ -19,8 +19,7 @@ test "the example's marks are divided by cause" {
 }
 
 test "questions that she never reached cost pacing, and not knowledge" {
-  tab = return_with_bank(questions_text("Law", 100, 4))
-  start_paper(tab, 4, 1)
+  tab = begin(4, 1)
   tab.click("A right")
   wait(1m)
   expect tab.is_visible("The time ran out at 1:00.")
@@ -57,8 +56,7 @@ test "a saved paper on which she skipped is put down to pacing, and shapes the n
 }
 
 test "a paper that's handed in at once still has a report" {
-  tab = return_with_bank(questions_text("Law", 100, 1))
-  start_paper(tab, 1, 1)
+  tab = begin(1, 1)
   hand_in(tab)
   tab.reload()
   expect tab.is_visible("Handed in after 0:00 of 1:00.")

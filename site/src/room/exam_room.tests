@@ -4,21 +4,15 @@ import ../rules/fixtures { bank_of, question_on, set_of }
 import ../rules/question { Question }
 import ../rules/timer { Timer, advance }
 import ../screens/steps {
-  hand_in, questions_text, return_with, return_with_bank, saved_sitting, start_paper,
+  begin, hand_in, questions_text, return_with, return_with_bank, saved_sitting, start_paper,
 }
 
 with test_tabs
 
-fn begin() -> BrowserTab {
-  tab = return_with_bank(questions_text("Law", 100, 4))
-  start_paper(tab, 4, 2)
-  tab
-}
-
 fn time_left(tab: BrowserTab) -> Text { tab.texts(css("[role=timer]")).join("") }
 
 test "she can answer, flag, skip and come back, and a reload loses none of it" {
-  tab = begin()
+  tab = begin(4, 2)
   tab.click("B wrong")
   tab.click("Flag")
   tab.click("Next")
@@ -34,7 +28,7 @@ test "she can answer, flag, skip and come back, and a reload loses none of it" {
 }
 
 test "the keys answer, flag and move, and stop at the paper's edges" {
-  tab = begin()
+  tab = begin(4, 2)
   for key in ["left", "c", "d", "m"] { tab.press(key) }
   expect tab.texts(css(".chosen .bubble")) == ["C"]
   for _ in 0..5 { tab.press("right") }
@@ -44,7 +38,7 @@ test "the keys answer, flag and move, and stop at the paper's edges" {
 }
 
 test "neither a reload, a closed tab nor a lost timer buys time" {
-  tab = begin()
+  tab = begin(4, 2)
   expect time_left(tab) == "2:00"
   wait(30s)
   tab.reload()
@@ -59,13 +53,13 @@ test "neither a reload, a closed tab nor a lost timer buys time" {
 }
 
 test "a paper whose time ran out while the page was closed is over" {
-  begin().close()
+  begin(4, 2).close()
   wait(3m)
   expect time_left(open_tab("/")) == ""
 }
 
 test "a second tab shows the same paper, whatever its address" {
-  tab = begin()
+  tab = begin(4, 2)
   wait(10s)
   other = open_tab("/#bank")
   expect time_left(other) == "1:50"
@@ -79,7 +73,7 @@ test "a second tab shows the same paper, whatever its address" {
 }
 
 test "the clock runs while she's asked about handing in, and the bell ends the question" {
-  tab = begin()
+  tab = begin(4, 2)
   tab.click("A right")
   tab.click("Flag")
   tab.click("Hand in")
@@ -93,7 +87,7 @@ test "the clock runs while she's asked about handing in, and the bell ends the q
 }
 
 test "a checkpoint counts down, falls overdue, and then keeps how late she was" {
-  tab = begin()
+  tab = begin(4, 2)
   wait(20s)
   expect tab.texts(css(".waiting > strong")) == ["2 questions done by 1:00"]
   expect tab.texts(css(".waiting > span")) == ["due in 0:40"]
@@ -105,7 +99,7 @@ test "a checkpoint counts down, falls overdue, and then keeps how late she was" 
 }
 
 test "a checkpoint is met by leaving answers, not by skipping, and says what she had to spare" {
-  tab = begin()
+  tab = begin(4, 2)
   wait(20s)
   for _ in 0..2 { tab.click("Skip") }
   for key in ["a", "right", "b"] { tab.press(key) }
@@ -115,8 +109,7 @@ test "a checkpoint is met by leaving answers, not by skipping, and says what she
 }
 
 test "a checkpoint is still due after a glance at every question" {
-  tab = return_with_bank(questions_text("Law", 100, 10))
-  start_paper(tab, 10, 10)
+  tab = begin(10, 10)
   for _ in 0..10 {
     wait(2s)
     tab.press("right")
@@ -128,7 +121,7 @@ test "a checkpoint is still due after a glance at every question" {
 }
 
 test "setting the device's clock back before a reload buys no time" {
-  tab = begin()
+  tab = begin(4, 2)
 
   // The timer last saw a clock that was a minute ahead of this one.
   saved = json.decode<Timer>(tab.stored(:local, "timer") else panic("the timer is saved"))
@@ -145,7 +138,7 @@ test "a double click on Start neither starts two papers nor answers the first qu
 }
 
 test "neither a damaged timer nor another paper's buys time" {
-  tab = begin()
+  tab = begin(4, 2)
   later = saved_sitting(tab, 1).started + 25s
   wait(30s)
   for timer in ["not json", "{json.encode(advance(none, later, later))}"] {
@@ -156,7 +149,7 @@ test "neither a damaged timer nor another paper's buys time" {
 }
 
 test "a browser that can save nothing more buys no time, and still rings the bell" {
-  tab = begin()
+  tab = begin(4, 2)
   tab.set_storage_full(true)
   wait(30s)
   expect time_left(tab) == "1:30"
@@ -170,7 +163,7 @@ test "a browser that can save nothing more buys no time, and still rings the bel
 
 test "three tabs that tick and reach the bell together lose no answer and no time" {
   set_time_limit(120s)
-  tabs = [begin(), open_tab("/"), open_tab("/")]
+  tabs = [begin(4, 2), open_tab("/"), open_tab("/")]
   for i, tab in tabs {
     tab.press(["a", "b", "c"][i])
     tab.press("right")
@@ -187,7 +180,7 @@ test "three tabs that tick and reach the bell together lose no answer and no tim
 }
 
 test "time with the page closed doesn't go to the question that was open" {
-  tab = begin()
+  tab = begin(4, 2)
   wait(20s)
   tab.press("right")
   tab.close()
@@ -208,7 +201,7 @@ test "an option keeps its line breaks, on the paper and in the report" {
 }
 
 test "what she does is timed by the clock, and not by its last tick" {
-  tab = begin()
+  tab = begin(4, 2)
   wait(1400ms)
   tab.press("a")
   wait(1300ms)
@@ -218,7 +211,7 @@ test "what she does is timed by the clock, and not by its last tick" {
 }
 
 test "an answer after the limit is refused, though this tab hasn't yet heard the bell" {
-  tab = begin()
+  tab = begin(4, 2)
   started = saved_sitting(tab, 1).started
   tab.store(:local, "timer", json.encode(advance(none, started, started + 2m)), is_heard: false)
   tab.press("a")

@@ -1,5 +1,5 @@
-import test_tabs { BrowserTab, css, role }
-import ./steps { open_with_bank, questions_text, return_with_bank, table_rows }
+import test_tabs { css, role }
+import ./steps { add_paste, open_with_bank, plan_for, questions_text, return_with_bank }
 
 with test_tabs
 
@@ -76,28 +76,19 @@ test "an outline finds each topic, however either of them numbers it" {
   expect tab.is_visible("These add up to 100%.")
 }
 
-// Each topic, its share and its count on a paper of ten.
-fn plan_for_ten(tab: BrowserTab) -> List<Text> {
-  tab.click("Next paper")
-  tab.type(role(:field, "Questions"), "10")
-  expect tab.count(css(".shortage")) == 0
-  table_rows(tab, ".topic-counts").map(row => row.split('|').list()[..3].join("|"))
-}
-
-fn add(tab: BrowserTab, text: Str) {
-  tab.paste("Questions to add", text)
-  tab.click("Add to the bank")
-}
-
 test "headings that differ only in their numbers are different topics, in one paste or three" {
   set_time_limit(120s)
   texts = [("802.11 Standards", 60), ("802.3 Standards", 30), ("Routing", 10)].map(
     ((topic, share)) => questions_text(topic, share, 10)
   )
   tab = return_with_bank("")
-  tab.click("Question bank")
-  for text in each(texts, [texts.join("")]) { add(tab, text) }
-  expect plan_for_ten(tab) == ["802.11 Standards|60%|6", "802.3 Standards|30%|3", "Routing|10%|1"]
+  for text in each(texts, [texts.join("")]) { add_paste(tab, text) }
+  expect plan_for(tab, 10) == [
+    "802.11 Standards|60%|6|0|0|No score",
+    "802.3 Standards|30%|3|0|0|No score",
+    "Routing|10%|1|0|0|No score",
+  ]
+  expect tab.count(css(".shortage")) == 0
 }
 
 test "an outline finds the topics that a spreadsheet spelled the same way" {
@@ -107,25 +98,26 @@ test "an outline finds the topics that a spreadsheet spelled the same way" {
     for number in 1..=10 { rows.add("\n{topic},{topic} {number}?,yes,no,A") }
   }
 
-  tab = return_with_bank("")
-  tab.click("Question bank")
-  add(tab, rows)
+  tab = open_with_bank(rows)
   tab.click("Paste the exam's outline")
   tab.paste(
     "One topic on each line",
     "802.11 Standards 50%\n802.3 Standards 30%\nLaw – Contracts 20%",
   )
   tab.click("Replace the shares")
-  expect plan_for_ten(tab)
-    == ["802.11 Standards|50%|5", "802.3 Standards|30%|3", "Law – Contracts|20%|2"]
+  expect plan_for(tab, 10) == [
+    "802.11 Standards|50%|5|0|0|No score",
+    "802.3 Standards|30%|3|0|0|No score",
+    "Law – Contracts|20%|2|0|0|No score",
+  ]
+  expect tab.count(css(".shortage")) == 0
 }
 
 test "a numbered heading with a share finds the bank's topic that has no number" {
   set_time_limit(120s)
   text = questions_text("Law", 40, 10)
   tab = return_with_bank(text)
-  tab.click("Question bank")
-  add(tab, text.replace("# Law (40%)", "# 2.0 Law (100%)"))
+  add_paste(tab, text.replace("# Law (40%)", "# 2.0 Law (100%)"))
   expect tab.is_visible("10 questions in 1 topic, kept in this browser.")
-  expect plan_for_ten(tab) == ["Law|100%|10"]
+  expect plan_for(tab, 10) == ["Law|100%|10|0|0|No score"] and tab.count(css(".shortage")) == 0
 }

@@ -1,6 +1,6 @@
 // Steps for the page tests to share.
 import json
-import test_tabs { BrowserTab, css, open_tab, role }
+import test_tabs { BrowserTab, css, open_tab, role, wait }
 import ../paste/plain_text { read_plain_text }
 import ../rules/bank { Bank }
 import ../rules/sitting { Sitting }
@@ -27,8 +27,7 @@ pub fn ports_text(count: Int) -> Text {
 
 pub fn open_with_bank(text: Str) -> BrowserTab {
   tab = open_tab("/#bank")
-  tab.type("Questions to add", text)
-  tab.click("Add to the bank")
+  add_paste(tab, text)
   tab
 }
 
@@ -62,6 +61,26 @@ pub fn table_rows(tab: BrowserTab, table: Str) -> List<Text> {
   tab.texts(css("{table} tbody td")).chunks(width).list().map(cells => cells.join("|"))
 }
 
+pub fn add_paste(tab: BrowserTab, text: Str) {
+  tab.click("Question bank")
+  tab.paste("Questions to add", text)
+  tab.click("Add to the bank")
+}
+
+// Each row has the topic, its share, its questions, pinned, weak spots and knowledge.
+pub fn plan_for(tab: BrowserTab, length: Int) -> List<Text> {
+  tab.click("Next paper")
+  tab.type(role(:field, "Questions"), "{length}")
+  table_rows(tab, ".topic-counts")
+}
+
+// Opens the page with a paper under way. Its questions are on Law, unless `bank` gives others.
+pub fn begin(length: Int, minutes: Int, bank: Str? = none) -> BrowserTab {
+  tab = return_with_bank(bank else questions_text("Law", 100, length))
+  start_paper(tab, length, minutes)
+  tab
+}
+
 pub fn start_paper(tab: BrowserTab, length: Int, minutes: Int) {
   tab.type(role(:field, "Questions"), "{length}")
   tab.type("Minutes", "{minutes}")
@@ -71,4 +90,21 @@ pub fn start_paper(tab: BrowserTab, length: Int, minutes: Int) {
 pub fn hand_in(tab: BrowserTab) {
   tab.click("Hand in")
   tab.click("Hand it in")
+}
+
+// She sits a paper that has a question and a minute for each key. She presses the key once she has
+// had its question open for `time`, and hands in. Returns the wordings, in the paper's order.
+pub fn sit(tab: BrowserTab, keys: [Str], time: Duration = 30s) -> List<Text> {
+  tab.click("Next paper")
+  start_paper(tab, keys.size, keys.size)
+  var prompts = List<Text>()
+  for key in keys {
+    prompts.extend(tab.texts(css(".prompt")))
+    wait(time)
+    tab.press(key)
+    tab.press("right")
+  }
+
+  hand_in(tab)
+  prompts
 }
