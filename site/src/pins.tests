@@ -1,6 +1,6 @@
 // Pins questions in a report, and follows them to the next paper.
 import test_tabs { BrowserTab, css, open_tab, role, wait }
-import ./rules/fixtures { bank_of, skipped_until_bell }
+import ./rules/fixtures { as_saved, bank_of, skipped_until_bell }
 import ./screens/steps {
   add_paste, hand_in, plan_for, ports_text, questions_text, return_with, return_with_bank,
   saved_sitting, sit, start_paper,
@@ -261,4 +261,22 @@ test "a pinned question looks no different while she sits it" {
   }
 
   expect screens[0] == screens[1]
+}
+
+test "a question that an earlier version misread keeps its attempt and its pin, paste after paste" {
+  set_time_limit(120s)
+  var bank = bank_of([("Web", 100, 0)])
+  bank.add(as_saved("Web", "Which port?", "443 Ans: B", ""))
+  tab = return_with(bank, [])
+  _ = sit(tab, ["b"], time: 20s)
+  tab.click("Pin question 1")
+  for text in [
+    "Which port?\nA) 80\n*B) 443\nAns: B",
+    "Question,A,B,Answer,Explanation\n7. Which port?,80,443,B,So.",
+  ] {
+    add_paste(tab, text)
+    tab.reload()
+    expect tab.is_visible("1 question in 1 topic, kept in this browser.")
+    expect plan_for(tab, 1) == ["Web|100%|1|1|0|100%"]
+  }
 }

@@ -1,4 +1,4 @@
-import ../rules/fixtures { set_of }
+import ../rules/fixtures { as_saved, set_of }
 import ../rules/question { id_for }
 import ./plain_text { read_plain_text }
 import ./shares { read_outline }
@@ -132,12 +132,6 @@ test "what's found is what the bank gets, and no dropped answer goes unreported"
   at_odds = copies.filter(one => copies.any(other => other.0 == one.0 and other.3 != one.3))
   expect found.disputed().map(it => it.prompt).sorted()
     == Set.of(at_odds.map(it => "Is {it.0}?")).keys().sorted()
-}
-
-// The question that an earlier version saved, whose right option is the second.
-fn as_saved(topic: Text, prompt: Text, last_option: Text, explanation: Text) -> Question {
-  options: List<Text> = ["80", last_option]
-  Question { id: id_for(prompt, options), topic, prompt, options, answer: set_of("B"), explanation }
 }
 
 fn paste(edit bank: Bank, text: Str) {

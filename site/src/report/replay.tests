@@ -1,4 +1,5 @@
 import test_tabs { BrowserTab, css, open_tab, wait }
+import ../screens/steps { begin, hand_in }
 
 with test_tabs
 
@@ -50,4 +51,14 @@ test "the replay starts from the top, can be paused, and stops at the end" {
 test "the dashed line says that it takes the questions in order" {
   expect open_tab("/#example").texts(css(".legend li:has(.dashes)"))
     == ["Even pace, without skipping"]
+}
+
+test "the timeline labels and times each of 25 rows, and just labels every fifth of 26" {
+  set_time_limit(120s)
+  (length, labeled) = each((25, List.filled_by(25, i => i + 1)), (26, [5, 10, 15, 20, 25]))
+  tab = begin(length, 10)
+  wait(3s)
+  hand_in(tab)
+  expect tab.texts(css(".row-name")) == labeled.map(number => "Q{number}")
+  expect tab.texts(css(".row-time")) == if length == 25 { ["0:03"] } else { [] }
 }

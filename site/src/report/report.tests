@@ -1,7 +1,7 @@
 import json
 import test_tabs { css, open_tab, role, wait }
 import ../rules/fixtures { skipped_until_bell }
-import ../screens/steps { begin, hand_in, questions_text, return_with_bank, table_rows }
+import ../screens/steps { begin, hand_in, questions_text, return_with_bank, sit, table_rows }
 
 with test_tabs
 
@@ -106,4 +106,22 @@ test "the review can show just one kind of question, with the reason for each ve
   expect tab.texts(css(".entry .chosen .bubble")) == ["D", "A"]
   expect tab.texts(css(".entry .correct .bubble")) == ["C", "B"]
   expect tab.texts(css(".account"))[0] == "Hardware. You gave it 0:07, and it needed about 0:09."
+}
+
+test "a steady paper's report says so, with full marks or with one lost to not knowing" {
+  set_time_limit(120s)
+  (key, headline, wasted) = each(
+    ("a", "Full marks.", List<Text>()),
+    (
+      "b",
+      "You lost 1 mark to not knowing, and none to technique.",
+      ["In all, 0:30 went to questions that earned no mark."],
+    ),
+  )
+  tab = return_with_bank(questions_text("Law", 100, 2))
+  _ = sit(tab, ["a", key], time: 30s)
+  expect tab.texts(css("h2"))[0] == headline
+  expect tab.has_text(css(".changes"), "You stood by every answer.")
+  expect tab.texts(css(".pace p"))
+    == ["An even pace was 1:00 a question. You were never a whole question behind it."] + wasted
 }

@@ -2,7 +2,7 @@
 import ./bank { Bank, Share }
 import ./option_set { OptionSet }
 import ./paper { Paper }
-import ./question { Question }
+import ./question { Question, id_for }
 import ./sitting { Act, Sitting }
 
 // The options that have these letters, as in "AC".
@@ -72,4 +72,10 @@ pub fn ports(number: Int) -> Question {
 
 pub fn ports_paper() -> Paper {
   Paper { questions: List.filled_by(10, ports), limit: 600_000 }
+}
+
+// A question as an earlier version may have saved it, whose right option is the second.
+pub fn as_saved(topic: Text, prompt: Text, last_option: Text, explanation: Text) -> Question {
+  options: List<Text> = ["80", last_option]
+  Question { id: id_for(prompt, options), topic, prompt, options, answer: set_of("B"), explanation }
 }

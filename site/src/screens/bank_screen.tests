@@ -182,3 +182,16 @@ test "a note under an option is reported by its line, and the paper doesn't show
   expect tab.texts(css(".prompt, .option"))
     == ["Read this. Rationale: TLS Which port?", "A 80", "B 443"]
 }
+
+test "a paste waits while she looks at another screen, and lists its first eight problems" {
+  set_time_limit(120s)
+  text = "Good?\n*A) x\nB) y" + "\n\nOops?\nA) x\nB) y".repeat(9)
+  tab = open_tab("/#bank")
+  tab.paste("Questions to add", text)
+  for control in ["Progress", "Question bank"] { tab.click(control) }
+  expect tab.value("Questions to add") == text
+  expect tab.texts(css(".found, .paste .notice > :is(strong, p)"))
+    == ["Found 1 question: General 1", "9 will be left out", "The others are marked in the text."]
+  expect tab.texts(css(".problems li")).map(it => "{it.cut(':').0}")
+    == [5, 9, 13, 17, 21, 25, 29, 33].map(line => "Line {line}")
+}

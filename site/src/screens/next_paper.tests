@@ -1,6 +1,8 @@
 import test_tabs { css, role }
 import ../rules/fixtures { bank_of }
-import ./steps { hand_in, questions_text, return_with, return_with_bank, start_paper, table_rows }
+import ./steps {
+  begin, hand_in, questions_text, return_with, return_with_bank, start_paper, table_rows,
+}
 
 with test_tabs
 
@@ -101,4 +103,26 @@ test "all of the plan's columns are in view on a tablet or a small laptop" {
     whole = tab.bounding_box(css(".topic-counts"))
     expect last.x + last.width <= whole.x + whole.width
   }
+}
+
+test "a length that isn't a whole number from 1 to 999 is refused" {
+  set_time_limit(120s)
+  tab = return_with_bank(exam)
+  for typed in ["0", "1000", "2.5", ""] {
+    tab.type(role(:field, "Questions"), "3")
+    expect tab.is_enabled("Start the clock")
+    tab.type(role(:field, "Questions"), typed)
+    expect tab.is_visible("Give the questions and the minutes as whole numbers from 1 to 999.")
+    expect tab.is_disabled("Start the clock")
+  }
+}
+
+test "the plan offers her last paper's length and time" {
+  set_time_limit(120s)
+  tab = begin(3, 7)
+  hand_in(tab)
+  tab.reload()
+  tab.click("Next paper")
+  expect tab.value(role(:field, "Questions")) == "3" and tab.value("Minutes") == "7"
+  expect tab.is_visible("That's 2:20 for each question.")
 }

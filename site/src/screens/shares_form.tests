@@ -121,3 +121,15 @@ test "a numbered heading with a share finds the bank's topic that has no number"
   expect tab.is_visible("10 questions in 1 topic, kept in this browser.")
   expect plan_for(tab, 10) == ["Law|100%|10|0|0|No score"] and tab.count(css(".shortage")) == 0
 }
+
+test "a topic remembers the numbered heading that found it, and another number is a new topic" {
+  set_time_limit(120s)
+  tab = open_with_bank("# Law (10%)\nOne?\n*A) x\nB) y")
+  add_paste(tab, "# 2.0 Law (60%)\nTwo?\n*A) x\nB) y")
+  tab.reload()
+  add_paste(tab, "# 2.0 Law\nThree?\n*A) x\nB) y")
+  add_paste(tab, "# 3.0 Law (40%)\nFour?\n*A) x\nB) y")
+  expect tab.is_visible("4 questions in 2 topics, kept in this browser.")
+  expect ["Law", "3.0 Law"].map(topic => tab.value("Share of {topic}")) == ["60.00", "40.00"]
+  expect tab.texts(css(".shares small")) == ["3 questions", "1 question"]
+}
