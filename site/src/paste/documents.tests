@@ -1,6 +1,6 @@
 // Writes documents from their questions' parts, and checks that each part is read back into its own
 // place, however much it looks like another.
-import ./plain_text { read_plain_text }
+import ./steps { read_first }
 
 table Wording | written: Str {
   plain       | "Is it?"
@@ -49,7 +49,7 @@ test "each line goes to its own question, and to its own part of that" (
     if it.why is some(why) { text.add("Why: {why.written}\n") }
   }
 
-  found = read_plain_text(text)
+  found = read_first(text)
   expect found.problems == []
   expect found.questions.map(it => "{it.prompt}|{it.options.join(",")}|{it.explanation}")
     == questions.map(
@@ -81,8 +81,7 @@ test "wherever lines are put in a document, each is kept or reported" (extras: E
   ]
   for (place, extra) in extras { lines.insert(Int(place) % (lines.size + 1), extra.written) }
   words = List.filled_by(lines.size, i => "<{i + 1}>")
-  found =
-    read_plain_text(List.filled_by(lines.size, i => lines[i].replace("WORD", words[i])).join("\n"))
+  found = read_first(List.filled_by(lines.size, i => lines[i].replace("WORD", words[i])).join("\n"))
   kept = found.questions.map(it => "{it.topic} {it.prompt} {it.options.join(" ")} {it.explanation}")
 
   // A question is reported by its first line, which stands for the rest, and for its heading.
@@ -124,7 +123,7 @@ test "an option has just its own words, whatever is written below it" (drawn: Li
   // An answer or an explanation ends the option.
   run_on = drawn.filter(it => it.fate is :continues | :reported)
   lines = (run_on + drawn.filter(it => it.fate is :answers | :explains)).map(it => "\n{it.written}")
-  found = read_plain_text("Which?\n*A) 22\nB) 25\nNote: old\n*C) 443{lines.join("")}")
+  found = read_first("Which?\n*A) 22\nB) 25\nNote: old\n*C) 443{lines.join("")}")
 
   last = run_on.filter(it => it.fate is :continues).map(it => " {it.written}").join("")
   expect found.questions.map(it => (it.options.join("|"), it.answer.list()))

@@ -31,7 +31,7 @@ type Reader {
 }
 
 // The bank says what her topics are called.
-pub fn read_plain_text(text: Str, bank: Bank = Bank()) -> Reading {
+pub fn read_plain_text(text: Str, bank: Bank) -> Reading {
   plain = with_plain_spaces(text)
   lines = plain.lines()
   kinds = lines.map(line => classify(unicode.trim(line)))
@@ -138,7 +138,7 @@ fn Reader.begin_topic(edit self, name: Str) {
 
 // A topic's name may have its share after it, which is noted.
 fn Reader.topic_named(edit self, name: Str) -> Text {
-  if name.has('%') and read_share(name, bank: @bank) is some(entry) {
+  if name.has('%') and read_share(name, @bank) is some(entry) {
     @found.shares.push(entry)
     return entry.topic
   }

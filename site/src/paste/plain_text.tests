@@ -1,9 +1,9 @@
-import ../rules/bank { Bank }
 import ../rules/question { id_for, letter }
 import ./draft { Fault }
+import ./steps { paste_into, read_first }
 
 fn summary(text: Str) -> List<Text> {
-  found = read_plain_text(text)
+  found = read_first(text)
   expect found.problems == []
   found.questions.map(
     it => "{Bank().topic_for(it)}|{it.prompt}|{it.options.join(",")}|{it.answer.list().map(letter).join("")}"
@@ -11,7 +11,7 @@ fn summary(text: Str) -> List<Text> {
 }
 
 fn faults(text: Str) -> List<(Int, Fault)> {
-  read_plain_text(text).problems.map(it => (Int(it.line), it.fault))
+  read_first(text).problems.map(it => (Int(it.line), it.fault))
 }
 
 test "an answer can be starred, or given by its letter or its text" {
@@ -23,7 +23,7 @@ test "an answer can be starred, or given by its letter or its text" {
 test "a heading gives its topic and its share to the questions below it" {
   text = "# Law (60%)\nOne?\n*A) x\nB) y\n\nTwo?\n*A) x\nB) y\nTopic: Part 2\nThree?\n*A) x\nB) y"
   expect summary(text) == ["Law|One?|x,y|A", "Law|Two?|x,y|A", "Part 2|Three?|x,y|A"]
-  expect read_plain_text(text).shares.map(it => "{it.topic} {it.share}") == ["Law 60.00"]
+  expect read_first(text).shares.map(it => "{it.topic} {it.share}") == ["Law 60.00"]
 }
 
 test "a topic after a question belongs to that question" {
@@ -35,7 +35,7 @@ test "a topic after a question belongs to that question" {
 
 test "a topic between an answer and its explanation belongs to that question" {
   text = "# Exam\nOne?\nA) x\nB) y\nAnswer: A\nTopic: Law\nWhy: So."
-  expect read_plain_text(text).questions.map(it => (it.topic, it.explanation)) == [("Law", "So.")]
+  expect read_first(text).questions.map(it => (it.topic, it.explanation)) == [("Law", "So.")]
 }
 
 type Place = Int where 1 <= it <= 5
@@ -66,7 +66,7 @@ test "a numbered question's list can be a paragraph of its own" {
 test "a question that's pasted under two numbers goes into the bank once" {
   question = "Which port does HTTPS use?\nA. 80\nB. 443\nAnswer: B"
   var bank = Bank()
-  read_plain_text("Question 1\n{question}\n\nQUESTION #7\n{question}").add_to(edit bank)
+  paste_into(edit bank, "Question 1\n{question}\n\nQUESTION #7\n{question}")
   expect bank.questions.values().map(it => it.prompt) == ["Which port does HTTPS use?"]
 }
 
@@ -101,7 +101,7 @@ test "however questions are numbered, their wording and ids are the same" (
   }
 
   expect summary(text) == List.filled(numberings.size, "General|Is it?|x,y|A")
-  expect read_plain_text(text).questions
+  expect read_first(text).questions
     .all(it => it.id == id_for("Is it?", ["x", "y"]) and it.explanation is "" | "So.")
 }
 
@@ -120,7 +120,7 @@ test "however a list is spaced, it stays in its question" (gaps: Gaps, join: Joi
 
 test "a question that lacks options doesn't take the next one as its list" {
   start = each("1. Oops?\n\n2.", "9. Oops?\n\n1.", "2. Oops?\n\n1. This\n2. That\n\n3.")
-  found = read_plain_text("{start} One?\n*A) x\nB) y\n\n2. Two?\n*A) x\nB) y")
+  found = read_first("{start} One?\n*A) x\nB) y\n\n2. Two?\n*A) x\nB) y")
   expect found.questions.map(it => it.prompt) == ["One?", "Two?"] and found.problems.size == 1
 }
 
@@ -133,18 +133,18 @@ test "wording that only looks like a number is kept" {
 test "an option or an explanation can run on to a line that looks like a number" {
   text = "When?\nA) In\nQ3\nB) In\nQ4\nAnswer: B\nWhy: It fell in\nQ4"
   expect summary(text) == ["General|When?|In Q3,In Q4|B"]
-  expect read_plain_text(text).questions[0].explanation == "It fell in Q4"
+  expect read_first(text).questions[0].explanation == "It fell in Q4"
 }
 
 test "an explanation runs to the next blank line" {
-  found = read_plain_text("One?\n*A) x\nB) y\nWhy: It is\nso.\n\nTwo?\n*A) x\nB) y")
+  found = read_first("One?\n*A) x\nB) y\nWhy: It is\nso.\n\nTwo?\n*A) x\nB) y")
   expect found.questions.map(it => it.explanation) == ["It is so.", ""]
 }
 
 test "a bad question is reported by its line, and the rest are kept" {
   text = "One?\nA) x\nB) y\n\nTwo?\n*A) x\nB) y\n\nA stray line\n\nThree?\n*A) x\n*B) y"
   expect faults(text) == [(1, :no_answer), (9, :too_few_options), (11, :all_marked)]
-  expect read_plain_text(text).questions.size == 1
+  expect read_first(text).questions.size == 1
 }
 
 test "an answer that names every option is reported" {
@@ -178,8 +178,7 @@ test "an answer names the same option by its text as by its letter" (drawn: Set<
   for right, option in options {
     name = letter(right)
     for given in [option, name, "({name})", "{name}.", "({name}).", "{name}) {option}"] {
-      expect read_plain_text("Which?\n{lines}\nAnswer: {given}").questions
-          .map(it => it.answer.list())
+      expect read_first("Which?\n{lines}\nAnswer: {given}").questions.map(it => it.answer.list())
         == [[right]]
     }
   }
@@ -190,7 +189,7 @@ expect faults("One?\n*A) x\nC) y") == [(1, :bad_options)]
 expect faults("Q1\nOne?\n\nQ2\nTwo?\n*A) x\nB) y") == [(1, :too_few_options)]
 expect faults("*A) x\nB) y") == [(1, :no_prompt)]
 
-test "any text can be read without a panic" (text: Text) { _ = read_plain_text(text) }
+test "any text can be read without a panic" (text: Text) { _ = read_plain_text(text, Bank()) }
 
 test "a no-break space neither repeats a question nor hides an option" {
   text = "Which port?\n*A) x\nB) y\nC) z\n\n7.\u{a0}Which\u{a0}port?\n*A) x\nB) y\nC)\u{a0}z"
@@ -199,7 +198,7 @@ test "a no-break space neither repeats a question nor hides an option" {
 
 test "a title just above a heading is reported, and doesn't swallow it" {
   text = "Practice test 1\n# Networking (35%)\nWhich port?\nA) 80\n*B) 443"
-  found = read_plain_text(text)
+  found = read_first(text)
   expect found.questions.map(it => (it.topic, it.prompt)) == [("Networking", "Which port?")]
   expect found.shares.map(it => "{it.topic} {it.share}") == ["Networking 35.00"]
   expect faults(text) == [(1, :too_few_options)]
@@ -225,10 +224,10 @@ test "whatever is above a heading with a share, it reads as it would after a bla
   share = each("(30%)", "( 30.0 % ) ", "(25–35%)", "(25% to 35%)")
   before = above.map(it => "{it.written}\n").join("")
   rest = "{start}{share}\nLast?\n*A) x\nB) y"
-  found = read_plain_text("{before}{rest}")
+  found = read_first("{before}{rest}")
   expect found.questions.last().map(it => "{it.topic}|{it.prompt}") == "Tax law|Last?"
   expect found.shares.map(it => "{it.topic} {it.share}") == ["Tax law 30.00"]
-  expect found == read_plain_text("{before}\n{rest}")
+  expect found == read_first("{before}\n{rest}")
 }
 
 test "a comment that doesn't end with a share in brackets stays in its question" {
@@ -248,7 +247,7 @@ test "a comment that doesn't end with a share in brackets stays in its question"
 
 // The wording and the explanation of each question.
 fn explained(text: Str) -> List<(Text, Text)> {
-  found = read_plain_text(text)
+  found = read_first(text)
   expect found.problems == []
   found.questions.map(it => (it.prompt, it.explanation))
 }
@@ -326,7 +325,7 @@ test "a numbered question's labels can be paragraphs, or come between the items 
 }
 
 test "a category below a title still heads the questions" {
-  found = read_plain_text("Practice test\n\nCategory: Law\n\nOne?\n*A) x\nB) y")
+  found = read_first("Practice test\n\nCategory: Law\n\nOne?\n*A) x\nB) y")
   expect found.questions.map(it => it.topic) == ["Law"] and found.problems.size == 1
 }
 
@@ -334,7 +333,7 @@ expect explained("One?\nA) x\nWhy: No.\n*B) y\nRationale:\nYes.") == [("One?", "
 expect faults("One?\nTopic: Law\n*A) x\nB) y\nCategory: Tax") == [(2, :unused_topic)]
 
 test "a note under the last option is reported, and its question is added without it" {
-  found = read_plain_text(
+  found = read_first(
     "{https}\nA) 80\n{each("*B) 443\nReference: chapter 4", "B) 443\nReference: chapter 4\nAnswer: B")}"
   )
   expect found.questions.map(it => (it.options.join(","), it.answer.list())) == [("80,443", [1])]

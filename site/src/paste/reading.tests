@@ -1,8 +1,8 @@
 import ../rules/fixtures { as_saved, set_of }
 import ../rules/question { id_for }
-import ./plain_text { read_plain_text }
 import ./shares { read_outline }
 import ./spreadsheet { read_spreadsheet }
+import ./steps { paste_into, read_first }
 
 // A bank as an earlier version may have saved it, with any number left in the wording.
 fn bank_with(prompts: [Str]) -> Bank {
@@ -23,7 +23,7 @@ fn bank_with(prompts: [Str]) -> Bank {
 
 test "a question that was banked with its number isn't added again" {
   var bank = bank_with(["Question 1\nWhich port?"])
-  read_plain_text("# Web\nQuestion 1\nWhich port?\nA) 80\n*B) 443").add_to(edit bank)
+  paste_into(edit bank, "# Web\nQuestion 1\nWhich port?\nA) 80\n*B) 443")
   expect bank.questions.map((_, it) => (it.prompt, it.answer)) == [("Which port?", set_of("B"))]
 }
 
@@ -40,7 +40,7 @@ test "pasting a bank's questions again keeps their ids, and so her attempts at t
 
   var bank = bank_with(prompts.map(it => it[..]))
   ids = bank.questions.keys()
-  read_plain_text(text).add_to(edit bank)
+  paste_into(edit bank, text)
   expect bank.questions.keys() == ids and bank.questions.all((_, it) => it.answer == set_of("B"))
 }
 
@@ -67,22 +67,23 @@ fn respaced(text: Str, spaces: Spaces) -> Text {
 
 test "every paste reads the same with any kind of space" (spaces: Spaces) {
   text = "# Tax law (30 %)\nQuestion 7\nIs it so? \n \nA) so it is\nB) no\nCorrect answer: A "
-  expect read_plain_text(text).questions.size == 1
-  expect read_plain_text(respaced(text, spaces)) == read_plain_text(text)
+  expect read_first(text).questions.size == 1
+  expect read_first(respaced(text, spaces)) == read_first(text)
 
   rows = "Topic,Question ,Option A,B,Answer\nTax law,7. Is it so?,so it is,no, A"
-  expect read_spreadsheet(respaced(rows, spaces))?.questions == read_plain_text(text).questions
-  expect read_outline(respaced("2. Tax law: 30 %\n ", spaces)) == read_outline("Tax law 30%")
+  expect read_spreadsheet(respaced(rows, spaces))?.questions == read_first(text).questions
+  expect read_outline(respaced("2. Tax law: 30 %\n ", spaces), Bank())
+    == read_outline("Tax law 30%", Bank())
 
   banked = respaced("7. Which port?", spaces)
   var bank = bank_with([banked])
-  read_plain_text("{banked}\nA) 80\n*B) 443").add_to(edit bank)
+  paste_into(edit bank, "{banked}\nA) 80\n*B) 443")
   expect bank.questions.map((_, it) => it.answer) == [set_of("B")]
 }
 
 test "correcting a question's answer leaves it in its topic" {
   var bank = bank_with(["Which port?"])
-  read_plain_text("Which port?\nA) 80\n*B) 443").add_to(edit bank)
+  paste_into(edit bank, "Which port?\nA) 80\n*B) 443")
   expect bank.questions.map((_, it) => (it.topic, it.answer)) == [("Web", set_of("B"))]
 }
 
@@ -98,7 +99,7 @@ test "a question is in the last topic that she gave it" (pastes: List<(Bool, Sub
       "{if subject is none { "" } else { "# {topic}" }}\n{prompt}\n*A) x\nB) y"
     }
 
-    (read_spreadsheet(text) else read_plain_text(text)).add_to(edit bank)
+    paste_into(edit bank, text)
     if subject is not none { given[prompt] = topic }
     expect bank.questions.all(
       (_, it) => it.topic.lower_ascii() == (given.get(it.prompt) else "general")
@@ -108,7 +109,7 @@ test "a question is in the last topic that she gave it" (pastes: List<(Bool, Sub
 
 test "copies disagree if their right options differ only in capitals that tell them apart" {
   (second, count) = each(("*A) MB\nB) Mb", 1), ("A) MB\n*B) Mb", 0))
-  expect read_plain_text("Bits?\n*A) Mb\nB) MB\n\nBits?\n{second}").disputed().size == count
+  expect read_first("Bits?\n*A) Mb\nB) MB\n\nBits?\n{second}").disputed().size == count
 }
 
 type Few = Int where 0 <= it <= 2
@@ -134,10 +135,6 @@ test "what's found is what the bank gets, and no dropped answer goes unreported"
     == Set.of(at_odds.map(it => "Is {it.0}?")).keys().sorted()
 }
 
-fn paste(edit bank: Bank, text: Str) {
-  read_plain_text("# Web\n{text}", bank: bank).add_to(edit bank)
-}
-
 test "pasting a question that was misread replaces it, and keeps its id and its pin" {
   options = "\nA) 80\n*B) 443"
   (text, saved) = each(
@@ -157,10 +154,11 @@ test "pasting a question that was misread replaces it, and keeps its id and its 
   var bank = Bank(), fresh = Bank()
   bank.add(saved)
   bank.pin(saved.id)
-  paste(edit fresh, text)
+  notes = Int(text.contains("Reference"))
+  paste_into(edit fresh, "# Web\n{text}", problems: notes)
   mended = fresh.questions.values().last() else panic("it has a question")
   for _ in 0..2 {
-    paste(edit bank, text)
+    paste_into(edit bank, "# Web\n{text}", problems: notes)
     expect bank.questions.size == fresh.questions.size and bank.pins.has(saved.id)
     expect bank.questions[saved.id] == Question { ..mended, id: saved.id }
   }
@@ -170,8 +168,8 @@ test "a question that only begins like another doesn't replace it" {
   short = "Read.\nA) 80\n*B) 443\n\n"
   long = each("Read.\nRationale: leak\nA) 80\n*B) 443", "Read.\nCategory: Logon\nA) 80\n*B) 443")
   var bank = Bank()
-  paste(edit bank, short)
-  paste(edit bank, "{each("", short)}{long}")
+  paste_into(edit bank, "# Web\n{short}")
+  paste_into(edit bank, "# Web\n{each("", short)}{long}")
   expect bank.questions.size == 2
 }
 
@@ -180,7 +178,7 @@ test "of two questions that were cut short into one, each gets its own place in 
   bank.add(as_saved("Web", "Read.", "443", "So."))
   text =
     ["leak", "crash"].map(it => "Read.\nRationale: {it}\nA) 80\n*B) 443\nWhy: So.\n\n").join("")
-  for _ in 0..2 { paste(edit bank, text) }
+  for _ in 0..2 { paste_into(edit bank, "# Web\n{text}") }
   expect bank.questions.map((_, it) => it.prompt)
     == ["Read.\nRationale: leak", "Read.\nRationale: crash"]
 }

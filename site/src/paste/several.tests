@@ -1,6 +1,6 @@
 import ../rules/question { letter }
-import ./plain_text { read_plain_text }
 import ./spreadsheet { read_spreadsheet }
+import ./steps { read_first }
 
 const choose_two = "(Choose two.)"
 
@@ -12,7 +12,7 @@ fn ports(brackets: Str, stars: Str, ending: Str) -> Text {
 
 // The right letters of each question that's found, and the fault of each that isn't.
 fn read(text: Str) -> List<Text> {
-  found = read_plain_text(text)
+  found = read_first(text)
   found.questions.map(it => it.answer.list().map(letter).join(""))
     + found.problems.map(it => "{it.fault.name}")
 }
@@ -23,19 +23,19 @@ test "copies agree however their set is written, and disagree if their sets diff
       .map(it => ports(choose_two, "", it))
       .join("")
   expect read(four) == ["AC", "AC", "AC", "AC"]
-  expect read_plain_text(four).distinct().size == 1 and read_plain_text(four).disputed() == []
-  expect read_plain_text(four + ports(choose_two, "", "Answer: A, D")).disputed().size == 1
+  expect read_first(four).distinct().size == 1 and read_first(four).disputed() == []
+  expect read_first(four + ports(choose_two, "", "Answer: A, D")).disputed().size == 1
 }
 
 test "copies disagree if one's set is part of the other's" {
   (first, second) = (each("A", "AC", "ABC"), each("A", "AC", "ABC"))
-  expect read_plain_text(ports("", first, "") + ports("", second, "")).disputed().size
+  expect read_first(ports("", first, "") + ports("", second, "")).disputed().size
     == Int(first != second)
 }
 
 test "an Answer cell gives the same question as the stars" {
   rows = "Question,A,B,C,D,Answer\nWhich ports are encrypted? {choose_two},22,25,443,80,{each("A;C", `"A, C"`)}"
-  expect read_spreadsheet(rows)?.questions == read_plain_text(ports(choose_two, "AC", "")).questions
+  expect read_spreadsheet(rows)?.questions == read_first(ports(choose_two, "AC", "")).questions
 }
 
 test "an answer that's an option's text names that option alone" {

@@ -10,7 +10,7 @@ const separators = ascii_set(" \t:=,;|(-*")
 pub data TopicShare { topic: Text, share: Share }
 
 // Reads "Law: 30%", "2. Law (25-35%)" or "30% Law". A range stands for its middle.
-pub fn read_share(line: Str, bank: Bank = Bank()) -> TopicShare? {
+pub fn read_share(line: Str, bank: Bank) -> TopicShare? {
   written = unicode.trim(line)
 
   // The bank may have a topic such as "The 4% rule" or "Windows 11".
@@ -49,7 +49,7 @@ pub fn ends_with_share(line: Str) -> Bool {
   plain = with_plain_dashes(line)
   inside = plain.strip_suffix(")")?.cut_last('(').1 else return false
   figures = inside.trim().strip_suffix("%") else return false
-  trailing_range(figures.trim()) is some(("", _)) and read_share(line) is not none
+  trailing_range(figures.trim()) is some(("", _)) and read_share(line, Bank()) is not none
 }
 
 fn trailing_range(text: Str) -> (Str, Share)? {
@@ -86,23 +86,23 @@ fn trailing_number(text: Str) -> (Str, Share)? {
 
 pub data Outline { shares: List<TopicShare>, unread: List<Text> }
 
-pub fn read_outline(text: Str, bank: Bank = Bank()) -> Outline {
+pub fn read_outline(text: Str, bank: Bank) -> Outline {
   plain = with_plain_spaces(text)
   is_total_a_topic = bank.count_in(bank.spelling_of("Total")) > 0
   lines =
     plain.lines().filter(line => not line.is_blank() and (is_total_a_topic or not is_total(line)))
-  written = lines.filter_map(line => read_share(line, bank: bank))
+  written = lines.filter_map(line => read_share(line, bank))
   topics = topics_for_outline(written.map(entry => entry.topic), bank)
   Outline {
     shares: List.filled_by(written.size, i => TopicShare { ..written[i], topic: topics[i] }),
-    unread: lines.filter(line => read_share(line, bank: bank) is none).map(line => "{line.trim()}"),
+    unread: lines.filter(line => read_share(line, bank) is none).map(line => "{line.trim()}"),
   }
 }
 
 // A total may have no figure, or one that isn't a share, such as 100.1%. Then its name is its
 // letters.
 fn is_total(line: Str) -> Bool {
-  name = read_share(line)?.topic
+  name = read_share(line, Bank())?.topic
     else line.char_list().filter(unicode.is_letter).map(it => "{it}").join("")
   without_numbering(unicode.trim(name)).equals_no_case_ascii("total")
 }

@@ -11,14 +11,14 @@ test "a share is read as outlines write it" {
     "Tax law 25%-35%",
     "Tax law 25%-35",
   )
-  expect read_outline(line).shares == [TopicShare { topic: "Tax law", share: 30 }]
+  expect read_outline(line, Bank()).shares == [TopicShare { topic: "Tax law", share: 30 }]
 }
 
-expect read_share("IPv6 12.5%") == TopicShare { topic: "IPv6", share: 12.5 }
-expect read_share("3 phase power: 5") == TopicShare { topic: "3 phase power", share: 5 }
+expect read_share("IPv6 12.5%", Bank()) == TopicShare { topic: "IPv6", share: 12.5 }
+expect read_share("3 phase power: 5", Bank()) == TopicShare { topic: "3 phase power", share: 5 }
 
 test "a line that lacks a topic or a share from 0 to 100 is handed back" {
-  outline = read_outline("Law 30%\n\nTax\n40%\nArt 101%\nIPv6\nMusic 12,5%")
+  outline = read_outline("Law 30%\n\nTax\n40%\nArt 101%\nIPv6\nMusic 12,5%", Bank())
   expect outline.shares.size == 1
     and outline.unread == ["Tax", "40%", "Art 101%", "IPv6", "Music 12,5%"]
 }
@@ -44,11 +44,12 @@ test "an outline reads the same with a total as without one" (
   topics = shares.map(share => TopicShare { topic: "Total rewards", share })
   var lines = topics.map(it => "{it.topic} {it.share}%") + ["Total nonsense"]
   lines.insert(Int(place) % (lines.size + 1), line)
-  expect read_outline(lines.join("\n")) == Outline { shares: topics, unread: ["Total nonsense"] }
+  expect read_outline(lines.join("\n"), Bank())
+    == Outline { shares: topics, unread: ["Total nonsense"] }
 }
 
 test "a range can have spaces around its dash" {
-  expect read_share("Law (25% – 35%)") == TopicShare { topic: "Law", share: 30 }
+  expect read_share("Law (25% – 35%)", Bank()) == TopicShare { topic: "Law", share: 30 }
 }
 
 type Half = Int where 0 <= it <= 50
@@ -69,11 +70,11 @@ test "however a range is written, it stands for its middle" (one: Half, other: H
     "\tL - H%",
   )
   range = form.replace("L", "{2 * min(one, other)}").replace("H", "{2 * max(one, other)}")
-  expect read_share("{topic}{range}").map(it => (it.topic, it.share.units))
+  expect read_share("{topic}{range}", Bank()).map(it => (it.topic, it.share.units))
     == ("{topic}", 100 * (one + other))
 }
 
 test "a number that ends a topic's name doesn't begin a range" {
   (topic, dash) = each(("Part 2", " - "), ("Windows 11", "-"), ("Ages 0 to", " "))
-  expect read_share("{topic}{dash}5%") == TopicShare { topic, share: 5 }
+  expect read_share("{topic}{dash}5%", Bank()) == TopicShare { topic, share: 5 }
 }

@@ -1,18 +1,11 @@
 // Whatever she calls her topics, each keeps its own questions and its own share.
 import ../rules/bank { Percent, Share }
-import ./plain_text { read_plain_text }
 import ./shares { read_outline }
-import ./spreadsheet { read_spreadsheet }
-
-fn paste(edit bank: Bank, text: Str) {
-  found = read_spreadsheet(text) else read_plain_text(text, bank: bank)
-  expect found.problems == []
-  found.add_to(edit bank)
-}
+import ./steps { paste_into }
 
 // The bank's name for each topic of an outline, and its share.
 fn outlined(bank: Bank, text: Str) -> List<(Text, Share)> {
-  read_outline(text, bank: bank).shares.map(it => (bank.spelling_of(it.topic), it.share))
+  read_outline(text, bank).shares.map(it => (bank.spelling_of(it.topic), it.share))
 }
 
 fn under(heading: Str, prompt: Str) -> Text { "# {heading}\n{prompt}\n*A) x\nB) y\n\n" }
@@ -21,7 +14,7 @@ fn under(heading: Str, prompt: Str) -> Text { "# {heading}\n{prompt}\n*A) x\nB) 
 fn from_spreadsheet(names: [Text]) -> Bank {
   var bank = Bank()
   rows = names.map(name => "\n{name}\tOn {name}?\tx\ty\tA")
-  paste(edit bank, "Topic\tQuestion\tA\tB\tAnswer{rows.join("")}")
+  paste_into(edit bank, "Topic\tQuestion\tA\tB\tAnswer{rows.join("")}")
   bank
 }
 
@@ -50,9 +43,9 @@ test "a name that's spelled as the bank has it is always that topic" (drawn: Set
   for place, name in names {
     share = share_for(place)
     var corrected = copy bank
-    paste(edit corrected, under(name, "On {name}?"))
+    paste_into(edit corrected, under(name, "On {name}?"))
     expect corrected == bank
-    paste(edit corrected, under("{name} ({share}%)", "On {name}?"))
+    paste_into(edit corrected, under("{name} ({share}%)", "On {name}?"))
     expect corrected.questions == bank.questions and corrected.shares.keys() == names
     expect corrected.shares[name] == share and corrected.total_share() == share
 
@@ -83,7 +76,7 @@ test "headings with different numbers share no topic, however they're pasted, an
 
   // The bank may have the topic with no number, and a question in it.
   var bank = from_spreadsheet(each([], ["Standards"]))
-  for text in pastes + pastes { paste(edit bank, text) }
+  for text in pastes + pastes { paste_into(edit bank, text) }
   shares = List.filled_by(drawn.size, share_for)
   topics = bank.questions.values().filter(it => it.prompt.starts_with("Is")).map(it => it.topic)
   expect topics.map(topic => bank.shares[topic]) == shares
@@ -112,7 +105,7 @@ test "a heading's number is passed over only with a share, and where one name fi
   ] {
     var bank = from_spreadsheet(banked.split('|').list().map(it => "{it}"))
     known = bank.questions.size
-    paste(edit bank, headings.split('|').list().map(it => under(it, "Under {it}?")).join(""))
+    paste_into(edit bank, headings.split('|').list().map(it => under(it, "Under {it}?")).join(""))
     expect bank.questions.values()[known..].map(it => it.topic).join("|") == expected
   }
 }
@@ -133,6 +126,6 @@ test "an outline's number is passed over only where one name fits on each side" 
 
 test "a heading still finds the topic that an earlier version saved with a hyphen" {
   var bank = from_spreadsheet(["Law - Contracts"])
-  paste(edit bank, under("Law – Contracts (100%)", "Is it?"))
+  paste_into(edit bank, under("Law – Contracts (100%)", "Is it?"))
   expect bank.shares.keys() == ["Law - Contracts"] and bank.total_share() == 100
 }

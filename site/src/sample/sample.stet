@@ -1,13 +1,15 @@
 // A small exam on computing, for trying the page out.
 import ../paste/plain_text { read_plain_text }
 import ../paste/reading { Reading }
+import ../rules/bank { Bank }
 import ../rules/pace { checkpoints }
 import ../rules/paper { Paper }
 import ../rules/sitting { Act, Sitting }
 
 const text: Str = embed "questions.txt"
 
-pub fn questions() -> Reading { read_plain_text(text) }
+// The sample is the same for everyone, so it's read without her bank.
+pub fn questions() -> Reading { read_plain_text(text, Bank()) }
 
 // Each step gives its second, its question's position and what the candidate did. She sinks two
 // minutes into question 4, talks herself out of question 2, and then has to hurry.

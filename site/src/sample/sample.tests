@@ -1,5 +1,3 @@
-import ../rules/bank { Bank }
-
 test "the sample reads cleanly, and its shares add up" {
   var bank = Bank()
   questions().add_to(edit bank)

@@ -4,9 +4,8 @@ import locale
 import uploads
 import extra/code_view
 import widgets/toasts
-import ../paste/plain_text { read_plain_text }
+import ../paste/paste { read_paste }
 import ../paste/reading { Reading }
-import ../paste/spreadsheet { read_spreadsheet }
 import ../store
 
 const max_problems_shown = 8
@@ -67,7 +66,7 @@ pub fn add_or_warn(found: Reading) -> Bool {
 }
 
 pub view PasteForm() {
-  live found = read_spreadsheet(@pasted) else read_plain_text(@pasted, bank: store.bank)
+  live found = read_paste(@pasted, store.bank)
 
   fn add() {
     // `found` follows the bank, so reading it afterward would read the whole paste again.

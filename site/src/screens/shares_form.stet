@@ -45,7 +45,7 @@ pub view SharesForm() {
 
 view OutlineDialog(on.close) {
   var text = ""
-  live outline = read_outline(@text, bank: store.bank)
+  live outline = read_outline(@text, store.bank)
 
   <dialog.Dialog aria-label="Paste the outline" on.close={on.close()}>
     <form

@@ -1,7 +1,7 @@
 // Steps for the page tests to share.
 import json
 import test_tabs { BrowserTab, css, open_tab, role, wait }
-import ../paste/plain_text { read_plain_text }
+import ../paste/steps { paste_into }
 import ../rules/bank { Bank }
 import ../rules/sitting { Sitting }
 
@@ -34,7 +34,7 @@ pub fn open_with_bank(text: Str) -> BrowserTab {
 // Opens the first screen in a browser that has already saved these questions.
 pub fn return_with_bank(text: Str) -> BrowserTab {
   var saved = Bank()
-  read_plain_text(text).add_to(edit saved)
+  paste_into(edit saved, text)
   return_with(saved, [])
 }
 

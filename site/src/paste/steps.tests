@@ -1,0 +1,14 @@
+// Steps for the tests of pasting to share.
+import ../rules/bank { Bank }
+import ./paste { read_paste }
+import ./reading { Reading }
+
+// Reads a paste for a bank that's empty.
+pub fn read_first(text: Str) -> Reading { read_paste(text, Bank()) }
+
+// Adds a paste as the page does, and checks how many problems it reports.
+pub fn paste_into(edit bank: Bank, text: Str, problems: Int = 0) {
+  found = read_paste(text, bank)
+  expect found.problems.size == problems
+  found.add_to(edit bank)
+}
