@@ -2,7 +2,7 @@
 import json { Json }
 import storage
 import ./paste/reading { Reading }
-import ./paste/shares { TopicShare }
+import ./paste/shares { OutlineShare }
 import ./rules/bank { Bank, Share }
 
 pub type Length = Int where 1 <= it <= 999, "A paper has from 1 to 999 questions."
@@ -67,7 +67,7 @@ pub fn set_share(topic: Str, share: Share) {
 }
 
 // A topic that isn't listed is left with no share.
-pub fn replace_shares(shares: [TopicShare]) {
+pub fn replace_shares(shares: [OutlineShare]) {
   @saved_bank.change((edit it) => {
     for topic in it.shares.keys() { it.set_share(topic, 0) }
     for entry in shares { it.set_share(entry.topic, entry.share) }

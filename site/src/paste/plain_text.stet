@@ -39,7 +39,7 @@ pub fn read_plain_text(text: Str, bank: Bank) -> Reading {
   reader.read_all(lines, kinds, as_before: false)
   for topic, line in reader.unused_topics { reader.found.report(line, topic, :unused_topic) }
   reader.found.problems.sort_by(problem => problem.line)
-  reader.found.match_headings(bank)
+  reader.found.use_topics_of(bank)
   if not bank.questions.is_empty() {
     reader.found.replace_misread(reader.misread(lines, kinds), bank)
   }

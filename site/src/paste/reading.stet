@@ -1,19 +1,17 @@
 // All that was found in some pasted text.
-import ../rules/bank { Bank, topic_key }
+import ../rules/bank { Bank, HeadingMatches, stem }
 import ../rules/question { Question, id_for }
 import ./draft { Draft, Fault, Problem }
 import ./lines { without_number }
 import ./shares { TopicShare }
 import ./spaces { with_plain_spaces }
-import ./topics { stem, topics_for_headings }
 
-// `questions` has every copy of one that was pasted more than once. `headings` has the bank's topic
-// for each numbered heading that found one with no number, by the heading's key.
+// `questions` has every copy of one that was pasted more than once.
 pub data Reading {
   questions: List<Question> = [],
   shares: List<TopicShare> = [],
   problems: List<Problem> = [],
-  headings: Map<Text, Text> = Map(),
+  matches: HeadingMatches = HeadingMatches(),
 }
 
 pub fn Reading.take_in(edit self, draft: Draft) {
@@ -28,16 +26,12 @@ pub fn Reading.report(edit self, line: Size, text: Str, fault: Fault) {
   @problems.push(Problem { line, excerpt: text.trim().first_chars(60), fault })
 }
 
-pub fn Reading.match_headings(edit self, bank: Bank) {
-  shared = @shares.map(entry => entry.topic)
+// Puts the bank's topics in place of the headings that stand for them.
+pub fn Reading.use_topics_of(edit self, bank: Bank) {
   named = Set.of(@questions.map(question => question.topic)).keys()
-  @headings = topics_for_headings(shared + named, shared, bank)
-  if @headings.is_empty() { return }
-  for edit entry in @shares {
-    entry.topic = @headings.get(topic_key(entry.topic)) else continue
-  }
-
-  for edit it in @questions { it.topic = @headings.get(topic_key(it.topic)) else continue }
+  @matches = bank.match_headings(@shares.map(entry => entry.topic), named)
+  for edit entry in @shares { entry.topic = @matches.topic_for(entry.topic) else continue }
+  for edit it in @questions { it.topic = @matches.topic_for(it.topic) else continue }
 }
 
 // A question takes the id of the bank's misread copy, and so replaces it. That has to be the very
@@ -93,7 +87,7 @@ pub fn Reading.add_to(self, edit bank: Bank) {
   claim identical(bank.pins, old bank.pins)
 
   earlier = earlier_ids(bank)
-  for heading, topic in @headings { bank.note_heading(topic, heading) }
+  bank.remember(@matches)
   for entry in @shares { bank.set_share(entry.topic, entry.share) }
   for question in @questions {
     bank.add(Question { ..copy question, id: earlier.get(question.id) else question.id })

@@ -11,7 +11,8 @@ test "a share is read as outlines write it" {
     "Tax law 25%-35%",
     "Tax law 25%-35",
   )
-  expect read_outline(line, Bank()).shares == [TopicShare { topic: "Tax law", share: 30 }]
+  expect read_outline(line, Bank()).shares
+    == [OutlineShare { topic: "Tax law", label: "Tax law", share: 30 }]
 }
 
 expect read_share("IPv6 12.5%", Bank()) == TopicShare { topic: "IPv6", share: 12.5 }
@@ -41,7 +42,8 @@ test "an outline reads the same with a total as without one" (
     "NAME",
   )
   line = form.replace("NAME", each("Total", "TOTAL", "total")).replace("N", "{total}")
-  topics = shares.map(share => TopicShare { topic: "Total rewards", share })
+  topic = "Total rewards"
+  topics = shares.map(share => OutlineShare { topic, label: topic, share })
   var lines = topics.map(it => "{it.topic} {it.share}%") + ["Total nonsense"]
   lines.insert(Int(place) % (lines.size + 1), line)
   expect read_outline(lines.join("\n"), Bank())

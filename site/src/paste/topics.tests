@@ -1,11 +1,11 @@
 // Whatever she calls her topics, each keeps its own questions and its own share.
-import ../rules/bank { Percent, Share }
+import ../rules/bank { Bank, Percent, Share }
 import ./shares { read_outline }
 import ./steps { paste_into }
 
 // The bank's name for each topic of an outline, and its share.
 fn outlined(bank: Bank, text: Str) -> List<(Text, Share)> {
-  read_outline(text, bank).shares.map(it => (bank.spelling_of(it.topic), it.share))
+  read_outline(text, bank).shares.map(it => (it.topic, it.share))
 }
 
 fn under(heading: Str, prompt: Str) -> Text { "# {heading}\n{prompt}\n*A) x\nB) y\n\n" }

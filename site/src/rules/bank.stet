@@ -4,14 +4,16 @@ import json { Json }
 import unicode
 import ./question { Question }
 
+part topic_names
+
 const default_topic = "General"
 
 // A percentage of the exam.
 pub type Percent = Decimal(2)
 pub type Share = Percent where 0 <= it <= 100, "A share is from 0 to 100."
 
-// `headings` has the key of the numbered heading that found a topic with no number, so that a
-// heading with another number doesn't find it too.
+// For a topic with no number, `headings` has the key of the numbered heading that found it, so that
+// a heading with another number doesn't find it too.
 pub type Bank {
   pub readonly shares: Map<Text, Share> = Map(),
   pub readonly questions: Map<Text, Question> = Map(),
@@ -96,12 +98,6 @@ pub fn Bank.set_share(edit self, topic: Str, share: Share) {
   @shares[@spelling_of(topic)] = share
 }
 
-pub fn Bank.note_heading(edit self, topic: Text, heading: Text) {
-  claim identical(self, Bank { ..old self, headings: @headings })
-
-  @headings[topic] = heading
-}
-
 // Forgets the topics that have neither a share nor a question.
 pub fn Bank.drop_unused_topics(edit self) {
   claim identical(@questions, old @questions) and identical(@pins, old @pins)
@@ -145,20 +141,4 @@ pub fn Bank.pinned_in(self, topic: Str) -> Int {
 
 pub fn Bank.total_share(self) -> Percent {
   Percent.units(@shares.values().sum(share => share.units))
-}
-
-// "security" and "Security" are one topic, which keeps the spelling that it came with.
-pub fn Bank.spelling_of(self, topic: Str) -> Text {
-  if @shares.has(topic) { return topic }
-  wanted = topic_key(topic)
-  @shares.keys().first_where(name => topic_key(name) == wanted) else topic
-}
-
-pub fn Bank.has_topic(self, name: Str) -> Bool { @shares.has(@spelling_of(name)) }
-
-// Earlier versions saved a heading's dashes as hyphens, so those don't tell topics apart.
-pub fn topic_key(name: Str) -> Text { unicode.name_key(with_plain_dashes(name)) }
-
-pub fn with_plain_dashes(text: Str) -> Text {
-  text.replace("–", "-").replace("—", "-").replace("•", "-")
 }

@@ -61,9 +61,9 @@ view OutlineDialog(on.close) {
       </label>
       <ul class="outline">
         for i, entry in @outline.shares key i {
-          count = store.bank.count_in(store.bank.spelling_of(entry.topic))
+          count = store.bank.count_in(entry.topic)
           <li class.warning={count == 0}>
-            "{entry.topic}: {percent(entry.share)}, with {count} in the bank"
+            "{entry.label}: {percent(entry.share)}, with {count} in the bank"
           </li>
         }
         for i, line in @outline.unread key i { <li class="danger">"Not understood: {line}"</li> }
