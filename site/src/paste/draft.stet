@@ -61,10 +61,16 @@ pub fn Draft.question(self) -> Question {
   }
 }
 
+pub fn Draft.add_option(edit self, position: Int, text: Str, is_starred: Bool) {
+  if position != @options.size { @is_out_of_order = true }
+  if is_starred { @starred.push(position) }
+  @options.push(text)
+}
+
 pub fn Draft.has_answer(self) -> Bool { not @starred.is_empty() or not @answers.is_empty() }
 
 // Whether its wording has begun, and its options haven't.
-pub fn Draft.is_in_wording(self) -> Bool { @options.is_empty() and not @prompt.is_blank() }
+pub fn Draft.awaits_options(self) -> Bool { @options.is_empty() and not @prompt.is_blank() }
 
 // An option's text may look like several letters, so one option is tried first.
 fn Draft.options_named(self, given: Str) -> OptionSet {

@@ -1,8 +1,9 @@
 // Tells what a line of pasted questions looks like.
+import unicode
 import ../rules/question { option_for }
 import ./shares { ends_with_share }
 
-pub type Line =
+pub type Kind =
   | blank
   | heading(Text)
   | topic(Text)
@@ -14,7 +15,24 @@ pub type Line =
   | lone_number(Int)
   | prose
 
-pub fn classify(line: Str) -> Line {
+// `number` counts from 1. `kind` passes over a byte order mark or a vertical tab at either end of
+// the line, and `strict_kind` takes one for text. The rules on lists go by that.
+pub data Line { number: Size, text: Str, follows_blank: Bool, kind: Kind, strict_kind: Kind }
+
+pub fn lines_of(whole: Str) -> List<Line> {
+  var lines = List<Line>(), follows_blank = true
+  for index, text in whole.lines() {
+    (bare, trimmed) = (unicode.trim(text), text.trim())
+    kind = classify(bare)
+    strict_kind = if trimmed.size == bare.size { kind } else { classify(trimmed) }
+    lines.push(Line { number: index + 1, text, follows_blank, kind, strict_kind })
+    follows_blank = bare.is_empty()
+  }
+
+  lines
+}
+
+pub fn classify(line: Str) -> Kind {
   if line.is_empty() { return :blank }
   if line.starts_with("#") {
     name = line.trim_start_chars(ascii_set("#"))
@@ -85,7 +103,7 @@ pub fn is_note(line: Str) -> Bool {
   1 <= label.words().list().size <= 2 and rest.trim_start() != rest
 }
 
-fn labeled(line: Str) -> Line? {
+fn labeled(line: Str) -> Kind? {
   (label, some(rest)) = line.cut(':') else return none
   match label.trim().lower_ascii() {
     "topic" => :topic(rest.trim())
@@ -98,13 +116,13 @@ fn labeled(line: Str) -> Line? {
 }
 
 // Reads "B) text", "b. text" or "(B) text", with a star in front if it's the right one.
-fn lettered(line: Str) -> Line? {
+fn lettered(line: Str) -> Kind? {
   (letter, text) = try split_marker(line.trim_prefix("*").trim_start().trim_prefix("("))
   :option(try option_for(letter), text, line.starts_with("*"))
 }
 
 // Reads "7. text", "Q7: text" or "Question #7) text", or a line that's just "Q7" or "Question 7".
-fn numbered(line: Str) -> Line? {
+fn numbered(line: Str) -> Kind? {
   if line.get(0) is some('Q' | 'q') and number_in(line) is some(number) {
     return :lone_number(number)
   }

@@ -1,9 +1,9 @@
 // Reads questions as people write them in a document.
 import unicode
 import ../rules/bank { Bank }
-import ../rules/question { Question }
 import ./draft { Draft }
-import ./lines { Line, begins_list, classify, comes_again, is_note, leads_to_options }
+import ./earlier
+import ./lines { Kind, begins_list, classify, comes_again, is_note, leads_to_options, lines_of }
 import ./reading { Reading }
 import ./shares { ends_with_share, read_share }
 import ./spaces { with_plain_spaces }
@@ -15,13 +15,11 @@ type Reader {
   bank: read Bank,
   found: Reading = Reading {},
   topic: Text = "",
+  drafts: List<Draft> = [],
   draft: Draft? = none,
   part: Part = :nothing,
   follows_blank: Bool = true,
   line: Size = 0,
-  option_line: Size = 0,
-  // Each question's place in `found`, by the line of its last option.
-  places: Map<Size, Int> = Map(),
   // The lines that have run on from the latest option, until it's known whether that's the last.
   run_on: List<(Size, Text)> = [],
   // The last number that began a line of the draft's explanation, or else 0.
@@ -33,35 +31,30 @@ type Reader {
 // The bank says what her topics are called.
 pub fn read_plain_text(text: Str, bank: Bank) -> Reading {
   plain = with_plain_spaces(text)
-  lines = plain.lines()
-  kinds = lines.map(line => classify(unicode.trim(line)))
+  (lines, texts) = (lines_of(plain), plain.lines())
   var reader = Reader { bank }
-  reader.read_all(lines, kinds, as_before: false)
-  for topic, line in reader.unused_topics { reader.found.report(line, topic, :unused_topic) }
-  reader.found.problems.sort_by(problem => problem.line)
-  reader.found.use_topics_of(bank)
-  if not bank.questions.is_empty() {
-    reader.found.replace_misread(reader.misread(lines, kinds), bank)
-  }
-
-  reader.found
-}
-
-fn Reader.read_all(edit self, lines: [Str], kinds: [Line], as_before: Bool) {
   for index, line in lines {
-    (kind, below) = (kinds[index], lines[index + 1..])
-    @line = index + 1
-    if as_before { @read_as_before(line, kind, below) } else { @read(line, kind, below) }
-    @follows_blank = kind is :blank
+    (reader.line, reader.follows_blank) = (line.number, line.follows_blank)
+    reader.read(line.text, line.kind, texts[index + 1..])
   }
 
-  @close_draft()
+  reader.close_draft()
+  Reader { drafts, unused_topics, found: noted, .. } = take reader
+  var found = noted
+  for draft in drafts { found.take_in(draft) }
+  for topic, line in unused_topics { found.report(line, topic, :unused_topic) }
+  found.problems.sort_by(problem => problem.line)
+  found.use_topics_of(bank)
+
+  misread = earlier.misread_ids(lines, drafts, found.questions, bank)
+  for edit question in found.questions { question.id = misread.get(question.id) else continue }
+  found
 }
 
-fn Reader.read(edit self, line: Str, kind: Line, below: [Str]) {
+fn Reader.read(edit self, line: Str, kind: Kind, below: [Str]) {
   // A question may hold a numbered list, or code with comments.
   is_in_prompt = @part is :prompt and not @follows_blank
-  is_in_wording = @draft is some(draft) and draft.is_in_wording()
+  is_in_wording = @draft is some(draft) and draft.awaits_options()
   match kind {
     :blank => {}
     :heading(name) if ends_with_share(name) => @begin_topic(name)
@@ -149,12 +142,7 @@ fn Reader.topic_named(edit self, name: Str) -> Text {
 
 fn Reader.read_option(edit self, position: Int, text: Str, is_starred: Bool) {
   @end_option(is_last: false)
-  @option_line = @line
-  @add(:option, (edit draft) => {
-    if position != draft.options.size { draft.is_out_of_order = true }
-    if is_starred { draft.starred.push(position) }
-    draft.options.push(text)
-  })
+  @add(:option, (edit draft) => draft.add_option(position, text, is_starred))
 }
 
 // A note below the last option may give the answer away, so it's kept off the paper.
@@ -206,40 +194,9 @@ fn Reader.close_draft(edit self) {
   @end_option(is_last: true)
   if @draft.take() is some(draft) {
     _ = @unused_topics.swap_remove(draft.topic)
-    place = @found.questions.size
-    @found.take_in(draft)
-    if @found.questions.size > place { @places[@option_line] = place }
+    @drafts.push(draft)
   }
 
   @part = :nothing
   @explained_item = 0
-}
-
-// What earlier versions made of each question that they misread, by the id that it has now. The
-// bank may still have it in that form.
-fn Reader.misread(self, lines: [Str], kinds: [Line]) -> Map<Text, Question> {
-  var earlier = Reader { bank: @bank }, misread = Map<Text, Question>()
-  earlier.read_all(lines, kinds, as_before: true)
-  for line, place in earlier.places {
-    id = @found.questions[@places.get(line) else continue].id
-    if earlier.found.questions[place].id != id { misread[id] = earlier.found.questions[place] }
-  }
-
-  misread
-}
-
-fn Reader.read_as_before(edit self, line: Str, kind: Line, below: [Str]) {
-  match kind {
-    :numbered(number, prompt) if @part is :explanation => @begin_draft(prompt, number: number)
-    :explanation(text) => @add(:explanation, (edit draft) => draft.explanation = copy text)
-    :answer(_) if line.cut(':').0.trim().lower_ascii() is "ans" | "answers" | "correct answers" =>
-      @read_prose(line)
-    :topic(name) | :category(name) => {
-      @read_topic(name, below)
-      @part = :nothing
-    }
-    else => @read(line, kind, below)
-  }
-
-  @end_option(is_last: false)
 }

@@ -1,10 +1,9 @@
 // All that was found in some pasted text.
-import ../rules/bank { Bank, HeadingMatches, stem }
-import ../rules/question { Question, id_for }
+import ../rules/bank { Bank, HeadingMatches }
+import ../rules/question { Question }
 import ./draft { Draft, Fault, Problem }
-import ./lines { without_number }
+import ./earlier
 import ./shares { TopicShare }
-import ./spaces { with_plain_spaces }
 
 // `questions` has every copy of one that was pasted more than once.
 pub data Reading {
@@ -32,23 +31,6 @@ pub fn Reading.use_topics_of(edit self, bank: Bank) {
   @matches = bank.match_headings(@shares.map(entry => entry.topic), named)
   for edit entry in @shares { entry.topic = @matches.topic_for(entry.topic) else continue }
   for edit it in @questions { it.topic = @matches.topic_for(it.topic) else continue }
-}
-
-// A question takes the id of the bank's misread copy, and so replaces it. That has to be the very
-// thing that was misread, since a question that's only like it may be one of her own.
-pub fn Reading.replace_misread(edit self, misread: Map<Text, Question>, bank: Bank) {
-  var taken = Set.of(@questions.map(question => question.id)), ids = Map<Text, Text>()
-  for id, earlier in misread {
-    banked = bank.questions.get(earlier.id) else continue
-    is_same = banked.prompt == earlier.prompt
-      and banked.options == earlier.options
-      and banked.answer == earlier.answer
-      and banked.explanation == earlier.explanation
-      and (earlier.topic.is_empty() or stem(earlier.topic) == stem(banked.topic))
-    if is_same and not bank.questions.has(id) and taken.add(earlier.id) { ids[id] = earlier.id }
-  }
-
-  for edit question in @questions { question.id = ids.get(question.id) else continue }
 }
 
 // Each question once, as the bank will get it: its last copy, in the last topic that it was given.
@@ -81,36 +63,17 @@ pub fn Reading.add_to(self, edit bank: Bank) {
   // A paste takes no question out of the bank, and all of its own go in.
   claim every id, _ in old bank.questions { bank.questions.has(id) }
   claim every question in @questions {
-    bank.questions.has(earlier_ids(old bank).get(question.id) else question.id)
+    bank.questions.has(earlier.stale_ids(old bank).get(question.id) else question.id)
   }
 
   claim identical(bank.pins, old bank.pins)
 
-  earlier = earlier_ids(bank)
+  stale = earlier.stale_ids(bank)
   bank.remember(@matches)
   for entry in @shares { bank.set_share(entry.topic, entry.share) }
   for question in @questions {
-    bank.add(Question { ..copy question, id: earlier.get(question.id) else question.id })
+    bank.add(Question { ..copy question, id: stale.get(question.id) else question.id })
   }
 
   bank.drop_unused_topics()
-}
-
-// Earlier versions read some wordings differently. This finds such a question by the id that it
-// would get today, so that a paste replaces it, and her attempts at it still count.
-fn earlier_ids(bank: Bank) -> Map<Text, Text> {
-  // A paste never replaces a question that has another wording.
-  claim every today, id in result { bank.questions.get(id) is some(it) and id_today(it) == today }
-
-  var ids = Map<Text, Text>()
-  for id, question in bank.questions {
-    today = id_today(question)
-    if not bank.questions.has(today) { ids[today] = id }
-  }
-
-  ids
-}
-
-fn id_today(question: Question) -> Text {
-  id_for(without_number(with_plain_spaces(question.prompt)), question.options)
 }
