@@ -4,7 +4,8 @@
 import ../rules/bank { Bank, stem }
 import ../rules/question { Question, id_for }
 import ./draft { Draft }
-import ./lines { Line, classify, without_number }
+import ./lines { Line, classify }
+import ./numbering { without_number }
 import ./shares { ends_with_share, read_share }
 import ./spaces { with_plain_spaces }
 
@@ -29,18 +30,18 @@ fn id_today(question: Question) -> Text {
 }
 
 // Finds the copies that were cut short, or had other lines joined to them. Only the pasted `lines`
-// can tell, so it's asked as they're read. Today they make these `drafts`, and then `questions`.
+// can tell, so it's asked as they're read. Today they make `questions`, which begin at `starts`.
 pub fn misread_ids(
   lines: [Line],
-  drafts: [Draft],
   questions: [Question],
+  starts: [Size],
   bank: Bank,
 ) -> Map<Text, Text> {
   var ids = Map<Text, Text>()
   if bank.questions.is_empty() { return ids }
 
   var taken = Set.of(questions.map(question => question.id))
-  for today, before in misreadings(old_drafts(lines, bank), drafts) {
+  for today, before in misreadings(lines, questions, starts, bank) {
     banked = bank.questions.get(before.id) else continue
     if is_unchanged(banked, before) and not bank.questions.has(today) and taken.add(before.id) {
       ids[today] = before.id
@@ -50,31 +51,40 @@ pub fn misread_ids(
   ids
 }
 
-// What each question used to be, by the id that it has today, if that's another.
-fn misreadings(drafts_before: [Draft], drafts_today: [Draft]) -> Map<Text, Question> {
-  places_today = places_by_last_option(drafts_today)
-  var found = Map<Text, Question>()
-  for last_option, place in places_by_last_option(drafts_before) {
-    old_draft = drafts_before[place]
-    draft = drafts_today[places_today.get(last_option) else continue]
-    if old_draft.prompt == draft.prompt and old_draft.options == draft.options { continue }
-    (before, today) = (old_draft.question(), draft.question()) catch _ { continue }
+// What each question used to be, by the id that it has today, if that's another. Every version
+// takes the same lines for options, so two readings are of one question if they have the same last
+// option.
+fn misreadings(
+  lines: [Line],
+  questions: [Question],
+  starts: [Size],
+  bank: Bank,
+) -> Map<Text, Question> {
+  var places = Map<Size, Int>(), found = Map<Text, Question>()
+  for place, question in questions {
+    places[last_option_line(lines, starts[place], question.options.size) else continue] = place
+  }
+
+  for draft in old_drafts(lines, bank) {
+    end = last_option_line(lines, draft.line, draft.options.size) else continue
+    today = questions[places.get(end) else continue]
+    if draft.prompt.trim() == today.prompt and draft.options == today.options { continue }
+    before = draft.question() catch _ { continue }
     if before.id != today.id { found[today.id] = before }
   }
 
   found
 }
 
-// Every version takes the same lines for options. So two drafts are of one question if they end at
-// the same option, counting through the whole paste.
-fn places_by_last_option(drafts: [Draft]) -> Map<Int, Int> {
-  var places = Map<Int, Int>(), options = 0
-  for place, draft in drafts {
-    options += draft.options.size
-    if not draft.options.is_empty() { places[options] = place }
+fn last_option_line(lines: [Line], start: Size, options: Int) -> Size? {
+  if options == 0 { return none }
+  var passed = 0
+  for line in lines[start - 1..] {
+    if line.kind is :option(_, _, _) { passed += 1 }
+    if passed == options { return line.number }
   }
 
-  places
+  none
 }
 
 // It has to be the very thing that was misread, since one that's only like it may be her own.
@@ -139,9 +149,9 @@ fn OldReader.is_list_item(self, number: Int, below: [Line]) -> Bool {
   if @part is not :prompt or draft.number is none { return false }
   if number == 1 {
     next = below.first_where(
-      it => it.strict_kind is not :blank | :prose | :explanation(_) | :category(_)
+      it => it.strict_kind() is not :blank | :prose | :explanation(_) | :category(_)
     )
-    if next?.strict_kind is some(:numbered(2, _)) { return true }
+    if next?.strict_kind() is some(:numbered(2, _)) { return true }
   }
 
   for item in reverse draft.prompt.lines() {

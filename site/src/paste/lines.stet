@@ -1,4 +1,4 @@
-// Tells what a line of pasted questions looks like.
+// Tells what each line of pasted questions looks like, by itself.
 import unicode
 import ../rules/question { option_for }
 import ./shares { ends_with_share }
@@ -15,17 +15,34 @@ pub type Kind =
   | lone_number(Int)
   | prose
 
-// `number` counts from 1. `kind` passes over a byte order mark or a vertical tab at either end of
-// the line, and `strict_kind` takes one for text. The rules on lists go by that.
-pub data Line { number: Size, text: Str, follows_blank: Bool, kind: Kind, strict_kind: Kind }
+// `number` counts from 1.
+pub type Line {
+  pub readonly number: Size,
+  pub readonly text: Str,
+  pub readonly follows_blank: Bool,
+  pub readonly kind: Kind,
+  kind_with_marks: Kind?,
+}
+
+// The rules on lists go by this. It's the line's `kind`, unless a byte order mark or a vertical tab
+// is at either end, which `kind` passes over and this takes for text.
+pub fn Line.strict_kind(self) -> read Kind {
+  if @kind_with_marks is some(other) { other } else { @kind }
+}
 
 pub fn lines_of(whole: Str) -> List<Line> {
   var lines = List<Line>(), follows_blank = true
   for index, text in whole.lines() {
     (bare, trimmed) = (unicode.trim(text), text.trim())
-    kind = classify(bare)
-    strict_kind = if trimmed.size == bare.size { kind } else { classify(trimmed) }
-    lines.push(Line { number: index + 1, text, follows_blank, kind, strict_kind })
+    kind_with_marks = if trimmed.size > bare.size { some(classify(trimmed)) } else { none }
+    lines.push(Line {
+      number: index + 1,
+      text,
+      follows_blank,
+      kind: classify(bare),
+      kind_with_marks,
+    })
+
     follows_blank = bare.is_empty()
   }
 
@@ -40,61 +57,6 @@ pub fn classify(line: Str) -> Kind {
   }
 
   labeled(line) else lettered(line) else numbered(line) else :prose
-}
-
-// Whether a line numbered 1 begins a list, as it does if 2 comes before the wording ends.
-pub fn begins_list(number: Int, below: [Str]) -> Bool {
-  if number != 1 { return false }
-  next = below.first_where(
-    line => classify(line.trim()) is not :blank | :prose | :explanation(_) | :category(_)
-  ) else return false
-  classify(next.trim()) is :numbered(2, _)
-}
-
-// Whether these lines are the rest of one paragraph of wording, which may hold a list, and then its
-// options.
-pub fn leads_to_options(below: [Str]) -> Bool {
-  var items = 0, has_ended = false
-  for line in below {
-    match classify(line.trim()) {
-      :option(position, _, _) => return position == 0 and items != 1
-      :heading(name) if ends_with_share(name) => return false
-      :blank | :topic(_) | :answer(_) => has_ended = true
-      :numbered(number, _) if number == items + 1 and not has_ended => items += 1
-      :prose | :heading(_) | :explanation(_) | :category(_) if not has_ended => {}
-      else => return false
-    }
-  }
-
-  false
-}
-
-// Whether this is the next number that begins a line, before any option.
-pub fn comes_again(number: Int, below: [Str]) -> Bool {
-  for line in below {
-    match classify(line.trim()) {
-      :numbered(next, _) | :lone_number(next) => return next == number
-      :option(_, _, _) => return false
-      else => {}
-    }
-  }
-
-  false
-}
-
-// A question's wording, less the number in front of it or on the line above it. The 1 of a list
-// isn't its number, and nor is the 404 of "404: what is it?".
-pub fn without_number(wording: Str) -> Text {
-  (first, others) = wording.cut('\n')
-  below = others else ""
-  if first.cut(':').0.parse_digits(10) is not none { return wording }
-  rest: Text = match classify(first.trim()) {
-    :lone_number(_) => below
-    :numbered(number, text) if not begins_list(number, below.lines()) => "{text}\n{below}"
-    else => wording
-  }
-
-  if rest.is_blank() { wording } else { rest.trim() }
 }
 
 // Whether it begins with a label of one or two words, as "See also: chapter 4" does.

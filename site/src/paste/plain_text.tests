@@ -349,3 +349,9 @@ test "several answers can have a label in the plural, or a full stop" {
 }
 
 expect summary("Which?\nAnswers:\n*A) x\nB) y") == ["General|Which?\nAnswers:|x,y|A"]
+
+test "a byte order mark is no part of a line, but hides it from the rules on lists" {
+  expect summary("One?\n\u{feff}*A) x\nB) y") == ["General|One?|x,y|A"]
+  expect faults("1. One?\n*A) x\nB) y\nWhy: So.\n7. Two?\n\u{feff}*A) x\nB) y")
+    == [(1, :bad_options)]
+}

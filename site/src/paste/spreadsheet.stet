@@ -3,7 +3,7 @@ import csv
 import unicode
 import ../rules/question { letter, max_options }
 import ./draft { Draft, Problem }
-import ./lines { without_number }
+import ./numbering { without_number }
 import ./reading { Reading }
 import ./spaces { with_plain_spaces }
 
