@@ -3,6 +3,8 @@ import ./option_set { OptionSet }
 import ./sitting { Event, Sitting, blanking_keeps_answer, is_blanked, last_answer }
 import ./timer { Millis }
 
+part proofs/decisions
+
 // An answer that's replaced sooner than this was a slip of the finger, and not a decision.
 const slip = 2000
 
@@ -163,40 +165,6 @@ fn answer_after(event: Event, position: Int, before: OptionSet?) -> OptionSet? {
     :full_set(ticks) => ticks
     :clear | :part_set(_) => none
     :open | :flag | :unflag | :away => before
-  }
-}
-
-proof fn broken_just_if_given_up(log: [Event], position: Int, answer: OptionSet) {
-  claim gave_up(log, position, answer)
-    == any made in broken(log, position) { made.answer == answer }
-
-  if log.size > 0 {
-    broken_just_if_given_up(log[..log.size - 1], position, answer)
-  }
-}
-
-proof fn replaced_just_if_given_up(log: [Event], position: Int, answer: OptionSet) {
-  claim gave_up(log, position, answer)
-    == any made in replaced(log, position) { made.answer == answer }
-
-  if log.size > 0 {
-    replaced_just_if_given_up(log[..log.size - 1], position, answer)
-  }
-}
-
-pub proof fn blanking_keeps_decisions(log: [Event], blanked: [Event], position: Int) {
-  require is_blanked(log, blanked)
-  claim changed_at(blanked, position) == changed_at(log, position)
-  claim broken_at(blanked, position) == broken_at(log, position)
-  claim replaced(blanked, position) == replaced(log, position)
-  claim broken(blanked, position) == broken(log, position)
-  claim decided(blanked, position) == decided(log, position)
-  claim sets_decided(blanked, position) == sets_decided(log, position)
-
-  blanking_keeps_answer(log, blanked, position, 0)
-  if log.size > 0 {
-    blanking_keeps_answer(log[..log.size - 1], blanked[..log.size - 1], position, 0)
-    blanking_keeps_decisions(log[..log.size - 1], blanked[..log.size - 1], position)
   }
 }
 

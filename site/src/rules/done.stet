@@ -87,6 +87,7 @@ pub spec fn is_skip(before: Sitting, after: Sitting) -> Bool {
     and time_open(before.log, left, move.at) < even_share_of(before)
 }
 
+// A skip changes neither how many questions she has done, nor when.
 pub proof fn a_skip_gets_nothing_done(before: Sitting, after: Sitting) {
   require is_skip(before, after)
   claim done_at(after) == done_at(before)
@@ -115,6 +116,7 @@ pub spec fn questions_worked_on(sitting: Sitting) -> Int {
   )
 }
 
+// She never has more questions done than she has answered or given an even share.
 pub proof fn only_work_is_progress(sitting: Sitting) {
   claim done_at(sitting).size <= questions_worked_on(sitting) <= sitting.paper.questions.size
   claim every moment in done_at(sitting) { moment <= sitting.length() }

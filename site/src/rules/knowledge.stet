@@ -2,6 +2,8 @@
 import ./marking { Outcome, Verdict, fair_time }
 import ./question { Question }
 
+part proofs/knowledge
+
 // `order` is higher for a later attempt. It `follows_right` if her attempt before it at the same
 // question was right.
 data Attempt { verdict: Verdict, is_hurried: Bool, follows_right: Bool, order: Int }
@@ -133,13 +135,6 @@ pub proof fn unreached_questions_change_no_score(
   evidence_was_reached(outcomes)
 }
 
-proof fn evidence_was_reached(outcomes: [Outcome]) {
-  spec reached = outcomes.filter(outcome => outcome.is_reached)
-  claim identical(reached.filter(is_evidence), outcomes.filter(is_evidence))
-
-  if outcomes.size > 0 { evidence_was_reached(outcomes[..outcomes.size - 1]) }
-}
-
 spec fn is_rushed_blank(outcome: Outcome) -> Bool {
   outcome.verdict() == :rushed and outcome.choice() is none
 }
@@ -154,13 +149,6 @@ pub proof fn rushed_blanks_change_no_score(
   claim Knowledge(outcomes).score(questions) == Knowledge(others).score(questions)
 
   evidence_is_no_rushed_blank(outcomes)
-}
-
-proof fn evidence_is_no_rushed_blank(outcomes: [Outcome]) {
-  spec others = outcomes.filter(outcome => not is_rushed_blank(outcome))
-  claim identical(others.filter(is_evidence), outcomes.filter(is_evidence))
-
-  if outcomes.size > 0 { evidence_is_no_rushed_blank(outcomes[..outcomes.size - 1]) }
 }
 
 // How much she needs to meet a question, from most to least.

@@ -1,6 +1,8 @@
 // Some of a question's options, such as those that are right, or those that she has ticked.
 import ./question { max_options }
 
+part proofs/option_set
+
 // There's a bit for each option's position, so two sets are equal just if they have the same
 // options.
 pub type OptionSet { bits: u8 = 0 }
@@ -32,14 +34,6 @@ pub fn OptionSet.count(self) -> Int { @bits.count_ones() }
 
 pub spec fn count_below(options: OptionSet, end: Int) -> Int {
   [0, 1, 2, 3, 4, 5, 6, 7].count(option => option < end and options.has(option))
-}
-
-// The bits behave as a set does.
-pub proof fn a_set_is_its_options(one: OptionSet, other: OptionSet, size: Int) {
-  claim (one == other) == every option in 0..max_options { one.has(option) == other.has(option) }
-  claim one.count() == count_below(one, max_options)
-  claim one.is_within(size)
-    == (size >= 0 and every option in 0..max_options { option < size or not one.has(option) })
 }
 
 // Whether a question with so many options has all of these.

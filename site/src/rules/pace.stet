@@ -179,6 +179,7 @@ pub fn lateness(sitting: Sitting, checkpoint: Checkpoint) -> Millis? {
   (try progress(sitting).get(checkpoint.count() - 1)) - checkpoint.due
 }
 
+// Skipping a question changes no checkpoint's result.
 pub proof fn a_skip_meets_no_checkpoint(before: Sitting, after: Sitting, checkpoint: Checkpoint) {
   require is_skip(before, after)
   claim lateness(after, checkpoint) == lateness(before, checkpoint)
@@ -186,6 +187,7 @@ pub proof fn a_skip_meets_no_checkpoint(before: Sitting, after: Sitting, checkpo
   a_skip_gets_nothing_done(before, after)
 }
 
+// Nor does it make her worst point look better.
 pub proof fn a_skip_hides_no_slide(before: Sitting, after: Sitting) {
   require is_skip(before, after)
   claim if worst_slide(before) is some(earlier) {

@@ -3,6 +3,8 @@ import ./apportion { Demand, cover_shortages, covering_weight, quotas, unfilled 
 import ./bank { Bank, Share }
 import ./knowledge { Knowledge }
 
+part proofs/plan
+
 // `due` is what the topic's share calls for, and `count` is what the paper gets.
 pub data Allotment { key topic: Text, share: Share, available: Int, due: Int, count: Int }
 
@@ -153,20 +155,4 @@ pub fn crowded_topics(rows: [Allotment], bank: Bank) -> List<Crowding> {
       places: rows.first_where(row => row.topic == topic)?.count else 0,
     })
     .filter(it => it.pinned > it.places)
-}
-
-proof fn rows_add_up(rows: [Allotment], demands: [Demand], due: [Int]) {
-  require demands.size == rows.size and due.size == rows.size
-  require every i, row in rows {
-    row.due == due[i]
-      and row.available == demands[i].available
-      and row.share.units == demands[i].weight
-  }
-
-  claim rows.sum(row => max(row.due - row.available, 0)) == unfilled(demands, due)
-  claim rows.sum(row => if row.is_short() { 0 } else { row.share.units })
-    == covering_weight(demands, due)
-
-  last = rows.size - 1
-  if last >= 0 { rows_add_up(rows[..last], demands[..last], due[..last]) }
 }
