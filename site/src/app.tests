@@ -4,6 +4,7 @@ import ./screens/steps { hand_in, questions_text, return_with_bank, sit, start_p
 
 with test_tabs
 
+const readme: Str = embed "../../README.md"
 const exam = questions_text("Law", 50, 9) + questions_text("Tax", 50, 9)
 
 // She spends these seconds on the questions, and gets only Law right. Returns those on Tax.
@@ -81,6 +82,30 @@ test "a newcomer can sit the sample, and then erase it to bring her own question
   expect tab.is_visible("Your papers will be listed here once you've sat one.")
   tab.click("Next paper")
   expect tab.is_visible("Paste your questions")
+}
+
+test "README.md's exam can be pasted and sat just as its steps say" {
+  set_time_limit(120s)
+  example = readme.cut_text("```text\n").1?.cut_text("```").0 else panic("it has an example")
+  tab = open_tab("/")
+  tab.click("Paste your questions")
+  tab.paste("Questions to add", example)
+  expect tab.texts(css(".found, .paste .notice")) == ["Found 4 questions: Networking 2, Security 2"]
+  for control in ["Add to the bank", "Plan a paper", "Shorten the paper to 4"] {
+    tab.click(control)
+  }
+
+  expect tab.count(css(".notice")) == 0
+  tab.click("Start the clock")
+  for _ in 0..4 {
+    prompt = tab.texts(css(".prompt"))[0]
+    keys = if prompt.contains("two") { "ac" } else if prompt.contains("hash") { "a" } else { "b" }
+    for key in keys.chars { tab.press("{key}") }
+    tab.press("right")
+  }
+
+  hand_in(tab)
+  expect tab.texts(css(".figures dd"))[0] == "4 of 4" and tab.is_visible("Plan your next paper")
 }
 
 test "a saved bank that's damaged is reported" {
